@@ -1,0 +1,40 @@
+// Starts the Matched Canary Judge. NOTES.md lists the rules that it has to keep.
+
+import cores
+import settings
+import system
+import server/config
+import server/http
+import server/saved_state
+import ./access
+import ./machine_routes
+import ./state { database }
+
+fn add_routes(edit router: http.Router<Text>) {
+  machine_routes.add_routes(edit router)
+  router.health("/healthz", () => true)
+}
+
+fn main() {
+  system.private_file_modes()  // so that this machine's other users can't read what it saves
+  host = settings.host("HOST") else "127.0.0.1"
+  port = settings.port("PORT") else 8080
+  engineers = config.tokens_from_env("ENGINEER_TOKENS")
+  http_config = http.Config { max_body: 65_536, staff_role: access.engineer_role }
+
+  // Check the settings first, since opening the data may upgrade it, and that can't be undone.
+  http_config.validate(host)
+  with saved_state.Store = database.open() {
+    cores.each(config.core_count(port), _ => {
+      http.serve(
+        host,
+        port,
+        http_config,
+        request => access.sign_in(engineers, request),
+        http.coded_errors,
+        add_routes,
+        store: database.upkeep(),
+      )
+    })
+  }
+}
