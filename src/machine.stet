@@ -1,4 +1,5 @@
 // What the service knows about one machine.
+import json { Json }
 
 const name_bytes = ascii_set_where(c => c is 'a'..='z' | 'A'..='Z' | '0'..='9' | '.' | '-' | '_')
 
@@ -7,6 +8,14 @@ pub type Name = Text
   where 1 <= it.size <= 253 and it.bytes.all(c => name_bytes.has(c)) and not it.starts_with("."),
     "must be 1 to 253 letters, digits, dots, dashes or underscores, and not start with a dot"
 
+// The name of a build, a kind of hardware or a workload. Two are the same only if their bytes are.
+pub type Label = Text where not it.is_blank() and it.size <= 200, "must be 1 to 200 bytes of text"
+
+// What a machine is and runs, as its agent reports it.
+pub data Profile is Json { hardware: Label, workload: Label, build: Label }
+
 pub data Machine {
-  key_hash: Text,  // of the key that its agent signs in with
+  key_hash: Text,            // of the key that its agent signs in with
+  profile: Profile? = none,  // none until its first report
+  last_seen: Moment? = none,
 }

@@ -6,13 +6,16 @@ import server/auth
 import server/http { Created, Reply, Request, Response }
 import server/verbs { Verbs }
 import ./access { Engineer }
-import ./machine { Machine, Name }
+import ./machine { Machine, Name, Profile }
 import ./state { database }
 
 // A trial pairs the whole fleet in one change, which other writers wait for.
 const max_machines = 10_000
 
-pub fn add_routes(edit router: http.Router<Text>) { router.write("POST /machines", enroll) }
+pub fn add_routes(edit router: http.Router<Text>) {
+  router.write("POST /machines", enroll)
+  router.read("GET /machines/:name", show)
+}
 
 data Named is Json { name: Name }
 
@@ -24,4 +27,15 @@ fn enroll(engineer: Engineer, request: Request, new: Named) -> Response {
     state.machines.insert(new.name, Machine { key_hash: codec.hex(key.hash) })
     Created(new).respond().with_token("key", key)
   })
+}
+
+data MachineView { name: Text, profile: Profile?, last_seen: Moment? }
+MachineView is Json { writes_null = true }
+
+fn view(name: Str, machine: Machine) -> MachineView {
+  MachineView { name, profile: machine.profile, last_seen: machine.last_seen }
+}
+
+fn show(_: Engineer, request: Request, name: Str) -> MachineView {
+  database.read(request, state => view(name, error.found(state.machines.get(name))))
 }

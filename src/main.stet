@@ -7,11 +7,13 @@ import server/config
 import server/http
 import server/saved_state
 import ./access
+import ./agent_routes
 import ./machine_routes
 import ./state { database }
 
 fn add_routes(edit router: http.Router<Text>) {
   machine_routes.add_routes(edit router)
+  agent_routes.add_routes(edit router)
   router.health("/healthz", () => true)
 }
 

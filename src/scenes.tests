@@ -18,3 +18,6 @@ pub fn engineer() -> TestClient { bearer("eve", engineer_token) }
 pub fn post_machine(name: Str) -> Reply {
   engineer().post("/machines", json.object().put("name", name).finish())
 }
+
+// Enrolls a machine, and returns its agent.
+pub fn enroll(name: Str) -> TestClient { bearer(name, post_machine(name).text_at("key")) }
