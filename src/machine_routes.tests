@@ -1,5 +1,5 @@
 import server/scenarios { anonymous, count_writes_containing, kill, start }
-import ./scenes { bearer, post_machine, with_server }
+import ./scenes { bearer, engineer, enroll, post_machine, with_server }
 
 with scenarios
 
@@ -32,5 +32,37 @@ test "a stranger can't enroll a machine" {
     for stranger in [anonymous(), bearer("mallory", "a-token-that-nobody-issued")] {
       expect stranger.post("/machines", `{"name":"web-1"}`).status() == 401
     }
+  })
+}
+
+const profile = `{"hardware":"arm","workload":"web","build":"v1"}`
+
+test "machines are listed in pages, by name" {
+  with_server(() => {
+    for name in ["c", "a", "b"] { _ = enroll(name) }
+    first = engineer().get("/machines?limit=2")
+    expect first.text_at("machines.0.name") == "a" and first.int_at("machines.size") == 2
+    second = engineer().get("/machines?limit=2&from={first.text_at("next")}")
+    expect second.text_at("machines.0.name") == "c" and second.json_at("next") == "null"
+  })
+}
+
+test "a new key takes the place of the old one" {
+  with_server(() => {
+    agent = enroll("web-1")
+    key = engineer().post("/machines/web-1/key", "").text_at("key")
+    expect agent.post("/agent/report", profile).status() == 401
+    expect bearer("web-1", key).post("/agent/report", profile).status() == 204
+    expect engineer().post("/machines/web-2/key", "").status() == 404
+  })
+}
+
+test "a retired machine's key doesn't work, even if its name is used again" {
+  with_server(() => {
+    agent = enroll("web-1")
+    expect engineer().delete("/machines/web-1").status() == 204
+    expect engineer().delete("/machines/web-1").status() == 404
+    _ = enroll("web-1")
+    expect agent.post("/agent/report", profile).status() == 401
   })
 }
