@@ -1,23 +1,53 @@
 // The routes that a machine's agent calls.
 import error
+import json { Json }
 import server/http { Request, Response }
 import server/rules
 import server/verbs { Verbs }
 import ./access { Agent }
-import ./machine { Profile }
+import ./history { Measurement, Rejection }
+import ./machine { Label, Profile }
 import ./state { database }
 
+// allow(mass-assignment): Every field of a Measurement is the agent's to set.
 pub fn add_routes(edit router: http.Router<Text>) { router.write("POST /agent/report", report) }
 
-fn report(agent: Agent, request: Request, profile: Profile) -> Response {
+// `build` is the one that the machine runs now, and each measurement names the one that it ran
+// then.
+data Report is Json {
+  hardware: Label,
+  workload: Label,
+  build: Label,
+  measurements: List<Measurement> = [],
+}
+
+data Rejected { minute: Moment, reason: Rejection }
+data Answer is Json { rejected: List<Rejected> }
+
+// A measurement that can't be used doesn't fail the whole report. An agent that kept sending it
+// would otherwise look silent.
+fn report(agent: Agent, request: Request, sent: Report) -> Response {
   // A report is safe to repeat. A stored reply could be stale, or be meant for a retired machine
   // that had this name.
   author = rules.caller(agent.caller).ignore_idempotency_key()
   database.write(request, author, (state, tx) => {
     var machine = error.found(state.machines.get(agent.machine))
-    machine.profile = profile
+    machine.profile = Profile {
+      hardware: sent.hardware,
+      workload: sent.workload,
+      build: sent.build,
+    }
+
     machine.last_seen = tx.now
     state.machines.put(agent.machine, machine)
-    http.empty(204)
+
+    var rejected = List<Rejected>()
+    for measurement in sent.measurements {
+      if state.history.add(agent.machine, measurement, tx.now) is :rejected(reason) {
+        rejected.push(Rejected { minute: measurement.minute, reason })
+      }
+    }
+
+    http.json_of(200, Answer { rejected })
   })
 }

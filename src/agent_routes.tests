@@ -9,7 +9,7 @@ test "an agent's report describes its own machine, and no other" {
   with_server(() => {
     agent = enroll("web-1")
     _ = enroll("web-2")
-    expect agent.post("/agent/report", profile).status() == 204
+    expect agent.post("/agent/report", profile).status() == 200
     expect engineer().get("/machines/web-1").json_at("profile") == profile
     expect engineer().get("/machines/web-2").json_at("profile") == "null"
   })
@@ -22,5 +22,35 @@ test "agents and engineers can't use each other's routes" {
     expect agent.get("/machines/eve").status() == 403
     expect engineer().post("/agent/report", profile).status() == 403
     expect anonymous().post("/agent/report", profile).status() == 401
+  })
+}
+
+fn report_of(measurements: Str) -> Text {
+  `{"hardware":"arm","workload":"web","build":"v1","measurements":[` + measurements + `]}`
+}
+
+// A scene starts just after 09:00.
+test "a report's reply lists the measurements that weren't taken" {
+  with_server(() => {
+    ended = `{"minute":"2027-03-01T08:59:00Z","build":"v1","requests":10,"errors":1}`
+    unfinished = ended.replace("08:59", "09:00")
+    reply = enroll("web-1").post("/agent/report", report_of("{unfinished},{ended},{ended}"))
+    expect reply.json_at("rejected")
+      == `[{"minute":"2027-03-01T09:00:00.000Z","reason":"not_over_yet"}]`
+  })
+}
+
+test "impossible counts are refused" {
+  with_server(() => {
+    agent = enroll("web-1")
+    for (requests, errors) in [(1, 2), (-1, -1), (1_000_000_001, 0)] {
+      measurement = json.object()
+        .put("minute", "2027-03-01T08:59:00Z")
+        .put("build", "v1")
+        .put("requests", requests)
+        .put("errors", errors)
+        .finish()
+      expect agent.post("/agent/report", report_of(measurement)).status() == 400
+    }
   })
 }

@@ -69,6 +69,7 @@ fn retire(engineer: Engineer, request: Request, name: Str) -> Response {
   database.write(request, engineer, (state, _) => {
     if not state.machines.has(name) { fail error.not_found() }
     state.machines.remove(name)
+    state.history.forget(name)
     http.empty(204)
   })
 }

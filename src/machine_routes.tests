@@ -52,7 +52,7 @@ test "a new key takes the place of the old one" {
     agent = enroll("web-1")
     key = engineer().post("/machines/web-1/key", "").text_at("key")
     expect agent.post("/agent/report", profile).status() == 401
-    expect bearer("web-1", key).post("/agent/report", profile).status() == 204
+    expect bearer("web-1", key).post("/agent/report", profile).status() == 200
     expect engineer().post("/machines/web-2/key", "").status() == 404
   })
 }

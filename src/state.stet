@@ -2,10 +2,12 @@
 import error
 import server/saved_state { Tx }
 import server/store
+import ./history { History }
 import ./machine { Machine }
 
 pub type State {
   pub machines: store.Table<Text, Machine, store.InMemory, MachineIndexes> = store.Table(),
+  pub history: History = History(),
 }
 
 pub State is store.Tables
@@ -32,6 +34,6 @@ pub State is saved_state.Stored {
 
   fn rules(_before: State, after: State, edit _tx: Tx) {
     // A new table won't compile until it's listed here.
-    State { machines: _ } = after
+    State { machines: _, history: _ } = after
   }
 }
