@@ -69,3 +69,57 @@ proof fn next_binomial(heads: Int, tosses: Int) {
     next_binomial(heads - 1, tosses - 1)
   }
 }
+
+// ## Facts about p-values, for the claims about verdicts
+
+pub proof fn an_even_split_is_likely(worse: Int, better: Int) {
+  require 0 <= worse <= better
+  claim not p_is_at_most(49, worse, better)
+
+  heads_mirror_tails(better, worse + better)
+  more_heads_more_runs(worse - 1, better, worse + better)
+}
+
+pub proof fn five_in_a_row_is_unlikely(worse: Int) {
+  require worse >= 5
+  claim p_is_at_most(5, worse, 0)
+
+  one_run_has_no_heads(worse)
+  if worse > 5 { five_in_a_row_is_unlikely(worse - 1) }
+}
+
+pub proof fn worse_results_are_less_likely(
+  percent: Int,
+  worse: Int,
+  better: Int,
+  more_worse: Int,
+  fewer_better: Int,
+) {
+  require 0 <= worse <= more_worse, 0 <= fewer_better <= better
+  decreases (more_worse - worse) + (better - fewer_better)
+  claim if p_is_at_most(percent, worse, better) { p_is_at_most(percent, more_worse, fewer_better) }
+
+  if worse < more_worse {
+    more_heads_more_runs(better - 1, better, worse + better)
+    worse_results_are_less_likely(percent, worse + 1, better, more_worse, fewer_better)
+  } else if fewer_better < better {
+    more_heads_more_runs(better - 1, better, worse + better - 1)
+    worse_results_are_less_likely(percent, worse, better - 1, more_worse, fewer_better)
+  }
+}
+
+proof fn more_heads_more_runs(few: Int, many: Int, tosses: Int) {
+  require few <= many
+  claim runs_with_at_most(few, tosses) <= runs_with_at_most(many, tosses)
+}
+
+proof fn heads_mirror_tails(heads: Int, tosses: Int) {
+  require tosses >= 0
+  claim runs_with_at_most(heads, tosses) + runs_with_at_most(tosses - heads - 1, tosses)
+    == big.power(2, tosses)
+
+  if tosses > 0 {
+    heads_mirror_tails(heads, tosses - 1)
+    heads_mirror_tails(heads - 1, tosses - 1)
+  }
+}
