@@ -1,0 +1,121 @@
+// What a pair has measured, and how that comes out for the new build. The *canary* is the machine
+// that's upgraded, and the *control* is its partner.
+import big { Integer }
+import json { Json }
+import ./history { Measurement }
+import ./verdict { Outcome }
+
+pub data Totals { requests: Size = 0, errors: Size = 0 }
+
+fn Totals.add(edit self, measurement: Measurement) {
+  @requests += measurement.requests
+  @errors += measurement.errors
+}
+
+// Both machines' totals over the minutes that both reported.
+pub data Comparison { minutes: Size = 0, canary: Totals = Totals {}, control: Totals = Totals {} }
+
+pub fn Comparison.add(edit self, canary: Measurement, control: Measurement) {
+  require canary.minute == control.minute
+
+  @minutes += 1
+  @canary.add(canary)
+  @control.add(control)
+}
+
+pub data Evidence is Json {
+  baseline: Comparison,
+  observed: Comparison = Comparison {},
+
+  // The observed minutes that the canary reported from the new build, with or without its partner.
+  canary_minutes: Size = 0,
+  has_canary_finished: Bool = false,  // The last minute is one of them.
+
+  // The control left the old build, or either machine changed its hardware or its workload.
+  is_spoiled: Bool = false,
+}
+
+// A canary may lose a minute or two, as to a restart of its agent, but not the last one.
+const forgiven_minutes = 2
+
+pub fn covers_enough(minutes: Int, of: Int) -> Bool { 5 * minutes >= 4 * of }
+
+pub fn Evidence.outcome(self, observe_minutes: Size) -> Outcome {
+  // Nothing about its partner can excuse a silent canary.
+  claim (result == :silent) == (not @has_canary_finished or observe_minutes - @canary_minutes > 2)
+
+  // A pair is only complete if both machines were seen together for most of the time.
+  claim if result is :better | :tied | :worse {
+    not @is_spoiled and 100 * @observed.minutes >= 80 * observe_minutes
+  }
+
+  // A canary can't look good by serving nothing.
+  claim if @observed.canary.requests == 0 { result is not :better | :tied }
+
+  if not @has_canary_finished or @canary_minutes + forgiven_minutes < observe_minutes {
+    return :silent
+  }
+
+  if @is_spoiled or not covers_enough(@observed.minutes, observe_minutes) { return :incomplete }
+  if @baseline.canary.requests == 0 or @baseline.control.requests == 0 { return :incomplete }
+  if @observed.control.requests == 0 { return :incomplete }
+  if @observed.canary.requests == 0 { return :worse }
+  compare_changes(@baseline, @observed)
+}
+
+// Says whether the canary's error rate rose by more than the control's did.
+fn compare_changes(before: Comparison, after: Comparison) -> Outcome {
+  claim result
+    == match sign(
+      rise(before.canary, after.canary) * before.control.requests * after.control.requests
+        - rise(before.control, after.control) * before.canary.requests * after.canary.requests
+    ) {
+      1 => :worse
+      0 => :tied
+      else => :better
+    }
+
+  canary = RateChange.of(before.canary, after.canary)
+  control = RateChange.of(before.control, after.control)
+  order =
+    canary.numerator.mul(control.denominator).compare(control.numerator.mul(canary.denominator))
+  if order > 0 { :worse } else if order < 0 { :better } else { :tied }
+}
+
+// The rise in an error rate, multiplied by both counts of requests.
+spec fn rise(before: Totals, after: Totals) -> Int {
+  after.errors * before.requests - before.errors * after.requests
+}
+
+spec fn sign(n: Int) -> Int {
+  if n > 0 { 1 } else if n == 0 { 0 } else { -1 }
+}
+
+// An exact fraction, since rounding would break ties at random.
+type RateChange { numerator: Integer, denominator: Integer }
+
+fn RateChange.of(before: Totals, after: Totals) -> RateChange {
+  RateChange {
+    numerator: product(after.errors, before.requests).sub(product(before.errors, after.requests)),
+    denominator: product(before.requests, after.requests),
+  }
+}
+
+fn product(a: Int, b: Int) -> Integer { Integer.from_int(a).mul_int(b) }
+
+// ## The harm that a comparison must never do
+
+// The sign test is only fair if neither side is favored.
+pub proof fn swapping_the_machines_reverses_the_result(before: Comparison, after: Comparison) {
+  claim (compare_changes(before, after) == :worse)
+    == (compare_changes(
+      Comparison { ..before, canary: before.control, control: before.canary },
+      Comparison { ..after, canary: after.control, control: after.canary },
+    ) == :better)
+}
+
+// However much busier they get, and however many more errors they have.
+pub proof fn machines_that_suffer_alike_are_tied(before: Comparison, after: Comparison) {
+  require before.canary == before.control, after.canary == after.control
+  claim compare_changes(before, after) == :tied
+}

@@ -1,0 +1,54 @@
+// Each machine's counts are written as (errors, requests).
+fn ten_minutes(canary: (Size, Size), control: (Size, Size)) -> Comparison {
+  Comparison {
+    minutes: 10,
+    canary: Totals { errors: canary.0, requests: canary.1 },
+    control: Totals { errors: control.0, requests: control.1 },
+  }
+}
+
+fn fully_reported(baseline: Comparison, observed: Comparison) -> Evidence {
+  Evidence { baseline, observed, canary_minutes: 10, has_canary_finished: true }
+}
+
+fn outcome_of(baseline: Comparison, observed: Comparison) -> Outcome {
+  fully_reported(baseline, observed).outcome(10)
+}
+
+const calm = ten_minutes((1, 100), (1, 100))
+
+test "a rise in errors only counts if it's more than the partner's" {
+  expect outcome_of(calm, ten_minutes((90, 1000), (90, 1000))) == :tied
+  expect outcome_of(calm, ten_minutes((91, 1000), (90, 1000))) == :worse
+  expect outcome_of(calm, ten_minutes((89, 1000), (90, 1000))) == :better
+}
+
+test "a machine that always had more errors isn't blamed for them" {
+  expect outcome_of(ten_minutes((20, 100), (10, 100)), ten_minutes((30, 100), (40, 200))) == :tied
+}
+
+test "the largest totals are compared exactly" {
+  day = 1_440_000_000_000
+  before = ten_minutes((0, 60_000_000_000), (0, 59_999_999_999))
+  expect outcome_of(before, ten_minutes((day - 1, day), (day - 2, day - 1))) == :worse
+}
+
+test "a canary that serves nothing is worse, unless its partner was idle too" {
+  expect outcome_of(calm, ten_minutes((0, 0), (50, 100))) == :worse
+  expect outcome_of(calm, ten_minutes((0, 0), (0, 0))) == :incomplete
+  expect outcome_of(ten_minutes((0, 0), (1, 100)), calm) == :incomplete
+  expect outcome_of(ten_minutes((1, 100), (0, 0)), calm) == :incomplete
+}
+
+test "a canary is silent if it misses three minutes, or the last" {
+  whole = fully_reported(calm, calm)
+  expect Evidence { ..whole, canary_minutes: 8 }.outcome(10) == :tied
+  expect Evidence { ..whole, canary_minutes: 7 }.outcome(10) == :silent
+  expect Evidence { ..whole, canary_minutes: 9, has_canary_finished: false }.outcome(10) == :silent
+}
+
+test "a pair is incomplete if it's spoiled, or shares under 80% of the minutes" {
+  expect outcome_of(calm, Comparison { ..calm, minutes: 8 }) == :tied
+  expect outcome_of(calm, Comparison { ..calm, minutes: 7 }) == :incomplete
+  expect Evidence { ..fully_reported(calm, calm), is_spoiled: true }.outcome(10) == :incomplete
+}
