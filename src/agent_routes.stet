@@ -32,13 +32,8 @@ fn report(agent: Agent, request: Request, sent: Report) -> Response {
   author = rules.caller(agent.caller).ignore_idempotency_key()
   database.write(request, author, (state, tx) => {
     var machine = error.found(state.machines.get(agent.machine))
-    machine.profile = Profile {
-      hardware: sent.hardware,
-      workload: sent.workload,
-      build: sent.build,
-    }
-
-    machine.last_seen = tx.now
+    profile = Profile { hardware: sent.hardware, workload: sent.workload, build: sent.build }
+    machine.check_in(profile, tx.now)
     state.machines.put(agent.machine, machine)
 
     var rejected = List<Rejected>()

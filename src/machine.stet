@@ -18,4 +18,11 @@ pub data Machine {
   key_hash: Text,            // of the key that its agent signs in with
   profile: Profile? = none,  // none until its first report
   last_seen: Moment? = none,
+  changed_at: Moment? = none,  // when it last reported a different profile
+}
+
+pub fn Machine.check_in(edit self, take profile: Profile, now: Moment) {
+  if @profile is some(earlier) and earlier != profile { @changed_at = now }
+  @profile = profile
+  @last_seen = now
 }

@@ -68,6 +68,10 @@ fn replace_key(engineer: Engineer, request: Request, name: Name) -> Response {
 fn retire(engineer: Engineer, request: Request, name: Str) -> Response {
   database.write(request, engineer, (state, _) => {
     if not state.machines.has(name) { fail error.not_found() }
+    if state.pair_of(name) is not none {
+      fail error.conflict("it's in a running trial", code: "in_trial")
+    }
+
     state.machines.remove(name)
     state.history.forget(name)
     http.empty(204)

@@ -10,10 +10,12 @@ import ./access
 import ./agent_routes
 import ./machine_routes
 import ./state { database }
+import ./trial_routes
 
 fn add_routes(edit router: http.Router<Text>) {
   machine_routes.add_routes(edit router)
   agent_routes.add_routes(edit router)
+  trial_routes.add_routes(edit router)
   router.health("/healthz", () => true)
 }
 

@@ -1,6 +1,8 @@
 // Helpers for the tests that run the real server on a simulated network, disk and clock.
 import json
-import server/scenarios { Reply, TestClient, as_user }
+import server/scenarios { Reply, TestClient, as_user, checkpoint }
+import ./history { Measurement, PerMinute }
+import ./machine { Label }
 import ./main
 
 const engineer_token = "a-token-for-the-tests-only"
@@ -21,3 +23,45 @@ pub fn post_machine(name: Str) -> Reply {
 
 // Enrolls a machine, and returns its agent.
 pub fn enroll(name: Str) -> TestClient { bearer(name, post_machine(name).text_at("key")) }
+
+pub data FakeMachine {
+  name: Text,
+  agent: TestClient,
+  hardware: Label,
+  workload: Label = "web",
+  build: Label = "v1",
+}
+
+// Reports the last `minutes` whole minutes, each with these counts.
+pub fn FakeMachine.report(
+  self,
+  minutes: Int,
+  errors: PerMinute = 10,
+  requests: PerMinute = 1000,
+) -> Reply {
+  now = Moment.from_ms(checkpoint().at).round_down(1m)
+  measurements = List.filled_by(minutes, ago => {
+    Measurement { minute: now - 1m * (ago + 1), build: @build, requests, errors }
+  })
+
+  body = json.object().put("hardware", @hardware).put("workload", @workload).put("build", @build)
+  reply = @agent.post("/agent/report", body.put("measurements", measurements).finish())
+  expect reply.status() == 200
+  reply
+}
+
+// Enrolls machines that are alike, and reports their last `minutes` on v1.
+pub fn add_machines(hardware: Label, count: Size, minutes: Int = 5) -> List<FakeMachine> {
+  List.filled_by(count, i => {
+    name = "{hardware}-{i}"
+    fake = FakeMachine { name, agent: enroll(name), hardware }
+    _ = fake.report(minutes)
+    fake
+  })
+}
+
+// A trial that's started just after 09:00 observes 09:02 to 09:07.
+pub const short_trial = `{"old_build":"v1","new_build":"v2","min_pairs":5,"pairs_per_hardware":6,`
+  + `"baseline_minutes":5,"upgrade_minutes":1,"observe_minutes":5}`
+
+pub fn post_trial() -> Reply { engineer().post("/trials", short_trial) }

@@ -4,10 +4,13 @@ import server/saved_state { Tx }
 import server/store
 import ./history { History }
 import ./machine { Machine }
+import ./trial { Pair, PairKey, Trial }
 
 pub type State {
   pub machines: store.Table<Text, Machine, store.InMemory, MachineIndexes> = store.Table(),
   pub history: History = History(),
+  pub trials: store.Table<Text, Trial> = store.Table(),
+  pub pairs: store.Table<PairKey, Pair, store.InMemory, PairIndexes> = store.Table(),
 }
 
 pub State is store.Tables
@@ -25,6 +28,20 @@ pub fn State.machine_with_key(self, key_hash: Str) -> Text? {
   name
 }
 
+pub data PairIndexes { machine: store.Index<Text> }
+
+// The key is unique, so the store refuses any change that puts a machine in two pairs.
+PairIndexes is store.Indexes<PairKey, Pair> {
+  fn add_keys(edit self, _key: PairKey, pair: Pair) {
+    @machine.add_unique(pair.canary)
+    @machine.add_unique(pair.control)
+  }
+}
+
+pub fn State.pair_of(self, machine: Str) -> (PairKey, Pair)? {
+  @pairs.find(it => it.machine, machine)
+}
+
 pub State is saved_state.Stored {
   // A key may be revoked while a request that used it is still running.
   fn check_caller(self, user: saved_state.AppUser, _now: Moment) {
@@ -34,6 +51,6 @@ pub State is saved_state.Stored {
 
   fn rules(_before: State, after: State, edit _tx: Tx) {
     // A new table won't compile until it's listed here.
-    State { machines: _, history: _ } = after
+    State { machines: _, history: _, trials: _, pairs: _ } = after
   }
 }

@@ -1,0 +1,77 @@
+import tasks
+import server/scenarios { move_clock }
+import ./scenes { FakeMachine, add_machines, engineer, post_trial, short_trial, with_server }
+
+with scenarios
+
+test "each hardware gets a group, even if it has no pairs" {
+  with_server(() => {
+    _ = add_machines("x86", 15) + add_machines("arm", 5) + add_machines("gpu", 1)
+    started = post_trial()
+    expect started.status() == 201
+    shown = engineer().get("/trials/{started.text_at("id")}")
+    for at, (hardware, pairs) in [("arm", 2), ("gpu", 0), ("x86", 6)] {
+      expect shown.text_at("groups.{at}.hardware") == hardware
+      expect shown.int_at("groups.{at}.pairs") == pairs
+    }
+
+    expect shown.text_at("baseline.from") == "2027-03-01T08:55:00.000Z"
+    expect shown.text_at("observation.until") == "2027-03-01T09:07:00.000Z"
+  })
+}
+
+test "a trial can be limited to some hardware" {
+  with_server(() => {
+    _ = add_machines("x86", 2) + add_machines("arm", 2)
+    only_arm = engineer().post("/trials", short_trial.replace("}", `,"hardware":["arm","arm"]}`))
+    expect only_arm.int_at("groups.size") == 1 and only_arm.int_at("groups.0.pairs") == 1
+    rest = post_trial()
+    expect rest.int_at("groups.0.pairs") == 0 and rest.int_at("groups.1.pairs") == 1
+  })
+}
+
+type Flaw = short_history | other_build | new_workload | gone_quiet | idle
+
+test "machines without a usable baseline aren't paired" {
+  with_server(() => {
+    flaw = each(Flaw.all)
+    for fake in add_machines("arm", 2, minutes: 0) {
+      _ = match flaw {
+        :short_history => fake.report(3)
+        :other_build => FakeMachine { ..fake, build: "v0" }.report(5)
+        :new_workload => FakeMachine { ..fake, workload: "db" }.report(5)
+        :gone_quiet => fake.report(60)
+        :idle => fake.report(5, errors: 0, requests: 0)
+      }
+    }
+
+    if flaw is :gone_quiet { move_clock(3m) }
+    body = if flaw is :gone_quiet { `{"old_build":"v1","new_build":"v2"}` } else { short_trial }
+    expect engineer().post("/trials", body).text_at("error") == "no_pairs"
+  })
+}
+
+test "a plan that could never pass or never compare is refused" {
+  with_server(() => {
+    for (good, bad) in [(`"v2"`, `"v1"`), (`pairs":5`, `pairs":4`), (`pairs":5`, `pairs":7`)] {
+      expect engineer().post("/trials", short_trial.replace(good, bad)).status() == 400
+    }
+  })
+}
+
+test "when two trials start at once, only one gets a machine" {
+  with_server(() => {
+    _ = add_machines("arm", 3)
+    replies = simulate(only: [], () => tasks.map_index(2, _ => post_trial()))
+    expect replies.count(it => it.status() == 201) == 1
+    expect replies.any(it => it.status() == 409 and it.text_at("error") == "no_pairs")
+  })
+}
+
+test "a paired machine can't be retired" {
+  with_server(() => {
+    _ = add_machines("arm", 2)
+    _ = post_trial()
+    expect engineer().delete("/machines/arm-0").text_at("error") == "in_trial"
+  })
+}

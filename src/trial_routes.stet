@@ -1,0 +1,80 @@
+// The routes with which engineers run trials.
+import error
+import json { Json }
+import random
+import server/http { Created, Reply, Request, Response }
+import server/verbs { Verbs }
+import ./access { Engineer }
+import ./machine { Label }
+import ./starting
+import ./state { State, database }
+import ./trial { BaselineMinutes, GroupSize, ObserveMinutes, Plan, Trial, UpgradeMinutes, Window }
+
+pub fn add_routes(edit router: http.Router<Text>) {
+  router.write("POST /trials", start)
+  router.read("GET /trials/:id", show)
+}
+
+data NewTrial is Json {
+  old_build: Label,
+  new_build: Label,
+  hardware: List<Label> = [],  // If it's empty, all hardware that runs the old build.
+  pairs_per_hardware: GroupSize = 20,
+  min_pairs: GroupSize = 10,
+  baseline_minutes: BaselineMinutes = 30,
+  upgrade_minutes: UpgradeMinutes = 10,
+  observe_minutes: ObserveMinutes = 30,
+}
+
+fn start(engineer: Engineer, request: Request, new: NewTrial) -> Response {
+  error.check(new.new_build != new.old_build, "new_build must differ from old_build")
+  error.check(new.min_pairs <= new.pairs_per_hardware, "min_pairs can't exceed pairs_per_hardware")
+  plan = Plan {
+    old_build: new.old_build,
+    new_build: new.new_build,
+    min_pairs: new.min_pairs,
+    baseline_minutes: new.baseline_minutes,
+    upgrade_minutes: new.upgrade_minutes,
+    observe_minutes: new.observe_minutes,
+  }
+
+  database.write(request, engineer, (state, tx) => {
+    id = tx.new_id()
+    groups = starting.groups(state, plan, new.hardware)
+    trial = Trial { plan, started_by: tx.user_id, started_at: tx.now, groups }
+    var rng = random.new(Random.below(Int.max_value()))
+    starting.start(edit state, id, trial, new.pairs_per_hardware, edit rng)
+    Created(view(state, id, trial)).respond()
+  })
+}
+
+data GroupView { hardware: Text, pairs: Int }
+
+data TrialView is Json {
+  id: Text,
+  plan: Plan,
+  started_by: Text,
+  started_at: Moment,
+  baseline: Window,
+  observation: Window,
+  groups: List<GroupView>,
+}
+
+fn view(state: State, id: Str, trial: Trial) -> TrialView {
+  TrialView {
+    id,
+    plan: trial.plan,
+    started_by: trial.started_by,
+    started_at: trial.started_at,
+    baseline: trial.plan.baseline(trial.started_at),
+    observation: trial.plan.observation(trial.started_at),
+    groups: trial.groups.map(group => GroupView {
+      hardware: group.hardware,
+      pairs: state.pairs.count_under((id, group.hardware)),
+    }),
+  }
+}
+
+fn show(_: Engineer, request: Request, id: Str) -> TrialView {
+  database.read(request, state => view(state, id, error.found(state.trials.get(id))))
+}
