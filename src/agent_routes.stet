@@ -6,11 +6,15 @@ import server/rules
 import server/verbs { Verbs }
 import ./access { Agent }
 import ./history { Measurement, Rejection }
+import ./instructions { Instruction, instruction_for }
 import ./machine { Label, Profile }
 import ./state { database }
 
 // allow(mass-assignment): Every field of a Measurement is the agent's to set.
-pub fn add_routes(edit router: http.Router<Text>) { router.write("POST /agent/report", report) }
+pub fn add_routes(edit router: http.Router<Text>) {
+  router.write("POST /agent/report", report)
+  router.read("GET /agent/instruction", show_instruction)
+}
 
 // `build` is the one that the machine runs now, and each measurement names the one that it ran
 // then.
@@ -22,7 +26,8 @@ data Report is Json {
 }
 
 data Rejected { minute: Moment, reason: Rejection }
-data Answer is Json { rejected: List<Rejected> }
+data Answer { instruction: Instruction?, rejected: List<Rejected> }
+Answer is Json { writes_null = true }
 
 // A measurement that can't be used doesn't fail the whole report. An agent that kept sending it
 // would otherwise look silent.
@@ -43,6 +48,13 @@ fn report(agent: Agent, request: Request, sent: Report) -> Response {
       }
     }
 
-    http.json_of(200, Answer { rejected })
+    http.json_of(200, Answer { instruction: instruction_for(state, agent.machine), rejected })
   })
+}
+
+data Current { instruction: Instruction? }
+Current is Json { writes_null = true }
+
+fn show_instruction(agent: Agent, request: Request) -> Current {
+  database.read(request, state => Current { instruction: instruction_for(state, agent.machine) })
 }

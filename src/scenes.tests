@@ -65,3 +65,10 @@ pub const short_trial = `{"old_build":"v1","new_build":"v2","min_pairs":5,"pairs
   + `"baseline_minutes":5,"upgrade_minutes":1,"observe_minutes":5}`
 
 pub fn post_trial() -> Reply { engineer().post("/trials", short_trial) }
+
+// Returns the machine's instruction in a form such as "upgrade v2", or "none".
+pub fn FakeMachine.instruction(self) -> Text {
+  reply = @agent.get("/agent/instruction")
+  if reply.json_at("instruction") == "null" { return "none" }
+  "{reply.text_at("instruction.action")} {reply.text_at("instruction.build")}"
+}

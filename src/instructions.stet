@@ -1,0 +1,33 @@
+// What each agent is told to do.
+import json { Json }
+import ./machine { Label }
+import ./state { State }
+import ./trial { PairKey }
+
+pub type Action = upgrade | hold
+
+// Whatever the action, the agent makes its machine run `build`. An instruction is repeated for as
+// long as it applies, so a lost reply does no harm.
+pub data Instruction is Json { action: Action, build: Label, trial: Text }
+
+pub fn instruction_for(state: State, machine: Str) -> Instruction? {
+  // A control is told to stay on the old build, and its canary to take the new one.
+  claim every key: PairKey {
+    if state.pairs.row(key) is some(pair) and state.trials.row(key.0) is some(trial) {
+      (if pair.control == machine {
+        result?.action == :hold and result?.build == trial.plan.old_build
+      })
+        and (if pair.canary == machine {
+          result?.action == :upgrade and result?.build == trial.plan.new_build
+        })
+    }
+  }
+
+  ((id, _, _), pair) = try state.pair_of(machine)
+  plan = state.trials.get(id)?.plan else panic("a pair's trial is never removed")
+  if pair.canary == machine {
+    Instruction { action: :upgrade, build: plan.new_build, trial: id }
+  } else {
+    Instruction { action: :hold, build: plan.old_build, trial: id }
+  }
+}
