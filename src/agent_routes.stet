@@ -1,13 +1,13 @@
 // The routes that a machine's agent calls.
-import error
 import json { Json }
 import server/http { Request, Response }
 import server/rules
 import server/verbs { Verbs }
 import ./access { Agent }
-import ./history { Measurement, Rejection }
+import ./history { Measurement }
 import ./instructions { Instruction, instruction_for }
 import ./machine { Label, Profile }
+import ./reporting { Rejected }
 import ./state { database }
 
 // allow(mass-assignment): Every field of a Measurement is the agent's to set.
@@ -25,29 +25,17 @@ data Report is Json {
   measurements: List<Measurement> = [],
 }
 
-data Rejected { minute: Moment, reason: Rejection }
 data Answer { instruction: Instruction?, rejected: List<Rejected> }
 Answer is Json { writes_null = true }
 
-// A measurement that can't be used doesn't fail the whole report. An agent that kept sending it
-// would otherwise look silent.
 fn report(agent: Agent, request: Request, sent: Report) -> Response {
+  profile = Profile { hardware: sent.hardware, workload: sent.workload, build: sent.build }
+
   // A report is safe to repeat. A stored reply could be stale, or be meant for a retired machine
   // that had this name.
   author = rules.caller(agent.caller).ignore_idempotency_key()
   database.write(request, author, (state, tx) => {
-    var machine = error.found(state.machines.get(agent.machine))
-    profile = Profile { hardware: sent.hardware, workload: sent.workload, build: sent.build }
-    machine.check_in(profile, tx.now)
-    state.machines.put(agent.machine, machine)
-
-    var rejected = List<Rejected>()
-    for measurement in sent.measurements {
-      if state.history.add(agent.machine, measurement, tx.now) is :rejected(reason) {
-        rejected.push(Rejected { minute: measurement.minute, reason })
-      }
-    }
-
+    rejected = reporting.record(edit state, agent.machine, profile, sent.measurements, tx.now)
     http.json_of(200, Answer { instruction: instruction_for(state, agent.machine), rejected })
   })
 }

@@ -72,3 +72,8 @@ pub fn FakeMachine.instruction(self) -> Text {
   if reply.json_at("instruction") == "null" { return "none" }
   "{reply.text_at("instruction.action")} {reply.text_at("instruction.build")}"
 }
+
+// Returns the machines that have this instruction, as they are once they've followed it.
+pub fn following(fleet: [FakeMachine], action: Str, build: Label) -> List<FakeMachine> {
+  fleet.filter(it => it.instruction() == "{action} {build}").map(it => FakeMachine { ..it, build })
+}

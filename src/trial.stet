@@ -1,7 +1,7 @@
 // A trial of a new build, and its pairs.
 import json { Json }
 import ./evidence { Evidence }
-import ./history { kept_minutes }
+import ./history { Measurement, kept_minutes }
 import ./machine { Label, Name }
 import ./verdict { max_group_pairs }
 
@@ -28,6 +28,8 @@ pub data Trial { plan: Plan, started_by: Text, started_at: Moment, groups: List<
 // The whole minutes from `from` up to, but not including, `until`.
 pub data Window is Json { from: Moment, until: Moment }
 
+fn Window.has(self, minute: Moment) -> Bool { @from <= minute < @until }
+
 // The baseline ends before the canaries are drawn, so the new build can't affect it.
 pub fn Plan.baseline(self, started_at: Moment) -> Window {
   until = started_at.round_down(1m)
@@ -44,3 +46,36 @@ pub type PairKey = (Text, Text, Int)
 
 pub data Pair { canary: Name, control: Name, workload: Label, evidence: Evidence }
   where canary != control
+
+// These two take a measurement that's new, and the partner's for the same minute if that has come.
+// So a minute is compared once, when the second of its measurements arrives.
+pub fn Pair.add_from_canary(edit self, trial: Trial, canary: Measurement, control: Measurement?) {
+  // A canary that never took the build, or has dropped it, is as good as silent.
+  claim if canary.build != trial.plan.new_build { identical(self, old self) }
+
+  window = trial.plan.observation(trial.started_at)
+  if canary.build != trial.plan.new_build or not window.has(canary.minute) { return }
+  @evidence.canary_minutes += 1
+  if canary.minute + 1m == window.until { @evidence.has_canary_finished = true }
+  if control is some(partner) and partner.build == trial.plan.old_build {
+    @evidence.observed.add(canary, partner)
+  }
+}
+
+pub fn Pair.add_from_control(edit self, trial: Trial, control: Measurement, canary: Measurement?) {
+  // A control can't vouch for its canary.
+  claim @evidence.canary_minutes == old @evidence.canary_minutes
+    and @evidence.has_canary_finished == old @evidence.has_canary_finished
+
+  window = trial.plan.observation(trial.started_at)
+  if control.build != trial.plan.old_build {
+    if trial.started_at <= control.minute < window.until { @evidence.is_spoiled = true }
+    return
+  }
+
+  if window.has(control.minute)
+      and canary is some(partner)
+      and partner.build == trial.plan.new_build {
+    @evidence.observed.add(partner, control)
+  }
+}

@@ -5,7 +5,9 @@ import random
 import server/http { Created, Reply, Request, Response }
 import server/verbs { Verbs }
 import ./access { Engineer }
+import ./evidence { Evidence }
 import ./machine { Label }
+import ./paging { Paging }
 import ./starting
 import ./state { State, database }
 import ./trial { BaselineMinutes, GroupSize, ObserveMinutes, Plan, Trial, UpgradeMinutes, Window }
@@ -13,6 +15,7 @@ import ./trial { BaselineMinutes, GroupSize, ObserveMinutes, Plan, Trial, Upgrad
 pub fn add_routes(edit router: http.Router<Text>) {
   router.write("POST /trials", start)
   router.read("GET /trials/:id", show)
+  router.read("GET /trials/:id/pairs", list_pairs)
 }
 
 data NewTrial is Json {
@@ -77,4 +80,26 @@ fn view(state: State, id: Str, trial: Trial) -> TrialView {
 
 fn show(_: Engineer, request: Request, id: Str) -> TrialView {
   database.read(request, state => view(state, id, error.found(state.trials.get(id))))
+}
+
+data PairView { hardware: Text, workload: Text, canary: Text, control: Text, evidence: Evidence }
+
+data PairPage { pairs: List<PairView>, next: Text? }
+PairPage is Json { writes_null = true }
+
+fn list_pairs(_: Engineer, request: Request, id: Str, paging: Paging) -> PairPage {
+  database.read(request, state => {
+    if not state.trials.has(id) { fail error.not_found() }
+    page = state.pairs.all().under(id).page(paging.from, paging.limit, ((_, hardware, _), pair) => {
+      some(PairView {
+        hardware,
+        workload: pair.workload,
+        canary: pair.canary,
+        control: pair.control,
+        evidence: pair.evidence,
+      })
+    })
+
+    PairPage { pairs: page.items, next: page.next }
+  })
 }

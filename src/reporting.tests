@@ -1,0 +1,94 @@
+import json
+import tasks
+import server/scenarios { Reply, move_clock }
+import ./evidence { Comparison, Evidence, Totals }
+import ./scenes { FakeMachine, add_machines, engineer, following, post_trial, with_server }
+
+with scenarios
+
+data OnePair { trial: Text, canary: FakeMachine, control: FakeMachine }
+
+fn start_one_pair() -> OnePair {
+  fleet = add_machines("arm", 2)
+  trial = post_trial().text_at("id")
+  OnePair {
+    trial,
+    canary: following(fleet, "upgrade", "v2")[0],
+    control: following(fleet, "hold", "v1")[0],
+  }
+}
+
+fn OnePair.evidence(self) -> Evidence {
+  json.decode<Evidence>(engineer().get("/trials/{@trial}/pairs").json_at("pairs.0.evidence"))
+}
+
+fn comparison(minutes: Size, canary_errors: Size, control_errors: Size) -> Comparison {
+  Comparison {
+    minutes,
+    canary: Totals { requests: 1000 * minutes, errors: canary_errors },
+    control: Totals { requests: 1000 * minutes, errors: control_errors },
+  }
+}
+
+test "a baseline has only the minutes that both machines reported" {
+  with_server(() => {
+    fleet = add_machines("arm", 2, minutes: 4)
+    _ = fleet[0].report(30)
+    pairs = engineer().get("/trials/{post_trial().text_at("id")}/pairs")
+    expect json.decode<Evidence>(pairs.json_at("pairs.0.evidence")).baseline
+      == comparison(4, 40, 40)
+  })
+}
+
+test "only the observed minutes that both machines reported are compared" {
+  with_server(() => {
+    pair = start_one_pair()
+    move_clock(5m)
+    _ = pair.canary.report(5, errors: 30)
+    _ = pair.control.report(2)
+    expect pair.evidence().observed == comparison(2, 60, 20)
+    expect pair.evidence().canary_minutes == 3 and not pair.evidence().has_canary_finished
+
+    move_clock(4m)
+    _ = pair.control.report(9)
+    _ = pair.canary.report(9, errors: 30)
+    expect pair.evidence().observed == comparison(5, 150, 50)
+    expect pair.evidence().canary_minutes == 5 and pair.evidence().has_canary_finished
+  })
+}
+
+test "reports that overlap and repeat count each minute once" {
+  with_server(() => {
+    pair = start_one_pair()
+    move_clock(7m)
+    senders = [pair.canary, pair.control, pair.canary, pair.control]
+    _ = simulate(only: [], () => tasks.map_index(4, i => senders[i].report(5)))
+    expect pair.evidence().observed == comparison(5, 50, 50) and pair.evidence().canary_minutes == 5
+  })
+}
+
+test "a canary's minutes on the old build don't count" {
+  with_server(() => {
+    pair = start_one_pair()
+    move_clock(7m)
+    _ = FakeMachine { ..pair.canary, build: "v1" }.report(5)
+    _ = pair.control.report(5)
+    expect pair.evidence() == Evidence { baseline: comparison(5, 50, 50) }
+  })
+}
+
+test "a pair is spoiled for good once its machines stop being comparable" {
+  with_server(() => {
+    pair = start_one_pair()
+    changed = each(
+      FakeMachine { ..pair.control, build: "v2" },
+      FakeMachine { ..pair.control, hardware: "x86" },
+      FakeMachine { ..pair.canary, workload: "db" },
+    )
+
+    _ = changed.report(0)
+    expect pair.control.instruction() == "hold v1"
+    _ = (pair.canary.report(0), pair.control.report(0))
+    expect pair.evidence().is_spoiled
+  })
+}
