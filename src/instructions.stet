@@ -13,7 +13,9 @@ pub data Instruction is Json { action: Action, build: Label, trial: Text }
 pub fn instruction_for(state: State, machine: Str) -> Instruction? {
   // A control is told to stay on the old build, and its canary to take the new one.
   claim every key: PairKey {
-    if state.pairs.row(key) is some(pair) and state.trials.row(key.0) is some(trial) {
+    if state.pairs.row(key) is some(pair)
+        and pair.is_open
+        and state.trials.row(key.0) is some(trial) {
       (if pair.control == machine {
         result?.action == :hold and result?.build == trial.plan.old_build
       })

@@ -5,11 +5,14 @@ import settings
 import system
 import server/config
 import server/http
+import server/jobs
 import server/saved_state
 import ./access
 import ./agent_routes
+import ./ending
 import ./machine_routes
 import ./state { database }
+import ./trial
 import ./trial_routes
 
 fn add_routes(edit router: http.Router<Text>) {
@@ -17,6 +20,14 @@ fn add_routes(edit router: http.Router<Text>) {
   agent_routes.add_routes(edit router)
   trial_routes.add_routes(edit router)
   router.health("/healthz", () => true)
+  router.background(judge_trials)
+}
+
+fn judge_trials() {
+  // Agents can't report while the service is down. They get time to catch up, or an outage of ours
+  // would make every canary look silent.
+  _ = Timer.sleep(trial.grace)
+  jobs.when_due(database, state => state.trials.times(it => it.verdict_due), ending.judge)
 }
 
 fn main() {

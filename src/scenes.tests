@@ -1,6 +1,6 @@
 // Helpers for the tests that run the real server on a simulated network, disk and clock.
 import json
-import server/scenarios { Reply, TestClient, as_user, checkpoint }
+import server/scenarios { Reply, TestClient, as_user, becomes_true, checkpoint, wait }
 import ./history { Measurement, PerMinute }
 import ./machine { Label }
 import ./main
@@ -76,4 +76,13 @@ pub fn FakeMachine.instruction(self) -> Text {
 // Returns the machines that have this instruction, as they are once they've followed it.
 pub fn following(fleet: [FakeMachine], action: Str, build: Label) -> List<FakeMachine> {
   fleet.filter(it => it.instruction() == "{action} {build}").map(it => FakeMachine { ..it, build })
+}
+
+pub fn get_trial(id: Str) -> Reply { engineer().get("/trials/{id}") }
+
+// Call this once the observation is over. Returns the judged trial.
+pub fn await_verdict(id: Str) -> Reply {
+  wait(5m, jumps: 5)
+  expect becomes_true(10s, () => get_trial(id).text_at("status") == "judged")
+  get_trial(id)
 }

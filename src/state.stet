@@ -9,7 +9,7 @@ import ./trial { Pair, PairKey, Trial }
 pub type State {
   pub machines: store.Table<Text, Machine, store.InMemory, MachineIndexes> = store.Table(),
   pub history: History = History(),
-  pub trials: store.Table<Text, Trial> = store.Table(),
+  pub trials: store.Table<Text, Trial, store.InMemory, TrialIndexes> = store.Table(),
   pub pairs: store.Table<PairKey, Pair, store.InMemory, PairIndexes> = store.Table(),
 }
 
@@ -28,11 +28,20 @@ pub fn State.machine_with_key(self, key_hash: Str) -> Text? {
   name
 }
 
+pub data TrialIndexes { verdict_due: store.Due }
+
+TrialIndexes is store.Indexes<Text, Trial> {
+  fn add_keys(edit self, _id: Text, trial: Trial) {
+    if trial.status == :running { @verdict_due.add(trial.verdict_due()) }
+  }
+}
+
 pub data PairIndexes { machine: store.Index<Text> }
 
 // The key is unique, so the store refuses any change that puts a machine in two pairs.
 PairIndexes is store.Indexes<PairKey, Pair> {
   fn add_keys(edit self, _key: PairKey, pair: Pair) {
+    if not pair.is_open { return }
     @machine.add_unique(pair.canary)
     @machine.add_unique(pair.control)
   }

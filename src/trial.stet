@@ -3,7 +3,7 @@ import json { Json }
 import ./evidence { Evidence }
 import ./history { Measurement, kept_minutes }
 import ./machine { Label, Name }
-import ./verdict { max_group_pairs }
+import ./verdict { Outcome, Tally, Verdict, max_group_pairs }
 
 // With fewer than five pairs, the sign test could never show harm.
 pub type GroupSize = Int where 5 <= it <= max_group_pairs
@@ -21,9 +21,18 @@ pub data Plan is Json {
   observe_minutes: ObserveMinutes,
 }
 
-pub data Group { hardware: Label }
+pub data Judgement { tally: Tally, verdict: Verdict }
+pub data Group { hardware: Label, judgement: Judgement? = none }
 
-pub data Trial { plan: Plan, started_by: Text, started_at: Moment, groups: List<Group> }
+pub type Status = running | judged
+
+pub data Trial {
+  plan: Plan,
+  started_by: Text,
+  started_at: Moment,
+  groups: List<Group>,
+  status: Status = :running,
+}
 
 // The whole minutes from `from` up to, but not including, `until`.
 pub data Window is Json { from: Moment, until: Moment }
@@ -41,11 +50,22 @@ pub fn Plan.observation(self, started_at: Moment) -> Window {
   Window { from, until: from + 1m * @observe_minutes }
 }
 
+// How long agents have to send the last observed minute.
+pub const grace = 5m
+
+pub fn Trial.verdict_due(self) -> Moment { @plan.observation(@started_at).until + grace }
+
 // The trial's id, the hardware, and a number within the trial.
 pub type PairKey = (Text, Text, Int)
 
-pub data Pair { canary: Name, control: Name, workload: Label, evidence: Evidence }
-  where canary != control
+pub data Pair {
+  canary: Name,
+  control: Name,
+  workload: Label,
+  evidence: Evidence,
+  is_open: Bool = true,  // Its machines belong to it. Afterward it's only a record.
+  outcome: Outcome? = none,
+} where canary != control
 
 // These two take a measurement that's new, and the partner's for the same minute if that has come.
 // So a minute is compared once, when the second of its measurements arrives.

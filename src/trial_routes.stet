@@ -10,7 +10,10 @@ import ./machine { Label }
 import ./paging { Paging }
 import ./starting
 import ./state { State, database }
-import ./trial { BaselineMinutes, GroupSize, ObserveMinutes, Plan, Trial, UpgradeMinutes, Window }
+import ./trial {
+  BaselineMinutes, GroupSize, ObserveMinutes, Plan, Status, Trial, UpgradeMinutes, Window,
+}
+import ./verdict { Outcome, Tally, Verdict }
 
 pub fn add_routes(edit router: http.Router<Text>) {
   router.write("POST /trials", start)
@@ -51,29 +54,37 @@ fn start(engineer: Engineer, request: Request, new: NewTrial) -> Response {
   })
 }
 
-data GroupView { hardware: Text, pairs: Int }
+data GroupView { hardware: Text, pairs: Int, verdict: Verdict?, tally: Tally?, p_value: F64? }
+GroupView is Json { writes_null = true }
 
 data TrialView is Json {
   id: Text,
+  status: Status,
   plan: Plan,
   started_by: Text,
   started_at: Moment,
   baseline: Window,
   observation: Window,
+  verdict_due: Moment,
   groups: List<GroupView>,
 }
 
 fn view(state: State, id: Str, trial: Trial) -> TrialView {
   TrialView {
     id,
+    status: trial.status,
     plan: trial.plan,
     started_by: trial.started_by,
     started_at: trial.started_at,
     baseline: trial.plan.baseline(trial.started_at),
     observation: trial.plan.observation(trial.started_at),
+    verdict_due: trial.verdict_due(),
     groups: trial.groups.map(group => GroupView {
       hardware: group.hardware,
       pairs: state.pairs.count_under((id, group.hardware)),
+      verdict: group.judgement?.verdict,
+      tally: group.judgement?.tally,
+      p_value: group.judgement.map(it => it.tally.p_value().to_float()),
     }),
   }
 }
@@ -82,7 +93,16 @@ fn show(_: Engineer, request: Request, id: Str) -> TrialView {
   database.read(request, state => view(state, id, error.found(state.trials.get(id))))
 }
 
-data PairView { hardware: Text, workload: Text, canary: Text, control: Text, evidence: Evidence }
+data PairView {
+  hardware: Text,
+  workload: Text,
+  canary: Text,
+  control: Text,
+  outcome: Outcome?,
+  evidence: Evidence,
+}
+
+PairView is Json { writes_null = true }
 
 data PairPage { pairs: List<PairView>, next: Text? }
 PairPage is Json { writes_null = true }
@@ -96,6 +116,7 @@ fn list_pairs(_: Engineer, request: Request, id: Str, paging: Paging) -> PairPag
         workload: pair.workload,
         canary: pair.canary,
         control: pair.control,
+        outcome: pair.outcome,
         evidence: pair.evidence,
       })
     })

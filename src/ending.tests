@@ -1,0 +1,77 @@
+import server/scenarios { Reply, kill, move_clock, start, wait }
+import ./scenes {
+  add_machines, await_verdict, engineer, following, get_trial, post_trial, with_server,
+}
+
+with scenarios
+
+fn verdicts(trial: Reply) -> List<Text> {
+  List.filled_by(trial.int_at("groups.size"), at => {
+    "{trial.text_at("groups.{at}.hardware")} {trial.text_at("groups.{at}.verdict")}"
+  })
+}
+
+test "on a busy afternoon, only the hardware that the build harms is reverted" {
+  with_server(() => {
+    fleet = add_machines("arm", 10) + add_machines("gpu", 8) + add_machines("x86", 10)
+    id = post_trial().text_at("id")
+    move_clock(7m)
+    for control in following(fleet, "hold", "v1") { _ = control.report(5, 300, requests: 3000) }
+    for canary in following(fleet, "upgrade", "v2") {
+      _ = canary.report(5, if canary.hardware == "arm" { 330 } else { 300 }, requests: 3000)
+    }
+
+    expect get_trial(id).json_at("groups.0.verdict") == "null"
+    judged = await_verdict(id)
+    expect verdicts(judged) == ["arm revert", "gpu insufficient_evidence", "x86 continue"]
+    expect judged.json_at("groups.0.p_value") == "0.03125"
+    expect engineer().get("/trials/{id}/pairs").text_at("pairs.0.outcome") == "worse"
+  })
+}
+
+test "canaries that go silent are held against the build, and silent controls aren't" {
+  with_server(() => {
+    (arm, x86) = (add_machines("arm", 10), add_machines("x86", 10))
+    id = post_trial().text_at("id")
+    move_clock(6m)
+    for canary in following(arm, "upgrade", "v2") { _ = canary.report(4, errors: 0) }
+    move_clock(1m)
+    for alive in following(arm, "hold", "v1") + following(x86, "upgrade", "v2") {
+      _ = alive.report(5)
+    }
+
+    judged = await_verdict(id)
+    expect verdicts(judged) == ["arm revert", "x86 insufficient_evidence"]
+    expect judged.int_at("groups.0.tally.silent") == 5
+    expect judged.int_at("groups.1.tally.incomplete") == 5
+  })
+}
+
+test "controls are held until the verdict, which late reports can't change" {
+  with_server(() => {
+    fleet = add_machines("arm", 10)
+    id = post_trial().text_at("id")
+    (canaries, controls) = (following(fleet, "upgrade", "v2"), following(fleet, "hold", "v1"))
+    wait(11m + 50s, jumps: 12)
+    expect controls.all(it => it.instruction() == "hold v1")
+
+    judged = await_verdict(id)
+    expect controls.all(it => it.instruction() == "none")
+    for late in canaries + controls { _ = late.report(15) }
+    expect get_trial(id).body == judged.body and verdicts(judged) == ["arm revert"]
+  })
+}
+
+test "after an outage of the service, agents can catch up before the verdict" {
+  with_server(() => {
+    fleet = add_machines("arm", 10)
+    id = post_trial().text_at("id")
+    paired = following(fleet, "upgrade", "v2") + following(fleet, "hold", "v1")
+    kill()
+    move_clock(30m)
+    start([])
+    wait(4m, jumps: 4)
+    for fake in paired { _ = fake.report(34) }
+    expect verdicts(await_verdict(id)) == ["arm continue"]
+  })
+}
