@@ -1,5 +1,6 @@
 // Ends a trial, and frees its machines.
 import server/saved_state { Tx }
+import ./machine { Recall }
 import ./state { State }
 import ./trial { Judgement, Plan }
 import ./verdict { Outcome, Tally }
@@ -11,7 +12,9 @@ pub fn judge(edit state: State, edit tx: Tx, id: Str) {
   if trial.status != :running { return }
 
   for edit group in trial.groups {
-    group.judgement = judge_group(edit state, id, trial.plan, group.hardware)
+    judgement = judge_group(edit state, id, trial.plan, group.hardware)
+    if judgement.verdict != :proceed { recall(edit state, id, trial.plan, group.hardware, tx.now) }
+    group.judgement = judgement
   }
 
   trial.status = :judged
@@ -32,4 +35,19 @@ fn judge_group(edit state: State, id: Str, plan: Plan, hardware: Str) -> Judgeme
 
   tally = Tally.of(outcomes)
   Judgement { tally, verdict: verdict.decide(tally, plan.min_pairs) }
+}
+
+// Orders a group's canaries back to the old build.
+fn recall(edit state: State, id: Str, plan: Plan, hardware: Str, now: Moment) {
+  order = Recall {
+    trial: id,
+    old_build: plan.old_build,
+    new_build: plan.new_build,
+    settles_at: now + 1m * plan.upgrade_minutes,
+  }
+
+  for pair in state.pairs.all().under((id, hardware)).values() {
+    is_found = state.machines.update(pair.canary, canary => { canary.recall = order })
+    if not is_found { panic("a paired machine can't be retired") }
+  }
 }

@@ -1,6 +1,6 @@
 import server/scenarios { Reply, kill, move_clock, start, wait }
 import ./scenes {
-  add_machines, await_verdict, engineer, following, get_trial, post_trial, with_server,
+  FakeMachine, add_machines, await_verdict, engineer, following, get_trial, post_trial, with_server,
 }
 
 with scenarios
@@ -17,7 +17,8 @@ test "on a busy afternoon, only the hardware that the build harms is reverted" {
     id = post_trial().text_at("id")
     move_clock(7m)
     for control in following(fleet, "hold", "v1") { _ = control.report(5, 300, requests: 3000) }
-    for canary in following(fleet, "upgrade", "v2") {
+    canaries = following(fleet, "upgrade", "v2")
+    for canary in canaries {
       _ = canary.report(5, if canary.hardware == "arm" { 330 } else { 300 }, requests: 3000)
     }
 
@@ -26,6 +27,12 @@ test "on a busy afternoon, only the hardware that the build harms is reverted" {
     expect verdicts(judged) == ["arm revert", "gpu insufficient_evidence", "x86 continue"]
     expect judged.json_at("groups.0.p_value") == "0.03125"
     expect engineer().get("/trials/{id}/pairs").text_at("pairs.0.outcome") == "worse"
+
+    // The canaries of the groups that didn't pass go back, and nobody else is told anything.
+    reverted = following(fleet, "revert", "v1")
+    expect reverted.map(it => copy it.name)
+      == canaries.filter(it => it.hardware != "x86").map(it => copy it.name)
+    expect fleet.count(it => it.instruction() == "none") == fleet.size - 9
   })
 }
 
@@ -73,5 +80,20 @@ test "after an outage of the service, agents can catch up before the verdict" {
     wait(4m, jumps: 4)
     for fake in paired { _ = fake.report(34) }
     expect verdicts(await_verdict(id)) == ["arm continue"]
+  })
+}
+
+test "a silent canary is told to revert whenever it comes back, until it has" {
+  with_server(() => {
+    fleet = add_machines("arm", 2)
+    id = post_trial().text_at("id")
+    canary = copy following(fleet, "upgrade", "v2")[0]
+    move_clock(7m)
+    _ = await_verdict(id)
+
+    move_clock(24h * 30)
+    expect canary.report(0).text_at("instruction.action") == "revert"
+    expect engineer().get("/machines/{canary.name}").text_at("instruction.build") == "v1"
+    expect FakeMachine { ..canary, build: "v1" }.report(0).json_at("instruction") == "null"
   })
 }

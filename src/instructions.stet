@@ -4,7 +4,7 @@ import ./machine { Label }
 import ./state { State }
 import ./trial { PairKey }
 
-pub type Action = upgrade | hold
+pub type Action = upgrade | hold | revert
 
 // Whatever the action, the agent makes its machine run `build`. An instruction is repeated for as
 // long as it applies, so a lost reply does no harm.
@@ -25,11 +25,16 @@ pub fn instruction_for(state: State, machine: Str) -> Instruction? {
     }
   }
 
-  ((id, _, _), pair) = try state.pair_of(machine)
+  ((id, _, _), pair) = state.pair_of(machine) else return recall_of(state, machine)
   plan = state.trials.get(id)?.plan else panic("a pair's trial is never removed")
   if pair.canary == machine {
     Instruction { action: :upgrade, build: plan.new_build, trial: id }
   } else {
     Instruction { action: :hold, build: plan.old_build, trial: id }
   }
+}
+
+fn recall_of(state: State, machine: Str) -> Instruction? {
+  recall = try state.machines.get(machine)?.recall
+  Instruction { action: :revert, build: recall.old_build, trial: recall.trial }
 }

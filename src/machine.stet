@@ -14,15 +14,28 @@ pub type Label = Text where not it.is_blank() and it.size <= 200, "must be 1 to 
 // What a machine is and runs, as its agent reports it.
 pub data Profile is Json { hardware: Label, workload: Label, build: Label }
 
+// An order to give up a build that didn't pass. Until `settles_at`, a report of the old build isn't
+// taken as the end of it, since the upgrade may still be under way.
+pub data Recall { trial: Text, old_build: Label, new_build: Label, settles_at: Moment }
+
+fn Recall.is_over(self, build: Str, now: Moment) -> Bool {
+  claim if build == @new_build { not result }
+
+  // A third build was put there on purpose, as for a hotfix.
+  build != @new_build and (build != @old_build or now >= @settles_at)
+}
+
 pub data Machine {
   key_hash: Text,            // of the key that its agent signs in with
   profile: Profile? = none,  // none until its first report
   last_seen: Moment? = none,
   changed_at: Moment? = none,  // when it last reported a different profile
+  recall: Recall? = none,
 }
 
 pub fn Machine.check_in(edit self, take profile: Profile, now: Moment) {
   if @profile is some(earlier) and earlier != profile { @changed_at = now }
+  if @recall is some(recall) and recall.is_over(profile.build, now) { @recall = none }
   @profile = profile
   @last_seen = now
 }

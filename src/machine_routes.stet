@@ -6,9 +6,10 @@ import server/auth
 import server/http { Created, Reply, Request, Response }
 import server/verbs { Verbs }
 import ./access { Engineer }
+import ./instructions { Instruction, instruction_for }
 import ./machine { Machine, Name, Profile }
 import ./paging { Paging }
-import ./state { database }
+import ./state { State, database }
 
 // A trial pairs the whole fleet in one change, which other writers wait for.
 const max_machines = 10_000
@@ -33,15 +34,20 @@ fn add(engineer: Engineer, request: Request, new: Named) -> Response {
   })
 }
 
-data MachineView { name: Text, profile: Profile?, last_seen: Moment? }
+data MachineView { name: Text, profile: Profile?, last_seen: Moment?, instruction: Instruction? }
 MachineView is Json { writes_null = true }
 
-fn view(name: Str, machine: Machine) -> MachineView {
-  MachineView { name, profile: machine.profile, last_seen: machine.last_seen }
+fn view(state: State, name: Str, machine: Machine) -> MachineView {
+  MachineView {
+    name,
+    profile: machine.profile,
+    last_seen: machine.last_seen,
+    instruction: instruction_for(state, name),
+  }
 }
 
 fn show(_: Engineer, request: Request, name: Str) -> MachineView {
-  database.read(request, state => view(name, error.found(state.machines.get(name))))
+  database.read(request, state => view(state, name, error.found(state.machines.get(name))))
 }
 
 data MachinePage { machines: List<MachineView>, next: Text? }
@@ -50,7 +56,7 @@ MachinePage is Json { writes_null = true }
 fn list(_: Engineer, request: Request, paging: Paging) -> MachinePage {
   database.read(request, state => {
     page = state.machines.all()
-      .page(paging.from, paging.limit, (name, machine) => some(view(name, machine)))
+      .page(paging.from, paging.limit, (name, machine) => some(view(state, name, machine)))
     MachinePage { machines: page.items, next: page.next }
   })
 }

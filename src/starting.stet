@@ -56,7 +56,8 @@ pub fn groups(state: State, plan: Plan, named: [Label]) -> List<Group> {
 fn candidate(state: State, trial: Trial, name: Str) -> Candidate? {
   machine = try state.machines.get(name)
   profile = try machine.profile
-  if profile.build != trial.plan.old_build or state.pair_of(name) is not none { return none }
+  if profile.build != trial.plan.old_build { return none }
+  if state.pair_of(name) is not none or machine.recall is not none { return none }
   if (try machine.last_seen) + max_silence < trial.started_at { return none }
 
   minutes = baseline_of(state, trial, name)
