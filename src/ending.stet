@@ -1,4 +1,5 @@
 // Ends a trial, and frees its machines.
+import error
 import server/saved_state { Tx }
 import ./machine { Recall }
 import ./state { State }
@@ -35,6 +36,24 @@ fn judge_group(edit state: State, id: Str, plan: Plan, hardware: Str) -> Judgeme
 
   tally = Tally.of(outcomes)
   Judgement { tally, verdict: verdict.decide(tally, plan.min_pairs) }
+}
+
+// Ends the trial with no verdicts, and recalls all of its canaries. It's safe to repeat.
+pub fn cancel(edit state: State, id: Str, now: Moment) {
+  var trial = error.found(state.trials.get(id))
+  match trial.status {
+    :running => {}
+    :canceled => return
+    :judged => fail error.conflict("it already has its verdicts", code: "already_judged")
+  }
+
+  for group in trial.groups { recall(edit state, id, trial.plan, group.hardware, now) }
+  for key in state.pairs.all().under(id).keys() {
+    _ = state.pairs.update(key, pair => { pair.is_open = false })
+  }
+
+  trial.status = :canceled
+  state.trials.put(id, trial)
 }
 
 // Orders a group's canaries back to the old build.

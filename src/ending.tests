@@ -97,3 +97,35 @@ test "a silent canary is told to revert whenever it comes back, until it has" {
     expect FakeMachine { ..canary, build: "v1" }.report(0).json_at("instruction") == "null"
   })
 }
+
+fn post_cancel(id: Str) -> Reply { engineer().post("/trials/{id}/cancel", "") }
+
+test "a canceled trial recalls its canaries, and is never judged" {
+  with_server(() => {
+    fleet = add_machines("arm", 2)
+    id = post_trial().text_at("id")
+    for _ in 0..2 { expect post_cancel(id).text_at("status") == "canceled" }
+    expect fleet.map(it => it.instruction()).sorted() == ["none", "revert v1"]
+
+    // The canary may be in the middle of its upgrade, so it can't be paired again yet.
+    expect post_trial().text_at("error") == "no_pairs"
+
+    wait(15m, jumps: 15)
+    expect get_trial(id).json_at("groups.0.verdict") == "null"
+    for fake in fleet { _ = fake.report(5) }
+    next_id = post_trial().text_at("id")
+    listed = engineer().get("/trials")
+    expect [listed.text_at("trials.0.id"), listed.text_at("trials.1.id")] == [next_id, id]
+  })
+}
+
+test "a judged trial can't be canceled, and nor can one that doesn't exist" {
+  with_server(() => {
+    _ = add_machines("arm", 2)
+    id = post_trial().text_at("id")
+    move_clock(7m)
+    _ = await_verdict(id)
+    expect post_cancel(id).text_at("error") == "already_judged"
+    expect post_cancel("nothing").status() == 404
+  })
+}

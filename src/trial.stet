@@ -24,7 +24,7 @@ pub data Plan is Json {
 pub data Judgement { tally: Tally, verdict: Verdict }
 pub data Group { hardware: Label, judgement: Judgement? = none }
 
-pub type Status = running | judged
+pub type Status = running | judged | canceled
 
 pub data Trial {
   plan: Plan,

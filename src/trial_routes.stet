@@ -5,6 +5,7 @@ import random
 import server/http { Created, Reply, Request, Response }
 import server/verbs { Verbs }
 import ./access { Engineer }
+import ./ending
 import ./evidence { Evidence }
 import ./machine { Label }
 import ./paging { Paging }
@@ -17,7 +18,9 @@ import ./verdict { Outcome, Tally, Verdict }
 
 pub fn add_routes(edit router: http.Router<Text>) {
   router.write("POST /trials", start)
+  router.read("GET /trials", list)
   router.read("GET /trials/:id", show)
+  router.write("POST /trials/:id/cancel", cancel)
   router.read("GET /trials/:id/pairs", list_pairs)
 }
 
@@ -91,6 +94,27 @@ fn view(state: State, id: Str, trial: Trial) -> TrialView {
 
 fn show(_: Engineer, request: Request, id: Str) -> TrialView {
   database.read(request, state => view(state, id, error.found(state.trials.get(id))))
+}
+
+data TrialPage { trials: List<TrialView>, next: Text? }
+TrialPage is Json { writes_null = true }
+
+// The newest come first.
+fn list(_: Engineer, request: Request, paging: Paging) -> TrialPage {
+  database.read(request, state => {
+    page = state.trials.all()
+      .reversed()
+      .page(paging.from, paging.limit, (id, trial) => { some(view(state, id, trial)) })
+
+    TrialPage { trials: page.items, next: page.next }
+  })
+}
+
+fn cancel(engineer: Engineer, request: Request, id: Str) -> Response {
+  database.write(request, engineer, (state, tx) => {
+    ending.cancel(edit state, id, tx.now)
+    http.json_of(200, view(state, id, error.found(state.trials.get(id))))
+  })
 }
 
 data PairView {
