@@ -58,8 +58,50 @@ pub State is saved_state.Stored {
     if @machine_with_key(key_hash) is none { fail error.new(401, code: "key_revoked") }
   }
 
-  fn rules(_before: State, after: State, edit _tx: Tx) {
+  fn rules(before: State, after: State, edit tx: Tx) {
     // A new table won't compile until it's listed here.
-    State { machines: _, history: _, trials: _, pairs: _ } = after
+    State { machines, history: _, trials, pairs } = after
+
+    is_final = trials.all_changes(before.trials, (_, old_trial, new_trial) => {
+      was = old_trial else return true
+      was.status == :running and new_trial?.plan == was.plan
+    })
+
+    kept_final =
+      tx.keeps_rule("a trial keeps its plan, and never changes once it has ended", is_final)
+    proved require kept_final
+
+    has_enough_pairs = trials.all_changes(before.trials, (_, old_trial, new_trial) => {
+      trial = new_trial else return true
+      old_trial?.groups == trial.groups
+        or trial.groups.all(group => not group.passed_with_fewer_than(trial.plan.min_pairs))
+    })
+
+    kept_enough_pairs =
+      tx.keeps_rule("a group with too few complete pairs never passes", has_enough_pairs)
+    proved require kept_enough_pairs
+
+    // Along with the claim on `instruction_for`, this holds each control on the old build.
+    stay_together = pairs.all_changes(before.pairs, ((id, _, _), old_pair, new_pair) => {
+      was = old_pair else return true
+      pair = new_pair else return false
+      was.is_open
+        and pair.canary == was.canary
+        and pair.control == was.control
+        and (pair.is_open or trials.get(id)?.status != :running)
+    })
+
+    kept_together = tx.keeps_rule(
+      "a pair keeps its machines until its trial ends, and then never changes",
+      stay_together,
+    )
+    proved require kept_together
+
+    none_retired = machines.all_changes(before.machines, (name, _, machine) => {
+      machine is not none or after.pair_of(name) is none
+    })
+
+    kept_machines = tx.keeps_rule("a paired machine is never retired", none_retired)
+    proved require kept_machines
   }
 }

@@ -24,6 +24,11 @@ pub data Plan is Json {
 pub data Judgement { tally: Tally, verdict: Verdict }
 pub data Group { hardware: Label, judgement: Judgement? = none }
 
+pub fn Group.passed_with_fewer_than(self, pairs: Int) -> Bool {
+  @judgement is some(Judgement { tally, verdict: :proceed })
+    and tally.better + tally.tied + tally.worse < pairs
+}
+
 pub type Status = running | judged | canceled
 
 pub data Trial {
