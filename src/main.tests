@@ -1,0 +1,100 @@
+// Tests of the whole service, under faults and generated requests.
+import json
+import server/access_test { Customer }
+import server/request_search
+import server/scenarios { Reply, kill, move_clock, start, wait }
+import ./scenes {
+  add_machines, await_verdict, engineer, following, get_trial, post_trial, short_trial, with_server,
+}
+
+with scenarios
+
+test "whatever fails, a retry doesn't start a second trial" {
+  with_server(() => {
+    fleet = add_machines("arm", 2)
+    client = engineer().with_header("idempotency-key", "key")
+    _ = simulate(() => client.post("/trials", short_trial))
+    expect client.post("/trials", short_trial).status() == 201
+    expect engineer().get("/trials").int_at("trials.size") == 1
+    expect fleet.map(it => it.instruction()).sorted() == ["hold v1", "upgrade v2"]
+  })
+}
+
+test "whatever fails as a trial is judged, it gets its verdict and recalls its canary" {
+  with_server(() => {
+    fleet = add_machines("arm", 2)
+    id = post_trial().text_at("id")
+    wait(5m, jumps: 1)
+    simulate(() => {
+      move_clock(7m)
+      wait(3s)
+    })
+
+    expect await_verdict(id).int_at("groups.0.tally.silent") == 1
+    expect fleet.map(it => it.instruction()).sorted() == ["none", "revert v1"]
+  })
+}
+
+type Step = start_trial | cancel_oldest | pass_time | crash
+type Steps = List<Step> where it.size <= 8
+
+fn running_trials() -> List<Text> {
+  listed = json.parse(engineer().get("/trials").body)
+  running = listed.at("trials").items().filter(it => it.at("status").as_text() == "running")
+  running.map(it => copy it.at("id").text())
+}
+
+test "as trials overlap, no machine is in two pairs, and every control is held" (steps: Steps) {
+  with_server(() => {
+    fleet = add_machines("arm", 14)  // One trial takes 12 of them.
+    for step in steps {
+      match step {
+        :start_trial => _ = post_trial()
+        :cancel_oldest => if running_trials().last() is some(id) {
+          expect engineer().post("/trials/{id}/cancel", "").status() == 200
+        }
+        :pass_time => {
+          wait(7m, jumps: 2)
+          for fake in fleet { _ = fake.report(5) }
+        }
+        :crash => {
+          kill()
+          start([])
+        }
+      }
+
+      var (paired, controls) = (List<Text>(), List<Text>())
+      for id in running_trials() {
+        pairs = json.parse(engineer().get("/trials/{id}/pairs").body)
+        for pair in pairs.at("pairs").items() {
+          paired.push(pair.at("canary").text())
+          controls.push(pair.at("control").text())
+        }
+      }
+
+      expect Set.of(paired + controls).size == 2 * paired.size
+      expect Set.of(following(fleet, "hold", "v1").map(it => copy it.name)) == Set.of(controls)
+    }
+  })
+}
+
+// There's one fleet, so a "customer" here is the agents of one kind of hardware.
+fn set_up(name: Str) -> Customer {
+  fleet = add_machines(name, 4)
+  _ = engineer().post("/trials/{post_trial().text_at("id")}/cancel", "")
+  _ = post_trial()
+  Customer {
+    people: fleet.map(it => copy it.agent),
+    staff: [engineer()],
+    staff_only: ["/machines/*", "/trials/*"],
+  }
+}
+
+test "agents can't use engineers' routes, or see each other's data" {
+  set_time_limit(5m)
+  access_test.run(with_server, set_up)
+}
+
+test "no sequence of requests breaks a rule" (seed: request_search.Seed) {
+  request_search.run(with_server, seed, set_up)
+}
