@@ -26,7 +26,7 @@ pub fn instruction_for(state: State, machine: Str) -> Instruction? {
   }
 
   ((id, _, _), pair) = state.pair_of(machine) else return recall_of(state, machine)
-  plan = state.trials.get(id)?.plan else panic("a pair's trial is never removed")
+  plan = state.trials.read(id, it => copy it.plan) else panic("a pair's trial is never removed")
   if pair.canary == machine {
     Instruction { action: :upgrade, build: plan.new_build, trial: id }
   } else {

@@ -35,21 +35,32 @@ pub fn record(
 fn add_evidence(edit state: State, name: Str, profile: Profile, added: [Measurement]) {
   (key, found) = state.pair_of(name) else return
   (id, hardware, _) = key
-  trial = state.trials.get(id) else panic("a pair's trial is never removed")
+  (plan, started_at) = state.trials.read(id, it => (copy it.plan, it.started_at))
+    else panic("a pair's trial is never removed")
 
   var pair = copy found
   is_canary = pair.canary == name
   if profile.hardware != hardware
       or profile.workload != pair.workload
-      or (not is_canary and profile.build != trial.plan.old_build) {
+      or (not is_canary and profile.build != plan.old_build) {
     pair.evidence.is_spoiled = true
   }
 
   for measurement in added {
     if is_canary {
-      pair.add_from_canary(trial, measurement, state.history.get(pair.control, measurement.minute))
+      pair.add_from_canary(
+        plan,
+        started_at,
+        measurement,
+        state.history.get(pair.control, measurement.minute),
+      )
     } else {
-      pair.add_from_control(trial, measurement, state.history.get(pair.canary, measurement.minute))
+      pair.add_from_control(
+        plan,
+        started_at,
+        measurement,
+        state.history.get(pair.canary, measurement.minute),
+      )
     }
   }
 

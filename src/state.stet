@@ -9,6 +9,8 @@ import ./trial { Pair, PairKey, Trial }
 pub type State {
   pub machines: store.Table<Text, Machine, store.InMemory, MachineIndexes> = store.Table(),
   pub history: History = History(),
+
+  // A trial may have thousands of groups, so code that runs for each pair uses `read`, not `get`.
   pub trials: store.Table<Text, Trial, store.InMemory, TrialIndexes> = store.Table(),
   pub pairs: store.Table<PairKey, Pair, store.InMemory, PairIndexes> = store.Table(),
 }
@@ -88,7 +90,7 @@ pub State is saved_state.Stored {
       was.is_open
         and pair.canary == was.canary
         and pair.control == was.control
-        and (pair.is_open or trials.get(id)?.status != :running)
+        and (pair.is_open or trials.read(id, it => it.status) != :running)
     })
 
     kept_together = tx.keeps_rule(

@@ -74,33 +74,43 @@ pub data Pair {
 
 // These two take a measurement that's new, and the partner's for the same minute if that has come.
 // So a minute is compared once, when the second of its measurements arrives.
-pub fn Pair.add_from_canary(edit self, trial: Trial, canary: Measurement, control: Measurement?) {
+pub fn Pair.add_from_canary(
+  edit self,
+  plan: Plan,
+  started_at: Moment,
+  canary: Measurement,
+  control: Measurement?,
+) {
   // A canary that never took the build, or has dropped it, is as good as silent.
-  claim if canary.build != trial.plan.new_build { identical(self, old self) }
+  claim if canary.build != plan.new_build { identical(self, old self) }
 
-  window = trial.plan.observation(trial.started_at)
-  if canary.build != trial.plan.new_build or not window.has(canary.minute) { return }
+  window = plan.observation(started_at)
+  if canary.build != plan.new_build or not window.has(canary.minute) { return }
   @evidence.canary_minutes += 1
   if canary.minute + 1m == window.until { @evidence.has_canary_finished = true }
-  if control is some(partner) and partner.build == trial.plan.old_build {
+  if control is some(partner) and partner.build == plan.old_build {
     @evidence.observed.add(canary, partner)
   }
 }
 
-pub fn Pair.add_from_control(edit self, trial: Trial, control: Measurement, canary: Measurement?) {
+pub fn Pair.add_from_control(
+  edit self,
+  plan: Plan,
+  started_at: Moment,
+  control: Measurement,
+  canary: Measurement?,
+) {
   // A control can't vouch for its canary.
   claim @evidence.canary_minutes == old @evidence.canary_minutes
     and @evidence.has_canary_finished == old @evidence.has_canary_finished
 
-  window = trial.plan.observation(trial.started_at)
-  if control.build != trial.plan.old_build {
-    if trial.started_at <= control.minute < window.until { @evidence.is_spoiled = true }
+  window = plan.observation(started_at)
+  if control.build != plan.old_build {
+    if started_at <= control.minute < window.until { @evidence.is_spoiled = true }
     return
   }
 
-  if window.has(control.minute)
-      and canary is some(partner)
-      and partner.build == trial.plan.new_build {
+  if window.has(control.minute) and canary is some(partner) and partner.build == plan.new_build {
     @evidence.observed.add(partner, control)
   }
 }

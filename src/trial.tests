@@ -18,7 +18,6 @@ test "canaries get all of their time to upgrade, and none of it is in the baseli
 }
 
 test "a control's minute on another build spoils its pair, if it's during the trial" {
-  trial = Trial { plan, started_by: "eve", started_at: at(10), groups: [] }
   var pair = Pair {
     canary: "a",
     control: "b",
@@ -28,6 +27,6 @@ test "a control's minute on another build spoils its pair, if it's during the tr
 
   minute = each(8..20)
   measurement = Measurement { minute: at(minute), build: "v2", requests: 1, errors: 0 }
-  pair.add_from_control(trial, measurement, measurement)
+  pair.add_from_control(plan, at(10), measurement, measurement)
   expect pair.evidence.is_spoiled == (10 <= minute < 17) and pair.evidence.observed.minutes == 0
 }

@@ -17,10 +17,14 @@ import ./trial {
 import ./verdict { Outcome, Tally, Verdict }
 
 pub fn add_routes(edit router: http.Router<Text>) {
-  router.write("POST /trials", start)
+  // Each of these may go through the whole fleet in one change.
+  router.with(http.Options { cpu: 10s }, group => {
+    group.write("POST /trials", start)
+    group.write("POST /trials/:id/cancel", cancel)
+  })
+
   router.read("GET /trials", list)
   router.read("GET /trials/:id", show)
-  router.write("POST /trials/:id/cancel", cancel)
   router.read("GET /trials/:id/pairs", list_pairs)
 }
 

@@ -1,0 +1,72 @@
+"""Starts the built program, and plays its engineer and its agents. The scripts import this."""
+import contextlib
+import http.client
+import json
+import os
+import subprocess
+import threading
+import time
+from concurrent.futures import ThreadPoolExecutor
+
+ENGINEER = "a-token-for-the-scripts-only"
+connections = threading.local()
+
+
+def call(token, method, path, body=None, status=200):
+    if not hasattr(connections, "open"):
+        connections.open = http.client.HTTPConnection("127.0.0.1", int(os.environ["PORT"]))
+    headers = {"authorization": f"Bearer {token}", "content-type": "application/json"}
+    connections.open.request(method, path, body and json.dumps(body).encode(), headers)
+    reply = connections.open.getresponse()
+    text = reply.read()
+    assert reply.status == status, (method, path, reply.status, text[:300])
+    return json.loads(text)
+
+
+def in_parallel(function, items):
+    with ThreadPoolExecutor(16) as pool:
+        return list(pool.map(function, items))
+
+
+@contextlib.contextmanager
+def server():
+    """Runs the program on the current folder's data, and kills it with no warning at the end."""
+    settings = dict(os.environ, ENGINEER_TOKENS=f"eve:{ENGINEER}")
+    with open("server.log", "a") as log:
+        process = subprocess.Popen([os.environ["PROGRAM"]], env=settings, stderr=log, stdout=log)
+    try:
+        deadline = time.monotonic() + 120
+        while True:
+            connections.__dict__.clear()
+            try:
+                call(ENGINEER, "GET", "/trials?limit=1")
+                break
+            except ConnectionError:
+                assert process.poll() is None and time.monotonic() < deadline, "it didn't start"
+                time.sleep(0.1)
+        yield
+    finally:
+        process.kill()
+        process.wait()
+
+
+class Agent:
+    def __init__(self, name, hardware):
+        self.hardware, self.build = hardware, "v1"
+        self.key = call(ENGINEER, "POST", "/machines", {"name": name}, 201)["key"]
+
+    def report(self, minutes, errors=10):
+        """Reports the last whole minutes, and returns the machine's instruction."""
+        now = int(time.time()) // 60 * 60
+        measurements = [
+            {
+                "minute": time.strftime("%Y-%m-%dT%H:%M:00Z", time.gmtime(now - 60 * ago)),
+                "build": self.build,
+                "requests": 1_000_000_000,
+                "errors": errors,
+            }
+            for ago in range(minutes, 0, -1)
+        ]
+        profile = {"hardware": self.hardware, "workload": "web", "build": self.build}
+        answer = call(self.key, "POST", "/agent/report", {**profile, "measurements": measurements})
+        return answer["instruction"]
