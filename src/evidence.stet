@@ -49,6 +49,17 @@ pub fn Evidence.outcome(self, observe_minutes: Size) -> Outcome {
     not @is_spoiled and 100 * @observed.minutes >= 80 * observe_minutes
   }
 
+  // If both were seen and were serving, it's their changes that decide.
+  claim if result != :silent
+      and not @is_spoiled
+      and 100 * @observed.minutes >= 80 * observe_minutes
+      and @baseline.canary.requests > 0
+      and @baseline.control.requests > 0
+      and @observed.canary.requests > 0
+      and @observed.control.requests > 0 {
+    result == compare_changes(@baseline, @observed)
+  }
+
   // A canary can't look good by serving nothing.
   claim if @observed.canary.requests == 0 { result is not :better | :tied }
 

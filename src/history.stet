@@ -44,6 +44,11 @@ pub fn History.add(edit self, machine: Str, measurement: Measurement, now: Momen
   // A machine can't report ahead, which would hide its going silent.
   claim if result is :added { measurement.minute + 1m <= now }
 
+  // Nor can it rewrite the past.
+  claim (result is :added)
+    == ((old @rows).row((machine, measurement.minute)) is none and result is not :rejected(_))
+  claim if result is not :added { identical(self, old self) }
+
   minute = measurement.minute
   if minute.round_down(1m) != minute { return :rejected(:not_a_whole_minute) }
   if now < minute + 1m { return :rejected(:not_over_yet) }

@@ -20,6 +20,7 @@ pub data Recall { trial: Text, old_build: Label, new_build: Label, settles_at: M
 
 fn Recall.is_over(self, build: Str, now: Moment) -> Bool {
   claim if build == @new_build { not result }
+  claim if build != @new_build and now >= @settles_at { result }
 
   // A third build was put there on purpose, as for a hotfix.
   build != @new_build and (build != @old_build or now >= @settles_at)

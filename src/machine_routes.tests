@@ -1,5 +1,6 @@
-import server/scenarios { anonymous, count_writes_containing, kill, start }
-import ./scenes { bearer, engineer, enroll, post_machine, with_server }
+import tasks
+import server/scenarios { anonymous, count_writes_containing, kill, start, wait }
+import ./scenes { add_machines, bearer, engineer, enroll, post_machine, post_trial, with_server }
 
 with scenarios
 
@@ -64,5 +65,31 @@ test "a retired machine's key doesn't work, even if its name is used again" {
     expect engineer().delete("/machines/web-1").status() == 404
     _ = enroll("web-1")
     expect agent.post("/agent/report", profile).status() == 401
+  })
+}
+
+test "a report that's under way when its key is replaced saves nothing" {
+  with_server(() => {
+    // `check_caller` refuses the quicker one. The library turns the slower one away before that.
+    (sending_time, status) = each((500ms, 401), (10s, 503))
+    agent = enroll("web-1").with_slow_body(sending_time)
+    (late, _) = tasks.all(
+      () => agent.post("/agent/report", profile),
+      () => {
+        wait(200ms)
+        engineer().post("/machines/web-1/key", "")
+      },
+    )
+
+    expect late.status() == status
+    expect engineer().get("/machines/web-1").json_at("profile") == "null"
+  })
+}
+
+test "a machine doesn't inherit the baseline of a retired one with its name" {
+  with_server(() => {
+    for fake in add_machines("arm", 2) { _ = engineer().delete("/machines/{fake.name}") }
+    _ = add_machines("arm", 2, minutes: 0)
+    expect post_trial().text_at("error") == "no_pairs"
   })
 }

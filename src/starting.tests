@@ -1,6 +1,8 @@
 import tasks
 import server/scenarios { move_clock }
-import ./scenes { FakeMachine, add_machines, engineer, post_trial, short_trial, with_server }
+import ./scenes {
+  FakeMachine, add_machines, engineer, enroll, post_trial, short_trial, with_server,
+}
 
 with scenarios
 
@@ -73,5 +75,23 @@ test "a paired machine can't be retired" {
     _ = add_machines("arm", 2)
     _ = post_trial()
     expect engineer().delete("/machines/arm-0").text_at("error") == "in_trial"
+  })
+}
+
+test "minutes on another build aren't a baseline, even in a machine's first report" {
+  with_server(() => {
+    measurements = List.filled_by(5, at => {
+      `{"minute":"2027-03-01T08:5` + "{5 + at}" + `:00Z","build":"v0","requests":9,"errors":0}`
+    })
+
+    build = each("v0", "v1")
+    body = `{"hardware":"arm","workload":"web","build":"v1","measurements":[`
+      + measurements.join(",").replace("v0", build)
+      + "]}"
+    for name in ["a", "b"] {
+      expect enroll(name).post("/agent/report", body).status() == 200
+    }
+
+    expect post_trial().status() == if build == "v1" { 201 } else { 409 }
   })
 }

@@ -84,6 +84,14 @@ pub fn Pair.add_from_canary(
   // A canary that never took the build, or has dropped it, is as good as silent.
   claim if canary.build != plan.new_build { identical(self, old self) }
 
+  // It's credited with each observed minute on the new build, whatever its partner does.
+  claim @evidence.canary_minutes - old @evidence.canary_minutes
+    == if canary.build == plan.new_build and plan.observation(started_at).has(canary.minute) {
+      1
+    } else {
+      0
+    }
+
   window = plan.observation(started_at)
   if canary.build != plan.new_build or not window.has(canary.minute) { return }
   @evidence.canary_minutes += 1
@@ -103,6 +111,9 @@ pub fn Pair.add_from_control(
   // A control can't vouch for its canary.
   claim @evidence.canary_minutes == old @evidence.canary_minutes
     and @evidence.has_canary_finished == old @evidence.has_canary_finished
+
+  // Its minutes on any other build are never compared.
+  claim if control.build != plan.old_build { @evidence.observed == old @evidence.observed }
 
   window = plan.observation(started_at)
   if control.build != plan.old_build {
