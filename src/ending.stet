@@ -50,7 +50,7 @@ fn end(edit state: State, id: Str, trial: Trial, now: Moment) {
   }
 
   for key in state.pairs.all().under(id).keys() {
-    prove key.0 == id
+    prove key.0 == id  // So the store's rules know that this pair's trial has ended.
     var pair = state.pairs.get(key) else panic("its key was just listed")
     if not pair.is_open { panic("a running trial's pairs are open") }
     pair.is_open = false

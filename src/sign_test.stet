@@ -34,6 +34,7 @@ pub fn p_value(worse: Size, better: Size) -> PValue {
   var runs = Integer.from_int(0), exactly = Integer.from_int(1)
   proof one_run_has_no_heads(tosses)
   for heads in 0..better + 1 {
+    // `runs` adds up the binomial coefficients so far, and `exactly` is the next one.
     invariant runs.value() == runs_with_at_most(heads - 1, tosses)
     invariant exactly.value() == runs_with_exactly(heads, tosses)
 
@@ -84,7 +85,6 @@ pub proof fn five_in_a_row_is_unlikely(worse: Int) {
   require worse >= 5
   claim p_is_at_most(5, worse, 0)
 
-  one_run_has_no_heads(worse)
   if worse > 5 { five_in_a_row_is_unlikely(worse - 1) }
 }
 
