@@ -19,3 +19,26 @@
    over the same minutes.
 6. A build is reverted only on the hardware whose own pairs show harm.
 7. A verdict never changes once it's given.
+
+## Other rules
+- A machine can be paired if it reported in the last two minutes, isn't being sent back from another
+  build, and has measurements with some requests for 80% of the baseline. Those have to be on the
+  old build, and since it last changed its hardware, workload or build.
+- If more pairs are possible than were asked for, they're drawn at random from all workloads.
+- A trial with no pairs at all is refused with 409 `no_pairs`. Otherwise, hardware with few pairs or
+  none still gets a group, and its few canaries are still upgraded.
+- Only error rates are compared, and any difference counts, however small. The exception is a canary
+  that served no requests while its partner did, which is `worse`.
+- A canary that never takes the new build, or drops it before the end, counts as silent.
+- A pair stops being comparable for good if its control reports another build, or either machine
+  reports other hardware or another workload. A silent canary still counts in such a pair.
+- Silent pairs can get a group reverted even if none of its pairs is complete.
+- A trial is judged only once, at its end, so to stop one sooner an engineer has to cancel it. The 5%
+  applies to each group alone, and isn't corrected for the number of groups.
+- No trial is judged in the first five minutes after the service starts, so that agents can catch up
+  after an outage. Minutes that are over an hour old by then are lost, and count as silence.
+- An order to revert stands until the machine reports the old build, at least `upgrade_minutes`
+  after the trial ended, or reports some third build.
+- All engineers share one fleet, and any of them may cancel any trial. Trials are kept forever.
+- The fleet has at most 10,000 machines, a label at most 200 bytes, a request at most 64 KiB, and a
+  minute at most a billion requests.

@@ -1,4 +1,107 @@
 # Matched Canary Judge
 
 An HTTP service that tries a new build on some machines, compares them with similar untouched
-machines, and gives each kind of hardware a verdict. SPEC.md describes it.
+machines, and gives each kind of hardware a verdict: `continue`, `revert` or
+`insufficient_evidence`.
+
+## Running it
+
+    stet build
+    export TOKEN=$(openssl rand -hex 16)
+    ENGINEER_TOKENS=eve:$TOKEN tmp/main &
+
+`ENGINEER_TOKENS` lists name:token pairs, with commas between them. It listens on `HOST` and `PORT`
+(127.0.0.1:8080), and keeps its data in the folder `DATA` (data/). To deploy it, list its names in
+`HOSTS`, and put TLS in front of it.
+
+This enrolls two machines, reports their last half hour as their agents would, starts a trial, and
+asks what the second machine should do. It needs `jq` and GNU `date`.
+
+    api() { curl -s -H "authorization: Bearer $1" "127.0.0.1:8080$2" "${@:3}"; }
+    minutes=$(for ago in $(seq 30); do date -u -d "-$ago min" +%FT%R:00Z; done |
+      jq -R '{minute: ., build: "v1", requests: 1000, errors: 3}' | jq -s .)
+    for name in web-1 web-2; do
+      key=$(api $TOKEN /machines --json '{"name": "'$name'"}' | jq -r .key)
+      api $key /agent/report --json \
+        '{"hardware": "arm", "workload": "web", "build": "v1", "measurements": '"$minutes"'}'
+    done
+    api $TOKEN /trials --json '{"old_build": "v1", "new_build": "v2"}'
+    api $key /agent/instruction
+
+## How a trial works
+
+1. **Pairing.** Free machines on the old build are paired if they have the same hardware and
+   workload, and the busier had at most 25% more requests in the baseline, which is the time just
+   before the trial. A coin picks the *canary*, which is upgraded. Its partner is the *control*.
+2. **Observing.** The canaries get some minutes to upgrade, and then both machines are observed.
+   Only the minutes that both reported are compared.
+3. **Judging.** Five minutes after the observation, each pair gets an outcome, and each hardware
+   group gets a verdict from a one-sided sign test of its `worse` and `silent` pairs against its
+   `better` ones. Canaries are then told to revert, unless their group's verdict is `continue`.
+
+| Outcome | When (the first that fits) |
+|-|-|
+| `silent` | The canary didn't report the last minute from the new build, or missed over two others |
+| `incomplete` | The two share under 80% of the minutes, had no traffic to compare, or stopped being comparable |
+| `worse`, `tied`, `better` | The canary's error rate rose by more than, as much as or less than the control's. These pairs are *complete* |
+
+| Verdict | When (the first that fits) |
+|-|-|
+| `revert` | The p-value is at most 5% |
+| `insufficient_evidence` | Fewer than `min_pairs` pairs are complete, or the p-value is at most 20% |
+| `continue` | Otherwise |
+
+## Routes
+
+Send a token or a key as `authorization: Bearer …`. An error is `{"error": code, "message": text}`.
+A list takes `?limit=` (up to 500), and `?from=` with the `next` of the page before.
+
+| An engineer calls | To |
+|-|-|
+| `POST /machines` | Enroll `{"name"}`. The reply has the machine's `key`, which is shown only once |
+| `GET /machines`, `GET /machines/:name` | See what machines last reported, and their instructions |
+| `POST /machines/:name/key` | Replace a key |
+| `DELETE /machines/:name` | Retire a machine that isn't in a running trial |
+| `POST /trials` | Start a trial. Send an `idempotency-key` header to make a retry safe |
+| `GET /trials`, `GET /trials/:id` | See each group's verdict, tally and p-value, which are null until it's judged |
+| `GET /trials/:id/pairs` | See each pair's machines, evidence and outcome |
+| `POST /trials/:id/cancel` | End a trial with no verdicts, and revert its canaries |
+
+| A trial's setting | Default | Range |
+|-|-|-|
+| `old_build`, `new_build` | required | |
+| `hardware` | all that runs the old build | a list of names |
+| `pairs_per_hardware`, the most to make | 20 | 5 to 1,000 |
+| `min_pairs` | 10 | 5 to `pairs_per_hardware` |
+| `baseline_minutes` | 30 | 5 to 60 |
+| `upgrade_minutes` | 10 | 1 to 1,440 |
+| `observe_minutes` | 30 | 5 to 1,440 |
+
+An agent calls `POST /agent/report` every minute, with its `hardware`, `workload`, current `build`
+and `measurements`, as in the example. A measurement covers one whole minute that has ended, and
+`errors` counts the requests that failed. The agent should send it again until it gets a reply,
+for up to an hour. The reply has:
+
+- `instruction`: null, or `{"action", "build", "trial"}`. The action is `upgrade`, `hold` or
+  `revert`, and the machine should run `build`. `GET /agent/instruction` returns it too.
+- `rejected`: each `minute` that wasn't taken, with a `reason`. Send it again if that's
+  `not_over_yet`. The others are `too_old`, `not_a_whole_minute` and `differs_from_earlier`.
+
+`GET /healthz` needs no token.
+
+## What's proved, and what isn't
+
+The numbers are those of the rules in NOTES.md. The proofs take the store's word for what it saves.
+
+| Rule | Proved | Only tested, or checked at run time |
+|-|-|-|
+| 1. One pair for each machine | The pairing uses no candidate twice | Across trials, the store checks it on every change |
+| 2. The partner stays | A control's instruction is to hold the old build. No change splits or closes a pair, or retires its machines, before its trial ends | Sending that instruction, and spoiling the pair if the agent disobeys |
+| 3. Silence counts | A canary whose record lacks the last minute, or over two, is `silent` whatever its partner did. The sign test counts it as worse, and more silence never improves a verdict | Building that record from reports, and tallying the outcomes |
+| 4. Too few pairs never pass | No change saves `continue` with a tally of too few complete pairs | Tallying the outcomes |
+| 5. Like is compared with like | Paired candidates have the same hardware and workload, and loads within 25%. Changes in error rate are compared exactly, and favor neither machine | Choosing candidates, the coin's fairness, and adding up the shared minutes, which is compared with a plain model |
+| 6. Reverted only for harm | The verdict follows the table above, with the exact p-value. A group with at least as many `better` pairs as `worse` and `silent` ones is never reverted | That each group is judged on its own pairs, and that the right canaries are sent back |
+| 7. Verdicts are final | No change edits or removes a trial that has ended | That they survive crashes and disk faults |
+
+Who may call what is tested. test/largest.py runs the built program with 10,000 machines, and
+slow/verdicts.py takes such a fleet through a whole trial on the real clock.
