@@ -40,10 +40,12 @@ pub fn FakeMachine.report(
   requests: PerMinute = 1000,
 ) -> Reply {
   now = Moment.from_ms(checkpoint().at).round_down(1m)
-  measurements = List.filled_by(minutes, ago => {
+  @send(List.filled_by(minutes, ago => {
     Measurement { minute: now - 1m * (ago + 1), build: @build, requests, errors }
-  })
+  }))
+}
 
+pub fn FakeMachine.send(self, measurements: [Measurement]) -> Reply {
   body = json.object().put("hardware", @hardware).put("workload", @workload).put("build", @build)
   reply = @agent.post("/agent/report", body.put("measurements", measurements).finish())
   expect reply.status() == 200

@@ -1,0 +1,228 @@
+// Runs overlapping trials on the real server with a fleet of unreliable agents, and compares every
+// pair, verdict and instruction with those of the plain model.
+import format
+import json { Json }
+import random { Rng }
+import server/scenarios { checkpoint, wait }
+import ./evidence { Evidence }
+import ./fleet_model { Model, ModelPair, ModelTrial, Report }
+import ./history { Measurement }
+import ./machine { Profile }
+import ./scenes { FakeMachine, engineer, enroll, get_trial, with_server }
+import ./trial { Plan }
+import ./verdict { Outcome, Tally, Verdict }
+
+with scenarios
+
+// What a new build does to one kind of hardware.
+type Effect = harmless | helps | harms | starves | kills
+
+data Agent { fake: FakeMachine, effect: Effect, load: Size, outbox: List<Measurement> = [] }
+
+// `seen` names the situations that a run has reached.
+type World { rng: Rng, model: Model = Model {}, seen: Set<Text> = Set() }
+
+const pairs_per_hardware = 8
+
+fn now() -> Moment { Moment.from_ms(checkpoint().at) }
+
+fn World.measure(edit self, agent: Agent) -> Measurement {
+  effect: Effect = if agent.fake.build == "v1" { :harmless } else { agent.effect }
+  requests = if effect is :starves { 0 } else { agent.load }
+  errors = match effect {
+    :harmless => if @rng.chance(0.05) { 2 } else { 1 }
+    :helps | :starves | :kills => 0
+    :harms => 1 + @rng.below(2)
+  }
+
+  Measurement { minute: now().round_down(1m) - 1m, build: agent.fake.build, requests, errors }
+}
+
+// An agent's turn. It may lose a minute, be late, repeat itself, dawdle or change its machine.
+fn World.act(edit self, edit agent: Agent) {
+  if @rng.chance(0.004) { agent.fake.workload = "db" }
+  if @rng.chance(0.004) { agent.fake.hardware = "gpu" }
+  if @rng.chance(0.004) { agent.fake.build = "hotfix" }
+  if agent.effect is :kills and agent.fake.build != "v1" and @rng.chance(0.8) { return }
+  if @rng.chance(0.97) { agent.outbox.push(@measure(agent)) }
+  if @rng.chance(0.3) { return }
+
+  @rng.shuffle(edit agent.outbox)
+  FakeMachine { name, hardware, workload, build, .. } = copy agent.fake
+  report = Report {
+    at: now(),
+    profile: Profile { hardware, workload, build },
+    measurements: agent.outbox,
+  }
+
+  reply = agent.fake.send(agent.outbox)
+  @model.reports.get_or_insert(name, []).push(report)
+  expect reply.int_at("rejected.size") == 0
+  if @rng.chance(0.7) { agent.outbox.clear() }
+
+  var told: Text = "none"
+  if reply.json_at("instruction") != "null" {
+    told = ["action", "build", "trial"].map(it => reply.text_at("instruction.{it}")).join(" ")
+    if @rng.chance(0.9) { agent.fake.build = reply.text_at("instruction.build") }
+  }
+
+  expect told == @model.instruction(name, now() + 1ms)
+  @seen.add("told {told.cut(' ').0}")
+}
+
+data ShownPair is Json { pair: format.Flat<ModelPair>, outcome: Outcome?, evidence: Evidence }
+
+fn shown_pairs(id: Str) -> List<ShownPair> {
+  json.decode<List<ShownPair>>(engineer().get("/trials/{id}/pairs").json_at("pairs"))
+}
+
+// The server draws the pairs, so the model takes its word for them once it has seen that they're
+// fair, and that no more could be made from the machines that are left.
+fn World.start_trial(edit self) {
+  plan = Plan {
+    old_build: if @rng.chance(0.9) { "v1" } else { "v2" },
+    new_build: if @model.trials.is_empty() { "v2" } else { "v3" },
+    min_pairs: 5,
+    baseline_minutes: 5,
+    upgrade_minutes: 1 + @rng.below(2),
+    observe_minutes: 5 + @rng.below(6),
+  }
+
+  if plan.old_build == plan.new_build { return }
+  var trial = ModelTrial { id: "", plan, started_at: now() }
+  var free = Map<Text, fleet_model.Free>()
+  for name, _ in @model.reports {
+    if @model.free(trial, name) is some(found) { free[name] = found }
+  }
+
+  settings = json.encode(plan).replace("}", `,"pairs_per_hardware":` + "{pairs_per_hardware}}")
+  reply = engineer().post("/trials", settings)
+  if reply.status() == 201 {
+    trial.id = reply.text_at("id")
+    trial.pairs = shown_pairs(trial.id).map(it => copy it.pair.value)
+    if @model.trials.any(it => now() < it.ends_at()) { @seen.add("overlapping trials") }
+    @model.trials.push(trial)
+  } else {
+    expect reply.text_at("error") == "no_pairs"
+  }
+
+  for pair in trial.pairs {
+    canary = free.swap_remove(pair.canary) else panic("{pair.canary} wasn't free")
+    control = free.swap_remove(pair.control) else panic("{pair.control} wasn't free")
+    expect canary.is_like(control)
+    expect (pair.hardware, pair.workload) == (canary.hardware, canary.workload)
+    expect trial.pairs.count(it => it.hardware == pair.hardware) <= pairs_per_hardware
+  }
+
+  for name, left in free {
+    expect trial.pairs.count(it => it.hardware == left.hardware) == pairs_per_hardware
+      or free.all((other_name, other) => other_name == name or not left.is_like(other))
+  }
+}
+
+fn World.cancel_newest(edit self) {
+  edit trial = @model.trials.last() else return
+  is_judged = trial.canceled_at is none and trial.ends_at() < now()
+  expect engineer().post("/trials/{trial.id}/cancel", "").status()
+    == if is_judged { 409 } else { 200 }
+  if now() < trial.ends_at() { trial.canceled_at = now() }
+}
+
+fn status_of(trial: ModelTrial) -> Text {
+  if trial.canceled_at is not none { return "canceled" }
+  if now() < trial.ends_at() { "running" } else { "judged" }
+}
+
+data ShownGroup is Json { hardware: Text, verdict: Verdict?, tally: Tally?, p_value: F64? }
+
+fn World.check(edit self, trial: ModelTrial) {
+  is_judged = status_of(trial) == "judged"
+  @seen.add(status_of(trial))
+  shown = shown_pairs(trial.id)
+  expect shown.map(it => copy it.pair.value) == trial.pairs
+  for at, pair in trial.pairs {
+    evidence = @model.evidence(trial, pair)
+    expect shown[at].evidence == evidence
+    expect shown[at].outcome == if is_judged { some(@model.outcome(trial, pair)) } else { none }
+
+    outcome = shown[at].outcome else continue
+    @seen.add("pair {outcome}")
+    if evidence.is_spoiled { @seen.add("spoiled and {outcome}") }
+    if evidence.observed.canary.requests == 0 { @seen.add("idle and {outcome}") }
+  }
+
+  groups = json.decode<List<ShownGroup>>(get_trial(trial.id).json_at("groups"))
+  expect trial.pairs.all(pair => groups.count(it => it.hardware == pair.hardware) == 1)
+  for ShownGroup { hardware, verdict, tally, p_value } in groups {
+    if not is_judged {
+      expect verdict is none and tally is none and p_value is none
+      continue
+    }
+
+    expect tally == @model.tally(trial, hardware)
+    expect p_value == fleet_model.p_value(@model.tally(trial, hardware))
+    expect verdict == @model.verdict(trial, hardware)
+    @seen.add("group {@model.verdict(trial, hardware)}")
+  }
+}
+
+// Agents report 10 s into each minute and the engineer acts at 30 s, so that the model needn't know
+// how long a request takes.
+fn run_fleet(seed: Int, effects: [Effect; 3]) -> Set<Text> {
+  var world = World { rng: random.new(seed) }, agents = List<Agent>()
+  for kind, (hardware, count) in [("arm", 21), ("arm64", 15), ("gpu", 4)] {
+    effect = effects[kind]
+    for at in 0..count {
+      name = "{hardware}-{at}"
+      fake = FakeMachine { name, agent: enroll(name), hardware }
+      agents.push(Agent { fake, effect, load: if at == 0 { 30 } else { 16 + at % 2 * 4 } })
+    }
+  }
+
+  for minute in 0..36 {
+    wait(now().round_up(1m) + 10s - now(), jumps: 1)
+    for edit agent in agents { world.act(edit agent) }
+
+    wait(20s, jumps: 1)
+    if minute >= 6 and (minute == 6 or world.rng.chance(0.2)) { world.start_trial() }
+    if world.rng.chance(0.05) { world.cancel_newest() }
+    for trial in copy world.model.trials {
+      expect get_trial(trial.id).text_at("status") == status_of(trial)
+      if minute % 5 == 0 { world.check(trial) }
+    }
+  }
+
+  world.seen
+}
+
+test "a fleet's trials agree with a plain model" (seed: Int, effects: [Effect; 3]) {
+  set_time_limit(10m)
+  with_server(() => _ = run_fleet(seed, effects))
+}
+
+const situations: List<Text> = [
+  "overlapping trials",
+  "canceled",
+  "told upgrade",
+  "told hold",
+  "told revert",
+  "pair better",
+  "pair tied",
+  "pair worse",
+  "spoiled and incomplete",
+  "spoiled and silent",
+  "idle and worse",
+  "group proceed",
+  "group revert",
+  "group insufficient_evidence",
+]
+
+test "those runs reach every kind of outcome, verdict and instruction" {
+  set_time_limit(2m)
+  var seen = Set<Text>()
+  for seed in 0..6 {
+    with_server(() => seen.add_all(run_fleet(seed, [:harmless, :starves, :kills])))
+  }
+
+  expect situations.filter(it => not seen.has(it)) == []
+}

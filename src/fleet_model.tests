@@ -1,0 +1,193 @@
+// A plain model of the service, written from README.md and NOTES.md. It keeps every report, and
+// works each answer out from all of them. It borrows the service's records, but none of its code.
+import ./evidence { Comparison, Evidence, Totals }
+import ./history { Measurement }
+import ./machine { Label, Profile }
+import ./trial { Plan }
+import ./verdict { Outcome, Tally, Verdict }
+
+pub data Report { at: Moment, profile: Profile, measurements: List<Measurement> }
+pub data ModelPair { hardware: Text, workload: Text, canary: Text, control: Text }
+
+pub data ModelTrial {
+  id: Text,
+  plan: Plan,
+  started_at: Moment,
+  pairs: List<ModelPair> = [],
+  canceled_at: Moment? = none,
+}
+
+pub data Model { reports: Map<Text, List<Report>> = Map(), trials: List<ModelTrial> = [] }
+
+fn ModelTrial.baseline(self) -> List<Moment> {
+  List.filled_by(@plan.baseline_minutes, ago => @started_at.round_down(1m) - 1m * (ago + 1))
+}
+
+fn ModelTrial.observed(self) -> List<Moment> {
+  first = @started_at.round_up(1m) + 1m * @plan.upgrade_minutes
+  List.filled_by(@plan.observe_minutes, at => first + 1m * at)
+}
+
+fn ModelTrial.last_minute(self) -> Moment { @observed()[@plan.observe_minutes - 1] }
+
+pub fn ModelTrial.ends_at(self) -> Moment { @canceled_at else (@last_minute() + 6m) }
+
+fn Model.reports_of(self, machine: Str, until: Moment) -> List<Report> {
+  (@reports.get(machine) else return []).filter(it => it.at < until)
+}
+
+fn Model.heard(self, machine: Str, until: Moment) -> Map<Moment, Measurement> {
+  Map.of(@reports_of(machine, until).flat_map(it => copy it.measurements), it => (it.minute, it))
+}
+
+fn on_build(heard: Map<Moment, Measurement>, build: Str, minutes: [Moment]) -> List<Measurement> {
+  minutes.filter_map(minute => copy heard.get(minute)).filter(it => it.build == build)
+}
+
+fn Model.baseline(self, trial: ModelTrial, machine: Str) -> List<Measurement> {
+  reports = @reports_of(machine, trial.started_at)
+  var minutes = trial.baseline()
+  for at in 1..reports.size {
+    if reports[at].profile != reports[at - 1].profile {
+      minutes.retain(minute => minute >= reports[at].at)
+    }
+  }
+
+  on_build(@heard(machine, trial.started_at), trial.plan.old_build, minutes)
+}
+
+pub data Free { hardware: Label, workload: Label, load: Int }
+
+// Describes the machine, if the trial that's about to start may pair it.
+pub fn Model.free(self, trial: ModelTrial, machine: Str) -> Free? {
+  latest = copy try @reports_of(machine, trial.started_at).last()
+  minutes = @baseline(trial, machine)
+  requests = minutes.sum(it => it.requests)
+  if @instruction(machine, trial.started_at) != "none"
+      or latest.profile.build != trial.plan.old_build
+      or trial.started_at - latest.at > 2m
+      or 100 * minutes.size < 80 * trial.plan.baseline_minutes
+      or requests == 0 {
+    return none
+  }
+
+  Profile { hardware, workload, .. } = latest.profile
+  Free { hardware, workload, load: 60 * requests / minutes.size }
+}
+
+pub fn Free.is_like(self, other: Free) -> Bool {
+  (@hardware, @workload) == (other.hardware, other.workload)
+    and F64(max(@load, other.load)) <= 1.25 * F64(min(@load, other.load))
+}
+
+fn shared_totals(own: [Measurement], partner: [Measurement]) -> Totals {
+  both = own.filter(it => partner.any(other => other.minute == it.minute))
+  Totals { requests: both.sum(it => it.requests), errors: both.sum(it => it.errors) }
+}
+
+fn compare(canary: [Measurement], control: [Measurement]) -> Comparison {
+  Comparison {
+    minutes: canary.count(it => control.any(other => other.minute == it.minute)),
+    canary: shared_totals(canary, control),
+    control: shared_totals(control, canary),
+  }
+}
+
+fn Model.is_spoiled(self, trial: ModelTrial, pair: ModelPair) -> Bool {
+  during = [pair.canary, pair.control].map(machine => {
+    @reports_of(machine, trial.ends_at()).filter(it => it.at > trial.started_at)
+  })
+
+  has_moved = (during[0] + during[1]).any(it => {
+    it.profile.hardware != pair.hardware or it.profile.workload != pair.workload
+  })
+
+  has_moved
+    or during[1].any(it => it.profile.build != trial.plan.old_build)
+    or @heard(pair.control, trial.ends_at()).any((minute, it) => {
+      it.build != trial.plan.old_build and trial.started_at <= minute <= trial.last_minute()
+    })
+}
+
+pub fn Model.evidence(self, trial: ModelTrial, pair: ModelPair) -> Evidence {
+  canary = on_build(@heard(pair.canary, trial.ends_at()), trial.plan.new_build, trial.observed())
+  control = on_build(@heard(pair.control, trial.ends_at()), trial.plan.old_build, trial.observed())
+  Evidence {
+    baseline: compare(@baseline(trial, pair.canary), @baseline(trial, pair.control)),
+    observed: compare(canary, control),
+    canary_minutes: canary.size,
+    has_canary_finished: canary.any(it => it.minute == trial.last_minute()),
+    is_spoiled: @is_spoiled(trial, pair),
+  }
+}
+
+fn rate(totals: Totals) -> F64 { F64(totals.errors) / F64(totals.requests) }
+
+pub fn Model.outcome(self, trial: ModelTrial, pair: ModelPair) -> Outcome {
+  seen = @evidence(trial, pair)
+  (before, after, minutes) = (seen.baseline, seen.observed, trial.plan.observe_minutes)
+  if not seen.has_canary_finished or minutes - seen.canary_minutes > 2 { return :silent }
+  if seen.is_spoiled or 100 * after.minutes < 80 * minutes { return :incomplete }
+  if [before.canary, before.control, after.control].any(it => it.requests == 0) {
+    return :incomplete
+  }
+
+  if after.canary.requests == 0 { return :worse }
+
+  // No total is over 300 requests, so a real difference is over 1 in 300^4.
+  excess = rate(after.canary) - rate(before.canary) - (rate(after.control) - rate(before.control))
+  if excess.abs() < 1e-12 { :tied } else if excess > 0.0 { :worse } else { :better }
+}
+
+pub fn Model.tally(self, trial: ModelTrial, hardware: Str) -> Tally {
+  var tally = Tally { better: 0, tied: 0, worse: 0, silent: 0, incomplete: 0 }
+  for pair in trial.pairs.filter(it => it.hardware == hardware) {
+    match @outcome(trial, pair) {
+      :better => tally.better += 1
+      :tied => tally.tied += 1
+      :worse => tally.worse += 1
+      :silent => tally.silent += 1
+      :incomplete => tally.incomplete += 1
+    }
+  }
+
+  tally
+}
+
+// Tries every way that the coins could have fallen. A bit that's set is a better pair.
+pub fn p_value(tally: Tally) -> F64 {
+  ways = List.filled_by(1 << (tally.better + tally.worse + tally.silent), n => n.to_radix(2, 1))
+  F64(ways.count(way => way.count("1") <= tally.better)) / F64(ways.size)
+}
+
+pub fn Model.verdict(self, trial: ModelTrial, hardware: Str) -> Verdict {
+  tally = @tally(trial, hardware)
+  if p_value(tally) <= 0.05 { return :revert }
+  has_enough = tally.better + tally.tied + tally.worse >= trial.plan.min_pairs
+  if has_enough and p_value(tally) > 0.2 { :proceed } else { :insufficient_evidence }
+}
+
+// Returns an instruction as its action, build and trial, or "none". The latest trial that paired
+// the machine decides it.
+pub fn Model.instruction(self, machine: Str, now: Moment) -> Text {
+  for trial in reverse @trials {
+    pair =
+      trial.pairs.first_where(it => it.canary == machine or it.control == machine) else continue
+    Plan { old_build, new_build, upgrade_minutes, .. } = trial.plan
+    if now < trial.ends_at() {
+      order = if pair.canary == machine { "upgrade {new_build}" } else { "hold {old_build}" }
+      return "{order} {trial.id}"
+    }
+
+    has_left = @reports_of(machine, now).any(it => {
+      wait = if it.profile.build == old_build { 1m * upgrade_minutes } else { 0s }
+      it.profile.build != new_build and it.at >= trial.ends_at() + wait
+    })
+
+    if pair.control == machine or has_left { return "none" }
+    has_passed = trial.canceled_at is none and @verdict(trial, pair.hardware) == :proceed
+    return if has_passed { "none" } else { "revert {old_build} {trial.id}" }
+  }
+
+  "none"
+}
