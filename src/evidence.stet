@@ -12,6 +12,10 @@ fn Totals.add(edit self, measurement: Measurement) {
   @errors += measurement.errors
 }
 
+fn Totals.is_at_least(self, other: Totals) -> Bool {
+  @requests >= other.requests and @errors >= other.errors
+}
+
 // Both machines' totals over the minutes that both reported.
 pub data Comparison { minutes: Size = 0, canary: Totals = Totals {}, control: Totals = Totals {} }
 
@@ -33,6 +37,17 @@ pub data Evidence is Json {
 
   // The control left the old build, or either machine changed its hardware or its workload.
   is_spoiled: Bool = false,
+}
+
+// Whether this has the same baseline as `earlier`, and has taken back nothing that was observed.
+pub fn Evidence.builds_on(self, earlier: Evidence) -> Bool {
+  @baseline == earlier.baseline
+    and @observed.minutes >= earlier.observed.minutes
+    and @observed.canary.is_at_least(earlier.observed.canary)
+    and @observed.control.is_at_least(earlier.observed.control)
+    and @canary_minutes >= earlier.canary_minutes
+    and (@has_canary_finished or not earlier.has_canary_finished)
+    and (@is_spoiled or not earlier.is_spoiled)
 }
 
 // A canary may lose a minute or two, as to a restart of its agent, but not the last one.

@@ -99,6 +99,15 @@ pub State is saved_state.Stored {
     )
     proved require kept_together
 
+    only_grows = pairs.all_changes(before.pairs, (_, old_pair, new_pair) => {
+      was = old_pair else return true
+      pair = new_pair else return true
+      pair.workload == was.workload and pair.evidence.builds_on(was.evidence)
+    })
+
+    kept_evidence = tx.keeps_rule("a pair keeps its baseline, and loses no evidence", only_grows)
+    proved require kept_evidence
+
     none_retired = machines.all_changes(before.machines, (name, _, machine) => {
       machine is not none or after.pair_of(name) is none
     })

@@ -1,5 +1,5 @@
 // Each test breaks a rule in `State.rules` on purpose, so that it's noticed if one is weakened.
-import ./evidence { Comparison, Evidence }
+import ./evidence { Comparison, Evidence, Totals }
 import ./trial { Group, Judgement, Plan }
 import ./verdict { PairCount, Tally }
 
@@ -52,12 +52,14 @@ fn judged() -> State {
   state
 }
 
-fn allows(before: State, change: fn(edit State)) -> Bool {
+fn broken_rule(before: State, change: fn(edit State)) -> Text? {
   var after = copy before, tx = saved_state.fake_tx("", Moment.epoch())
   change(edit after)
   saved_state.run_rules(before, after, edit tx)
-  tx.broken_rule is none
+  tx.broken_rule.map(it => "{it}")
 }
+
+fn allows(before: State, change: fn(edit State)) -> Bool { broken_rule(before, change) is none }
 
 test "a trial keeps its plan, and never changes once it has ended" {
   expect not allows(running(), it => {
@@ -78,6 +80,38 @@ test "a pair keeps its machines until its trial ends, and then never changes" {
   expect not allows(running(), it => it.pairs.remove(key))
   expect not allows(running(), it => it.pairs.put(key, Pair { ..pair, canary: "b", control: "a" }))
   expect not allows(judged(), it => it.pairs.put(key, pair))
+}
+
+test "a pair keeps its baseline, and loses no evidence" {
+  totals = Totals { requests: 9, errors: 1 }
+  observed = Comparison { minutes: 1, canary: totals, control: totals }
+  gathered = Pair {
+    ..pair,
+    evidence: Evidence {
+      baseline: Comparison {},
+      observed,
+      canary_minutes: 1,
+      has_canary_finished: true,
+      is_spoiled: true,
+    },
+  }
+
+  var state = running(), changed = copy gathered
+  expect allows(state, it => it.pairs.put(key, gathered))
+  state.pairs.put(key, gathered)
+  match each(0..8) {
+    0 => changed.workload = "db"
+    1 => changed.evidence.baseline = observed
+    2 => changed.evidence.observed.minutes = 0
+    3 => changed.evidence.observed.canary.errors = 0
+    4 => changed.evidence.observed.control.requests = 8
+    5 => changed.evidence.canary_minutes = 0
+    6 => changed.evidence.has_canary_finished = false
+    else => changed.evidence.is_spoiled = false
+  }
+
+  expect broken_rule(state, it => it.pairs.put(key, changed))
+    == "a pair keeps its baseline, and loses no evidence"
 }
 
 test "a paired machine is never retired" {
