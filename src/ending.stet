@@ -3,12 +3,17 @@ import error
 import server/saved_state { Tx }
 import ./machine { Label, Recall }
 import ./state { State }
-import ./trial { Group, Judgement, Trial }
+import ./trial { Group, Judgement, PairKey, Trial }
 import ./verdict { Tally }
 
 // A trial is judged once, at its end. Testing again and again as evidence arrives would revert far
 // more harmless builds.
 pub fn judge(edit state: State, edit tx: Tx, id: Str) {
+  // The store's rules say what the verdicts have to be.
+  claim if (old state.trials).row(id)?.status == :running {
+    state.trials.row(id)?.status == :judged
+  }
+
   trial = state.trials.get(id) else panic("a trial that's due is there")
   if trial.status != :running { return }
 
@@ -38,6 +43,10 @@ pub fn cancel(edit state: State, id: Str, now: Moment) {
 
 // Saves the ended trial and closes its pairs. Each canary is recalled, unless its group passed.
 fn end(edit state: State, id: Str, trial: Trial, now: Moment) {
+  claim every key: PairKey {
+    if key.0 == id and state.pairs.row(key) is some(pair) { not pair.is_open }
+  }
+
   state.trials.put(id, trial)
 
   passed =
@@ -49,7 +58,19 @@ fn end(edit state: State, id: Str, trial: Trial, now: Moment) {
     settles_at: now + 1m * trial.plan.upgrade_minutes,
   }
 
-  for key in state.pairs.all().under(id).keys() {
+  keys = state.pairs.keys_in(:under(id))
+  spec before = state
+  prove every other: PairKey {
+    if other.0 == id and before.pairs.row(other) is not none { keys.has(other) }
+  }
+
+  for done, key in keys {
+    invariant every other: PairKey {
+      if state.pairs.row(other) is some(pair) {
+        before.pairs.row(other) is not none and (not pair.is_open or not keys[..done].has(other))
+      }
+    }
+
     prove key.0 == id  // So the store's rules know that this pair's trial has ended.
     var pair = state.pairs.get(key) else panic("its key was just listed")
     if not pair.is_open { panic("a running trial's pairs are open") }

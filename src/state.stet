@@ -4,7 +4,8 @@ import server/saved_state { Tx }
 import server/store
 import ./history { History }
 import ./machine { Machine }
-import ./trial { Pair, PairKey, Trial }
+import ./trial { Group, Judgement, Pair, PairKey, Trial }
+import ./verdict { Outcome }
 
 pub type State {
   pub machines: store.Table<Text, Machine, store.InMemory, MachineIndexes> = store.Table(),
@@ -53,6 +54,19 @@ pub fn State.pair_of(self, machine: Str) -> (PairKey, Pair)? {
   @pairs.find(it => it.machine, machine)
 }
 
+// Whether the group has just the judgement that its own pairs call for. This counts them afresh, so
+// that a slip in `ending` or `Tally.of` isn't in the rule too.
+fn State.supports(self, id: Str, trial: Trial, group: Group) -> Bool {
+  Judgement { tally, verdict: given } = group.judgement else return trial.status != :judged
+  outcomes = @pairs.all()
+    .under((id, group.hardware))
+    .values()
+    .map(pair => pair.evidence.outcome(trial.plan.observe_minutes))
+  trial.status == :judged
+    and Outcome.all.all(kind => tally.count_of(kind) == outcomes.count(it => it == kind))
+    and given == verdict.decide(tally, trial.plan.min_pairs)
+}
+
 pub State is saved_state.Stored {
   // A key may be revoked while a request that used it is still running.
   fn check_caller(self, user: saved_state.AppUser, _now: Moment) {
@@ -66,7 +80,12 @@ pub State is saved_state.Stored {
 
     is_final = trials.all_changes(before.trials, (_, old_trial, new_trial) => {
       was = old_trial else return true
-      was.status == :running and new_trial?.plan == was.plan
+      trial = new_trial else return false
+      was.status == :running
+        and trial.plan == was.plan
+        and trial.started_at == was.started_at
+        and trial.groups.size == was.groups.size
+        and (every at, group in trial.groups { group.hardware == was.groups[at].hardware })
     })
 
     kept_final =
@@ -83,6 +102,15 @@ pub State is saved_state.Stored {
       tx.keeps_rule("a group with too few complete pairs never passes", has_enough_pairs)
     proved require kept_enough_pairs
 
+    are_own_verdicts = trials.all_changes(before.trials, (id, old_trial, new_trial) => {
+      trial = new_trial else return true
+      if trial.status != :judged and old_trial?.groups == trial.groups { return true }
+      trial.groups.all(group => before.supports(id, trial, group))
+    })
+
+    kept_own_verdicts = tx.keeps_rule("a group is judged on its own pairs", are_own_verdicts)
+    proved require kept_own_verdicts
+
     // Along with the claim on `instruction_for`, this holds each control on the old build.
     stay_together = pairs.all_changes(before.pairs, ((id, _, _), old_pair, new_pair) => {
       was = old_pair else return true
@@ -98,6 +126,30 @@ pub State is saved_state.Stored {
       stay_together,
     )
     proved require kept_together
+
+    are_closed = trials.all_changes(before.trials, (id, _, new_trial) => {
+      new_trial?.status == :running or pairs.all().under(id).values().all(pair => not pair.is_open)
+    })
+
+    kept_closed = tx.keeps_rule("a trial that ends frees all of its machines", are_closed)
+    proved require kept_closed
+
+    are_true_outcomes = pairs.all_changes(before.pairs, ((id, _, _), old_pair, new_pair) => {
+      pair = new_pair else return true
+      if pair.is_open { return pair.outcome == old_pair?.outcome }
+      (status, minutes) =
+        trials.read(id, it => (it.status, it.plan.observe_minutes)) else return false
+      outcome = if status == :judged {
+        some(pair.evidence.outcome(minutes))
+      } else {
+        old_pair?.outcome
+      }
+
+      pair.outcome == outcome and pair.evidence == old_pair?.evidence
+    })
+
+    kept_outcomes = tx.keeps_rule("a pair's outcome is the one that was tallied", are_true_outcomes)
+    proved require kept_outcomes
 
     only_grows = pairs.all_changes(before.pairs, (_, old_pair, new_pair) => {
       was = old_pair else return true

@@ -1,7 +1,8 @@
 // Each test breaks a rule in `State.rules` on purpose, so that it's noticed if one is weakened.
+import ./ending
 import ./evidence { Comparison, Evidence, Totals }
 import ./trial { Group, Judgement, Plan }
-import ./verdict { PairCount, Tally }
+import ./verdict { Tally, Verdict }
 
 const key: PairKey = ("t", "arm", 0)
 
@@ -12,7 +13,9 @@ const pair = Pair {
   evidence: Evidence { baseline: Comparison {} },
 }
 
-fn running() -> State {
+// Trial "t" has two groups. On arm, `pair` is silent, one pair is incomplete and the rest are tied.
+// On x86, the only pair is silent. Machine "c" is in no pair.
+fn running(tied: Size = 5) -> State {
   plan = Plan {
     old_build: "v1",
     new_build: "v2",
@@ -23,34 +26,61 @@ fn running() -> State {
   }
 
   var state = State {}
-  for name in ["a", "b", "c"] { state.machines.insert(name, Machine { key_hash: name }) }
   state.trials.insert("t", Trial {
     plan,
     started_by: "eve",
     started_at: Moment.epoch(),
-    groups: [],
+    groups: [Group { hardware: "arm" }, Group { hardware: "x86" }],
   })
 
-  state.pairs.insert(key, pair)
+  totals = Totals { requests: 9, errors: 1 }
+  same = Comparison { minutes: 5, canary: totals, control: totals }
+  whole = Evidence { baseline: same, observed: same, canary_minutes: 5, has_canary_finished: true }
+  add_machine(edit state, "c")
+  add_pair(edit state, key, pair)
+  add_pair(edit state, ("t", "x86", 0), Pair { ..pair, canary: "x", control: "y" })
+  for n in 1..=tied + 1 {
+    evidence = Evidence { ..whole, is_spoiled: n == 1 }
+    add_pair(edit state, ("t", "arm", n), Pair {
+      ..pair,
+      canary: "a{n}",
+      control: "b{n}",
+      evidence,
+    })
+  }
+
   state
+}
+
+fn add_machine(edit state: State, name: Str) {
+  state.machines.insert(name, Machine { key_hash: name })
+}
+
+fn add_pair(edit state: State, at: PairKey, added: Pair) {
+  for name in [added.canary, added.control] { add_machine(edit state, name) }
+  state.pairs.insert(at, added)
 }
 
 fn close_pair(edit state: State) { state.pairs.put(key, Pair { ..pair, is_open: false }) }
 
-fn pass_with(edit state: State, tied: PairCount) {
-  tally = Tally { better: 0, tied, worse: 0, silent: 1, incomplete: 1 }
-  close_pair(edit state)
-  _ = state.trials.update("t", trial => {
-    trial.status = :judged
-    trial.groups = [Group { hardware: "arm", judgement: Judgement { tally, verdict: :proceed } }]
-  })
+fn judge(edit state: State) {
+  var tx = saved_state.fake_tx("", Moment.epoch())
+  ending.judge(edit state, edit tx, "t")
 }
 
 fn judged() -> State {
   var state = running()
-  pass_with(edit state, tied: 5)
+  judge(edit state)
   state
 }
+
+fn edit_trial(edit state: State, change: fn(edit Trial)) { expect state.trials.update("t", change) }
+
+fn set_arm(edit state: State, tally: Tally, given: Verdict) {
+  edit_trial(edit state, it => it.groups[0].judgement = Judgement { tally, verdict: given })
+}
+
+const arm_tally = Tally { better: 0, tied: 5, worse: 0, silent: 1, incomplete: 1 }
 
 fn broken_rule(before: State, change: fn(edit State)) -> Text? {
   var after = copy before, tx = saved_state.fake_tx("", Moment.epoch())
@@ -61,18 +91,62 @@ fn broken_rule(before: State, change: fn(edit State)) -> Text? {
 
 fn allows(before: State, change: fn(edit State)) -> Bool { broken_rule(before, change) is none }
 
-test "a trial keeps its plan, and never changes once it has ended" {
-  expect not allows(running(), it => {
-    _ = it.trials.update("t", t => { t.plan.old_build = "v2" })
+// Judges the running trial, with a slip added to the same change.
+fn broken_by_judging(slip: fn(edit State), tied: Size = 5) -> Text? {
+  broken_rule(running(tied), it => {
+    judge(edit it)
+    slip(edit it)
   })
+}
 
-  expect not allows(judged(), it => pass_with(edit it, tied: 6))
-  expect not allows(judged(), it => it.trials.remove("t"))
+test "a trial keeps its plan, and never changes once it has ended" {
+  rule = "a trial keeps its plan, and never changes once it has ended"
+  expect broken_rule(running(), it => edit_trial(edit it, t => t.plan.old_build = "v2")) == rule
+  expect broken_rule(running(), it => edit_trial(edit it, t => t.started_at += 1m)) == rule
+  expect broken_by_judging(it => edit_trial(edit it, t => t.groups.truncate(1))) == rule
+  expect broken_by_judging(it => edit_trial(edit it, t => t.groups.reverse())) == rule
+  expect broken_rule(judged(), it => set_arm(edit it, Tally { ..arm_tally, tied: 6 }, :proceed))
+    == rule
+  expect broken_rule(judged(), it => it.trials.remove("t")) == rule
 }
 
 test "a group with too few complete pairs never passes" {
-  expect allows(running(), it => pass_with(edit it, tied: 5))
-  expect not allows(running(), it => pass_with(edit it, tied: 4))
+  expect broken_by_judging(it => set_arm(edit it, arm_tally, :proceed)) is none
+  expect broken_by_judging(it => set_arm(edit it, Tally { ..arm_tally, tied: 4 }, :proceed), 4)
+    == "a group with too few complete pairs never passes"
+}
+
+test "a group is judged on its own pairs" {
+  rule = "a group is judged on its own pairs"
+  (tally, given) = each(
+    (Tally { ..arm_tally, silent: 0 }, Verdict.proceed),
+    (Tally { ..arm_tally, silent: 2 }, Verdict.proceed),  // with x86's
+    (Tally { ..arm_tally, tied: 6, incomplete: 0 }, Verdict.proceed),
+    (arm_tally, Verdict.revert),
+  )
+
+  expect broken_by_judging(it => set_arm(edit it, tally, given)) == rule
+  expect broken_by_judging(it => edit_trial(edit it, t => t.groups[1].judgement = none)) == rule
+  expect broken_rule(running(), it => set_arm(edit it, arm_tally, :proceed)) == rule
+}
+
+test "a trial that ends frees all of its machines" {
+  expect broken_by_judging(it => it.pairs.put(key, pair))
+    == "a trial that ends frees all of its machines"
+}
+
+test "a pair's outcome is the one that was tallied" {
+  rule = "a pair's outcome is the one that was tallied"
+  closed = Pair { ..pair, is_open: false, outcome: :silent }
+  wrong = each(
+    Pair { ..closed, outcome: :tied },
+    Pair { ..closed, outcome: none },
+    Pair { ..closed, evidence: Evidence { ..pair.evidence, canary_minutes: 1 } },
+  )
+
+  expect broken_by_judging(it => it.pairs.put(key, closed)) is none
+  expect broken_by_judging(it => it.pairs.put(key, wrong)) == rule
+  expect broken_rule(running(), it => it.pairs.put(key, Pair { ..pair, outcome: :silent })) == rule
 }
 
 test "a pair keeps its machines until its trial ends, and then never changes" {

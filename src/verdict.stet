@@ -19,12 +19,27 @@ pub data Tally is Json {
 pub fn Tally.of(outcomes: [Outcome]) -> Tally {
   require outcomes.size <= max_group_pairs
 
+  // Each outcome is counted once, as what it is.
+  claim every kind: Outcome { result.count_of(kind) == outcomes.count(it => it == kind) }
+  claim result.better + result.tied + result.worse + result.silent + result.incomplete
+    == outcomes.size
+
   Tally {
     better: outcomes.count(it => it == :better),
     tied: outcomes.count(it => it == :tied),
     worse: outcomes.count(it => it == :worse),
     silent: outcomes.count(it => it == :silent),
     incomplete: outcomes.count(it => it == :incomplete),
+  }
+}
+
+pub fn Tally.count_of(self, outcome: Outcome) -> PairCount {
+  match outcome {
+    :better => @better
+    :tied => @tied
+    :worse => @worse
+    :silent => @silent
+    :incomplete => @incomplete
   }
 }
 
