@@ -2,6 +2,7 @@
 import error
 import server/saved_state { Tx }
 import ./machine { Label, Recall }
+import ./recall_rules { has_passed, recall_of }
 import ./state { State }
 import ./trial { Group, Judgement, PairKey, Trial }
 import ./verdict { Tally }
@@ -33,6 +34,9 @@ fn judge_group(state: State, id: Str, trial: Trial, hardware: Label) -> Group {
 
 // Ends the trial with no verdicts. It's safe to repeat.
 pub fn cancel(edit state: State, id: Str, now: Moment) {
+  claim succeeds == ((old state.trials).row(id)?.status is some(:running | :canceled))
+  claim if succeeds { state.trials.row(id)?.status == :canceled }
+
   trial = error.found(state.trials.get(id))
   match trial.status {
     :running => end(edit state, id, Trial { ..trial, status: :canceled }, now)
@@ -43,14 +47,22 @@ pub fn cancel(edit state: State, id: Str, now: Moment) {
 
 // Saves the ended trial and closes its pairs. Each canary is recalled, unless its group passed.
 fn end(edit state: State, id: Str, trial: Trial, now: Moment) {
+  claim state.trials.row(id) == trial and state.trials.differs_only_at(old state.trials, id)
   claim every key: PairKey {
     if key.0 == id and state.pairs.row(key) is some(pair) { not pair.is_open }
   }
+
+  claim if (old state.trials).row(id)?.plan == trial.plan {
+    recall_rules.recalls_all_that_failed(old state, state, now)
+  }
+
+  claim recall_rules.recalls_no_others(old state, state)
 
   state.trials.put(id, trial)
 
   passed =
     Set.of(trial.groups.filter(it => it.judgement?.verdict == :proceed).map(it => copy it.hardware))
+  prove every hardware: Text { passed.has(hardware) == has_passed(trial, hardware) }
   recall = Recall {
     trial: id,
     old_build: trial.plan.old_build,
@@ -66,8 +78,22 @@ fn end(edit state: State, id: Str, trial: Trial, now: Moment) {
 
   for done, key in keys {
     invariant every other: PairKey {
-      if state.pairs.row(other) is some(pair) {
-        before.pairs.row(other) is not none and (not pair.is_open or not keys[..done].has(other))
+      if keys[..done].has(other) {
+        state.pairs.row(other)?.is_open == false and before.pairs.row(other)?.is_open == true
+      } else {
+        state.pairs.row(other) == before.pairs.row(other)
+      }
+    }
+
+    invariant every other in keys[..done] {
+      if not passed.has(other.1) and before.pairs.row(other) is some(pair) {
+        recall_of(state, pair.canary) == recall
+      }
+    }
+
+    invariant every machine: Text {
+      recall_of(state, machine) == recall_of(before, machine) or any other in keys[..done] {
+        not passed.has(other.1) and before.pairs.row(other)?.canary == machine
       }
     }
 

@@ -25,6 +25,23 @@ pub fn instruction_for(state: State, machine: Str) -> Instruction? {
     }
   }
 
+  // No other machine is ever told to upgrade, or to hold.
+  claim if result is some(told) and told.action != :revert {
+    any key: PairKey {
+      state.pairs.row(key) is some(pair)
+        and pair.is_open
+        and key.0 == told.trial
+        and machine == if told.action == :upgrade { pair.canary } else { pair.control }
+    }
+  }
+
+  // A machine that's in no open pair is told to revert if it's recalled, and otherwise nothing.
+  claim if state.is_unpaired(machine) {
+    result == state.machines.row(machine)?.recall.map(it => {
+      Instruction { action: :revert, build: it.old_build, trial: it.trial }
+    })
+  }
+
   ((id, _, _), pair) = state.pair_of(machine) else return recall_of(state, machine)
   plan = state.trials.read(id, it => copy it.plan) else panic("a pair's trial is never removed")
   if pair.canary == machine {

@@ -4,6 +4,7 @@ import server/saved_state { Tx }
 import server/store
 import ./history { History }
 import ./machine { Machine }
+import ./recall_rules
 import ./trial { Group, Judgement, Pair, PairKey, Trial }
 import ./verdict { Outcome }
 
@@ -52,6 +53,14 @@ PairIndexes is store.Indexes<PairKey, Pair> {
 
 pub fn State.pair_of(self, machine: Str) -> (PairKey, Pair)? {
   @pairs.find(it => it.machine, machine)
+}
+
+pub spec fn State.is_unpaired(self, machine: Str) -> Bool {
+  every key: PairKey {
+    if @pairs.row(key) is some(pair) and pair.is_open {
+      pair.canary != machine and pair.control != machine
+    }
+  }
 }
 
 // Whether the group has just the judgement that its own pairs call for. This counts them afresh, so
@@ -166,5 +175,21 @@ pub State is saved_state.Stored {
 
     kept_machines = tx.keeps_rule("a paired machine is never retired", none_retired)
     proved require kept_machines
+
+    recalls_stand = machines.all_changes(before.machines, (_, old_machine, new_machine) => {
+      recall = old_machine?.recall else return true
+      machine = new_machine else return true
+      if machine.recall is not none { return true }
+      build = machine.profile?.build else return false
+      build != recall.new_build and (build != recall.old_build or tx.now >= recall.settles_at)
+    })
+
+    kept_recalls = tx.keeps_rule("an order to revert stands until it's over", recalls_stand)
+    proved require kept_recalls
+
+    if not tx.skips_proof {
+      proved require recall_rules.recalls_all_that_failed(before, after, tx.now)
+      proved require recall_rules.recalls_no_others(before, after)
+    }
   }
 }

@@ -1,6 +1,7 @@
 // Each test breaks a rule in `State.rules` on purpose, so that it's noticed if one is weakened.
 import ./ending
 import ./evidence { Comparison, Evidence, Totals }
+import ./machine { Label, Profile }
 import ./trial { Group, Judgement, Plan }
 import ./verdict { Tally, Verdict }
 
@@ -192,6 +193,20 @@ test "a paired machine is never retired" {
   expect not allows(running(), it => it.machines.remove("b"))
   expect allows(running(), it => it.machines.remove("c"))
   expect allows(judged(), it => it.machines.remove("b"))
+}
+
+fn drop_recall(edit state: State, build: Label) {
+  expect state.machines.update("x", machine => {
+    machine.profile = Profile { hardware: "x86", workload: "web", build }
+    machine.recall = none
+  })
+}
+
+test "an order to revert stands until it's over" {
+  rule = "an order to revert stands until it's over"
+  expect broken_rule(judged(), it => drop_recall(edit it, "v2")) == rule
+  expect broken_rule(judged(), it => drop_recall(edit it, "v1")) == rule  // It hasn't settled yet.
+  expect allows(judged(), it => drop_recall(edit it, "hotfix"))
 }
 
 test "a machine can't be in two open pairs, in either role" {

@@ -1,0 +1,48 @@
+// Which machines a change may tell to revert. `State.rules` has these proved of every change. They
+// aren't checked at run time, where finding each pair's group would be slow.
+import ./machine { Recall }
+import ./state { State }
+import ./trial { PairKey, Trial }
+
+pub spec fn has_passed(trial: Trial, hardware: Str) -> Bool {
+  any group in trial.groups {
+    group.hardware == hardware and group.judgement?.verdict == :proceed
+  }
+}
+
+pub spec fn recall_of(state: State, machine: Str) -> Recall? { state.machines.row(machine)?.recall }
+
+// Whether the change closes this pair, and its group didn't pass.
+spec fn is_sent_back(before: State, after: State, key: PairKey) -> Bool {
+  before.pairs.row(key)?.is_open == true
+    and after.pairs.row(key)?.is_open == false
+    and after.trials.row(key.0) is some(trial)
+    and not has_passed(trial, key.1)
+}
+
+// Each canary of a group that didn't pass is told to go back to its trial's old build.
+pub spec fn recalls_all_that_failed(before: State, after: State, now: Moment) -> Bool {
+  every key: PairKey {
+    if is_sent_back(before, after, key)
+        and before.pairs.row(key) is some(pair)
+        and before.trials.row(key.0) is some(trial) {
+      recall_of(after, pair.canary) is some(recall)
+        and recall.trial == key.0
+        and recall.old_build == trial.plan.old_build
+        and recall.new_build == trial.plan.new_build
+        and recall.settles_at == now + 1m * trial.plan.upgrade_minutes
+    }
+  }
+}
+
+// No other machine is given such an order, or has the one that it had replaced.
+pub spec fn recalls_no_others(before: State, after: State) -> Bool {
+  every machine: Text {
+    if recall_of(after, machine) is not none
+        and recall_of(after, machine) != recall_of(before, machine) {
+      any key: PairKey {
+        is_sent_back(before, after, key) and before.pairs.row(key)?.canary == machine
+      }
+    }
+  }
+}
