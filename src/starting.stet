@@ -3,31 +3,95 @@ import error
 import random { Rng }
 import ./evidence { Comparison, Evidence }
 import ./history { Measurement }
-import ./machine { Label, Machine, Name }
+import ./machine { Label }
 import ./matching { Candidate, Match }
+import ./pairing_rules
 import ./state { State }
-import ./trial { Group, GroupSize, Pair, Plan, Trial }
+import ./trial { Group, GroupSize, Pair, PairKey, Plan, Trial }
 
 // A machine that was already silent would be held against the build.
 const max_silence = 2m
 
 // Saves the trial, with up to `per_hardware` pairs for each of its groups.
 pub fn start(edit state: State, id: Str, trial: Trial, per_hardware: GroupSize, edit rng: Rng) {
-  wanted = Set.of(trial.groups.map(group => copy group.hardware))
-  var candidates = List<Candidate>()
-  for row in state.machines.all() {
-    if candidate(state, trial, row.key()) is some(found) and wanted.has(found.hardware) {
-      candidates.push(found)
+  // Each pair that's saved is of two candidates, whose loads are within 25%.
+  claim every key: PairKey {
+    if (old state.pairs).row(key) is none and state.pairs.row(key) is some(pair) {
+      candidate(old state, trial, pair.canary) is some(canary)
+        and candidate(old state, trial, pair.control) is some(control)
+        and matching.is_fair(Match { canary, control })
     }
   }
 
-  matches = matching.pair_up(candidates, per_hardware, edit rng)
+  // These are what the store's rules need to know.
+  claim if succeeds { state.trials.row(id) == trial }
+  claim every key: PairKey {
+    if (old state.pairs).row(key) is none and state.pairs.row(key) is some(pair) {
+      key.0 == id
+        and pair.is_open
+        and pair.evidence == Evidence { baseline: pair.evidence.baseline }
+        and (old state).is_free_as(pair.canary, key.1, pair.workload, trial.plan.old_build)
+        and (old state).is_free_as(pair.control, key.1, pair.workload, trial.plan.old_build)
+    }
+  }
+
+  claim if pairing_rules.has_one_pair_each(old state) { pairing_rules.has_one_pair_each(state) }
+  claim if trial.status == :running { pairing_rules.adds_pairs_with_their_trial(old state, state) }
+
+  matches = matching.pair_up(candidates(state, trial), per_hardware, edit rng)
   if matches.is_empty() {
     fail error.conflict("no two free machines are similar", code: "no_pairs")
   }
 
   state.trials.insert(id, trial)
+  save_pairs(edit state, id, trial, matches)
+}
+
+fn candidates(state: State, trial: Trial) -> List<Candidate> {
+  claim result.all_distinct(it => it.name)
+  claim every found in result {
+    candidate(state, trial, found.name) == found
+      and any group in trial.groups { group.hardware == found.hardware }
+  }
+
+  wanted = Set.of(trial.groups.map(group => copy group.hardware))
+  var all = List<Candidate>()
+  names = state.machines.keys_in(:all)
+  for done, name in names {
+    invariant all.all_distinct(it => it.name)
+    invariant every found in all { names[..done].has(found.name) }
+
+    if candidate(state, trial, name) is some(found) and wanted.has(found.hardware) {
+      all.push(found)
+    }
+  }
+
+  all
+}
+
+// Adds a pair for each match, and changes no other.
+fn save_pairs(edit state: State, id: Str, trial: Trial, matches: [Match]) {
+  claim every key: PairKey {
+    if key.0 == id and 0 <= key.2 < matches.size and key.1 == matches[key.2].canary.hardware {
+      (old state.pairs).row(key) is none
+        and state.pairs.row(key) is some(pair)
+        and is_new_pair_of(pair, matches[key.2])
+    } else {
+      state.pairs.row(key) == (old state.pairs).row(key)
+    }
+  }
+
   for number, Match { canary, control } in matches {
+    invariant every key: PairKey {
+      if key.0 == id and 0 <= key.2 < number and key.1 == matches[key.2].canary.hardware {
+        (old state.pairs).row(key) is none
+          and state.pairs.row(key) is some(pair)
+          and is_new_pair_of(pair, matches[key.2])
+      } else {
+        state.pairs.row(key) == (old state.pairs).row(key)
+      }
+    }
+
     baseline = shared_baseline(state, trial, canary.name, control.name)
     state.pairs.insert((id, canary.hardware, number), Pair {
       canary: canary.name,
@@ -36,6 +100,15 @@ pub fn start(edit state: State, id: Str, trial: Trial, per_hardware: GroupSize, 
       evidence: Evidence { baseline },
     })
   }
+}
+
+spec fn is_new_pair_of(pair: Pair, matched: Match) -> Bool {
+  pair.canary == matched.canary.name
+    and pair.control == matched.control.name
+    and pair.workload == matched.canary.workload
+    and pair.is_open
+    and pair.outcome is none
+    and pair.evidence == Evidence { baseline: pair.evidence.baseline }
 }
 
 // Returns a group for each hardware that's named, or if none is, for each that runs the old build.
@@ -54,6 +127,14 @@ pub fn groups(state: State, plan: Plan, named: [Label]) -> List<Group> {
 }
 
 fn candidate(state: State, trial: Trial, name: Str) -> Candidate? {
+  claim if result is some(found) {
+    found.name == name
+      and state.is_free_as(name, found.hardware, found.workload, trial.plan.old_build)
+      and state.is_unpaired(name)
+      and state.machines.row(name)?.last_seen is some(seen)
+      and seen + 2m >= trial.started_at
+  }
+
   machine = try state.machines.get(name)
   profile = try machine.profile
   if profile.build != trial.plan.old_build { return none }

@@ -2,8 +2,10 @@
 import error
 import server/saved_state { Tx }
 import server/store
+import ./evidence { Evidence }
 import ./history { History }
 import ./machine { Machine }
+import ./pairing_rules
 import ./recall_rules
 import ./trial { Group, Judgement, Pair, PairKey, Trial }
 import ./verdict { Outcome }
@@ -63,6 +65,16 @@ pub spec fn State.is_unpaired(self, machine: Str) -> Bool {
   }
 }
 
+pub fn State.is_free_as(self, name: Str, hardware: Str, workload: Str, build: Str) -> Bool {
+  machine = @machines.get(name) else return false
+  profile = machine.profile else return false
+  @pair_of(name) is none
+    and machine.recall is none
+    and profile.hardware == hardware
+    and profile.workload == workload
+    and profile.build == build
+}
+
 // Whether the group has just the judgement that its own pairs call for. This counts them afresh, so
 // that a slip in `ending` or `Tally.of` isn't in the rule too.
 fn State.supports(self, id: Str, trial: Trial, group: Group) -> Bool {
@@ -119,6 +131,20 @@ pub State is saved_state.Stored {
 
     kept_own_verdicts = tx.keeps_rule("a group is judged on its own pairs", are_own_verdicts)
     proved require kept_own_verdicts
+
+    start_fairly = pairs.all_changes(before.pairs, ((id, hardware, _), old_pair, new_pair) => {
+      if old_pair is not none { return true }
+      pair = new_pair else return true
+      build = trials.read(id, it => copy it.plan.old_build) else return false
+      pair.is_open
+        and pair.evidence == Evidence { baseline: pair.evidence.baseline }
+        and before.is_free_as(pair.canary, hardware, pair.workload, build)
+        and before.is_free_as(pair.control, hardware, pair.workload, build)
+    })
+
+    kept_fair =
+      tx.keeps_rule("a new pair has two free, like machines on the old build", start_fairly)
+    proved require kept_fair
 
     // Along with the claim on `instruction_for`, this holds each control on the old build.
     stay_together = pairs.all_changes(before.pairs, ((id, _, _), old_pair, new_pair) => {
@@ -188,6 +214,11 @@ pub State is saved_state.Stored {
     proved require kept_recalls
 
     if not tx.skips_proof {
+      proved require if pairing_rules.has_one_pair_each(before) {
+        pairing_rules.has_one_pair_each(after)
+      }
+
+      proved require pairing_rules.adds_pairs_with_their_trial(before, after)
       proved require recall_rules.recalls_all_that_failed(before, after, tx.now)
       proved require recall_rules.recalls_no_others(before, after)
     }

@@ -1,7 +1,7 @@
 // Each test breaks a rule in `State.rules` on purpose, so that it's noticed if one is weakened.
 import ./ending
 import ./evidence { Comparison, Evidence, Totals }
-import ./machine { Label, Profile }
+import ./machine { Label, Name, Profile }
 import ./trial { Group, Judgement, Plan }
 import ./verdict { Tally, Verdict }
 
@@ -115,6 +115,38 @@ test "a group with too few complete pairs never passes" {
   expect broken_by_judging(it => set_arm(edit it, arm_tally, :proceed)) is none
   expect broken_by_judging(it => set_arm(edit it, Tally { ..arm_tally, tied: 4 }, :proceed), 4)
     == "a group with too few complete pairs never passes"
+}
+
+type Flaw = hardware | workload | build | unheard | recalled | paired | head_start | flawless
+
+test "a new pair has two free, like machines on the old build" {
+  var state = running()
+  profile = Profile { hardware: "arm", workload: "web", build: "v1" }
+  (flaw, is_canary_flawed) = (each(Flaw.all), each(true, false))
+  name: Name = if flaw is :paired { "b" } else { "d" }
+  var flawed = Machine { key_hash: name, profile }
+  match flaw {
+    :hardware => flawed.profile = Profile { ..profile, hardware: "x86" }
+    :workload => flawed.profile = Profile { ..profile, workload: "db" }
+    :build => flawed.profile = Profile { ..profile, build: "v2" }
+    :unheard => flawed.profile = none
+    :recalled => flawed.recall = judged().machines.get("x")?.recall
+    :paired | :head_start | :flawless => {}
+  }
+
+  state.machines.put("c", Machine { key_hash: "c", profile })
+  state.machines.put(name, flawed)
+  var added = Pair { ..pair, canary: "c", control: name }
+  if is_canary_flawed { added = Pair { ..pair, canary: name, control: "c" } }
+  if flaw is :head_start { added.evidence.has_canary_finished = true }
+
+  broken = broken_rule(state, it => {
+    it.trials.insert("u", state.trials.get("t") else panic("it's running"))
+    it.pairs.insert(("u", "arm", 0), added)
+  })
+
+  rule = "a new pair has two free, like machines on the old build"
+  expect if flaw is :flawless { broken is none } else { broken == rule }
 }
 
 test "a group is judged on its own pairs" {
