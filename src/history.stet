@@ -35,7 +35,29 @@ pub fn History.between(self, machine: Str, from: Moment, until: Moment) -> List<
   @rows.all().from((machine, from)).before((machine, until)).values()
 }
 
+pub spec fn History.row(self, machine: Str, minute: Moment) -> Measurement? {
+  @rows.row((machine, minute))
+}
+
+// Whether the minute is kept, or is so far behind one that's kept that it may have been erased.
+pub spec fn History.has_had(self, machine: Str, minute: Moment) -> Bool {
+  @row(machine, minute) is not none
+    or any later: Moment { @row(machine, later) is not none and minute < later - 1h }
+}
+
+pub spec fn History.remembers(self, earlier: History, machine: Str) -> Bool {
+  every minute: Moment {
+    if earlier.has_had(machine, minute) { @has_had(machine, minute) }
+  }
+}
+
 fn History.newest_minute(self, machine: Str) -> Moment? {
+  claim every minute: Moment {
+    if @row(machine, minute) is not none { result is some(newest) and minute <= newest }
+  }
+
+  claim if result is some(newest) { @row(machine, newest) is not none }
+
   @rows.all().under(machine).reversed().limit(1).keys().first()?.1
 }
 
@@ -48,6 +70,32 @@ pub fn History.add(edit self, machine: Str, measurement: Measurement, now: Momen
   claim (result is :added)
     == ((old @rows).row((machine, measurement.minute)) is none and result is not :rejected(_))
   claim if result is not :added { identical(self, old self) }
+
+  // That holds of minutes that have been erased too, however the clock jumps.
+  claim if result is :added { not (old self).has_had(machine, measurement.minute) }
+  claim every name: Text { @remembers(old self, name) }
+
+  // It saves what was sent, and erases only that machine's minutes from over an hour before it.
+  claim if result is :added {
+    every name: Text {
+      every at: Moment {
+        if name == machine and at == measurement.minute {
+          @row(name, at) == measurement
+        } else {
+          @row(name, at) == (old self).row(name, at)
+            or (@row(name, at) is none and name == machine and at < measurement.minute - 1h)
+        }
+      }
+    }
+  }
+
+  // Each whole minute of the last hour is taken, unless the clock has been set back.
+  claim if measurement.minute.round_down(1m) == measurement.minute
+      and now.round_down(1m) - 1h <= measurement.minute
+      and measurement.minute + 1m <= now
+      and not (old self).has_had(machine, measurement.minute) {
+    result is :added
+  }
 
   minute = measurement.minute
   if minute.round_down(1m) != minute { return :rejected(:not_a_whole_minute) }
@@ -66,4 +114,12 @@ pub fn History.add(edit self, machine: Str, measurement: Measurement, now: Momen
   :added
 }
 
-pub fn History.forget(edit self, machine: Str) { _ = @rows.remove_range(:under(machine)) }
+pub fn History.forget(edit self, machine: Str) {
+  claim every name: Text {
+    every minute: Moment {
+      @row(name, minute) == if name == machine { none } else { (old self).row(name, minute) }
+    }
+  }
+
+  _ = @rows.remove_range(:under(machine))
+}

@@ -15,12 +15,16 @@ pub fn record(
   measurements: [Measurement],
   now: Moment,
 ) -> List<Rejected> {
+  claim every machine: Text { state.history.remembers(old state.history, machine) }
+
   if not state.machines.update(name, machine => machine.check_in(profile, now)) {
     fail error.not_found()
   }
 
   var added = List<Measurement>(), rejected = List<Rejected>()
   for measurement in measurements {
+    invariant every machine: Text { state.history.remembers(old state.history, machine) }
+
     match state.history.add(name, measurement, now) {
       :added => added.push(measurement)
       :repeated => {}

@@ -221,6 +221,11 @@ pub State is saved_state.Stored {
       proved require pairing_rules.adds_pairs_with_their_trial(before, after)
       proved require recall_rules.recalls_all_that_failed(before, after, tx.now)
       proved require recall_rules.recalls_no_others(before, after)
+
+      // So no minute of an enrolled machine can be taken a second time.
+      proved require every name: Text {
+        machines.row(name) is none or after.history.remembers(before.history, name)
+      }
     }
   }
 }
