@@ -51,6 +51,10 @@ pub spec fn History.remembers(self, earlier: History, machine: Str) -> Bool {
   }
 }
 
+pub spec fn is_in_last_hour(minute: Moment, now: Moment) -> Bool {
+  minute.round_down(1m) == minute and now.round_down(1m) - 1h <= minute and minute + 1m <= now
+}
+
 fn History.newest_minute(self, machine: Str) -> Moment? {
   claim every minute: Moment {
     if @row(machine, minute) is not none { result is some(newest) and minute <= newest }
@@ -65,6 +69,10 @@ fn History.newest_minute(self, machine: Str) -> Moment? {
 pub fn History.add(edit self, machine: Str, measurement: Measurement, now: Moment) -> Receipt {
   // A machine can't report ahead, which would hide its going silent.
   claim if result is :added { measurement.minute + 1m <= now }
+
+  claim if result is :added {
+    now.round_down(1m) - 1h <= measurement.minute <= now.round_down(1m)
+  }
 
   // Nor can it rewrite the past.
   claim (result is :added)
@@ -89,10 +97,8 @@ pub fn History.add(edit self, machine: Str, measurement: Measurement, now: Momen
     }
   }
 
-  // Each whole minute of the last hour is taken, unless the clock has been set back.
-  claim if measurement.minute.round_down(1m) == measurement.minute
-      and now.round_down(1m) - 1h <= measurement.minute
-      and measurement.minute + 1m <= now
+  // Each whole minute of the last hour is taken, the first time that it's sent.
+  claim if is_in_last_hour(measurement.minute, now)
       and not (old self).has_had(machine, measurement.minute) {
     result is :added
   }

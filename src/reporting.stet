@@ -1,6 +1,7 @@
 // Saves what an agent reports, and adds it to the evidence of the machine's pair.
 import error
-import ./history { Measurement, Rejection }
+import ./evidence_rules { are_the_new_minutes, has_gained, loses_nothing, reaches_own_pair }
+import ./history { History, Measurement, Rejection, is_in_last_hour }
 import ./machine { Profile }
 import ./state { State }
 
@@ -16,27 +17,71 @@ pub fn record(
   now: Moment,
 ) -> List<Rejected> {
   claim every machine: Text { state.history.remembers(old state.history, machine) }
+  claim loses_nothing(old state, state)
+
+  // Each minute that's new reaches the evidence once, as this machine's, and nothing else does.
+  claim if succeeds {
+    any added: List<Measurement> {
+      are_the_new_minutes(old state.history, state.history, name, added)
+        and added.all(it => measurements.has(it))
+        and reaches_own_pair(old state, state, name, profile, added)
+    }
+  }
+
+  // An enrolled machine's report is never refused, and none of its timely minutes is dropped.
+  claim succeeds == ((old state.machines).row(name) is not none)
+  claim every it in measurements {
+    if succeeds and is_in_last_hour(it.minute, now) { state.history.has_had(name, it.minute) }
+  }
 
   if not state.machines.update(name, machine => machine.check_in(profile, now)) {
     fail error.not_found()
   }
 
-  var added = List<Measurement>(), rejected = List<Rejected>()
-  for measurement in measurements {
-    invariant every machine: Text { state.history.remembers(old state.history, machine) }
+  (added, rejected) = add_minutes(edit state.history, name, measurements, now)
+  add_evidence(edit state, name, profile, added)
+  rejected
+}
 
-    match state.history.add(name, measurement, now) {
+// Returns the measurements that were new, and those that weren't taken.
+fn add_minutes(
+  edit history: History,
+  name: Str,
+  measurements: [Measurement],
+  now: Moment,
+) -> (List<Measurement>, List<Rejected>) {
+  claim every machine: Text { history.remembers(old history, machine) }
+  claim are_the_new_minutes(old history, history, name, result.0)
+  claim every it in result.0 { measurements.has(it) }
+  claim every it in measurements {
+    if is_in_last_hour(it.minute, now) { history.has_had(name, it.minute) }
+  }
+
+  var added = List<Measurement>(), rejected = List<Rejected>()
+  for done, measurement in measurements {
+    invariant every it in measurements[..done] {
+      if is_in_last_hour(it.minute, now) { history.has_had(name, it.minute) }
+    }
+
+    invariant every machine: Text { history.remembers(old history, machine) }
+    invariant are_the_new_minutes(old history, history, name, added)
+    invariant every it in added { it.minute >= now.round_down(1m) - 1h }
+
+    match history.add(name, measurement, now) {
       :added => added.push(measurement)
       :repeated => {}
       :rejected(reason) => rejected.push(Rejected { minute: measurement.minute, reason })
     }
   }
 
-  add_evidence(edit state, name, profile, added)
-  rejected
+  (added, rejected)
 }
 
 fn add_evidence(edit state: State, name: Str, profile: Profile, added: [Measurement]) {
+  proved require every it in added { state.history.row(name, it.minute) == it }
+  claim reaches_own_pair(old state, state, name, profile, added)
+  claim loses_nothing(old state, state)
+
   (key, found) = state.pair_of(name) else return
   (id, hardware, _) = key
   (plan, started_at) = state.trials.read(id, it => (copy it.plan, it.started_at))
@@ -50,7 +95,12 @@ fn add_evidence(edit state: State, name: Str, profile: Profile, added: [Measurem
     pair.evidence.is_spoiled = true
   }
 
-  for measurement in added {
+  spec was = pair
+  for done, measurement in added {
+    invariant pair.evidence.builds_on(found.evidence)
+    invariant state.trials.row(id) is some(trial)
+      and has_gained(was, pair, trial, state.history, name, added[..done])
+
     if is_canary {
       pair.add_from_canary(
         plan,

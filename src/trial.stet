@@ -44,13 +44,28 @@ pub data Window is Json { from: Moment, until: Moment }
 
 fn Window.has(self, minute: Moment) -> Bool { @from <= minute < @until }
 
+// A Moment's arithmetic stops at the ends of its range, 18,000 years away. This allows 9,000.
+spec fn is_ordinary(time: Moment) -> Bool { -(1 << 58) <= time.micros() <= 1 << 58 }
+
 // The baseline ends before the canaries are drawn, so the new build can't affect it.
 pub fn Plan.baseline(self, started_at: Moment) -> Window {
+  claim result.until <= started_at
+  claim if is_ordinary(started_at) {
+    started_at - result.until < 1m and result.until - result.from == 1m * @baseline_minutes
+  }
+
   until = started_at.round_down(1m)
   Window { from: until - 1m * @baseline_minutes, until }
 }
 
 pub fn Plan.observation(self, started_at: Moment) -> Window {
+  // The canaries get all of their time to upgrade, and then the planned whole minutes are observed.
+  claim if is_ordinary(started_at) {
+    1m * @upgrade_minutes <= result.from - started_at < 1m * (@upgrade_minutes + 1)
+      and result.from.round_down(1m) == result.from
+      and result.until - result.from == 1m * @observe_minutes
+  }
+
   from = started_at.round_up(1m) + 1m * @upgrade_minutes
   Window { from, until: from + 1m * @observe_minutes }
 }
@@ -91,6 +106,13 @@ pub fn Pair.add_from_canary(
     } else {
       0
     }
+
+  // Only the last observed minute, from the new build, shows that it has finished.
+  claim @evidence.has_canary_finished
+    == (old @evidence.has_canary_finished
+      or (canary.build == plan.new_build
+        and canary.minute + 1m == plan.observation(started_at).until
+        and plan.observation(started_at).has(canary.minute)))
 
   window = plan.observation(started_at)
   if canary.build != plan.new_build or not window.has(canary.minute) { return }

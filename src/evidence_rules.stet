@@ -1,0 +1,143 @@
+// What a report has to do to the pairs' evidence, for the claims in `reporting`.
+import ./evidence { Comparison }
+import ./history { History, Measurement }
+import ./machine { Profile }
+import ./state { State }
+import ./trial { Pair, PairKey, Trial }
+
+// Whether `added` lists each minute that the machine's history has gained, once, and no other.
+pub spec fn are_the_new_minutes(
+  before: History,
+  after: History,
+  machine: Str,
+  added: [Measurement],
+) -> Bool {
+  added.all_distinct(it => it.minute)
+    and added.all(it => after.row(machine, it.minute) == it)
+    and added.all(it => not before.has_had(machine, it.minute))
+    and every minute: Moment {
+      if after.row(machine, minute) is some(it) and before.row(machine, minute) is none {
+        added.has(it)
+      }
+    }
+}
+
+// Whether the report reaches the machine's open pair, and no other.
+pub spec fn reaches_own_pair(
+  before: State,
+  after: State,
+  machine: Str,
+  profile: Profile,
+  added: [Measurement],
+) -> Bool {
+  every key: PairKey {
+    if before.pairs.row(key) is some(was)
+        and was.is_open
+        and (was.canary == machine or was.control == machine) {
+      before.trials.row(key.0) is some(trial)
+        and after.pairs.row(key) is some(pair)
+        and has_gained(
+          given_profile(was, key.1, trial, machine, profile),
+          pair,
+          trial,
+          after.history,
+          machine,
+          added,
+        )
+    } else {
+      after.pairs.row(key) == before.pairs.row(key)
+    }
+  }
+}
+
+pub spec fn loses_nothing(before: State, after: State) -> Bool {
+  every key: PairKey {
+    if before.pairs.row(key) is some(was) and after.pairs.row(key) is some(pair) {
+      pair.evidence.builds_on(was.evidence)
+    }
+  }
+}
+
+// The pair, spoiled if the machine says that it's no longer what it was paired as.
+spec fn given_profile(
+  pair: Pair,
+  hardware: Str,
+  trial: Trial,
+  machine: Str,
+  profile: Profile,
+) -> Pair {
+  has_moved = profile.hardware != hardware or profile.workload != pair.workload
+  has_strayed = machine == pair.control and profile.build != trial.plan.old_build
+  var next = pair
+  if has_moved or has_strayed { next.evidence.is_spoiled = true }
+  next
+}
+
+// Whether `pair` is `was` with just these new minutes of `machine`, which is one of its two.
+// `history` already has them.
+pub spec fn has_gained(
+  was: Pair,
+  pair: Pair,
+  trial: Trial,
+  history: History,
+  machine: Str,
+  added: [Measurement],
+) -> Bool {
+  (before, after) = (was.evidence, pair.evidence)
+  until = trial.plan.observation(trial.started_at).until
+  heard = added.count(it => machine == was.canary and is_observed(trial, it, trial.plan.new_build))
+  finishes = added.any(it => {
+    machine == was.canary
+      and is_observed(trial, it, trial.plan.new_build)
+      and it.minute + 1m == until
+  })
+
+  strays = added.any(it => {
+    machine == was.control
+      and it.build != trial.plan.old_build
+      and trial.started_at <= it.minute < until
+  })
+
+  pair == Pair { ..was, evidence: after }
+    and after.baseline == before.baseline
+    and after.canary_minutes == before.canary_minutes + heard
+    and after.has_canary_finished == (before.has_canary_finished or finishes)
+    and after.is_spoiled == (before.is_spoiled or strays)
+    and every count: Count {
+      total(after.observed, count)
+        == total(before.observed, count)
+          + added.sum(it => share(was, trial, history, it.minute, count))
+    }
+}
+
+spec fn is_observed(trial: Trial, measurement: Measurement, build: Str) -> Bool {
+  window = trial.plan.observation(trial.started_at)
+  measurement.build == build and window.from <= measurement.minute < window.until
+}
+
+spec type Count = minutes | canary_requests | canary_errors | control_requests | control_errors
+
+spec fn total(comparison: Comparison, count: Count) -> Int {
+  match count {
+    :minutes => comparison.minutes
+    :canary_requests => comparison.canary.requests
+    :canary_errors => comparison.canary.errors
+    :control_requests => comparison.control.requests
+    :control_errors => comparison.control.errors
+  }
+}
+
+// What a minute adds to one count. That's nothing unless each machine has it from its own build.
+spec fn share(pair: Pair, trial: Trial, history: History, minute: Moment, count: Count) -> Int {
+  canary = history.row(pair.canary, minute) else return 0
+  control = history.row(pair.control, minute) else return 0
+  if not is_observed(trial, canary, trial.plan.new_build) { return 0 }
+  if not is_observed(trial, control, trial.plan.old_build) { return 0 }
+  match count {
+    :minutes => 1
+    :canary_requests => canary.requests
+    :canary_errors => canary.errors
+    :control_requests => control.requests
+    :control_errors => control.errors
+  }
+}
