@@ -1,14 +1,14 @@
 // The stored data, and the rules that every change to it has to follow.
+part checked_rules
+
 import error
 import server/saved_state { Tx }
 import server/store
-import ./evidence { Evidence }
 import ./history { History }
 import ./machine { Machine }
 import ./pairing_rules
 import ./recall_rules
-import ./trial { Group, Judgement, Pair, PairKey, Trial }
-import ./verdict { Outcome }
+import ./trial { Pair, PairKey, Trial }
 
 pub type State {
   pub machines: store.Table<Text, Machine, store.InMemory, MachineIndexes> = store.Table(),
@@ -65,6 +65,7 @@ pub spec fn State.is_unpaired(self, machine: Str) -> Bool {
   }
 }
 
+// Whether the machine may join a pair, and last reported just this.
 pub fn State.is_free_as(self, name: Str, hardware: Str, workload: Str, build: Str) -> Bool {
   machine = @machines.get(name) else return false
   profile = machine.profile else return false
@@ -73,19 +74,6 @@ pub fn State.is_free_as(self, name: Str, hardware: Str, workload: Str, build: St
     and profile.hardware == hardware
     and profile.workload == workload
     and profile.build == build
-}
-
-// Whether the group has just the judgement that its own pairs call for. This counts them afresh, so
-// that a slip in `ending` or `Tally.of` isn't in the rule too.
-fn State.supports(self, id: Str, trial: Trial, group: Group) -> Bool {
-  Judgement { tally, verdict: given } = group.judgement else return trial.status != :judged
-  outcomes = @pairs.all()
-    .under((id, group.hardware))
-    .values()
-    .map(pair => pair.evidence.outcome(trial.plan.observe_minutes))
-  trial.status == :judged
-    and Outcome.all.all(kind => tally.count_of(kind) == outcomes.count(it => it == kind))
-    and given == verdict.decide(tally, trial.plan.min_pairs)
 }
 
 pub State is saved_state.Stored {
@@ -97,122 +85,13 @@ pub State is saved_state.Stored {
 
   fn rules(before: State, after: State, edit tx: Tx) {
     // A new table won't compile until it's listed here.
-    State { machines, history: _, trials, pairs } = after
+    State { machines, history, trials: _, pairs: _ } = after
 
-    is_final = trials.all_changes(before.trials, (_, old_trial, new_trial) => {
-      was = old_trial else return true
-      trial = new_trial else return false
-      was.status == :running
-        and trial.plan == was.plan
-        and trial.started_at == was.started_at
-        and trial.groups.size == was.groups.size
-        and (every at, group in trial.groups { group.hardware == was.groups[at].hardware })
-    })
+    keep_trial_rules(before, after, edit tx)
+    keep_pair_rules(before, after, edit tx)
+    keep_machine_rules(before, after, edit tx)
 
-    kept_final =
-      tx.keeps_rule("a trial keeps its plan, and never changes once it has ended", is_final)
-    proved require kept_final
-
-    has_enough_pairs = trials.all_changes(before.trials, (_, old_trial, new_trial) => {
-      trial = new_trial else return true
-      old_trial?.groups == trial.groups
-        or trial.groups.all(group => not group.passed_with_fewer_than(trial.plan.min_pairs))
-    })
-
-    kept_enough_pairs =
-      tx.keeps_rule("a group with too few complete pairs never passes", has_enough_pairs)
-    proved require kept_enough_pairs
-
-    are_own_verdicts = trials.all_changes(before.trials, (id, old_trial, new_trial) => {
-      trial = new_trial else return true
-      if trial.status != :judged and old_trial?.groups == trial.groups { return true }
-      trial.groups.all(group => before.supports(id, trial, group))
-    })
-
-    kept_own_verdicts = tx.keeps_rule("a group is judged on its own pairs", are_own_verdicts)
-    proved require kept_own_verdicts
-
-    start_fairly = pairs.all_changes(before.pairs, ((id, hardware, _), old_pair, new_pair) => {
-      if old_pair is not none { return true }
-      pair = new_pair else return true
-      build = trials.read(id, it => copy it.plan.old_build) else return false
-      pair.is_open
-        and pair.evidence == Evidence { baseline: pair.evidence.baseline }
-        and before.is_free_as(pair.canary, hardware, pair.workload, build)
-        and before.is_free_as(pair.control, hardware, pair.workload, build)
-    })
-
-    kept_fair =
-      tx.keeps_rule("a new pair has two free, like machines on the old build", start_fairly)
-    proved require kept_fair
-
-    // Along with the claim on `instruction_for`, this holds each control on the old build.
-    stay_together = pairs.all_changes(before.pairs, ((id, _, _), old_pair, new_pair) => {
-      was = old_pair else return true
-      pair = new_pair else return false
-      was.is_open
-        and pair.canary == was.canary
-        and pair.control == was.control
-        and (pair.is_open or trials.read(id, it => it.status) != :running)
-    })
-
-    kept_together = tx.keeps_rule(
-      "a pair keeps its machines until its trial ends, and then never changes",
-      stay_together,
-    )
-    proved require kept_together
-
-    are_closed = trials.all_changes(before.trials, (id, _, new_trial) => {
-      new_trial?.status == :running or pairs.all().under(id).values().all(pair => not pair.is_open)
-    })
-
-    kept_closed = tx.keeps_rule("a trial that ends frees all of its machines", are_closed)
-    proved require kept_closed
-
-    are_true_outcomes = pairs.all_changes(before.pairs, ((id, _, _), old_pair, new_pair) => {
-      pair = new_pair else return true
-      if pair.is_open { return pair.outcome == old_pair?.outcome }
-      (status, minutes) =
-        trials.read(id, it => (it.status, it.plan.observe_minutes)) else return false
-      outcome = if status == :judged {
-        some(pair.evidence.outcome(minutes))
-      } else {
-        old_pair?.outcome
-      }
-
-      pair.outcome == outcome and pair.evidence == old_pair?.evidence
-    })
-
-    kept_outcomes = tx.keeps_rule("a pair's outcome is the one that was tallied", are_true_outcomes)
-    proved require kept_outcomes
-
-    only_grows = pairs.all_changes(before.pairs, (_, old_pair, new_pair) => {
-      was = old_pair else return true
-      pair = new_pair else return true
-      pair.workload == was.workload and pair.evidence.builds_on(was.evidence)
-    })
-
-    kept_evidence = tx.keeps_rule("a pair keeps its baseline, and loses no evidence", only_grows)
-    proved require kept_evidence
-
-    none_retired = machines.all_changes(before.machines, (name, _, machine) => {
-      machine is not none or after.pair_of(name) is none
-    })
-
-    kept_machines = tx.keeps_rule("a paired machine is never retired", none_retired)
-    proved require kept_machines
-
-    recalls_stand = machines.all_changes(before.machines, (_, old_machine, new_machine) => {
-      recall = old_machine?.recall else return true
-      machine = new_machine else return true
-      if machine.recall is not none { return true }
-      build = machine.profile?.build else return false
-      build != recall.new_build and (build != recall.old_build or tx.now >= recall.settles_at)
-    })
-
-    kept_recalls = tx.keeps_rule("an order to revert stands until it's over", recalls_stand)
-    proved require kept_recalls
-
+    // These are only proved, and cost nothing at run time.
     if not tx.skips_proof {
       proved require if pairing_rules.has_one_pair_each(before) {
         pairing_rules.has_one_pair_each(after)
@@ -224,7 +103,7 @@ pub State is saved_state.Stored {
 
       // So no minute of an enrolled machine can be taken a second time.
       proved require every name: Text {
-        machines.row(name) is none or after.history.remembers(before.history, name)
+        machines.row(name) is none or history.remembers(before.history, name)
       }
     }
   }
