@@ -2,7 +2,8 @@
 import json
 import server/access_test { Customer }
 import server/request_search
-import server/scenarios { Reply, kill, move_clock, start, wait }
+import server/scenarios { Reply, anonymous, kill, move_clock, start, wait }
+import server/two_worlds
 import ./scenes {
   add_machines, await_verdict, engineer, following, get_trial, post_trial, short_trial, with_server,
 }
@@ -97,4 +98,18 @@ test "agents can't use engineers' routes, or see each other's data" {
 
 test "no sequence of requests breaks a rule" (seed: request_search.Seed) {
   request_search.run(with_server, seed, set_up)
+}
+
+test "an agent can't tell what another machine reported, or that it has a new key" {
+  two_worlds.run(with_server, worlds => {
+    fleet = add_machines("arm", 3)
+    move_clock(1m)
+    outsiders = [fleet[0].agent, anonymous()]
+    _ = worlds.secretly(owner: engineer(), outsiders, () => fleet[1].report(1, errors: 777))
+    _ = worlds.secretly(owner: engineer(), outsiders, () => {
+      engineer().post("/machines/{fleet[2].name}/key", "")
+    })
+
+    for outsider in outsiders { _ = outsider.post("/trials", short_trial) }
+  })
 }
