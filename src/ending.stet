@@ -77,6 +77,7 @@ fn end(edit state: State, id: Str, trial: Trial, now: Moment) {
   }
 
   for done, key in keys {
+    // The pairs so far are closed, and it's just their canaries that have been recalled.
     invariant every other: PairKey {
       if keys[..done].has(other) {
         state.pairs.row(other)?.is_open == false and before.pairs.row(other)?.is_open == true

@@ -51,6 +51,7 @@ pub spec fn History.remembers(self, earlier: History, machine: Str) -> Bool {
   }
 }
 
+// Whether this is a whole minute that has ended, and isn't over an hour old.
 pub spec fn is_in_last_hour(minute: Moment, now: Moment) -> Bool {
   minute.round_down(1m) == minute and now.round_down(1m) - 1h <= minute and minute + 1m <= now
 }
@@ -70,9 +71,8 @@ pub fn History.add(edit self, machine: Str, measurement: Measurement, now: Momen
   // A machine can't report ahead, which would hide its going silent.
   claim if result is :added { measurement.minute + 1m <= now }
 
-  claim if result is :added {
-    now.round_down(1m) - 1h <= measurement.minute <= now.round_down(1m)
-  }
+  // It can't pad its count with parts of a minute either.
+  claim if result is :added { is_in_last_hour(measurement.minute, now) }
 
   // Nor can it rewrite the past.
   claim (result is :added)

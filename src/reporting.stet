@@ -23,7 +23,7 @@ pub fn record(
   claim if succeeds {
     any added: List<Measurement> {
       are_the_new_minutes(old state.history, state.history, name, added)
-        and added.all(it => measurements.has(it))
+        and added.all(it => measurements.has(it) and is_in_last_hour(it.minute, now))
         and reaches_own_pair(old state, state, name, profile, added)
     }
   }
@@ -52,20 +52,15 @@ fn add_minutes(
 ) -> (List<Measurement>, List<Rejected>) {
   claim every machine: Text { history.remembers(old history, machine) }
   claim are_the_new_minutes(old history, history, name, result.0)
-  claim every it in result.0 { measurements.has(it) }
+  claim every it in result.0 { measurements.has(it) and is_in_last_hour(it.minute, now) }
   claim every it in measurements {
     if is_in_last_hour(it.minute, now) { history.has_had(name, it.minute) }
   }
 
   var added = List<Measurement>(), rejected = List<Rejected>()
-  for done, measurement in measurements {
-    invariant every it in measurements[..done] {
-      if is_in_last_hour(it.minute, now) { history.has_had(name, it.minute) }
-    }
-
-    invariant every machine: Text { history.remembers(old history, machine) }
-    invariant are_the_new_minutes(old history, history, name, added)
-    invariant every it in added { it.minute >= now.round_down(1m) - 1h }
+  for measurement in measurements {
+    // So a later measurement of this report can't erase one of these.
+    invariant every it in added { is_in_last_hour(it.minute, now) }
 
     match history.add(name, measurement, now) {
       :added => added.push(measurement)

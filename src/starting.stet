@@ -58,7 +58,6 @@ fn candidates(state: State, trial: Trial) -> List<Candidate> {
   var all = List<Candidate>()
   names = state.machines.keys_in(:all)
   for done, name in names {
-    invariant all.all_distinct(it => it.name)
     invariant every found in all { names[..done].has(found.name) }
 
     if candidate(state, trial, name) is some(found) and wanted.has(found.hardware) {
