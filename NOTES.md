@@ -19,6 +19,8 @@
    over the same minutes.
 6. A build is reverted only on the hardware whose own pairs show harm.
 7. A verdict never changes once it's given.
+8. When a trial ends, every canary of a group that didn't pass is sent back, and no other machine.
+9. A machine's minute is counted once, for that machine. A pair keeps its baseline and its evidence.
 
 ## Other rules
 - A machine can be paired if it reported in the last two minutes, isn't being sent back from another

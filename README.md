@@ -91,17 +91,28 @@ for up to an hour. The reply has:
 
 ## What's proved, and what isn't
 
-The numbers are those of the rules in NOTES.md. The proofs take the store's word for what it saves.
+The numbers are those of the rules in NOTES.md. "No change" covers every route and job, including
+those that are added later. The proofs take the store's word for what it saves and finds, and an
+agent's word for what its machine runs. They're about calls that return: a change that panics saves
+nothing, and it's only tested that none does.
 
-| Rule | Proved | Only tested, or checked at run time |
+| Rule | Proved | Only tested |
 |-|-|-|
-| 1. One pair for each machine | The pairing uses no candidate twice | Across trials, the store checks it on every change |
-| 2. The partner stays | A control's instruction is to hold the old build. No change splits or closes a pair, or retires its machines, before its trial ends | Sending that instruction, and spoiling the pair if the agent disobeys |
-| 3. Silence counts | A canary whose record lacks the last minute, or over two, is `silent` whatever its partner did. The sign test counts it as worse, and more silence never improves a verdict | Building that record from reports, and tallying the outcomes |
-| 4. Too few pairs never pass | No change saves `continue` with a tally of too few complete pairs | Tallying the outcomes |
-| 5. Like is compared with like | Paired candidates have the same hardware and workload, and loads within 25%. Changes in error rate are compared exactly, and favor neither machine | Choosing candidates, the coin's fairness, and adding up the shared minutes, which is compared with a plain model |
-| 6. Reverted only for harm | The verdict follows the table above, with the exact p-value. A group with at least as many `better` pairs as `worse` and `silent` ones is never reverted | That each group is judged on its own pairs, and that the right canaries are sent back |
-| 7. Verdicts are final | No change edits or removes a trial that has ended | That they survive crashes and disk faults |
+| 1. One pair for each machine | A new server has no machine in two open pairs, and no change puts one there. A pair is only made as its trial starts, of machines that were in no pair, weren't being sent back, and whose saved profiles have the old build | Saving the profile that was reported, and that as many pairs are made as there can be |
+| 2. The partner stays | A control's instruction is to hold the old build, and only the canary of an open pair is told to upgrade. No change splits or closes a pair, or retires its machines, before its trial ends. A control that reports another build spoils its pair | That the routes send that instruction, and that a trial isn't judged before it's due |
+| 3. Silence counts | A report credits a canary with just its new observed minutes from the new build, and only the last of those finishes it. One that lacks the last minute, or over two, is `silent` whatever its partner did. It's tallied as that, the sign test counts it as worse, and more silence never improves a verdict | That nothing but a report adds to the evidence, and the time that agents get to catch up after a restart |
+| 4. Too few pairs never pass | No change saves `continue` unless `min_pairs` of the group's own pairs are complete. A complete pair is unspoiled, and shares 80% of the observed minutes | That the plan has the settings that were asked for |
+| 5. Like is compared with like | A saved pair's machines had the same hardware and workload, and loads within 25%. A report adds an observed minute only if both machines have it, each from its own build. Changes in error rate are compared exactly, and favor neither machine | Working out a load, adding up the baseline, and the coin's fairness |
+| 6. Reverted only for harm | No change saves a tally other than the count of that group's own pairs, or a verdict other than the table's, with the exact p-value. A group with at least as many `better` pairs as `worse` and `silent` ones is never reverted | That a trial is judged when it's due, and that the routes show what was saved |
+| 7. Verdicts are final | No change edits or removes a trial that has ended, or its pairs | That they survive crashes and disk faults |
+| 8. The right machines go back | A change that ends a trial frees its machines, and orders back every canary of a group that didn't pass. No change orders back any other machine, or drops an order before it's over, unless it retires the machine. That order is the instruction of a machine that's in no open pair | That the routes send it, and that the order is dropped once it's over |
+| 9. Evidence is counted once, and kept | A report's whole minutes of the last hour are taken, unless the machine has already sent them or one over an hour later. No minute is taken twice while its machine is enrolled, even if the clock is set back. A report reaches its machine's open pair, as that machine's, and no other. No change alters a baseline, lowers a count or mends a spoiled pair | That the route passes on the agent's own name and report |
 
-Who may call what is tested. test/largest.py runs the built program with 10,000 machines, and
-slow/verdicts.py takes such a fleet through a whole trial on the real clock.
+The rules in src/checked_rules.stet are also checked as each change is saved, and so is rule 1, by a
+unique index. Those at the end of `State.rules` are only proved.
+
+src/fleet.tests runs the real server through overlapping and canceled trials with unreliable agents,
+and compares each pair, tally, verdict and instruction with a plain model. It's tested, and not
+proved, who may call what, that keys are never saved, and that an agent can't see what another
+reported. test/largest.py runs the built program with 10,000 machines. The two scripts in slow/ take
+such a fleet through a whole trial on the real clock, and aren't part of the gate.
