@@ -114,5 +114,6 @@ unique index. Those at the end of `State.rules` are only proved.
 src/fleet.tests runs the real server through overlapping and canceled trials with unreliable agents,
 and compares each pair, tally, verdict and instruction with a plain model. It's tested, and not
 proved, who may call what, that keys are never saved, and that an agent can't see what another
-reported. test/largest.py runs the built program with 10,000 machines. The two scripts in slow/ take
-such a fleet through a whole trial on the real clock, and aren't part of the gate.
+reported, even its partner. Its own instruction does show whether it was paired or sent back.
+test/largest.py runs the built program with 10,000 machines. The two scripts in slow/ take such a
+fleet through a whole trial on the real clock, and aren't part of the gate.

@@ -5,7 +5,8 @@ import server/request_search
 import server/scenarios { Reply, anonymous, kill, move_clock, start, wait }
 import server/two_worlds
 import ./scenes {
-  add_machines, await_verdict, engineer, following, get_trial, post_trial, short_trial, with_server,
+  FakeMachine, add_machines, await_verdict, engineer, following, get_trial, post_trial, short_trial,
+  with_server,
 }
 
 with scenarios
@@ -111,5 +112,26 @@ test "an agent can't tell what another machine reported, or that it has a new ke
     })
 
     for outsider in outsiders { _ = outsider.post("/trials", short_trial) }
+  })
+}
+
+// Taking a report reads the partner's minutes, so this is where one is likeliest to leak.
+test "while a trial runs, an agent can't tell what its partner reported" {
+  is_canary_watching = each(true, false)
+  two_worlds.run(with_server, worlds => {
+    fleet = add_machines("arm", 2)
+    expect post_trial().status() == 201
+    pair = following(fleet, "upgrade", "v2") + following(fleet, "hold", "v1")
+    (watcher, partner) = if is_canary_watching { (pair[0], pair[1]) } else { (pair[1], pair[0]) }
+    move_clock(4m)
+
+    outsiders = [watcher.agent]
+    _ = worlds.secretly(owner: engineer(), outsiders, () => partner.report(2, errors: 777))
+    _ = watcher.report(1)
+
+    // This spoils the pair.
+    moved = FakeMachine { ..partner, workload: "db" }
+    _ = worlds.secretly(owner: engineer(), outsiders, () => moved.report(0))
+    _ = watcher.report(2)
   })
 }
