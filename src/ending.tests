@@ -1,6 +1,7 @@
 import server/scenarios { Reply, kill, move_clock, start, wait }
 import ./scenes {
-  FakeMachine, add_machines, await_verdict, engineer, following, get_trial, post_trial, with_server,
+  FakeMachine, add_machines, await_verdict, engineer, following, get_trial, post_trial, short_trial,
+  with_server,
 }
 
 with scenarios
@@ -33,6 +34,19 @@ test "on a busy afternoon, only the hardware that the build harms is reverted" {
     expect reverted.map(it => copy it.name)
       == canaries.filter(it => it.hardware != "x86").map(it => copy it.name)
     expect fleet.count(it => it.instruction() == "none") == fleet.size - 9
+  })
+}
+
+test "a group needs as many complete pairs as the engineer asked for" {
+  with_server(() => {
+    fleet = add_machines("arm", 10) + add_machines("x86", 12)
+    id = engineer().post("/trials", short_trial.replace(`pairs":5`, `pairs":6`)).text_at("id")
+    move_clock(7m)
+    for fake in following(fleet, "upgrade", "v2") + following(fleet, "hold", "v1") {
+      _ = fake.report(5)
+    }
+
+    expect verdicts(await_verdict(id)) == ["arm insufficient_evidence", "x86 continue"]
   })
 }
 

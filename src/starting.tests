@@ -1,8 +1,10 @@
+import json
 import tasks
 import server/scenarios { move_clock }
 import ./scenes {
-  FakeMachine, add_machines, engineer, enroll, post_trial, short_trial, with_server,
+  FakeMachine, add_machines, engineer, enroll, get_trial, post_trial, short_trial, with_server,
 }
+import ./trial { Plan }
 
 with scenarios
 
@@ -19,6 +21,42 @@ test "each hardware gets a group, even if it has no pairs" {
 
     expect shown.text_at("baseline.from") == "2027-03-01T08:55:00.000Z"
     expect shown.text_at("observation.until") == "2027-03-01T09:07:00.000Z"
+  })
+}
+
+fn saved_plan(id: Str) -> Plan { json.decode<Plan>(get_trial(id).json_at("plan")) }
+
+test "a trial has the settings that were asked for" {
+  with_server(() => {
+    _ = add_machines("arm", 20, minutes: 7)
+    plan = Plan {
+      old_build: "v1",
+      new_build: "v2",
+      min_pairs: 6,
+      baseline_minutes: 7,
+      upgrade_minutes: 3,
+      observe_minutes: 8,
+    }
+
+    started = engineer().post("/trials", json.encode(plan).replace("}", `,"pairs_per_hardware":9}`))
+    expect saved_plan(started.text_at("id")) == plan
+    expect started.int_at("groups.0.pairs") == 9
+  })
+}
+
+test "a setting that's left out has the default in README.md" {
+  with_server(() => {
+    _ = add_machines("arm", 42, minutes: 30)
+    started = engineer().post("/trials", `{"old_build":"v1","new_build":"v2"}`)
+    expect started.int_at("groups.0.pairs") == 20
+    expect saved_plan(started.text_at("id")) == Plan {
+      old_build: "v1",
+      new_build: "v2",
+      min_pairs: 10,
+      baseline_minutes: 30,
+      upgrade_minutes: 10,
+      observe_minutes: 30,
+    }
   })
 }
 
