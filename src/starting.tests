@@ -133,3 +133,17 @@ test "minutes on another build aren't a baseline, even in a machine's first repo
     expect post_trial().status() == if build == "v1" { 201 } else { 409 }
   })
 }
+
+// With a fixed seed, the same machine of each pair would be the canary. Luck does that once in
+// 2^23.
+test "each trial tosses its own coins" {
+  with_server(() => {
+    told = List.filled_by(24, n => {
+      fleet = add_machines("kind-{n}", 2)
+      expect post_trial().status() == 201
+      fleet[0].instruction()
+    })
+
+    expect Set.of(told).keys().sorted() == ["hold v1", "upgrade v2"]
+  })
+}
