@@ -23,6 +23,15 @@ inline fn keep_trial_rules(before: State, after: State, edit tx: Tx) {
     tx.keeps_rule("a trial keeps its plan, and never changes once it has ended", is_final)
   proved require kept_final
 
+  // Judging early would free the controls, and count canaries as silent that still have time.
+  are_due = trials.all_changes(before.trials, (_, _, new_trial) => {
+    trial = new_trial else return true
+    trial.status != :judged or tx.now >= trial.plan.observation(trial.started_at).until + 5m
+  })
+
+  kept_due = tx.keeps_rule("a trial isn't judged until five minutes after its observation", are_due)
+  proved require kept_due
+
   has_enough_pairs = trials.all_changes(before.trials, (_, old_trial, new_trial) => {
     trial = new_trial else return true
     old_trial?.groups == trial.groups

@@ -11,12 +11,14 @@ import ./verdict { Tally }
 // more harmless builds.
 pub fn judge(edit state: State, edit tx: Tx, id: Str) {
   // The store's rules say what the verdicts have to be.
-  claim if (old state.trials).row(id)?.status == :running {
+  claim if (old state.trials).row(id) is some(was)
+      and was.status == :running
+      and tx.now >= was.verdict_due() {
     state.trials.row(id)?.status == :judged
   }
 
   trial = state.trials.get(id) else panic("a trial that's due is there")
-  if trial.status != :running { return }
+  if trial.status != :running or tx.now < trial.verdict_due() { return }
 
   groups = trial.groups.map(group => judge_group(state, id, trial, group.hardware))
   end(edit state, id, Trial { ..trial, groups, status: :judged }, tx.now)

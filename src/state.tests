@@ -64,8 +64,11 @@ fn add_pair(edit state: State, at: PairKey, added: Pair) {
 
 fn close_pair(edit state: State) { state.pairs.put(key, Pair { ..pair, is_open: false }) }
 
-fn judge(edit state: State) {
-  var tx = saved_state.fake_tx("", Moment.epoch())
+// Trial "t" is observed until its sixth minute is over.
+const due = Moment.epoch() + 11m
+
+fn judge(edit state: State, now: Moment = due) {
+  var tx = saved_state.fake_tx("", now)
   ending.judge(edit state, edit tx, "t")
 }
 
@@ -83,8 +86,8 @@ fn set_arm(edit state: State, tally: Tally, given: Verdict) {
 
 const arm_tally = Tally { better: 0, tied: 5, worse: 0, silent: 1, incomplete: 1 }
 
-fn broken_rule(before: State, change: fn(edit State)) -> Text? {
-  var after = copy before, tx = saved_state.fake_tx("", Moment.epoch())
+fn broken_rule(before: State, change: fn(edit State), now: Moment = due) -> Text? {
+  var after = copy before, tx = saved_state.fake_tx("", now)
   change(edit after)
   saved_state.run_rules(before, after, edit tx)
   tx.broken_rule.map(it => "{it}")
@@ -109,6 +112,16 @@ test "a trial keeps its plan, and never changes once it has ended" {
   expect broken_rule(judged(), it => set_arm(edit it, Tally { ..arm_tally, tied: 6 }, :proceed))
     == rule
   expect broken_rule(judged(), it => it.trials.remove("t")) == rule
+}
+
+test "a trial isn't judged until five minutes after its observation" {
+  expect allows(running(), it => judge(edit it))
+  expect broken_rule(running(), it => judge(edit it), now: due - 1us)
+    == "a trial isn't judged until five minutes after its observation"
+
+  var state = running()
+  judge(edit state, now: due - 1us)
+  expect state.trials.get("t")?.status == :running
 }
 
 test "a group with too few complete pairs never passes" {
