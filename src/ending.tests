@@ -68,6 +68,23 @@ test "canaries that go silent are held against the build, and silent controls ar
   })
 }
 
+test "a harmful build doesn't pass because its canaries also miss two minutes of five" {
+  with_server(() => {
+    fleet = add_machines("arm", 20)
+    plan = short_trial.replace(`hardware":6`, `hardware":10`)
+    id = engineer().post("/trials", plan).text_at("id")
+    move_clock(7m)
+    for control in following(fleet, "hold", "v1") { _ = control.report(5) }
+    for at, canary in following(fleet, "upgrade", "v2") {
+      _ = if at < 5 { canary.report(5) } else { canary.report(3, errors: 500) }
+    }
+
+    judged = await_verdict(id)
+    expect verdicts(judged) == ["arm revert"]
+    expect judged.int_at("groups.0.tally.silent") == 5
+  })
+}
+
 test "controls are held until the verdict, which late reports can't change" {
   with_server(() => {
     fleet = add_machines("arm", 10)
