@@ -145,3 +145,27 @@ pub proof fn machines_that_suffer_alike_are_tied(before: Comparison, after: Comp
   require before.canary == before.control, after.canary == after.control
   claim compare_changes(before, after) == :tied
 }
+
+// ## The harm that an outcome must never do
+
+// An incomplete pair is left out of the sign test, so a canary's missing minutes mustn't be what
+// makes it one. `gapped` is `whole` without some of those minutes, whichever its partner reported.
+pub proof fn a_canary_cannot_leave_the_test_by_missing_minutes(
+  whole: Evidence,
+  gapped: Evidence,
+  observe_minutes: Size,
+) {
+  require gapped.baseline == whole.baseline, gapped.is_spoiled == whole.is_spoiled
+  require whole.canary_minutes <= observe_minutes
+  require whole.has_canary_finished or not gapped.has_canary_finished
+  require 0
+    <= whole.observed.minutes - gapped.observed.minutes
+    <= whole.canary_minutes - gapped.canary_minutes
+
+  // What the partner served in the missing minutes isn't kept, so it may look idle without them.
+  require gapped.observed.control.requests > 0
+
+  claim if whole.outcome(observe_minutes) != :incomplete {
+    gapped.outcome(observe_minutes) != :incomplete
+  }
+}
