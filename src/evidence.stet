@@ -50,14 +50,30 @@ pub fn Evidence.builds_on(self, earlier: Evidence) -> Bool {
     and (@is_spoiled or not earlier.is_spoiled)
 }
 
-// A canary may lose a minute or two, as to a restart of its agent, but not the last one.
+pub fn covers_enough(minutes: Int, of: Int) -> Bool { 5 * minutes >= 4 * of }
+
 const forgiven_minutes = 2
 
-pub fn covers_enough(minutes: Int, of: Int) -> Bool { 5 * minutes >= 4 * of }
+// A canary may lose a minute or two, as to a restart of its agent. That doesn't go for the last
+// one, or for any that its pair may have needed to be complete.
+fn Evidence.is_silent(self, observe_minutes: Size) -> Bool {
+  missed = observe_minutes - @canary_minutes
+  were_needed = not covers_enough(@observed.minutes, observe_minutes)
+    and covers_enough(@observed.minutes + missed, observe_minutes)
+  not @has_canary_finished or missed > forgiven_minutes or were_needed
+}
 
 pub fn Evidence.outcome(self, observe_minutes: Size) -> Outcome {
   // Nothing about its partner can excuse a silent canary.
-  claim (result == :silent) == (not @has_canary_finished or observe_minutes - @canary_minutes > 2)
+  claim if not @has_canary_finished or observe_minutes - @canary_minutes > 2 { result == :silent }
+
+  // Any other is only silent if its pair is short of 80%, by no more minutes than it missed.
+  claim if @has_canary_finished and observe_minutes - @canary_minutes <= 2 {
+    (result == :silent)
+      == (0
+        < 80 * observe_minutes - 100 * @observed.minutes
+        <= 100 * (observe_minutes - @canary_minutes))
+  }
 
   // A pair is only complete if both machines were seen together for most of the time.
   claim if result is :better | :tied | :worse {
@@ -78,10 +94,7 @@ pub fn Evidence.outcome(self, observe_minutes: Size) -> Outcome {
   // A canary can't look good by serving nothing.
   claim if @observed.canary.requests == 0 { result is not :better | :tied }
 
-  if not @has_canary_finished or @canary_minutes + forgiven_minutes < observe_minutes {
-    return :silent
-  }
-
+  if @is_silent(observe_minutes) { return :silent }
   if @is_spoiled or not covers_enough(@observed.minutes, observe_minutes) { return :incomplete }
   if @baseline.canary.requests == 0 or @baseline.control.requests == 0 { return :incomplete }
   if @observed.control.requests == 0 { return :incomplete }

@@ -47,6 +47,20 @@ test "a canary is silent if it misses three minutes, or the last" {
   expect Evidence { ..whole, canary_minutes: 9, has_canary_finished: false }.outcome(10) == :silent
 }
 
+test "a canary is silent if its pair is short by no more minutes than it missed" {
+  (heard, shared, expected) = each(
+    (9, 8, Outcome.tied),
+    (9, 7, Outcome.silent),
+    (9, 6, Outcome.incomplete),
+    (8, 6, Outcome.silent),
+    (8, 5, Outcome.incomplete),
+  )
+
+  observed = Comparison { ..calm, minutes: shared }
+  expect Evidence { ..fully_reported(calm, observed), canary_minutes: heard }.outcome(10)
+    == expected
+}
+
 test "a pair is incomplete if it's spoiled, or shares under 80% of the minutes" {
   expect outcome_of(calm, Comparison { ..calm, minutes: 8 }) == :tied
   expect outcome_of(calm, Comparison { ..calm, minutes: 7 }) == :incomplete

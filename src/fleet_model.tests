@@ -126,8 +126,9 @@ fn rate(totals: Totals) -> F64 { F64(totals.errors) / F64(totals.requests) }
 pub fn Model.outcome(self, trial: ModelTrial, pair: ModelPair) -> Outcome {
   seen = @evidence(trial, pair)
   (before, after, minutes) = (seen.baseline, seen.observed, trial.plan.observe_minutes)
-  if not seen.has_canary_finished or minutes - seen.canary_minutes > 2 { return :silent }
-  if seen.is_spoiled or 100 * after.minutes < 80 * minutes { return :incomplete }
+  (missed, short_by) = (minutes - seen.canary_minutes, (80 * minutes).ceil_div(100) - after.minutes)
+  if not seen.has_canary_finished or missed > 2 or 1 <= short_by <= missed { return :silent }
+  if seen.is_spoiled or short_by > 0 { return :incomplete }
   if [before.canary, before.control, after.control].any(it => it.requests == 0) {
     return :incomplete
   }

@@ -46,7 +46,9 @@ fn model(all: [Sent], canary: Str, control: Str) -> Outcome {
   if heard.size < 8 or not heard.has(10) { return :silent }
 
   observed = heard.intersection(minutes_of(all, control, "v1", 1, 10))
-  if observed.size < 8 { return :incomplete }
+  if observed.size < 8 {
+    return if 8 - observed.size <= 10 - heard.size { :silent } else { :incomplete }
+  }
 
   baseline =
     minutes_of(all, canary, "v1", -5, -1).intersection(minutes_of(all, control, "v1", -5, -1))
