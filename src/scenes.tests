@@ -39,17 +39,30 @@ pub fn FakeMachine.report(
   errors: PerMinute = 10,
   requests: PerMinute = 1000,
 ) -> Reply {
+  @send(@measure(minutes, errors, requests))
+}
+
+pub fn FakeMachine.measure(
+  self,
+  minutes: Int,
+  errors: PerMinute = 10,
+  requests: PerMinute = 1000,
+) -> List<Measurement> {
   now = Moment.from_ms(checkpoint().at).round_down(1m)
-  @send(List.filled_by(minutes, ago => {
+  List.filled_by(minutes, ago => {
     Measurement { minute: now - 1m * (ago + 1), build: @build, requests, errors }
-  }))
+  })
 }
 
 pub fn FakeMachine.send(self, measurements: [Measurement]) -> Reply {
-  body = json.object().put("hardware", @hardware).put("workload", @workload).put("build", @build)
-  reply = @agent.post("/agent/report", body.put("measurements", measurements).finish())
+  reply = @try_to_send(measurements)
   expect reply.status() == 200
   reply
+}
+
+pub fn FakeMachine.try_to_send(self, measurements: [Measurement]) -> Reply {
+  body = json.object().put("hardware", @hardware).put("workload", @workload).put("build", @build)
+  @agent.post("/agent/report", body.put("measurements", measurements).finish())
 }
 
 // Enrolls machines that are alike, and reports their last `minutes` on v1.
