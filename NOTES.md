@@ -37,8 +37,9 @@
 - Silent pairs can get a group reverted even if none of its pairs is complete.
 - A trial is judged only once, at its end, so to stop one sooner an engineer has to cancel it. The 5%
   applies to each group alone, and isn't corrected for the number of groups.
-- No trial is judged in the first five minutes after the service starts, so that agents can catch up
-  after an outage. Minutes that are over an hour old by then are lost, and count as silence.
+- No trial is judged for five minutes after the service starts, fails to save a report, or wakes from
+  a hang of two minutes or more, so that agents can catch up. While reports keep failing, verdicts
+  keep waiting. Minutes that are over an hour old by then are lost, and count as silence.
 - An order to revert stands until the machine reports the old build, at least `upgrade_minutes`
   after the trial ended, or reports some third build.
 - All engineers share one fleet, and any of them may cancel any trial. Trials are kept forever.

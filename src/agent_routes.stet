@@ -7,6 +7,7 @@ import ./access { Agent }
 import ./history { Measurement }
 import ./instructions { Instruction, instruction_for }
 import ./machine { Label, Profile }
+import ./outages { Outages }
 import ./reporting { Rejected }
 import ./state { database }
 
@@ -37,7 +38,10 @@ fn report(agent: Agent, request: Request, sent: Report) -> Response {
   database.write(request, author, (state, tx) => {
     rejected = reporting.record(edit state, agent.machine, profile, sent.measurements, tx.now)
     http.json_of(200, Answer { instruction: instruction_for(state, agent.machine), rejected })
-  })
+  }) catch e {
+    if e.status >= 500 { Outages.note(Clock.monotonic()) }
+    fail e
+  }
 }
 
 data Current { instruction: Instruction? }

@@ -11,8 +11,8 @@ import ./access
 import ./agent_routes
 import ./ending
 import ./machine_routes
+import ./outages { LastOutage, Outages }
 import ./state { database }
-import ./trial
 import ./trial_routes
 
 fn add_routes(edit router: http.Router<Text>) {
@@ -24,10 +24,9 @@ fn add_routes(edit router: http.Router<Text>) {
 }
 
 fn judge_trials() {
-  // Agents can't report while the service is down. They get time to catch up, or an outage of ours
-  // would make every canary look silent.
-  _ = Timer.sleep(trial.grace)
-  jobs.when_due(database, state => state.trials.times(it => it.verdict_due), ending.judge)
+  outages.while_caught_up(() => {
+    jobs.when_due(database, state => state.trials.times(it => it.verdict_due), ending.judge)
+  })
 }
 
 fn main() {
@@ -39,7 +38,7 @@ fn main() {
 
   // Check the settings first, since opening the data may upgrade it, and that can't be undone.
   http_config.validate(host)
-  with saved_state.Store = database.open() {
+  with saved_state.Store = database.open(), Outages = LastOutage(Clock.monotonic()) {
     cores.each(config.core_count(port), _ => {
       http.serve(
         host,
