@@ -80,6 +80,22 @@ pub fn Evidence.outcome(self, observe_minutes: Size) -> Outcome {
     not @is_spoiled and 100 * @observed.minutes >= 80 * observe_minutes
   }
 
+  // Nor is it complete without traffic to compare with.
+  claim if result is :better | :tied | :worse {
+    @baseline.canary.requests > 0
+      and @baseline.control.requests > 0
+      and @observed.control.requests > 0
+  }
+
+  // And it's only left out for one of those reasons, so never just because its canary was idle.
+  claim if result == :incomplete {
+    @is_spoiled
+      or 100 * @observed.minutes < 80 * observe_minutes
+      or @baseline.canary.requests == 0
+      or @baseline.control.requests == 0
+      or @observed.control.requests == 0
+  }
+
   // If both were seen and were serving, it's their changes that decide.
   claim if result != :silent
       and not @is_spoiled
