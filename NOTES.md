@@ -1,13 +1,32 @@
 # Notes
 
 ## Open questions about the spec
+- **How much silence counts?** Here a canary may miss two minutes, if its pair doesn't need them. So
+  a build that takes every canary down for a minute or two can pass. Two dead canaries beside eight
+  tied pairs pass too (p = 0.25). Any gap could count instead, or any dead canary bar a pass.
+- **Is a canary that stops serving harmed?** Here only if it serves nothing at all, while its
+  partner serves. One that serves a minute and then idles, or serves 1 request to its partner's
+  1,000, can pass. And an idle control isn't `better`, so a harmless build can be reverted where
+  machines often idle. Traffic could be compared as errors are.
+- **May a canary leave the test by changing its workload?** Here its pair becomes incomplete, even
+  if the change comes after the observation. So if harmed canaries are relabeled as drained, the
+  rest can pass the build. Such a pair could count against the build, or keep the evidence that it
+  had.
+- **Does a silent machine count if its partner is silent too?** Here it does, since a bad build can
+  take its neighbors down. So a harmless build can be reverted by an outage of the whole fleet, of
+  the network or the proxy, or of this service for over an hour, or by a jump ahead in its clock.
+  Such pairs could be incomplete instead, which would give insufficient evidence.
+- **Does a canary that never upgraded count?** Here it's silent, since the build may not install. So
+  a build that no machine ever ran gets `revert`, where it could get insufficient evidence.
 - **When is the evidence insufficient?** The spec only names too few complete pairs. But 8 worse
   pairs of 10 just miss the usual 5% level, and passing that group would be reckless. So a p-value
-  over 5% and up to 20% is insufficient evidence too. That holds back up to 15% of harmless groups.
-- **Does a silent machine count if its partner is silent too?** Here it does, since a bad build can
-  take its neighbors down. So an outage of the whole fleet can revert a harmless build.
+  over 5% and up to 20% is insufficient evidence too. That holds back up to 18% of harmless groups.
+  Their canaries are sent back, though the spec halts a build only where it does harm.
 - **What does "continue" do?** Here the trial machines keep the build, and the wider rollout is left
   to whoever reads the verdict. Partners are never told to upgrade.
+- **How long does an order to revert last?** Here it ends as "Other rules" says, or when the machine
+  is retired. So a machine keeps a failed build if its upgrade lands later still, or if it's
+  enrolled again. The order could instead come back whenever the machine reports that build.
 - **Is a machine limited to one pair for life?** Here it's one pair at a time, over all trials.
 
 ## Rules that must always hold
@@ -17,7 +36,7 @@
 4. A group with too few complete pairs never passes.
 5. A busy afternoon isn't blamed on the build: only similar machines are compared, by their changes
    over the same minutes.
-6. A build is reverted only on the hardware whose own pairs show harm.
+6. Only hardware whose own pairs show harm gets the verdict `revert`.
 7. A verdict never changes once it's given.
 8. When a trial ends, every canary of a group that didn't pass is sent back, and no other machine.
 9. A machine's minute is counted once, for that machine. A pair keeps its baseline and its evidence.
@@ -27,6 +46,8 @@
   build, and has measurements with some requests for 80% of the baseline. Those have to be on the
   old build, and since it last changed its hardware, workload or build.
 - If more pairs are possible than were asked for, they're drawn at random from all workloads.
+- A report with a malformed measurement, such as one with more errors than requests, is refused
+  whole with 400. Its other minutes only count if they're sent again without it.
 - A trial with no pairs at all is refused with 409 `no_pairs`. Otherwise, hardware with few pairs or
   none still gets a group, and its few canaries are still upgraded.
 - Only error rates are compared, and any difference counts, however small. The exception is a canary
@@ -35,11 +56,11 @@
 - A pair stops being comparable for good if its control reports another build, or either machine
   reports other hardware or another workload. A silent canary still counts in such a pair.
 - Silent pairs can get a group reverted even if none of its pairs is complete.
-- A trial is judged only once, at its end, so to stop one sooner an engineer has to cancel it. The 5%
-  applies to each group alone, and isn't corrected for the number of groups.
-- No trial is judged for five minutes after the service starts, fails to save a report, or wakes from
-  a hang of two minutes or more, so that agents can catch up. While reports keep failing, verdicts
-  keep waiting. Minutes that are over an hour old by then are lost, and count as silence.
+- A trial is judged only once, at its end, so to stop one sooner an engineer has to cancel it. The
+  5% applies to each group alone, and isn't corrected for the number of groups.
+- No trial is judged for five minutes after the service starts, fails to save a report, or wakes
+  from a hang of two minutes or more, so that agents can catch up. While reports keep failing,
+  verdicts keep waiting. Minutes that are over an hour old by then are lost, and count as silence.
 - An order to revert stands until the machine reports the old build, at least `upgrade_minutes`
   after the trial ended, or reports some third build.
 - All engineers share one fleet, and any of them may cancel any trial. Trials are kept forever.

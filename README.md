@@ -102,7 +102,7 @@ nothing, and it's only tested that none does.
 | 2. The partner stays | A control's instruction is to hold the old build, and only the canary of an open pair is told to upgrade. No change splits or closes a pair, or retires its machines, before its trial ends, and none judges a trial until five minutes after its observation. A control that reports another build spoils its pair | That the routes send that instruction |
 | 3. Silence counts | A report credits a canary with just its new observed minutes from the new build, and only the last of those finishes it. One that lacks the last minute, or over two, is `silent` whatever its partner did. Missing minutes can't make its pair `incomplete`, if the partner served requests in the rest. A `silent` pair is tallied as that, the sign test counts it as worse, and a pair's turning `silent` never improves a verdict | That nothing but a report adds to the evidence, and the time that agents get to catch up after an outage of the service |
 | 4. Too few pairs never pass | No change saves `continue` unless `min_pairs` of the group's own pairs are complete. A complete pair is unspoiled, shares 80% of the observed minutes, and had requests on both machines in the baseline and on the control since. A pair with all of that is never `incomplete` | That the plan has the settings that were asked for |
-| 5. Like is compared with like | A saved pair's machines had the same hardware and workload, and loads within 25%. A report adds an observed minute only if both machines have it, each from its own build. Changes in error rate are compared exactly, and favor neither machine | Working out a load, adding up the baseline, and the coin's fairness |
+| 5. Like is compared with like | A saved pair's machines had the same hardware and workload, and loads within 25%. A report adds an observed minute only if both machines have it, each from its own build. Changes in error rate are compared exactly, and that comparison favors neither machine | Working out a load, adding up the baseline, and the coin's fairness |
 | 6. Reverted only for harm | No change saves a tally other than the count of that group's own pairs, or a verdict other than the table's, with the exact p-value. A group with at least as many `better` pairs as `worse` and `silent` ones is never reverted | That a trial is judged when it's due, and that the routes show what was saved |
 | 7. Verdicts are final | No change edits or removes a trial that has ended, or its pairs | That they survive crashes and disk faults |
 | 8. The right machines go back | A change that ends a trial frees its machines, and orders back every canary of a group that didn't pass. No change orders back any other machine, or drops an order before it's over, unless it retires the machine. That order is the instruction of a machine that's in no open pair | That the routes send it, and that the order is dropped once it's over |

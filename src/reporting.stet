@@ -7,8 +7,8 @@ import ./state { State }
 
 pub data Rejected { minute: Moment, reason: Rejection }
 
-// A measurement that can't be used doesn't fail the whole report. An agent that kept sending it
-// would otherwise look silent.
+// A measurement that's early, late or at odds with an earlier one doesn't fail the whole report. An
+// agent that kept sending it would otherwise look silent.
 pub fn record(
   edit state: State,
   name: Str,
