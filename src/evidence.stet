@@ -96,19 +96,21 @@ pub fn Evidence.outcome(self, observe_minutes: Size) -> Outcome {
       or @observed.control.requests == 0
   }
 
-  // If both were seen and were serving, it's their changes that decide.
+  // If both were seen and the canary kept up, it's their changes that decide.
   claim if result != :silent
       and not @is_spoiled
       and 100 * @observed.minutes >= 80 * observe_minutes
       and @baseline.canary.requests > 0
       and @baseline.control.requests > 0
-      and @observed.canary.requests > 0
-      and @observed.control.requests > 0 {
+      and @observed.control.requests > 0
+      and not kept_under_a_quarter(@baseline, @observed) {
     result == compare_changes(@baseline, @observed)
   }
 
-  // A canary can't look good by serving nothing.
-  claim if @observed.canary.requests == 0 { result is not :better | :tied }
+  // A canary can't look good by serving nothing, or by losing traffic that its partner kept.
+  claim if @observed.canary.requests == 0 or kept_under_a_quarter(@baseline, @observed) {
+    result is not :better | :tied
+  }
 
   if @is_silent(observe_minutes) { return :silent }
   if @is_spoiled or not covers_enough(@observed.minutes, observe_minutes) { return :incomplete }
@@ -116,6 +118,13 @@ pub fn Evidence.outcome(self, observe_minutes: Size) -> Outcome {
   if @observed.control.requests == 0 { return :incomplete }
   if @observed.canary.requests == 0 { return :worse }
   compare_changes(@baseline, @observed)
+}
+
+// Whether the canary's kept traffic, which is its requests after over its requests before, is under
+// 25% of the control's. Both sides are multiplied by both counts of requests before.
+spec fn kept_under_a_quarter(before: Comparison, after: Comparison) -> Bool {
+  100 * after.canary.requests * before.control.requests
+    < 25 * after.control.requests * before.canary.requests
 }
 
 // Says whether the canary's error rate rose by more than the control's did.
@@ -176,6 +185,20 @@ pub proof fn machines_that_suffer_alike_are_tied(before: Comparison, after: Comp
 }
 
 // ## The harm that an outcome must never do
+
+// A canary that fails fast can draw its partner's requests, so traffic alone mustn't favor a build.
+pub proof fn only_errors_make_a_pair_better(seen: Evidence, observe_minutes: Size) {
+  require rise(seen.baseline.canary, seen.observed.canary) >= 0
+  require rise(seen.baseline.control, seen.observed.control) <= 0
+  claim seen.outcome(observe_minutes) != :better
+}
+
+// However much of their traffic both machines lose.
+pub proof fn a_quiet_afternoon_is_not_blamed_on_the_build(seen: Evidence, observe_minutes: Size) {
+  require seen.baseline.canary == seen.baseline.control
+  require seen.observed.canary == seen.observed.control
+  claim seen.outcome(observe_minutes) != :worse
+}
 
 // An incomplete pair is left out of the sign test, so a canary's missing minutes mustn't be what
 // makes it one. `gapped` is `whole` without some of those minutes, whichever its partner reported.

@@ -15,7 +15,7 @@ import ./verdict { Outcome, Tally, Verdict }
 with scenarios
 
 // What a new build does to one kind of hardware.
-type Effect = harmless | helps | harms | starves | kills
+type Effect = harmless | helps | harms | sheds | starves | kills
 
 data Agent { fake: FakeMachine, effect: Effect, load: Size, outbox: List<Measurement> = [] }
 
@@ -28,10 +28,15 @@ fn now() -> Moment { Moment.from_ms(checkpoint().at) }
 
 fn World.measure(edit self, agent: Agent) -> Measurement {
   effect: Effect = if agent.fake.build == "v1" { :harmless } else { agent.effect }
-  requests = if effect is :starves { 0 } else { agent.load }
+  requests = match effect {
+    :sheds => 3 + @rng.below(4)  // about a quarter of its load
+    :starves => 0
+    else => agent.load
+  }
+
   errors = match effect {
     :harmless => if @rng.chance(0.05) { 2 } else { 1 }
-    :helps | :starves | :kills => 0
+    :helps | :sheds | :starves | :kills => 0
     :harms => 1 + @rng.below(2)
   }
 
@@ -148,7 +153,10 @@ fn World.check(edit self, trial: ModelTrial) {
     outcome = shown[at].outcome else continue
     @seen.add("pair {outcome}")
     if evidence.is_spoiled { @seen.add("spoiled and {outcome}") }
-    if evidence.observed.canary.requests == 0 { @seen.add("idle and {outcome}") }
+    (served, partner_served) =
+      (evidence.observed.canary.requests, evidence.observed.control.requests)
+    if served == 0 { @seen.add("idle and {outcome}") }
+    if 0 < 2 * served < partner_served { @seen.add("shedding and {outcome}") }
   }
 
   groups = json.decode<List<ShownGroup>>(get_trial(trial.id).json_at("groups"))
@@ -212,6 +220,8 @@ const situations: List<Text> = [
   "spoiled and incomplete",
   "spoiled and silent",
   "idle and worse",
+  "shedding and worse",
+  "shedding and better",
   "group proceed",
   "group revert",
   "group insufficient_evidence",
@@ -224,5 +234,6 @@ test "those runs reach every kind of outcome, verdict and instruction" {
     with_server(() => seen.add_all(run_fleet(seed, [:harmless, :starves, :kills])))
   }
 
+  with_server(() => seen.add_all(run_fleet(6, [:sheds, :sheds, :harms])))
   expect situations.filter(it => not seen.has(it)) == []
 }

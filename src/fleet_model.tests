@@ -123,6 +123,8 @@ pub fn Model.evidence(self, trial: ModelTrial, pair: ModelPair) -> Evidence {
 
 fn rate(totals: Totals) -> F64 { F64(totals.errors) / F64(totals.requests) }
 
+fn kept(before: Totals, after: Totals) -> F64 { F64(after.requests) / F64(before.requests) }
+
 pub fn Model.outcome(self, trial: ModelTrial, pair: ModelPair) -> Outcome {
   seen = @evidence(trial, pair)
   (before, after, minutes) = (seen.baseline, seen.observed, trial.plan.observe_minutes)
@@ -133,9 +135,11 @@ pub fn Model.outcome(self, trial: ModelTrial, pair: ModelPair) -> Outcome {
     return :incomplete
   }
 
-  if after.canary.requests == 0 { return :worse }
-
   // No total is over 300 requests, so a real difference is over 1 in 300^4.
+  if kept(before.control, after.control) / 4.0 - kept(before.canary, after.canary) > 1e-12 {
+    return :worse
+  }
+
   excess = rate(after.canary) - rate(before.canary) - (rate(after.control) - rate(before.control))
   if excess.abs() < 1e-12 { :tied } else if excess > 0.0 { :worse } else { :better }
 }
