@@ -4,10 +4,6 @@
 - **How much silence counts?** Here a canary may miss two minutes, if its pair doesn't need them. So
   a build that takes every canary down for a minute or two can pass. Two dead canaries beside eight
   tied pairs pass too (p = 0.25). Any gap could count instead, or any dead canary bar a pass.
-- **Is a canary that stops serving harmed?** Here only if it serves nothing at all, while its
-  partner serves. One that serves a minute and then idles, or serves 1 request to its partner's
-  1,000, can pass. And an idle control isn't `better`, so a harmless build can be reverted where
-  machines often idle. Traffic could be compared as errors are.
 - **May a canary leave the test by changing its workload?** Here its pair becomes incomplete, even
   if the change comes after the observation. So if harmed canaries are relabeled as drained, the
   rest can pass the build. Such a pair could count against the build, or keep the evidence that it
@@ -40,6 +36,7 @@
 7. A verdict never changes once it's given.
 8. When a trial ends, every canary of a group that didn't pass is sent back, and no other machine.
 9. A machine's minute is counted once, for that machine. A pair keeps its baseline and its evidence.
+10. A canary whose kept traffic is under a quarter of its control's is never `tied` or `better`.
 
 ## Other rules
 - A machine can be paired if it reported in the last two minutes, isn't being sent back from another
@@ -50,8 +47,7 @@
   whole with 400. Its other minutes only count if they're sent again without it.
 - A trial with no pairs at all is refused with 409 `no_pairs`. Otherwise, hardware with few pairs or
   none still gets a group, and its few canaries are still upgraded.
-- Only error rates are compared, and any difference counts, however small. The exception is a canary
-  that served no requests while its partner did, which is `worse`.
+- Where error rates decide a pair, any difference counts, however small.
 - A canary that never takes the new build, or drops it before the end, counts as silent.
 - A pair stops being comparable for good if its control reports another build, or either machine
   reports other hardware or another workload. A silent canary still counts in such a pair.

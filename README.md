@@ -43,7 +43,11 @@ asks what the second machine should do. It needs `jq` and GNU `date`.
 |-|-|
 | `silent` | The canary didn't report the last minute from the new build, or missed over two others. Or the two share under 80% of the minutes, and are short by no more than the canary missed |
 | `incomplete` | The two share under 80% of the minutes, had no traffic to compare, or stopped being comparable |
-| `worse`, `tied`, `better` | The canary's error rate rose by more than, as much as or less than the control's. These pairs are *complete* |
+| `worse` | The canary's kept traffic is under a quarter of the control's, whatever its errors |
+| `worse`, `tied`, `better` | The canary's error rate rose by more than, as much as or less than the control's |
+
+The pairs of the last two rows are *complete*. A machine's *kept traffic* is its observed requests
+divided by its baseline requests, as its pair's evidence shows them.
 
 | Verdict | When (the first that fits) |
 |-|-|

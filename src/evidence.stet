@@ -116,8 +116,15 @@ pub fn Evidence.outcome(self, observe_minutes: Size) -> Outcome {
   if @is_spoiled or not covers_enough(@observed.minutes, observe_minutes) { return :incomplete }
   if @baseline.canary.requests == 0 or @baseline.control.requests == 0 { return :incomplete }
   if @observed.control.requests == 0 { return :incomplete }
-  if @observed.canary.requests == 0 { return :worse }
+  if @has_canary_lost_traffic() { return :worse }
   compare_changes(@baseline, @observed)
+}
+
+// There's no such rule for the control, since a canary that fails fast can draw its requests.
+fn Evidence.has_canary_lost_traffic(self) -> Bool {
+  canary = product(@observed.canary.requests, @baseline.control.requests)
+  control = product(@observed.control.requests, @baseline.canary.requests)
+  canary.mul_int(4).compare(control) < 0
 }
 
 // Whether the canary's kept traffic, which is its requests after over its requests before, is under

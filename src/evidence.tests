@@ -40,6 +40,20 @@ test "a canary that serves nothing is worse, unless its partner was idle too" {
   expect outcome_of(ten_minutes((1, 100), (0, 0)), calm) == :incomplete
 }
 
+test "kept traffic is compared exactly, even for the largest totals" {
+  (hour, day) = (60_000_000_000, 1_440_000_000_000)
+  before = ten_minutes((0, hour - 1), (0, hour))
+  quarter = 6 * (hour - 1)
+  expect outcome_of(before, ten_minutes((0, quarter), (day, day))) == :better
+  expect outcome_of(before, ten_minutes((0, quarter - 1), (day, day))) == :worse
+}
+
+test "lost traffic only counts in a pair that would be complete" {
+  starved = ten_minutes((0, 1), (1, 100))
+  expect outcome_of(calm, Comparison { ..starved, minutes: 7 }) == :incomplete
+  expect Evidence { ..fully_reported(calm, starved), is_spoiled: true }.outcome(10) == :incomplete
+}
+
 test "a canary is silent if it misses three minutes, or the last" {
   whole = fully_reported(calm, calm)
   expect Evidence { ..whole, canary_minutes: 8 }.outcome(10) == :tied
