@@ -1,5 +1,5 @@
 // Whole trials of ten pairs, whose agents report each minute just after it ends.
-import server/scenarios { Reply, move_clock }
+import server/scenarios { Reply, kill, move_clock, start }
 import ./history { PerMinute }
 import ./scenes { FakeMachine, await_verdict, engineer, enroll, short_trial, with_server }
 import ./verdict { Outcome }
@@ -109,6 +109,56 @@ test "traffic that both machines lose, or just the control, counts neither way" 
 test "idle controls leave too little evidence" {
   with_server(() => {
     judged = play((it, _) => if not it.is_canary { it.serve(0, 0) })
+    expect summary(judged) == "10 incomplete: insufficient_evidence"
+  })
+}
+
+type Draining = for_good | for_a_minute | by_hardware
+
+test "harmed canaries that are drained count against the build" {
+  (how, restarts) = (each(Draining.all), each(false, true))
+  with_server(() => {
+    judged = play((it, minute) => {
+      if not it.is_canary or it.pair >= 5 { return }
+      if restarts and minute == 4 and it.pair == 0 {
+        kill()
+        start([])
+      }
+
+      it.errors = 500
+      if minute < 3 or (how is :for_a_minute and minute > 3) { return }
+      if how is :by_hardware { it.fake.hardware = "drained" } else { it.fake.workload = "drained" }
+    })
+
+    expect summary(judged) == "5 tied, 5 silent: revert" and p_value(judged) == 1.0 / 32.0
+  })
+}
+
+test "a pair keeps its outcome if either machine is drained after the observation" {
+  are_canaries_drained = each(true, false)
+  with_server(() => {
+    judged = play((it, minute) => {
+      if it.pair >= 5 { return }
+      if it.is_canary { it.errors = 500 }
+      if minute == 5 and it.is_canary == are_canaries_drained { it.fake.workload = "drained" }
+    })
+
+    expect summary(judged) == "5 tied, 5 worse: revert"
+    pairs = engineer().get("/trials/{judged.text_at("id")}/pairs")
+    for at in 0..10 {
+      expect pairs.int_at("pairs.{at}.evidence.observed.minutes") == 5
+    }
+  })
+}
+
+test "a pair whose control moves is incomplete, whether its canary moves before, after or never" {
+  (canaries_from, controls_from) = each((2, 3), (3, 2), (6, 3))
+  with_server(() => {
+    judged = play((it, minute) => {
+      from = if it.is_canary { canaries_from } else { controls_from }
+      if minute >= from { it.fake.workload = "drained" }
+    })
+
     expect summary(judged) == "10 incomplete: insufficient_evidence"
   })
 }
