@@ -58,6 +58,15 @@ pub spec fn loses_nothing(before: State, after: State) -> Bool {
   }
 }
 
+// A spoiled pair may be left out of the sign test, so that's never up to its canary.
+pub spec fn spoils_only_as_control(before: State, after: State, machine: Str) -> Bool {
+  every key: PairKey {
+    if before.pairs.row(key) is some(was) and was.control != machine {
+      after.pairs.row(key) is some(pair) and pair.evidence.is_spoiled == was.evidence.is_spoiled
+    }
+  }
+}
+
 // The pair, spoiled if the machine says that it's no longer what it was paired as.
 spec fn given_profile(
   pair: Pair,

@@ -93,17 +93,20 @@ fn compare(canary: [Measurement], control: [Measurement]) -> Comparison {
   }
 }
 
+fn Model.reports_during(self, trial: ModelTrial, machine: Str) -> List<Report> {
+  @reports_of(machine, trial.ends_at()).filter(it => it.at > trial.started_at)
+}
+
+fn Model.has_moved(self, trial: ModelTrial, pair: ModelPair, machine: Str) -> Bool {
+  @reports_during(trial, machine).any(it => {
+    it.at < trial.last_minute() + 1m
+      and (it.profile.hardware != pair.hardware or it.profile.workload != pair.workload)
+  })
+}
+
 fn Model.is_spoiled(self, trial: ModelTrial, pair: ModelPair) -> Bool {
-  during = [pair.canary, pair.control].map(machine => {
-    @reports_of(machine, trial.ends_at()).filter(it => it.at > trial.started_at)
-  })
-
-  has_moved = (during[0] + during[1]).any(it => {
-    it.profile.hardware != pair.hardware or it.profile.workload != pair.workload
-  })
-
-  has_moved
-    or during[1].any(it => it.profile.build != trial.plan.old_build)
+  @has_moved(trial, pair, pair.control)
+    or @reports_during(trial, pair.control).any(it => it.profile.build != trial.plan.old_build)
     or @heard(pair.control, trial.ends_at()).any((minute, it) => {
       it.build != trial.plan.old_build and trial.started_at <= minute <= trial.last_minute()
     })
@@ -130,6 +133,10 @@ pub fn Model.outcome(self, trial: ModelTrial, pair: ModelPair) -> Outcome {
   (before, after, minutes) = (seen.baseline, seen.observed, trial.plan.observe_minutes)
   (missed, short_by) = (minutes - seen.canary_minutes, (80 * minutes).ceil_div(100) - after.minutes)
   if not seen.has_canary_finished or missed > 2 or 1 <= short_by <= missed { return :silent }
+  if @has_moved(trial, pair, pair.canary) and not @has_moved(trial, pair, pair.control) {
+    return :silent
+  }
+
   if seen.is_spoiled or short_by > 0 { return :incomplete }
   if [before.canary, before.control, after.control].any(it => it.requests == 0) {
     return :incomplete

@@ -1,6 +1,8 @@
 // Saves what an agent reports, and adds it to the evidence of the machine's pair.
 import error
-import ./evidence_rules { are_the_new_minutes, has_gained, loses_nothing, reaches_own_pair }
+import ./evidence_rules {
+  are_the_new_minutes, has_gained, loses_nothing, reaches_own_pair, spoils_only_as_control,
+}
 import ./history { History, Measurement, Rejection, is_in_last_hour }
 import ./machine { Profile }
 import ./state { State }
@@ -18,6 +20,7 @@ pub fn record(
 ) -> List<Rejected> {
   claim every machine: Text { state.history.remembers(old state.history, machine) }
   claim loses_nothing(old state, state)
+  claim spoils_only_as_control(old state, state, name)
 
   // Each minute that's new reaches the evidence once, as this machine's, and nothing else does.
   claim if succeeds {
