@@ -4,10 +4,9 @@
 - **How much silence counts?** Here a canary may miss two minutes, if its pair doesn't need them. So
   a build that takes every canary down for a minute or two can pass. Two dead canaries beside eight
   tied pairs pass too (p = 0.25). Any gap could count instead, or any dead canary bar a pass.
-- **May a canary leave the test by changing its workload?** Here its pair becomes incomplete, even
-  if the change comes after the observation. So if harmed canaries are relabeled as drained, the
-  rest can pass the build. Such a pair could count against the build, or keep the evidence that it
-  had.
+- **What of a canary that spoiled its pair before moves were saved, and is still drained?** What
+  spoiled the pair is no move. But here each later report is taken as any other is, so one that still
+  says `drained` before `until` is a move, and the pair is `silent`. It could stay `incomplete`.
 - **Does a silent machine count if its partner is silent too?** Here it does, since a bad build can
   take its neighbors down. So a harmless build can be reverted by an outage of the whole fleet, of
   the network or the proxy, or of this service for over an hour, or by a jump ahead in its clock.
@@ -37,6 +36,7 @@
 8. When a trial ends, every canary of a group that didn't pass is sent back, and no other machine.
 9. A machine's minute is counted once, for that machine. A pair keeps its baseline and its evidence.
 10. A canary whose kept traffic is under a quarter of its control's is never `tied` or `better`.
+11. A canary can't get out of the sign test by changing its own hardware or workload.
 
 ## Other rules
 - A machine can be paired if it reported in the last two minutes, isn't being sent back from another
@@ -49,8 +49,8 @@
   none still gets a group, and its few canaries are still upgraded.
 - Where error rates decide a pair, any difference counts, however small.
 - A canary that never takes the new build, or drops it before the end, counts as silent.
-- A pair stops being comparable for good if its control reports another build, or either machine
-  reports other hardware or another workload. A silent canary still counts in such a pair.
+- A running trial is judged by the rules of the release that judges it. A pair that was spoiled
+  before moves were saved stays spoiled, and what spoiled it counts as neither machine's move.
 - Silent pairs can get a group reverted even if none of its pairs is complete.
 - A trial is judged only once, at its end, so to stop one sooner an engineer has to cancel it. The
   5% applies to each group alone, and isn't corrected for the number of groups.

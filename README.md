@@ -41,13 +41,19 @@ asks what the second machine should do. It needs `jq` and GNU `date`.
 
 | Outcome | When (the first that fits) |
 |-|-|
-| `silent` | The canary didn't report the last minute from the new build, or missed over two others. Or the two share under 80% of the minutes, and are short by no more than the canary missed |
-| `incomplete` | The two share under 80% of the minutes, had no traffic to compare, or stopped being comparable |
+| `silent` | The canary didn't report the last minute from the new build, or missed over two others. Or the two share under 80% of the minutes, and are short by no more than the canary missed. Or the canary moved, and its control didn't |
+| `incomplete` | The two share under 80% of the minutes, had no traffic to compare, or the pair is spoiled |
 | `worse` | The canary's kept traffic is under a quarter of the control's, whatever its errors |
 | `worse`, `tied`, `better` | The canary's error rate rose by more than, as much as or less than the control's |
 
 The pairs of the last two rows are *complete*. A machine's *kept traffic* is its observed requests
 divided by its baseline requests, as its pair's evidence shows them.
+
+A machine has *moved* if a report with other hardware or another workload than its pair's arrives
+after the trial starts and before the observation's `until`. Changing back doesn't undo that, and
+from `until` on, hardware and workload don't affect the pair. A pair is *spoiled* for good if its
+control moves, or reports another build before the trial ends. The evidence shows these as
+`has_canary_moved`, `has_control_moved` and `is_spoiled`.
 
 | Verdict | When (the first that fits) |
 |-|-|

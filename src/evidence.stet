@@ -35,8 +35,13 @@ pub data Evidence is Json {
   canary_minutes: Size = 0,
   has_canary_finished: Bool = false,  // The last minute is one of them.
 
-  // The control left the old build, or either machine changed its hardware or its workload.
+  // The control moved, or left the old build. In a pair that was saved before moves were, it may
+  // also be that either machine changed its hardware or its workload, which counts as no move.
   is_spoiled: Bool = false,
+
+  // It reported other hardware or another workload before the observation was over.
+  has_canary_moved: Bool = false,
+  has_control_moved: Bool = false,
 }
 
 // Whether this has the same baseline as `earlier`, and has taken back nothing that was observed.
@@ -48,6 +53,8 @@ pub fn Evidence.builds_on(self, earlier: Evidence) -> Bool {
     and @canary_minutes >= earlier.canary_minutes
     and (@has_canary_finished or not earlier.has_canary_finished)
     and (@is_spoiled or not earlier.is_spoiled)
+    and (@has_canary_moved or not earlier.has_canary_moved)
+    and (@has_control_moved or not earlier.has_control_moved)
 }
 
 pub fn covers_enough(minutes: Int, of: Int) -> Bool { 5 * minutes >= 4 * of }
@@ -64,11 +71,16 @@ fn Evidence.is_silent(self, observe_minutes: Size) -> Bool {
 }
 
 pub fn Evidence.outcome(self, observe_minutes: Size) -> Outcome {
-  // Nothing about its partner can excuse a silent canary.
+  // Nothing about its partner can excuse a canary that stopped reporting.
   claim if not @has_canary_finished or observe_minutes - @canary_minutes > 2 { result == :silent }
 
+  // One that moved is silent too, unless its control did as well.
+  claim if @has_canary_moved and not @has_control_moved { result == :silent }
+
   // Any other is only silent if its pair is short of 80%, by no more minutes than it missed.
-  claim if @has_canary_finished and observe_minutes - @canary_minutes <= 2 {
+  claim if @has_canary_finished
+      and observe_minutes - @canary_minutes <= 2
+      and (@has_control_moved or not @has_canary_moved) {
     (result == :silent)
       == (0
         < 80 * observe_minutes - 100 * @observed.minutes
@@ -113,6 +125,7 @@ pub fn Evidence.outcome(self, observe_minutes: Size) -> Outcome {
   }
 
   if @is_silent(observe_minutes) { return :silent }
+  if @has_canary_moved and not @has_control_moved { return :silent }
   if @is_spoiled or not covers_enough(@observed.minutes, observe_minutes) { return :incomplete }
   if @baseline.canary.requests == 0 or @baseline.control.requests == 0 { return :incomplete }
   if @observed.control.requests == 0 { return :incomplete }
@@ -215,6 +228,8 @@ pub proof fn a_canary_cannot_leave_the_test_by_missing_minutes(
   observe_minutes: Size,
 ) {
   require gapped.baseline == whole.baseline, gapped.is_spoiled == whole.is_spoiled
+  require gapped.has_canary_moved == whole.has_canary_moved
+  require gapped.has_control_moved == whole.has_control_moved
   require whole.canary_minutes <= observe_minutes
   require whole.has_canary_finished or not gapped.has_canary_finished
   require 0
@@ -227,4 +242,11 @@ pub proof fn a_canary_cannot_leave_the_test_by_missing_minutes(
   claim if whole.outcome(observe_minutes) != :incomplete {
     gapped.outcome(observe_minutes) != :incomplete
   }
+}
+
+// Nor may its moving, which can only ever count against the build.
+pub proof fn a_canary_cannot_leave_the_test_by_moving(stayed: Evidence, observe_minutes: Size) {
+  spec moved = Evidence { ..stayed, has_canary_moved: true }
+  claim moved.outcome(observe_minutes) == :silent
+    or moved.outcome(observe_minutes) == stayed.outcome(observe_minutes)
 }

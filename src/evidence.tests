@@ -80,3 +80,13 @@ test "a pair is incomplete if it's spoiled, or shares under 80% of the minutes" 
   expect outcome_of(calm, Comparison { ..calm, minutes: 7 }) == :incomplete
   expect Evidence { ..fully_reported(calm, calm), is_spoiled: true }.outcome(10) == :incomplete
 }
+
+test "only its control's move excuses a canary's, and that doesn't excuse its silence" {
+  moved = Evidence { ..fully_reported(calm, calm), has_canary_moved: true }
+  expect moved.outcome(10) == :silent
+  expect Evidence { ..moved, is_spoiled: true }.outcome(10) == :silent
+
+  both = Evidence { ..moved, has_control_moved: true, is_spoiled: true }
+  expect both.outcome(10) == :incomplete
+  expect Evidence { ..both, canary_minutes: 7 }.outcome(10) == :silent
+}

@@ -29,6 +29,7 @@ pub spec fn reaches_own_pair(
   machine: Str,
   profile: Profile,
   added: [Measurement],
+  now: Moment,
 ) -> Bool {
   every key: PairKey {
     if before.pairs.row(key) is some(was)
@@ -37,7 +38,7 @@ pub spec fn reaches_own_pair(
       before.trials.row(key.0) is some(trial)
         and after.pairs.row(key) is some(pair)
         and has_gained(
-          given_profile(was, key.1, trial, machine, profile),
+          given_profile(was, key.1, trial, machine, profile, now),
           pair,
           trial,
           after.history,
@@ -67,18 +68,22 @@ pub spec fn spoils_only_as_control(before: State, after: State, machine: Str) ->
   }
 }
 
-// The pair, spoiled if the machine says that it's no longer what it was paired as.
+// The pair, once it has noted whether the machine is still what it was paired as.
 spec fn given_profile(
   pair: Pair,
   hardware: Str,
   trial: Trial,
   machine: Str,
   profile: Profile,
+  now: Moment,
 ) -> Pair {
-  has_moved = profile.hardware != hardware or profile.workload != pair.workload
-  has_strayed = machine == pair.control and profile.build != trial.plan.old_build
+  has_moved = (profile.hardware != hardware or profile.workload != pair.workload)
+    and now < trial.plan.observation(trial.started_at).until
+  has_strayed = profile.build != trial.plan.old_build
   var next = pair
-  if has_moved or has_strayed { next.evidence.is_spoiled = true }
+  if machine == pair.canary and has_moved { next.evidence.has_canary_moved = true }
+  if machine == pair.control and has_moved { next.evidence.has_control_moved = true }
+  if machine == pair.control and (has_moved or has_strayed) { next.evidence.is_spoiled = true }
   next
 }
 

@@ -153,6 +153,7 @@ fn World.check(edit self, trial: ModelTrial) {
     outcome = shown[at].outcome else continue
     @seen.add("pair {outcome}")
     if evidence.is_spoiled { @seen.add("spoiled and {outcome}") }
+    if evidence.has_canary_moved { @seen.add("moved and {outcome}") }
     (served, partner_served) =
       (evidence.observed.canary.requests, evidence.observed.control.requests)
     if served == 0 { @seen.add("idle and {outcome}") }
@@ -219,6 +220,7 @@ const situations: List<Text> = [
   "pair worse",
   "spoiled and incomplete",
   "spoiled and silent",
+  "moved and silent",
   "idle and worse",
   "shedding and worse",
   "shedding and better",

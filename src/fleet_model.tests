@@ -121,6 +121,8 @@ pub fn Model.evidence(self, trial: ModelTrial, pair: ModelPair) -> Evidence {
     canary_minutes: canary.size,
     has_canary_finished: canary.any(it => it.minute == trial.last_minute()),
     is_spoiled: @is_spoiled(trial, pair),
+    has_canary_moved: @has_moved(trial, pair, pair.canary),
+    has_control_moved: @has_moved(trial, pair, pair.control),
   }
 }
 
@@ -133,10 +135,7 @@ pub fn Model.outcome(self, trial: ModelTrial, pair: ModelPair) -> Outcome {
   (before, after, minutes) = (seen.baseline, seen.observed, trial.plan.observe_minutes)
   (missed, short_by) = (minutes - seen.canary_minutes, (80 * minutes).ceil_div(100) - after.minutes)
   if not seen.has_canary_finished or missed > 2 or 1 <= short_by <= missed { return :silent }
-  if @has_moved(trial, pair, pair.canary) and not @has_moved(trial, pair, pair.control) {
-    return :silent
-  }
-
+  if seen.has_canary_moved and not seen.has_control_moved { return :silent }
   if seen.is_spoiled or short_by > 0 { return :incomplete }
   if [before.canary, before.control, after.control].any(it => it.requests == 0) {
     return :incomplete

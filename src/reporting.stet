@@ -27,7 +27,7 @@ pub fn record(
     any added: List<Measurement> {
       are_the_new_minutes(old state.history, state.history, name, added)
         and added.all(it => measurements.has(it) and is_in_last_hour(it.minute, now))
-        and reaches_own_pair(old state, state, name, profile, added)
+        and reaches_own_pair(old state, state, name, profile, added, now)
     }
   }
 
@@ -42,7 +42,7 @@ pub fn record(
   }
 
   (added, rejected) = add_minutes(edit state.history, name, measurements, now)
-  add_evidence(edit state, name, profile, added)
+  add_evidence(edit state, name, profile, added, now)
   rejected
 }
 
@@ -75,9 +75,9 @@ fn add_minutes(
   (added, rejected)
 }
 
-fn add_evidence(edit state: State, name: Str, profile: Profile, added: [Measurement]) {
+fn add_evidence(edit state: State, name: Str, profile: Profile, added: [Measurement], now: Moment) {
   proved require every it in added { state.history.row(name, it.minute) == it }
-  claim reaches_own_pair(old state, state, name, profile, added)
+  claim reaches_own_pair(old state, state, name, profile, added, now)
   claim loses_nothing(old state, state)
 
   (key, found) = state.pair_of(name) else return
@@ -87,10 +87,13 @@ fn add_evidence(edit state: State, name: Str, profile: Profile, added: [Measurem
 
   var pair = copy found
   is_canary = pair.canary == name
-  if profile.hardware != hardware
-      or profile.workload != pair.workload
-      or (not is_canary and profile.build != plan.old_build) {
-    pair.evidence.is_spoiled = true
+  moves = now < plan.observation(started_at).until
+    and (profile.hardware != hardware or profile.workload != pair.workload)
+  if is_canary {
+    if moves { pair.evidence.has_canary_moved = true }
+  } else {
+    if moves { pair.evidence.has_control_moved = true }
+    if moves or profile.build != plan.old_build { pair.evidence.is_spoiled = true }
   }
 
   spec was = pair

@@ -83,12 +83,35 @@ test "a pair is spoiled for good once its machines stop being comparable" {
     changed = each(
       FakeMachine { ..pair.control, build: "v2" },
       FakeMachine { ..pair.control, hardware: "x86" },
-      FakeMachine { ..pair.canary, workload: "db" },
+      FakeMachine { ..pair.control, workload: "db" },
     )
 
     _ = changed.report(0)
     expect pair.control.instruction() == "hold v1"
     _ = (pair.canary.report(0), pair.control.report(0))
     expect pair.evidence().is_spoiled
+  })
+}
+
+test "a canary's move counts from the trial's start to the end of the observation" {
+  (delay, counts) = each((0s, true), (6m + 55s, true), (7m, false))
+  with_server(() => {
+    pair = start_one_pair()
+    move_clock(delay)
+    _ = FakeMachine { ..pair.canary, workload: "db" }.report(0)
+    _ = pair.canary.report(0)
+    expect pair.evidence() == Evidence { baseline: comparison(5, 50, 50), has_canary_moved: counts }
+  })
+}
+
+test "after the observation, a control only spoils its pair by its build" {
+  with_server(() => {
+    pair = start_one_pair()
+    move_clock(11m)
+    changed = FakeMachine { ..pair.control, hardware: "x86", workload: "db" }
+    _ = changed.report(0)
+    expect pair.evidence() == Evidence { baseline: comparison(5, 50, 50) }
+    _ = FakeMachine { ..changed, build: "v2" }.report(0)
+    expect pair.evidence() == Evidence { baseline: comparison(5, 50, 50), is_spoiled: true }
   })
 }

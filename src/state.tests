@@ -213,13 +213,15 @@ test "a pair keeps its baseline, and loses no evidence" {
       canary_minutes: 1,
       has_canary_finished: true,
       is_spoiled: true,
+      has_canary_moved: true,
+      has_control_moved: true,
     },
   }
 
   var state = running(), changed = copy gathered
   expect allows(state, it => it.pairs.put(key, gathered))
   state.pairs.put(key, gathered)
-  match each(0..8) {
+  match each(0..10) {
     0 => changed.workload = "db"
     1 => changed.evidence.baseline = observed
     2 => changed.evidence.observed.minutes = 0
@@ -227,6 +229,8 @@ test "a pair keeps its baseline, and loses no evidence" {
     4 => changed.evidence.observed.control.requests = 8
     5 => changed.evidence.canary_minutes = 0
     6 => changed.evidence.has_canary_finished = false
+    7 => changed.evidence.has_canary_moved = false
+    8 => changed.evidence.has_control_moved = false
     else => changed.evidence.is_spoiled = false
   }
 
