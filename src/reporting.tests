@@ -1,7 +1,9 @@
-import json
+import json { Json }
 import tasks
-import server/scenarios { Reply, move_clock }
+import server/scenarios { Reply, checkpoint, move_clock }
 import ./evidence { Comparison, Evidence, Totals }
+import ./history { PerMinute }
+import ./machine { Label }
 import ./scenes { FakeMachine, add_machines, engineer, following, post_trial, with_server }
 
 with scenarios
@@ -113,5 +115,49 @@ test "after the observation, a control only spoils its pair by its build" {
     expect pair.evidence() == Evidence { baseline: comparison(5, 50, 50) }
     _ = FakeMachine { ..changed, build: "v2" }.report(0)
     expect pair.evidence() == Evidence { baseline: comparison(5, 50, 50), is_spoiled: true }
+  })
+}
+
+// A measurement as an agent may send it, even with more errors than requests.
+data Reading is Json { minute: Moment, build: Label, requests: PerMinute, errors: PerMinute }
+
+fn FakeMachine.send_readings(self, readings: [Reading]) -> Reply {
+  body = json.object().put("hardware", @hardware).put("workload", @workload).put("build", @build)
+  reply = @agent.post("/agent/report", body.put("measurements", readings).finish())
+  expect reply.status() == 200
+  reply
+}
+
+data ShownRejection is Json { minute: Moment, reason: Text }
+
+fn rejections(reply: Reply) -> List<ShownRejection> {
+  json.decode<List<ShownRejection>>(reply.json_at("rejected"))
+}
+
+fn this_minute() -> Moment { Moment.from_ms(checkpoint().at).round_down(1m) }
+
+test "an impossible measurement is rejected alone, and can be corrected" {
+  with_server(() => {
+    pair = start_one_pair()
+    move_clock(5m)
+    _ = pair.control.report(3)
+    corrected = [3, 2, 1].map(ago => {
+      Reading { minute: this_minute() - 1m * ago, build: "v2", requests: 1000, errors: 10 }
+    })
+
+    var flawed = copy corrected
+    flawed[1].errors = 1001
+    first = pair.canary.send_readings(flawed)
+    expect first.text_at("instruction.action") == "upgrade"
+    expect rejections(first)
+      == [ShownRejection { minute: flawed[1].minute, reason: "more_errors_than_requests" }]
+    expect pair.evidence().observed == comparison(2, 20, 20) and pair.evidence().canary_minutes == 2
+
+    expect rejections(pair.canary.send_readings(corrected)).is_empty()
+    whole = pair.evidence()
+    expect whole.observed == comparison(3, 30, 30) and whole.canary_minutes == 3
+
+    expect pair.canary.send_readings(flawed).body == first.body
+    expect pair.evidence() == whole
   })
 }
