@@ -1,4 +1,5 @@
 import json { Json }
+import random
 import tasks
 import server/scenarios { Reply, checkpoint, move_clock }
 import ./evidence { Comparison, Evidence, Totals }
@@ -96,13 +97,14 @@ test "a pair is spoiled for good once its machines stop being comparable" {
 }
 
 test "a canary's move counts from the trial's start to the end of the observation" {
-  (delay, counts) = each((0s, true), (6m + 55s, true), (7m, false))
+  (delay, is_move) = each((0s, true), (6m + 55s, true), (7m, false))
   with_server(() => {
     pair = start_one_pair()
     move_clock(delay)
     _ = FakeMachine { ..pair.canary, workload: "db" }.report(0)
     _ = pair.canary.report(0)
-    expect pair.evidence() == Evidence { baseline: comparison(5, 50, 50), has_canary_moved: counts }
+    expect pair.evidence()
+      == Evidence { baseline: comparison(5, 50, 50), has_canary_moved: is_move }
   })
 }
 
@@ -160,4 +162,45 @@ test "an impossible measurement is rejected alone, and can be corrected" {
     expect pair.canary.send_readings(flawed).body == first.body
     expect pair.evidence() == whole
   })
+}
+
+// Between them, these meet every other reason for a rejection.
+const ages: [Duration; 6] = [0m, 1m, 90s, 2m, 3m, 61m]
+const counts: [PerMinute; 4] = [0, 1, 999_999_999, 1_000_000_000]
+
+// Both machines of a pair send drawn reports. Returns what was rejected of each, the action that it
+// was told and the evidence after it. With `leaves_out`, the agents keep their impossible
+// measurements to themselves, and list those as rejected.
+fn send_drawn_reports(seed: Int, leaves_out: Bool) -> List<(List<Text>, Text, Evidence)> {
+  var rng = random.new(seed), seen = List<(List<Text>, Text, Evidence)>()
+  with_server(() => {
+    pair = start_one_pair()
+    move_clock(7m)
+    for turn in 0..6 {
+      sender = if turn % 2 == 0 { pair.canary } else { pair.control }
+      var readings = List.filled_by(rng.below(6), _ => Reading {
+        minute: this_minute() - ages[rng.below(6)],
+        build: if rng.chance(0.9) { sender.build } else { "v3" },
+        requests: counts[rng.below(4)],
+        errors: counts[rng.below(4)],
+      })
+
+      var rejected = List<Text>()
+      if leaves_out {
+        impossible = readings.filter(it => it.errors > it.requests)
+        rejected = impossible.map(it => "{it.minute} more_errors_than_requests")
+        readings.retain(it => not impossible.has(it))
+      }
+
+      reply = sender.send_readings(readings)
+      rejected += rejections(reply).map(it => "{it.minute} {it.reason}")
+      seen.push((rejected.sorted(), reply.text_at("instruction.action"), pair.evidence()))
+    }
+  })
+
+  seen
+}
+
+test "a report is treated as if it lacked its impossible measurements" (seed: Int) {
+  expect send_drawn_reports(seed, leaves_out: false) == send_drawn_reports(seed, leaves_out: true)
 }
