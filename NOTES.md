@@ -37,14 +37,13 @@
 9. A machine's minute is counted once, for that machine. A pair keeps its baseline and its evidence.
 10. A canary whose kept traffic is under a quarter of its control's is never `tied` or `better`.
 11. A canary can't get out of the sign test by changing its own hardware or workload.
+12. A measurement with more errors than requests is never counted, and costs its report nothing else.
 
 ## Other rules
 - A machine can be paired if it reported in the last two minutes, isn't being sent back from another
   build, and has measurements with some requests for 80% of the baseline. Those have to be on the
   old build, and since it last changed its hardware, workload or build.
 - If more pairs are possible than were asked for, they're drawn at random from all workloads.
-- A report with a malformed measurement, such as one with more errors than requests, is refused
-  whole with 400. Its other minutes only count if they're sent again without it.
 - A trial with no pairs at all is refused with 409 `no_pairs`. Otherwise, hardware with few pairs or
   none still gets a group, and its few canaries are still upgraded.
 - Where error rates decide a pair, any difference counts, however small.

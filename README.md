@@ -95,7 +95,12 @@ it gets no reply or a 5xx. The reply has:
 - `instruction`: null, or `{"action", "build", "trial"}`. The action is `upgrade`, `hold` or
   `revert`, and the machine should run `build`. `GET /agent/instruction` returns it too.
 - `rejected`: each `minute` that wasn't taken, with a `reason`. Send it again if that's
-  `not_over_yet`. The others are `too_old`, `not_a_whole_minute` and `differs_from_earlier`.
+  `not_over_yet`. If it's `more_errors_than_requests`, which comes before any other reason, a
+  corrected one may be sent. The others are `too_old`, `not_a_whole_minute` and
+  `differs_from_earlier`.
+
+A report is treated as if it lacked its rejected measurements. Anything else that's malformed, such
+as a count below 0 or over a billion, gets the whole report refused with 400.
 
 `GET /healthz` needs no token.
 

@@ -4,14 +4,14 @@ import server/http { Request, Response }
 import server/rules
 import server/verbs { Verbs }
 import ./access { Agent }
-import ./history { Measurement }
+import ./history { Reading }
 import ./instructions { Instruction, instruction_for }
 import ./machine { Label, Profile }
 import ./outages { Outages }
 import ./reporting { Rejected }
 import ./state { database }
 
-// allow(mass-assignment): Every field of a Measurement is the agent's to set.
+// allow(mass-assignment): Every field of a Reading is the agent's to set.
 pub fn add_routes(edit router: http.Router<Text>) {
   router.write("POST /agent/report", report)
   router.read("GET /agent/instruction", show_instruction)
@@ -23,7 +23,7 @@ data Report is Json {
   hardware: Label,
   workload: Label,
   build: Label,
-  measurements: List<Measurement> = [],
+  measurements: List<Reading> = [],
 }
 
 data Answer { instruction: Instruction?, rejected: List<Rejected> }

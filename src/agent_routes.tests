@@ -40,10 +40,16 @@ test "a report's reply lists the measurements that weren't taken" {
   })
 }
 
-test "impossible counts are refused" {
+test "a count below 0 or over a billion is refused" {
   with_server(() => {
     agent = enroll("web-1")
-    for (requests, errors) in [(1, 2), (-1, -1), (1_000_000_001, 0)] {
+    for (requests, errors) in [
+      (-1, -1),
+      (-1, 0),
+      (1000, -1),
+      (1_000_000_001, 0),
+      (1, 1_000_000_001),
+    ] {
       measurement = json.object()
         .put("minute", "2027-03-01T08:59:00Z")
         .put("build", "v1")

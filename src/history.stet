@@ -17,7 +17,24 @@ pub data Measurement is Json {
   errors: PerMinute,
 } where errors <= requests, "can't have more errors than requests"
 
-pub type Rejection is Json = not_a_whole_minute | not_over_yet | too_old | differs_from_earlier
+// A measurement as its agent sent it, which may have more errors than requests.
+pub data Reading is Json { minute: Moment, build: Label, requests: PerMinute, errors: PerMinute }
+
+pub fn Reading.measurement(self) -> Measurement? {
+  if @errors > @requests { return none }
+  Measurement { minute: @minute, build: @build, requests: @requests, errors: @errors }
+}
+
+pub spec fn Measurement.as_sent(self) -> Reading {
+  Reading { minute: @minute, build: @build, requests: @requests, errors: @errors }
+}
+
+pub type Rejection is Json =
+  | more_errors_than_requests
+  | not_a_whole_minute
+  | not_over_yet
+  | too_old
+  | differs_from_earlier
 
 pub type Receipt = added | repeated | rejected(Rejection)
 

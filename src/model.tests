@@ -3,7 +3,7 @@
 import random
 import server/saved_state
 import ./ending
-import ./history { Measurement }
+import ./history { Measurement, Reading }
 import ./machine { Machine, Profile }
 import ./reporting
 import ./starting
@@ -27,7 +27,9 @@ data Sent { machine: Text, measurement: Measurement }
 
 fn send(edit state: State, sent: Sent, now: Moment) {
   profile = Profile { hardware: "arm", workload: "web", build: "v1" }
-  expect reporting.record(edit state, sent.machine, profile, [sent.measurement], now).is_empty()
+  Measurement { minute, build, requests, errors } = sent.measurement
+  reading = Reading { minute, build, requests, errors }
+  expect reporting.record(edit state, sent.machine, profile, [reading], now).is_empty()
 }
 
 fn draw(edit rng: random.Rng, machine: Str, minute: Int, build: machine.Label) -> Sent {

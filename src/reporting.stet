@@ -3,19 +3,19 @@ import error
 import ./evidence_rules {
   are_the_new_minutes, has_gained, loses_nothing, reaches_own_pair, spoils_only_as_control,
 }
-import ./history { History, Measurement, Rejection, is_in_last_hour }
+import ./history { History, Measurement, Reading, Rejection, is_in_last_hour }
 import ./machine { Profile }
 import ./state { State }
 
 pub data Rejected { minute: Moment, reason: Rejection }
 
-// A measurement that's early, late or at odds with an earlier one doesn't fail the whole report. An
-// agent that kept sending it would otherwise look silent.
+// A measurement that's impossible, early, late or at odds with an earlier one doesn't fail the
+// whole report. An agent that kept sending it would otherwise look silent.
 pub fn record(
   edit state: State,
   name: Str,
   profile: Profile,
-  measurements: [Measurement],
+  readings: [Reading],
   now: Moment,
 ) -> List<Rejected> {
   claim every machine: Text { state.history.remembers(old state.history, machine) }
@@ -26,22 +26,32 @@ pub fn record(
   claim if succeeds {
     any added: List<Measurement> {
       are_the_new_minutes(old state.history, state.history, name, added)
-        and added.all(it => measurements.has(it) and is_in_last_hour(it.minute, now))
+        and added.all(it => readings.has(it.as_sent()) and is_in_last_hour(it.minute, now))
         and reaches_own_pair(old state, state, name, profile, added, now)
     }
   }
 
-  // An enrolled machine's report is never refused, and none of its timely minutes is dropped.
+  // An enrolled machine's report is never refused, and none of its possible, timely minutes is
+  // dropped.
   claim succeeds == ((old state.machines).row(name) is not none)
-  claim every it in measurements {
-    if succeeds and is_in_last_hour(it.minute, now) { state.history.has_had(name, it.minute) }
+  claim every it in readings {
+    if succeeds and it.errors <= it.requests and is_in_last_hour(it.minute, now) {
+      state.history.has_had(name, it.minute)
+    }
+  }
+
+  // An impossible one is rejected as that, whatever else is wrong with it.
+  claim every it in readings {
+    if succeeds and it.errors > it.requests {
+      result.has(Rejected { minute: it.minute, reason: :more_errors_than_requests })
+    }
   }
 
   if not state.machines.update(name, machine => machine.check_in(profile, now)) {
     fail error.not_found()
   }
 
-  (added, rejected) = add_minutes(edit state.history, name, measurements, now)
+  (added, rejected) = add_minutes(edit state.history, name, readings, now)
   add_evidence(edit state, name, profile, added, now)
   rejected
 }
@@ -50,20 +60,32 @@ pub fn record(
 fn add_minutes(
   edit history: History,
   name: Str,
-  measurements: [Measurement],
+  readings: [Reading],
   now: Moment,
 ) -> (List<Measurement>, List<Rejected>) {
   claim every machine: Text { history.remembers(old history, machine) }
   claim are_the_new_minutes(old history, history, name, result.0)
-  claim every it in result.0 { measurements.has(it) and is_in_last_hour(it.minute, now) }
-  claim every it in measurements {
-    if is_in_last_hour(it.minute, now) { history.has_had(name, it.minute) }
+  claim every it in result.0 {
+    readings.has(it.as_sent()) and is_in_last_hour(it.minute, now)
+  }
+
+  claim every it in readings {
+    if it.errors > it.requests {
+      result.1.has(Rejected { minute: it.minute, reason: :more_errors_than_requests })
+    } else if is_in_last_hour(it.minute, now) {
+      history.has_had(name, it.minute)
+    }
   }
 
   var added = List<Measurement>(), rejected = List<Rejected>()
-  for measurement in measurements {
+  for reading in readings {
     // So a later measurement of this report can't erase one of these.
     invariant every it in added { is_in_last_hour(it.minute, now) }
+
+    measurement = reading.measurement() else {
+      rejected.push(Rejected { minute: reading.minute, reason: :more_errors_than_requests })
+      continue
+    }
 
     match history.add(name, measurement, now) {
       :added => added.push(measurement)

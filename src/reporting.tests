@@ -4,7 +4,6 @@ import tasks
 import server/scenarios { Reply, checkpoint, move_clock }
 import ./evidence { Comparison, Evidence, Totals }
 import ./history { PerMinute }
-import ./machine { Label }
 import ./scenes { FakeMachine, add_machines, engineer, following, post_trial, with_server }
 
 with scenarios
@@ -119,9 +118,6 @@ test "after the observation, a control only spoils its pair by its build" {
     expect pair.evidence() == Evidence { baseline: comparison(5, 50, 50), is_spoiled: true }
   })
 }
-
-// A measurement as an agent may send it, even with more errors than requests.
-data Reading is Json { minute: Moment, build: Label, requests: PerMinute, errors: PerMinute }
 
 fn FakeMachine.send_readings(self, readings: [Reading]) -> Reply {
   body = json.object().put("hardware", @hardware).put("workload", @workload).put("build", @build)
