@@ -117,6 +117,8 @@ pub spec fn has_gained(
     and after.canary_minutes == before.canary_minutes + heard
     and after.has_canary_finished == (before.has_canary_finished or finishes)
     and after.is_spoiled == (before.is_spoiled or strays)
+    and after.has_canary_moved == before.has_canary_moved
+    and after.has_control_moved == before.has_control_moved
     and every count: Count {
       total(after.observed, count)
         == total(before.observed, count)
