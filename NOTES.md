@@ -1,28 +1,10 @@
 # Notes
 
 ## Open questions about the spec
-- **How much silence counts?** Here a canary may miss two minutes, if its pair doesn't need them. So
-  a build that takes every canary down for a minute or two can pass. Two dead canaries beside eight
-  tied pairs pass too (p = 0.25). Any gap could count instead, or any dead canary bar a pass.
 - **What of a canary that spoiled its pair before moves were saved, and is still drained?** What
-  spoiled the pair is no move. But here each later report is taken as any other is, so one that still
-  says `drained` before `until` is a move, and the pair is `silent`. It could stay `incomplete`.
-- **Does a silent machine count if its partner is silent too?** Here it does, since a bad build can
-  take its neighbors down. So a harmless build can be reverted by an outage of the whole fleet, of
-  the network or the proxy, or of this service for over an hour, or by a jump ahead in its clock.
-  Such pairs could be incomplete instead, which would give insufficient evidence.
-- **Does a canary that never upgraded count?** Here it's silent, since the build may not install. So
-  a build that no machine ever ran gets `revert`, where it could get insufficient evidence.
-- **When is the evidence insufficient?** The spec only names too few complete pairs. But 8 worse
-  pairs of 10 just miss the usual 5% level, and passing that group would be reckless. So a p-value
-  over 5% and up to 20% is insufficient evidence too. That holds back up to 18% of harmless groups.
-  Their canaries are sent back, though the spec halts a build only where it does harm.
-- **What does "continue" do?** Here the trial machines keep the build, and the wider rollout is left
-  to whoever reads the verdict. Partners are never told to upgrade.
-- **How long does an order to revert last?** Here it ends as "Other rules" says, or when the machine
-  is retired. So a machine keeps a failed build if its upgrade lands later still, or if it's
-  enrolled again. The order could instead come back whenever the machine reports that build.
-- **Is a machine limited to one pair for life?** Here it's one pair at a time, over all trials.
+  spoiled the pair is no move. But here its later reports are taken as any others are, so one that
+  still says `drained` before `until` is a move, and the pair is `silent`. It could stay
+  `incomplete` instead.
 
 ## Rules that must always hold
 1. No machine belongs to more than one pair.
@@ -37,9 +19,24 @@
 9. A machine's minute is counted once, for that machine. A pair keeps its baseline and its evidence.
 10. A canary whose kept traffic is under a quarter of its control's is never `tied` or `better`.
 11. A canary can't get out of the sign test by changing its own hardware or workload.
-12. A measurement with more errors than requests is never counted, and costs its report nothing else.
+12. A measurement with more errors than requests is never counted, and costs its report nothing
+    else.
 
 ## Other rules
+The owner has settled these:
+- A canary may miss two minutes that its pair doesn't need. A silent canary counts as one pair
+  against the build.
+- A silent canary counts even if its partner is silent, or it never upgraded. So a long outage can
+  revert a harmless build, as can machines that often idle.
+- A p-value over 5% and up to 20% is insufficient evidence, and those canaries go back.
+- `continue` rolls out nothing further.
+- An order to revert stands until the machine reports the old build, at least `upgrade_minutes`
+  after the trial ended, or reports some third build, or is retired. It doesn't return, and a
+  machine that's enrolled again starts afresh.
+- A machine is in one pair at a time, over all trials.
+- Verdicts wait for as long as reports can't be saved.
+
+The rest:
 - A machine can be paired if it reported in the last two minutes, isn't being sent back from another
   build, and has measurements with some requests for 80% of the baseline. Those have to be on the
   old build, and since it last changed its hardware, workload or build.
@@ -47,17 +44,15 @@
 - A trial with no pairs at all is refused with 409 `no_pairs`. Otherwise, hardware with few pairs or
   none still gets a group, and its few canaries are still upgraded.
 - Where error rates decide a pair, any difference counts, however small.
-- A canary that never takes the new build, or drops it before the end, counts as silent.
+- A canary that drops the new build before the end counts as silent.
 - A running trial is judged by the rules of the release that judges it. A pair that was spoiled
   before moves were saved stays spoiled, and what spoiled it counts as neither machine's move.
 - Silent pairs can get a group reverted even if none of its pairs is complete.
 - A trial is judged only once, at its end, so to stop one sooner an engineer has to cancel it. The
   5% applies to each group alone, and isn't corrected for the number of groups.
 - No trial is judged for five minutes after the service starts, fails to save a report, or wakes
-  from a hang of two minutes or more, so that agents can catch up. While reports keep failing,
-  verdicts keep waiting. Minutes that are over an hour old by then are lost, and count as silence.
-- An order to revert stands until the machine reports the old build, at least `upgrade_minutes`
-  after the trial ended, or reports some third build.
+  from a hang of two minutes or more, so that agents can catch up. Minutes that are over an hour old
+  by then are lost, and count as silence.
 - All engineers share one fleet, and any of them may cancel any trial. Trials are kept forever.
 - The fleet has at most 10,000 machines, a label at most 200 bytes, a request at most 64 KiB, and a
   minute at most a billion requests.

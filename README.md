@@ -61,6 +61,30 @@ control moves, or reports another build before the trial ends. The evidence show
 | `insufficient_evidence` | Fewer than `min_pairs` pairs are complete, or the p-value is at most 20% |
 | `continue` | Otherwise |
 
+## Limits that may surprise you
+
+- **A build can pass despite some silence.** A canary may miss two minutes that its pair doesn't
+  need, so a build that takes every canary down that briefly can pass. And a silent canary is just
+  one pair against the build: two dead ones beside eight tied pairs can pass (p = 0.25).
+- **It can pass despite lost traffic,** as long as its canaries' kept traffic is at least a quarter
+  of their controls'.
+- **A long outage can revert a harmless build,** since a silent canary counts even if its partner is
+  silent too. That may be an outage of the fleet or the network, one of this service for over an
+  hour, or a jump ahead in its clock.
+- **So can canaries that never upgraded, or that you drain without their controls.** They're silent.
+- **So can machines that often idle.** An idle canary is `worse`, but an idle control isn't
+  `better`.
+- **Insufficient evidence sends canaries back too.** Up to 18% of harmless groups get a p-value over
+  5% and up to 20% by chance.
+- **`continue` rolls out nothing further.** The canaries keep the build, and the rest is up to you.
+- **An order to revert doesn't return.** It ends when the machine reports a third build, or the old
+  one at least `upgrade_minutes` after the trial ended. A machine keeps a failed build if its
+  upgrade lands later still, or if it's retired and enrolled again.
+- **A machine is in one pair at a time,** so a second trial only gets those that the first left
+  free.
+- **Verdicts wait for as long as reports can't be saved,** as when the disk is full. The canaries
+  keep the new build meanwhile.
+
 ## Routes
 
 Send a token or a key as `authorization: Bearer …`. An error is `{"error": code, "message": text}`.
@@ -121,7 +145,10 @@ nothing, and it's only tested that none does.
 | 6. Reverted only for harm | No change saves a tally other than the count of that group's own pairs, or a verdict other than the table's, with the exact p-value. A group with at least as many `better` pairs as `worse` and `silent` ones is never reverted | That a trial is judged when it's due, and that the routes show what was saved |
 | 7. Verdicts are final | No change edits or removes a trial that has ended, or its pairs | That they survive crashes and disk faults |
 | 8. The right machines go back | A change that ends a trial frees its machines, and orders back every canary of a group that didn't pass. No change orders back any other machine, or drops an order before it's over, unless it retires the machine. That order is the instruction of a machine that's in no open pair | That the routes send it, and that the order is dropped once it's over |
-| 9. Evidence is counted once, and kept | A report's whole minutes of the last hour are taken, unless the machine has already sent them or one over an hour later. No minute is taken twice while its machine is enrolled, even if the clock is set back. A report reaches its machine's open pair, as that machine's, and no other. No change alters a baseline, lowers a count or mends a spoiled pair | That the route passes on the agent's own name and report |
+| 9. Evidence is counted once, and kept | A report's whole minutes of the last hour are taken, unless they have more errors than requests, or the machine has already sent them or one over an hour later. No minute is taken twice while its machine is enrolled, even if the clock is set back. A report reaches its machine's open pair, as that machine's, and no other. No change alters a baseline, lowers a count, undoes a move or mends a spoiled pair | That the route passes on the agent's own name and report |
+| 10. Lost traffic counts | A canary whose kept traffic is under a quarter of its control's is never `tied` or `better`, and its pair isn't left out for that. From a quarter up, error rates decide a complete pair. A pair is only `better` if its canary's error rate fell or its control's rose, and two machines with the same counts are never `worse` | Adding up the baseline |
+| 11. Moving doesn't get a canary out | A report marks its own machine as moved just if it has other hardware or another workload than its open pair's, before `until`. A canary's report never spoils its pair. One that moved is `silent` unless its control moved too, and otherwise its move changes no outcome | That nothing but a report marks a move or spoils a pair, and that the route gives a report the right time |
+| 12. An impossible measurement costs nothing else | A measurement with more errors than requests is listed as rejected for that, and adds nothing to the saved minutes or the evidence. Once a report has been read, such a measurement doesn't get it refused, or keep its other minutes from being taken | That the route reads such a report, and replies with the same instruction and other rejections as without it |
 
 The rules in src/checked_rules.stet are also checked as each change is saved, and so is rule 1, by a
 unique index. Those at the end of `State.rules` are only proved.
