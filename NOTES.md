@@ -1,10 +1,7 @@
 # Notes
 
 ## Open questions about the spec
-- **What of a canary that spoiled its pair before moves were saved, and is still drained?** What
-  spoiled the pair is no move. But here its later reports are taken as any others are, so one that
-  still says `drained` before `until` is a move, and the pair is `silent`. It could stay
-  `incomplete` instead.
+None.
 
 ## Rules that must always hold
 1. No machine belongs to more than one pair.
@@ -15,12 +12,18 @@
    over the same minutes.
 6. Only hardware whose own pairs show harm gets the verdict `revert`.
 7. A verdict never changes once it's given.
-8. When a trial ends, every canary of a group that didn't pass is sent back, and no other machine.
+8. Every canary of a group that didn't pass is sent back, and no other machine. That happens once:
+   when its group is halted, or else when its trial ends.
 9. A machine's minute is counted once, for that machine. A pair keeps its baseline and its evidence.
 10. A canary whose kept traffic is under a quarter of its control's is never `tied` or `better`.
 11. A canary can't get out of the sign test by changing its own hardware or workload.
 12. A measurement with more errors than requests is never counted, and costs its report nothing
     else.
+13. A group is halted or suspect only because a check of its own pairs called for it, and then it
+    never passes.
+14. A halted group's canary is never again told to upgrade by that trial, and its partner holds
+    until the trial ends.
+15. Swapping the two machines' counts, baselines included, swaps which is down in a minute.
 
 ## Other rules
 The owner has settled these:
@@ -31,10 +34,13 @@ The owner has settled these:
 - A p-value over 5% and up to 20% is insufficient evidence, and those canaries go back.
 - `continue` rolls out nothing further.
 - An order to revert stands until the machine reports the old build, at least `upgrade_minutes`
-  after the trial ended, or reports some third build, or is retired. It doesn't return, and a
-  machine that's enrolled again starts afresh.
+  after its group was halted or else its trial ended, or reports some third build, or is retired. It
+  doesn't return, and a machine that's enrolled again starts afresh.
 - A machine is in one pair at a time, over all trials.
-- Verdicts wait for as long as reports can't be saved.
+- Checks and verdicts wait for as long as reports can't be saved.
+- A pair that was spoiled before moves were saved stays spoiled, and what spoiled it counts as
+  neither machine's move. But a later report that still says `drained` before `until` is a move.
+- Trials that were saved before `watch` existed are unwatched.
 
 The rest:
 - A machine can be paired if it reported in the last two minutes, isn't being sent back from another
@@ -45,14 +51,15 @@ The rest:
   none still gets a group, and its few canaries are still upgraded.
 - Where error rates decide a pair, any difference counts, however small.
 - A canary that drops the new build before the end counts as silent.
-- A running trial is judged by the rules of the release that judges it. A pair that was spoiled
-  before moves were saved stays spoiled, and what spoiled it counts as neither machine's move.
+- A running trial is judged by the rules of the release that judges it.
 - Silent pairs can get a group reverted even if none of its pairs is complete.
-- A trial is judged only once, at its end, so to stop one sooner an engineer has to cancel it. The
-  5% applies to each group alone, and isn't corrected for the number of groups.
-- No trial is judged for five minutes after the service starts, fails to save a report, or wakes
-  from a hang of two minutes or more, so that agents can catch up. Minutes that are over an hour old
-  by then are lost, and count as silence.
+- A group that isn't halted is judged only once, at its trial's end. The 5% and the 20% apply to
+  each group and each check alone, and aren't corrected for the number of either.
+- No trial is checked or judged for five minutes after the service starts, fails to save a report,
+  or wakes from a hang of two minutes or more, so that agents can catch up. Minutes that are over an
+  hour old by the time they're sent are lost, and count as silence.
+- However late a trial's last check is made, it sees all that was reported of its three minutes.
+- A canceled trial gets no more checks. Its groups and pairs go on showing the last one.
 - All engineers share one fleet, and any of them may cancel any trial. Trials are kept forever.
 - The fleet has at most 10,000 machines, a label at most 200 bytes, a request at most 64 KiB, and a
   minute at most a billion requests.
