@@ -110,6 +110,8 @@ A list takes `?limit=` (up to 500), and `?from=` with the `next` of the page bef
 | `baseline_minutes` | 30 | 5 to 60 |
 | `upgrade_minutes` | 10 | 1 to 1,440 |
 | `observe_minutes` | 30 | 5 to 1,440 |
+| `watch` | true | true or false |
+| `halt_percent` | 20 | 1 to 100 |
 
 An agent calls `POST /agent/report` every minute, with its `hardware`, `workload`, current `build`
 and `measurements`, as in the example. A measurement covers one whole minute that has ended, and

@@ -36,10 +36,13 @@ test "a trial has the settings that were asked for" {
       baseline_minutes: 7,
       upgrade_minutes: 3,
       observe_minutes: 8,
+      watch: each(false, true),
+      halt_percent: each(1, 100),
     }
 
     started = engineer().post("/trials", json.encode(plan).replace("}", `,"pairs_per_hardware":9}`))
     expect saved_plan(started.text_at("id")) == plan
+    expect started.json_at("plan.watch") == "{plan.watch}"
     expect started.int_at("groups.0.pairs") == 9
   })
 }
@@ -56,7 +59,11 @@ test "a setting that's left out has the default in README.md" {
       baseline_minutes: 30,
       upgrade_minutes: 10,
       observe_minutes: 30,
+      watch: true,
+      halt_percent: 20,
     }
+
+    expect started.int_at("plan.halt_percent") == 20
   })
 }
 
@@ -96,6 +103,13 @@ test "a plan that could never pass or never compare is refused" {
     for (good, bad) in [(`"v2"`, `"v1"`), (`pairs":5`, `pairs":4`), (`pairs":5`, `pairs":7`)] {
       expect engineer().post("/trials", short_trial.replace(good, bad)).status() == 400
     }
+  })
+}
+
+test "a halt_percent that's out of range is refused" {
+  with_server(() => {
+    plan = short_trial.replace("}", `,"halt_percent":` + each("0", "101") + "}")
+    expect engineer().post("/trials", plan).status() == 400
   })
 }
 

@@ -12,7 +12,8 @@ import ./paging { Paging }
 import ./starting
 import ./state { State, database }
 import ./trial {
-  BaselineMinutes, GroupSize, ObserveMinutes, Plan, Status, Trial, UpgradeMinutes, Window,
+  BaselineMinutes, GroupSize, HaltPercent, ObserveMinutes, Plan, Status, Trial, UpgradeMinutes,
+  Window,
 }
 import ./verdict { Outcome, Tally, Verdict }
 
@@ -37,6 +38,8 @@ data NewTrial is Json {
   baseline_minutes: BaselineMinutes = 30,
   upgrade_minutes: UpgradeMinutes = 10,
   observe_minutes: ObserveMinutes = 30,
+  watch: Bool = true,
+  halt_percent: HaltPercent = 20,
 }
 
 fn start(engineer: Engineer, request: Request, new: NewTrial) -> Response {
@@ -49,6 +52,8 @@ fn start(engineer: Engineer, request: Request, new: NewTrial) -> Response {
     baseline_minutes: new.baseline_minutes,
     upgrade_minutes: new.upgrade_minutes,
     observe_minutes: new.observe_minutes,
+    watch: new.watch,
+    halt_percent: new.halt_percent,
   }
 
   database.write(request, engineer, (state, tx) => {
