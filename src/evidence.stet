@@ -1,5 +1,7 @@
 // What a pair has measured, and how that comes out for the new build. The *canary* is the machine
 // that's upgraded, and the *control* is its partner.
+part down
+
 import big { Integer }
 import json { Json }
 import ./history { Measurement }
@@ -135,9 +137,19 @@ pub fn Evidence.outcome(self, observe_minutes: Size) -> Outcome {
 
 // There's no such rule for the control, since a canary that fails fast can draw its requests.
 fn Evidence.has_canary_lost_traffic(self) -> Bool {
-  canary = product(@observed.canary.requests, @baseline.control.requests)
-  control = product(@observed.control.requests, @baseline.canary.requests)
-  canary.mul_int(4).compare(control) < 0
+  has_lost_traffic(@baseline.canary, @observed.canary, @baseline.control, @observed.control)
+}
+
+// Whether a machine's kept traffic is under a quarter of its partner's.
+fn has_lost_traffic(
+  before: Totals,
+  after: Totals,
+  partner_before: Totals,
+  partner_after: Totals,
+) -> Bool {
+  own = product(after.requests, partner_before.requests)
+  partner = product(partner_after.requests, before.requests)
+  own.mul_int(4).compare(partner) < 0
 }
 
 // Whether the canary's kept traffic, which is its requests after over its requests before, is under
