@@ -1,7 +1,7 @@
 // Ends a trial, and frees its machines.
 import error
 import server/saved_state { Tx }
-import ./machine { Label, Recall }
+import ./machine { Recall }
 import ./recall_rules { has_passed, recall_of }
 import ./state { State }
 import ./trial { Group, Judgement, PairKey, Trial }
@@ -20,16 +20,16 @@ pub fn judge(edit state: State, edit tx: Tx, id: Str) {
   trial = state.trials.get(id) else panic("a trial that's due is there")
   if trial.status != :running or tx.now < trial.verdict_due() { return }
 
-  groups = trial.groups.map(group => judge_group(state, id, trial, group.hardware))
+  groups = trial.groups.map(group => judge_group(state, id, trial, group))
   end(edit state, id, Trial { ..trial, groups, status: :judged }, tx.now)
   tx.log_after_commit("judged trial {id}")
 }
 
-fn judge_group(state: State, id: Str, trial: Trial, hardware: Label) -> Group {
-  pairs = state.pairs.all().under((id, hardware)).values()
+fn judge_group(state: State, id: Str, trial: Trial, group: Group) -> Group {
+  pairs = state.pairs.all().under((id, group.hardware)).values()
   tally = Tally.of(pairs.map(pair => pair.evidence.outcome(trial.plan.observe_minutes)))
   Group {
-    hardware,
+    ..group,
     judgement: Judgement { tally, verdict: verdict.decide(tally, trial.plan.min_pairs) },
   }
 }

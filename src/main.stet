@@ -9,23 +9,27 @@ import server/jobs
 import server/saved_state
 import ./access
 import ./agent_routes
-import ./ending
 import ./machine_routes
 import ./outages { LastOutage, Outages }
 import ./state { database }
 import ./trial_routes
+import ./watching
 
 fn add_routes(edit router: http.Router<Text>) {
   machine_routes.add_routes(edit router)
   agent_routes.add_routes(edit router)
   trial_routes.add_routes(edit router)
   router.health("/healthz", () => true)
-  router.background(judge_trials)
+  router.background(run_trials)
 }
 
-fn judge_trials() {
+fn run_trials() {
   outages.while_caught_up(() => {
-    jobs.when_due(database, state => state.trials.times(it => it.verdict_due), ending.judge)
+    jobs.when_due(
+      database,
+      state => state.trials.times(it => it.next_step),
+      watching.check_or_judge,
+    )
   })
 }
 

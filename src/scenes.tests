@@ -4,6 +4,7 @@ import server/scenarios { Reply, TestClient, as_user, becomes_true, checkpoint, 
 import ./history { Measurement, PerMinute }
 import ./machine { Label }
 import ./main
+import ./verdict { Outcome }
 
 const engineer_token = "a-token-for-the-tests-only"
 
@@ -100,4 +101,14 @@ pub fn await_verdict(id: Str) -> Reply {
   wait(5m, jumps: 5)
   expect becomes_true(10s, () => get_trial(id).text_at("status") == "judged")
   get_trial(id)
+}
+
+// Returns a form such as "5 tied, 5 worse: revert".
+pub fn summary(trial: Reply, group: Int = 0) -> Text {
+  counts = Outcome.all.filter_map(kind => {
+    count = trial.int_at("groups.{group}.tally.{kind}")
+    if count > 0 { some("{count} {kind}") } else { none }
+  })
+
+  "{counts.join(", ")}: {trial.text_at("groups.{group}.verdict")}"
 }

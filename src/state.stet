@@ -34,11 +34,11 @@ pub fn State.machine_with_key(self, key_hash: Str) -> Text? {
   name
 }
 
-pub data TrialIndexes { verdict_due: store.Due }
+pub data TrialIndexes { next_step: store.Due }
 
 TrialIndexes is store.Indexes<Text, Trial> {
   fn add_keys(edit self, _id: Text, trial: Trial) {
-    if trial.status == :running { @verdict_due.add(trial.verdict_due()) }
+    if trial.status == :running { @next_step.add(trial.next_check() else trial.verdict_due()) }
   }
 }
 

@@ -1,8 +1,7 @@
 // Whole trials of ten pairs, whose agents report each minute just after it ends.
 import server/scenarios { Reply, kill, move_clock, start }
 import ./history { PerMinute }
-import ./scenes { FakeMachine, await_verdict, engineer, enroll, short_trial, with_server }
-import ./verdict { Outcome }
+import ./scenes { FakeMachine, await_verdict, engineer, enroll, short_trial, summary, with_server }
 
 with scenarios
 
@@ -57,16 +56,6 @@ fn play(
   }
 
   await_verdict(id)
-}
-
-// Returns a form such as "5 tied, 5 worse: revert".
-fn summary(trial: Reply) -> Text {
-  counts = Outcome.all.filter_map(kind => {
-    count = trial.int_at("groups.0.tally.{kind}")
-    if count > 0 { some("{count} {kind}") } else { none }
-  })
-
-  "{counts.join(", ")}: {trial.text_at("groups.0.verdict")}"
 }
 
 fn p_value(trial: Reply) -> F64? { trial.json_at("groups.0.p_value").to_float() }

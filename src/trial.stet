@@ -1,9 +1,10 @@
 // A trial of a new build, and its pairs.
+import arrays
 import json { Json }
-import ./evidence { Evidence }
-import ./history { Measurement, kept_minutes }
+import ./evidence { Evidence, Minute, Role, Totals }
+import ./history { History, Measurement, kept_minutes }
 import ./machine { Label, Name }
-import ./verdict { Outcome, Tally, Verdict, max_group_pairs }
+import ./verdict { Check, Outcome, Tally, Verdict, max_group_pairs }
 
 // With fewer than five pairs, the sign test could never show harm.
 pub type GroupSize = Int where 5 <= it <= max_group_pairs
@@ -27,7 +28,12 @@ pub data Plan is Json {
 }
 
 pub data Judgement { tally: Tally, verdict: Verdict }
-pub data Group { hardware: Label, judgement: Judgement? = none }
+
+pub data Group {
+  hardware: Label,
+  judgement: Judgement? = none,
+  check: Check? = none,  // the latest
+}
 
 pub fn Group.passed_with_fewer_than(self, pairs: Int) -> Bool {
   @judgement is some(Judgement { tally, verdict: :proceed })
@@ -42,6 +48,7 @@ pub data Trial {
   started_at: Moment,
   groups: List<Group>,
   status: Status = :running,
+  checked_at: Moment? = none,  // when its latest check was due
 }
 
 // The whole minutes from `from` up to, but not including, `until`.
@@ -80,6 +87,26 @@ pub const grace = 5m
 
 pub fn Trial.verdict_due(self) -> Moment { @plan.observation(@started_at).until + grace }
 
+// A check covers three minutes, and agents get two more to send the last of them.
+const checked_minutes = 3
+const check_delay = 2m
+
+fn Trial.last_check(self) -> Moment { @plan.observation(@started_at).until + check_delay }
+
+// Returns when the next check is due, or none if there are no more.
+pub fn Trial.next_check(self) -> Moment? {
+  if not @plan.watch or @status != :running { return none }
+  first = @plan.observation(@started_at).from + 1m * checked_minutes + check_delay
+  next = @checked_at.map(it => it + 1m) else first
+  if next <= @last_check() { next } else { none }
+}
+
+// Returns the check to make now, by when it was due. If several are, that's only the latest.
+pub fn Trial.check_due(self, now: Moment) -> Moment? {
+  if now < try @next_check() { return none }
+  min(now.round_down(1m), @last_check())
+}
+
 // The trial's id, the hardware, and a number within the trial.
 pub type PairKey = (Text, Text, Int)
 
@@ -90,7 +117,27 @@ pub data Pair {
   evidence: Evidence,
   is_open: Bool = true,  // Its machines belong to it. Afterward it's only a record.
   outcome: Outcome? = none,
+  down: Role? = none,  // as its group's latest check counted it
 } where canary != control
+
+// Returns the machine that's counted by the check that was due `at` that time.
+pub fn Pair.counted(self, plan: Plan, history: History, at: Moment) -> Role? {
+  minutes = arrays.map([1, 2, 3], back => {
+    minute = at - check_delay - 1m * back
+    Minute {
+      canary: totals_from(plan.new_build, history.get(@canary, minute)),
+      control: totals_from(plan.old_build, history.get(@control, minute)),
+    }
+  })
+
+  @evidence.counted(minutes, plan.halt_percent)
+}
+
+fn totals_from(build: Str, measurement: Measurement?) -> Totals? {
+  found = try measurement
+  if found.build != build { return none }
+  Totals { requests: found.requests, errors: found.errors }
+}
 
 // These two take a measurement that's new, and the partner's for the same minute if that has come.
 // So a minute is compared once, when the second of its measurements arrives.

@@ -6,7 +6,7 @@ import server/http { Created, Reply, Request, Response }
 import server/verbs { Verbs }
 import ./access { Engineer }
 import ./ending
-import ./evidence { Evidence }
+import ./evidence { Evidence, Role }
 import ./machine { Label }
 import ./paging { Paging }
 import ./starting
@@ -66,7 +66,17 @@ fn start(engineer: Engineer, request: Request, new: NewTrial) -> Response {
   })
 }
 
-data GroupView { hardware: Text, pairs: Int, verdict: Verdict?, tally: Tally?, p_value: F64? }
+data CheckView is Json { at: Moment, canaries_down: Int, controls_down: Int, p_value: F64 }
+
+data GroupView {
+  hardware: Text,
+  pairs: Int,
+  verdict: Verdict?,
+  tally: Tally?,
+  p_value: F64?,
+  check: CheckView?,
+}
+
 GroupView is Json { writes_null = true }
 
 data TrialView is Json {
@@ -97,6 +107,12 @@ fn view(state: State, id: Str, trial: Trial) -> TrialView {
       verdict: group.judgement?.verdict,
       tally: group.judgement?.tally,
       p_value: group.judgement.map(it => it.tally.p_value().to_float()),
+      check: group.check.map(it => CheckView {
+        at: it.at,
+        canaries_down: it.canaries_down,
+        controls_down: it.controls_down,
+        p_value: it.p_value().to_float(),
+      }),
     }),
   }
 }
@@ -132,6 +148,7 @@ data PairView {
   canary: Text,
   control: Text,
   outcome: Outcome?,
+  down: Role?,
   evidence: Evidence,
 }
 
@@ -150,6 +167,7 @@ fn list_pairs(_: Engineer, request: Request, id: Str, paging: Paging) -> PairPag
         canary: pair.canary,
         control: pair.control,
         outcome: pair.outcome,
+        down: pair.down,
         evidence: pair.evidence,
       })
     })

@@ -1,5 +1,6 @@
 // A hardware group's verdict, from how its pairs came out.
 import json { Json }
+import ./evidence { Role }
 import ./sign_test { PValue, p_is_at_most }
 
 // How a pair came out for the new build. The first three are the complete pairs.
@@ -67,6 +68,22 @@ pub fn decide(tally: Tally, min_pairs: Int) -> Verdict {
   if tally.complete() < min_pairs or p.is_at_most(doubt_percent) { return :insufficient_evidence }
   :proceed
 }
+
+// How many of a group's machines were down, by the check that was due `at` that time.
+pub data Check { at: Moment, canaries_down: PairCount, controls_down: PairCount }
+
+// `down` has the machine that's counted in each of the group's pairs.
+pub fn Check.of(at: Moment, down: [Role?]) -> Check {
+  require down.size <= max_group_pairs
+
+  Check {
+    at,
+    canaries_down: down.count(it => it == :canary),
+    controls_down: down.count(it => it == :control),
+  }
+}
+
+pub fn Check.p_value(self) -> PValue { sign_test.p_value(@canaries_down, @controls_down) }
 
 // ## The harm that a verdict must never do
 

@@ -1,0 +1,207 @@
+// Watched trials of the groups arm and x86, whose agents report each minute just after it ends.
+// Minutes are counted from the observation's start, so checks are due at 5 to 12, and verdicts
+// at 15.
+import json { Json }
+import time
+import server/scenarios { Reply, checkpoint, wait }
+import ./history { Measurement, PerMinute }
+import ./machine { Label }
+import ./scenes { FakeMachine, engineer, enroll, get_trial, summary, with_server }
+
+with scenarios
+
+// A machine, and what it does in one minute.
+data Player {
+  fake: FakeMachine,
+  pair: Int,
+  is_canary: Bool = false,
+  requests: PerMinute = 1000,
+  errors: PerMinute = 10,
+  is_reporting: Bool = true,
+}
+
+fn Player.serve(edit self, requests: PerMinute, errors: PerMinute) {
+  @requests = requests
+  @errors = errors
+}
+
+fn Player.is_among_first(self, canaries: Int) -> Bool { @is_canary and @pair < canaries }
+
+type Scene { id: Text, from: Moment, players: List<Player> }
+
+fn now() -> Moment { Moment.from_ms(checkpoint().at) }
+
+// Each pair has a workload of its own, so that it's known who is paired with whom.
+fn add_players(hardware: Label, pairs: Size) -> List<Player> {
+  List.filled_by(2 * pairs, n => {
+    name = "{hardware}-{n}"
+    Player {
+      fake: FakeMachine { name, agent: enroll(name), hardware, workload: "w{n / 2}" },
+      pair: n / 2,
+    }
+  })
+}
+
+// `settings` are more of the plan's, each after a comma. One machine of each pair on arm always has
+// `noisy_errors`.
+fn begin(settings: Str = "", arm_pairs: Size = 10, noisy_errors: PerMinute = 10) -> Scene {
+  var players = add_players("arm", arm_pairs) + add_players("x86", 10)
+  for pair in 0..arm_pairs { players[2 * pair].errors = noisy_errors }
+  for it in players { _ = it.fake.report(5, it.errors) }
+
+  plan =
+    `{"old_build":"v1","new_build":"v2","min_pairs":5,"baseline_minutes":5,"upgrade_minutes":1,`
+      + `"observe_minutes":10,"pairs_per_hardware":`
+      + "{arm_pairs}{settings}}"
+  started = engineer().post("/trials", plan)
+  for edit it in players { it.is_canary = it.fake.instruction() == "upgrade v2" }
+  from = time.parse(started.text_at("observation.from")) else panic("it's a time")
+  Scene { id: started.text_at("id"), from, players }
+}
+
+fn Scene.wait_until(self, minute: Int, past: Duration) { wait(@from + 1m * minute + past - now()) }
+
+// Plays on until ten seconds into `last`. Each agent obeys its instruction. `vary` changes what a
+// machine on arm does in an observed or later minute.
+fn Scene.play(edit self, last: Int, vary: fn(edit Player, Int)) {
+  for minute in (now().round_down(1m) - @from).seconds() / 60..last {
+    @wait_until(minute + 1, 1s)
+    for edit player in @players {
+      var varied = copy player
+      if minute >= 0 and player.fake.hardware == "arm" { vary(edit varied, minute) }
+      if not varied.is_reporting { continue }
+
+      reply = varied.fake.report(1, varied.errors, varied.requests)
+      if reply.json_at("instruction") != "null" {
+        player.fake.build = reply.text_at("instruction.build")
+      }
+    }
+  }
+
+  @wait_until(last, 10s)
+}
+
+const arm = 0
+const x86 = 1
+
+data ShownCheck is Json { at: Moment, canaries_down: Int, controls_down: Int, p_value: F64 }
+
+// Returns a form such as "at 5: 3 and 0, p 0.125", or "none".
+fn Scene.last_check(self, group: Int) -> Text {
+  shown =
+    json.decode<ShownCheck?>(get_trial(@id).json_at("groups.{group}.check")) else return "none"
+  expect shown.at.round_down(1m) == shown.at
+  minute = (shown.at - @from).seconds() / 60
+  "at {minute}: {shown.canaries_down} and {shown.controls_down}, p {shown.p_value}"
+}
+
+fn Scene.pairs(self) -> Reply { engineer().get("/trials/{@id}/pairs") }
+
+// Returns the pairs that show this `down`, in a form such as "arm w0".
+fn Scene.pairs_down(self, role: Str) -> List<Text> {
+  pairs = json.parse(@pairs().body)
+  down = pairs.at("pairs").items().filter(it => it.at("down").opt_text() == role)
+  down.map(it => "{it.at("hardware").text()} {it.at("workload").text()}").sorted()
+}
+
+fn Scene.summary(self, group: Int) -> Text { summary(get_trial(@id), group) }
+
+// Plays a trial to its end, and checks that each check is made, and counts nobody.
+fn Scene.play_calmly(edit self, vary: fn(edit Player, Int)) {
+  for minute in 4..=15 {
+    @play(minute, vary)
+    expected = if minute < 5 { "none" } else { "at {min(minute, 12)}: 0 and 0, p 1" }
+    expect @last_check(arm) == expected and @last_check(x86) == expected
+  }
+}
+
+test "canaries that are just short of down are left to the verdict" {
+  (errors, settings): (PerMinute, Str) = each((209, ""), (210, `,"halt_percent":21`))
+  with_server(() => {
+    var scene = begin(settings)
+    scene.play_calmly((it, _) => if it.is_among_first(5) { it.errors = errors })
+    expect scene.summary(arm) == "5 tied, 5 worse: revert"
+  })
+}
+
+test "an unwatched trial gets no checks" {
+  with_server(() => {
+    var scene = begin(`,"watch":false`)
+    scene.play(15, (it, _) => if it.is_among_first(5) { it.errors = 210 })
+    expect scene.last_check(arm) == "none" and scene.pairs().json_at("pairs.0.down") == "null"
+    expect scene.summary(arm) == "5 tied, 5 worse: revert"
+  })
+}
+
+test "canaries that keep a quarter of their traffic aren't down" {
+  with_server(() => {
+    var scene = begin()
+    scene.play_calmly((it, _) => if it.is_among_first(5) { it.serve(250, 0) })
+    expect scene.summary(arm) == "5 better, 5 tied: continue"
+  })
+}
+
+test "no machine is down on a bad afternoon, or for errors that it always had" {
+  is_afternoon = each(true, false)
+  with_server(() => {
+    var scene = begin(noisy_errors: if is_afternoon { 10 } else { 300 })
+    scene.play_calmly((it, _) => if is_afternoon { it.errors = 500 })
+    expect scene.summary(arm) == "10 tied: continue"
+  })
+}
+
+test "no machine is down while all of its group are late" {
+  with_server(() => {
+    var scene = begin()
+    for minute in 5..=8 {
+      scene.play(minute, (it, _) => it.is_reporting = false)
+      expect scene.last_check(arm) == "at {minute}: 0 and 0, p 1"
+    }
+
+    scene.wait_until(8, 30s)
+    for late in scene.players.filter(it => it.fake.hardware == "arm") { _ = late.fake.report(8) }
+    for minute in 9..=15 {
+      scene.play(minute, (_, _) => {})
+      expect scene.last_check(arm) == "at {min(minute, 12)}: 0 and 0, p 1"
+    }
+
+    expect scene.summary(arm) == "10 tied: continue"
+  })
+}
+
+test "a check covers the minutes that ended two, three and four minutes before it" {
+  first = each(0, 3, 7)
+  with_server(() => {
+    var scene = begin()
+    for minute in 5..=12 {
+      scene.play(minute, (it, at) => {
+        if it.is_among_first(1) and first <= at < first + 3 { it.errors = 1000 }
+      })
+
+      if minute == first + 5 {
+        expect scene.last_check(arm) == "at {minute}: 1 and 0, p 0.5"
+        expect scene.pairs_down("canary") == ["arm w0"]
+      } else {
+        expect scene.last_check(arm) == "at {minute}: 0 and 0, p 1"
+        expect scene.pairs_down("canary") == []
+      }
+    }
+  })
+}
+
+test "controls that are down count against the canaries that are" {
+  with_server(() => {
+    var scene = begin()
+    for minute in [5, 15] {
+      scene.play(minute, (it, _) => {
+        it.is_reporting = not (it.is_among_first(5) or (not it.is_canary and it.pair >= 8))
+      })
+
+      expect scene.last_check(arm) == "at {min(minute, 12)}: 5 and 2, p {29.0 / 128.0}"
+      expect scene.pairs_down("canary").size == 5
+      expect scene.pairs_down("control") == ["arm w8", "arm w9"]
+    }
+
+    expect scene.summary(arm) == "3 tied, 5 silent, 2 incomplete: revert"
+  })
+}
