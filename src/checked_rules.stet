@@ -69,7 +69,45 @@ fn State.supports(self, id: Str, trial: Trial, group: Group) -> Bool {
     .map(pair => pair.evidence.outcome(trial.plan.observe_minutes))
   trial.status == :judged
     and Outcome.all.all(kind => tally.count_of(kind) == outcomes.count(it => it == kind))
-    and given == verdict.decide(tally, trial.plan.min_pairs)
+    and given == verdict.decide(tally, trial.plan.min_pairs, group.is_suspect())
+}
+
+inline fn keep_check_rules(before: State, after: State, edit tx: Tx) {
+  State { trials, .. } = after
+
+  are_own_checks = trials.all_changes(before.trials, (id, old_trial, new_trial) => {
+    trial = new_trial else return true
+    was = old_trial else return trial.checked_at is none
+      and trial.groups.all(group => group.check is none and group.alarm == :calm)
+
+    made = if trial.checked_at == was.checked_at { none } else { was.check_due(tx.now) }
+    trial.checked_at == (made else was.checked_at)
+      and trial.groups.size == was.groups.size
+      and (every at, group in trial.groups {
+        before.explains(id, was, made, was.groups[at], group)
+      })
+  })
+
+  kept_own_checks = tx.keeps_rule("only a check of its own pairs alarms a group", are_own_checks)
+  proved require kept_own_checks
+}
+
+// Whether `group` is what `was` becomes by the check that was `made`, if one was. This counts its
+// pairs afresh too.
+fn State.explains(self, id: Str, trial: Trial, made: Moment?, was: Group, group: Group) -> Bool {
+  is_unchanged = group.check == was.check and group.alarm == was.alarm
+  at = made else return is_unchanged
+  down = @pairs.all()
+    .under((id, was.hardware))
+    .values()
+    .map(pair => pair.counted(trial.plan, @history, at))
+  if down.is_empty() { return is_unchanged }
+
+  check = group.check else return false
+  check.at == at
+    and check.canaries_down == down.count(it => it == :canary)
+    and check.controls_down == down.count(it => it == :control)
+    and group.alarm == was.alarm.after(check, down.size)
 }
 
 inline fn keep_pair_rules(before: State, after: State, edit tx: Tx) {

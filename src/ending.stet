@@ -30,7 +30,10 @@ fn judge_group(state: State, id: Str, trial: Trial, group: Group) -> Group {
   tally = Tally.of(pairs.map(pair => pair.evidence.outcome(trial.plan.observe_minutes)))
   Group {
     ..group,
-    judgement: Judgement { tally, verdict: verdict.decide(tally, trial.plan.min_pairs) },
+    judgement: Judgement {
+      tally,
+      verdict: verdict.decide(tally, trial.plan.min_pairs, group.is_suspect()),
+    },
   }
 }
 

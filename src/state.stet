@@ -88,6 +88,7 @@ pub State is saved_state.Stored {
     State { machines, history, trials: _, pairs: _ } = after
 
     keep_trial_rules(before, after, edit tx)
+    keep_check_rules(before, after, edit tx)
     keep_pair_rules(before, after, edit tx)
     keep_machine_rules(before, after, edit tx)
 

@@ -3,7 +3,8 @@ import ./ending
 import ./evidence { Comparison, Evidence, Totals }
 import ./machine { Label, Name, Profile }
 import ./trial { Group, Judgement, Plan }
-import ./verdict { Tally, Verdict }
+import ./verdict { Check, Tally, Verdict }
+import ./watching
 
 const key: PairKey = ("t", "arm", 0)
 
@@ -174,6 +175,57 @@ test "a group is judged on its own pairs" {
   expect broken_by_judging(it => set_arm(edit it, tally, given)) == rule
   expect broken_by_judging(it => edit_trial(edit it, t => t.groups[1].judgement = none)) == rule
   expect broken_rule(running(), it => set_arm(edit it, arm_tally, :proceed)) == rule
+}
+
+// Trial "t" is watched, and this many of the canaries on arm have moved, so a check counts them.
+fn watched(moved: Int) -> State {
+  var state = running()
+  edit_trial(edit state, it => it.plan.watch = true)
+  for n in 0..moved {
+    expect state.pairs.update(("t", "arm", n), it => it.evidence.has_canary_moved = true)
+  }
+
+  state
+}
+
+const first_check = Moment.epoch() + 6m
+
+fn step(edit state: State, now: Moment = first_check) {
+  var tx = saved_state.fake_tx("", now)
+  watching.check_or_judge(edit state, edit tx, "t")
+}
+
+// Makes the first check, with a slip added to the same change.
+fn broken_by_checking(moved: Int, slip: fn(edit Trial), now: Moment = first_check) -> Text? {
+  broken_rule(watched(moved), now: now, it => {
+    step(edit it)
+    edit_trial(edit it, slip)
+  })
+}
+
+test "only a check of its own pairs alarms a group" {
+  rule = "only a check of its own pairs alarms a group"
+  expect broken_by_checking(3, _ => {}) is none
+  expect broken_by_checking(3, _ => {}, now: first_check - 1us) == rule
+  expect broken_by_checking(3, _ => {}, now: first_check + 1m) == rule  // It isn't the latest.
+  expect broken_by_checking(3, it => it.groups[0].alarm = :calm) == rule
+  expect broken_by_checking(3, it => it.groups[1].alarm = :suspect) == rule
+  expect broken_by_checking(3, it => it.groups[1].check = none) == rule
+  miscounted = Check { at: first_check, canaries_down: 4, controls_down: 0 }
+  expect broken_by_checking(3, it => it.groups[0].check = miscounted) == rule
+  expect broken_rule(watched(3), it => edit_trial(edit it, t => t.groups[0].alarm = :suspect))
+    == rule
+}
+
+test "a suspect group stays so, and never passes" {
+  var state = running()
+  edit_trial(edit state, it => it.groups[0].alarm = :suspect)
+  expect not allows(state, it => edit_trial(edit it, t => t.groups[0].alarm = :calm))
+  expect allows(state, it => judge(edit it))
+  expect not allows(state, it => {
+    judge(edit it)
+    set_arm(edit it, arm_tally, :proceed)
+  })
 }
 
 test "a trial that ends frees all of its machines" {

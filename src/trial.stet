@@ -4,7 +4,7 @@ import json { Json }
 import ./evidence { Evidence, Minute, Role, Totals }
 import ./history { History, Measurement, kept_minutes }
 import ./machine { Label, Name }
-import ./verdict { Check, Outcome, Tally, Verdict, max_group_pairs }
+import ./verdict { Alarm, Check, Outcome, Tally, Verdict, max_group_pairs }
 
 // With fewer than five pairs, the sign test could never show harm.
 pub type GroupSize = Int where 5 <= it <= max_group_pairs
@@ -33,7 +33,10 @@ pub data Group {
   hardware: Label,
   judgement: Judgement? = none,
   check: Check? = none,  // the latest
+  alarm: Alarm = :calm,
 }
+
+pub fn Group.is_suspect(self) -> Bool { @alarm != :calm }
 
 pub fn Group.passed_with_fewer_than(self, pairs: Int) -> Bool {
   @judgement is some(Judgement { tally, verdict: :proceed })

@@ -74,6 +74,7 @@ data GroupView {
   verdict: Verdict?,
   tally: Tally?,
   p_value: F64?,
+  is_suspect: Bool,
   check: CheckView?,
 }
 
@@ -107,6 +108,7 @@ fn view(state: State, id: Str, trial: Trial) -> TrialView {
       verdict: group.judgement?.verdict,
       tally: group.judgement?.tally,
       p_value: group.judgement.map(it => it.tally.p_value().to_float()),
+      is_suspect: group.is_suspect(),
       check: group.check.map(it => CheckView {
         at: it.at,
         canaries_down: it.canaries_down,

@@ -57,16 +57,17 @@ const doubt_percent = 20
 
 // Silent pairs can get a build reverted even if no pair is complete, since otherwise a build that
 // kills every machine would never be.
-pub fn decide(tally: Tally, min_pairs: Int) -> Verdict {
+pub fn decide(tally: Tally, min_pairs: Int, is_suspect: Bool) -> Verdict {
   claim (result == :revert) == p_is_at_most(5, tally.worse + tally.silent, tally.better)
   claim (result == :proceed)
     == (tally.better + tally.tied + tally.worse >= min_pairs
+      and not is_suspect
       and not p_is_at_most(20, tally.worse + tally.silent, tally.better))
 
   p = tally.p_value()
   if p.is_at_most(harm_percent) { return :revert }
   if tally.complete() < min_pairs or p.is_at_most(doubt_percent) { return :insufficient_evidence }
-  :proceed
+  if is_suspect { :insufficient_evidence } else { :proceed }
 }
 
 // How many of a group's machines were down, by the check that was due `at` that time.
@@ -85,28 +86,58 @@ pub fn Check.of(at: Moment, down: [Role?]) -> Check {
 
 pub fn Check.p_value(self) -> PValue { sign_test.p_value(@canaries_down, @controls_down) }
 
+// The worst that any check of a group has found.
+pub type Alarm = calm | suspect
+
+// Returns the alarm of a group with this many pairs, once it has had this check too.
+pub fn Alarm.after(self, check: Check, pairs: Size) -> Alarm {
+  claim (result != :calm) == (self != :calm or shows_harm(check, pairs, 20))
+
+  if 20 * check.canaries_down < pairs { return self }
+  if check.p_value().is_at_most(doubt_percent) { :suspect } else { self }
+}
+
+spec fn shows_harm(check: Check, pairs: Int, percent: Int) -> Bool {
+  100 * check.canaries_down >= 5 * pairs
+    and p_is_at_most(percent, check.canaries_down, check.controls_down)
+}
+
 // ## The harm that a verdict must never do
 
-pub proof fn a_build_that_mostly_helps_is_never_reverted(tally: Tally, min_pairs: Int) {
+pub proof fn a_build_that_mostly_helps_is_never_reverted(
+  tally: Tally,
+  min_pairs: Int,
+  is_suspect: Bool,
+) {
   require tally.better >= tally.worse + tally.silent
-  claim decide(tally, min_pairs) != :revert
+  claim decide(tally, min_pairs, is_suspect) != :revert
 
   sign_test.an_even_split_is_likely(tally.worse + tally.silent, tally.better)
 }
 
-pub proof fn a_build_that_only_hurts_is_reverted(tally: Tally, min_pairs: Int) {
+pub proof fn a_build_that_only_hurts_is_reverted(tally: Tally, min_pairs: Int, is_suspect: Bool) {
   require tally.better == 0, tally.worse + tally.silent >= 5
-  claim decide(tally, min_pairs) == :revert
+  claim decide(tally, min_pairs, is_suspect) == :revert
 
   sign_test.five_in_a_row_is_unlikely(tally.worse + tally.silent)
 }
 
 // `after` is `before` with any number of its pairs gone silent.
-pub proof fn silence_never_helps_a_build(before: Tally, after: Tally, min_pairs: Int) {
+pub proof fn silence_never_helps_a_build(
+  before: Tally,
+  after: Tally,
+  min_pairs: Int,
+  is_suspect: Bool,
+) {
   require after.better <= before.better, after.tied <= before.tied, after.worse <= before.worse
   require after.silent >= before.silent + (before.worse - after.worse)
-  claim if decide(before, min_pairs) == :revert { decide(after, min_pairs) == :revert }
-  claim if decide(after, min_pairs) == :proceed { decide(before, min_pairs) == :proceed }
+  claim if decide(before, min_pairs, is_suspect) == :revert {
+    decide(after, min_pairs, is_suspect) == :revert
+  }
+
+  claim if decide(after, min_pairs, is_suspect) == :proceed {
+    decide(before, min_pairs, is_suspect) == :proceed
+  }
 
   spec (was, now) = (before.worse + before.silent, after.worse + after.silent)
   sign_test.worse_results_are_less_likely(5, was, before.better, now, after.better)

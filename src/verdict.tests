@@ -4,8 +4,9 @@ fn with_ten_needed(
   worse: PairCount = 0,
   silent: PairCount = 0,
   incomplete: PairCount = 0,
+  is_suspect: Bool = false,
 ) -> Verdict {
-  decide(Tally { better, tied, worse, silent, incomplete }, 10)
+  decide(Tally { better, tied, worse, silent, incomplete }, 10, is_suspect)
 }
 
 test "a group passes if its pairs split about evenly, or don't differ" {
@@ -29,6 +30,11 @@ test "neither incomplete nor silent pairs make up the numbers" {
 test "silent machines count as worse, even if no pair is complete" {
   expect with_ten_needed(silent: 5) == :revert
   expect with_ten_needed(better: 5, worse: 5, silent: 10) == :revert
+}
+
+test "a suspect group never passes, and can still be reverted" {
+  expect with_ten_needed(better: 10, is_suspect: true) == :insufficient_evidence
+  expect with_ten_needed(worse: 10, is_suspect: true) == :revert
 }
 
 expect Tally.of([:worse, :silent, :worse, :incomplete])

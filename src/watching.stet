@@ -19,8 +19,8 @@ fn check_group(state: State, id: Str, trial: Trial, group: Group, at: Moment) ->
   pairs = state.pairs.all().under((id, group.hardware)).values()
   if pairs.is_empty() { return group }
 
-  down = pairs.map(pair => pair.counted(trial.plan, state.history, at))
-  Group { ..group, check: Check.of(at, down) }
+  check = Check.of(at, pairs.map(pair => pair.counted(trial.plan, state.history, at)))
+  Group { ..group, check, alarm: group.alarm.after(check, pairs.size) }
 }
 
 // Saves in each pair which of its machines the check counted.

@@ -95,6 +95,19 @@ fn Scene.last_check(self, group: Int) -> Text {
   "at {minute}: {shown.canaries_down} and {shown.controls_down}, p {shown.p_value}"
 }
 
+// Returns "calm" or "suspect".
+fn Scene.alarm(self, group: Int) -> Text {
+  if get_trial(@id).json_at("groups.{group}.is_suspect") == "true" { "suspect" } else { "calm" }
+}
+
+// Returns the instructions of one group's canaries, or its controls, each just once.
+fn Scene.told(self, hardware: Str, are_canaries: Bool) -> List<Text> {
+  asked = @players.filter(it => it.fake.hardware == hardware and it.is_canary == are_canaries)
+  Set.of(asked.map(it => it.fake.instruction())).keys()
+}
+
+fn Scene.canaries_told(self, hardware: Str) -> List<Text> { @told(hardware, true) }
+
 fn Scene.pairs(self) -> Reply { engineer().get("/trials/{@id}/pairs") }
 
 // Returns the pairs that show this `down`, in a form such as "arm w0".
@@ -190,18 +203,70 @@ test "a check covers the minutes that ended two, three and four minutes before i
 }
 
 test "controls that are down count against the canaries that are" {
+  (controls, p, alarm, summary) = each(
+    (2, 29.0 / 128.0, "calm", "3 tied, 5 silent, 2 incomplete: revert"),
+    (1, 7.0 / 64.0, "suspect", "4 tied, 5 silent, 1 incomplete: revert"),
+  )
+
   with_server(() => {
     var scene = begin()
     for minute in [5, 15] {
       scene.play(minute, (it, _) => {
-        it.is_reporting = not (it.is_among_first(5) or (not it.is_canary and it.pair >= 8))
+        it.is_reporting =
+          not (it.is_among_first(5) or (not it.is_canary and it.pair >= 10 - controls))
       })
 
-      expect scene.last_check(arm) == "at {min(minute, 12)}: 5 and 2, p {29.0 / 128.0}"
+      expect scene.last_check(arm) == "at {min(minute, 12)}: 5 and {controls}, p {p}"
+      expect scene.alarm(arm) == alarm and scene.alarm(x86) == "calm"
       expect scene.pairs_down("canary").size == 5
-      expect scene.pairs_down("control") == ["arm w8", "arm w9"]
+      expect scene.pairs_down("control")
+        == List.filled_by(controls, n => "arm w{10 - controls + n}")
     }
 
-    expect scene.summary(arm) == "3 tied, 5 silent, 2 incomplete: revert"
+    expect scene.summary(arm) == summary
+  })
+}
+
+// Some canaries fail every request at first. The rest have fewer errors than before.
+fn stumble(edit player: Player, minute: Int, canaries: Int, minutes: Int) {
+  if player.is_among_first(canaries) {
+    if minute < minutes { player.errors = 1000 }
+  } else if player.is_canary {
+    player.errors = 9
+  }
+}
+
+test "a group stays suspect once its canaries recover, and doesn't pass" {
+  with_server(() => {
+    var scene = begin()
+    for (minute, expected) in [(5, "at 5: 3 and 0, p 0.125"), (6, "at 6: 0 and 0, p 1")] {
+      scene.play(minute, (it, at) => stumble(edit it, at, 3, 3))
+      expect scene.last_check(arm) == expected and scene.alarm(arm) == "suspect"
+      expect scene.canaries_told("arm") == ["upgrade v2"]
+    }
+
+    scene.play(15, (it, at) => stumble(edit it, at, 3, 3))
+    expect scene.summary(arm) == "7 better, 3 worse: insufficient_evidence"
+    expect scene.canaries_told("arm") == ["revert v1"]
+    expect scene.summary(x86) == "10 tied: continue"
+  })
+}
+
+test "a group passes if too few canaries fail, or too briefly" {
+  (canaries, minutes) = each((3, 2), (2, 3))
+  with_server(() => {
+    var scene = begin()
+    scene.play(15, (it, at) => stumble(edit it, at, canaries, minutes))
+    expect scene.alarm(arm) == "calm"
+    expect scene.summary(arm) == "{10 - canaries} better, {canaries} worse: continue"
+  })
+}
+
+test "it takes a twentieth of a group's canaries to make it suspect" {
+  (pairs, alarm): (Size, Str) = each((60, "suspect"), (61, "calm"))
+  with_server(() => {
+    var scene = begin(arm_pairs: pairs)
+    scene.play(5, (it, _) => it.is_reporting = not it.is_among_first(3))
+    expect scene.last_check(arm) == "at 5: 3 and 0, p 0.125" and scene.alarm(arm) == alarm
   })
 }
