@@ -3,7 +3,7 @@ part of state
 
 import server/saved_state { Tx }
 import ./evidence { Evidence }
-import ./trial { Group, Judgement, Trial }
+import ./trial { Group, Judgement, Pair, Trial }
 import ./verdict { Outcome }
 
 inline fn keep_trial_rules(before: State, after: State, edit tx: Tx) {
@@ -62,6 +62,7 @@ inline fn keep_trial_rules(before: State, after: State, edit tx: Tx) {
 // Whether the group has just the judgement that its own pairs call for. This counts them afresh, so
 // that a slip in `ending` or `Tally.of` isn't in the rule too.
 fn State.supports(self, id: Str, trial: Trial, group: Group) -> Bool {
+  if group.is_halted() { return group.judgement is none }
   Judgement { tally, verdict: given } = group.judgement else return trial.status != :judged
   outcomes = @pairs.all()
     .under((id, group.hardware))
@@ -97,6 +98,7 @@ inline fn keep_check_rules(before: State, after: State, edit tx: Tx) {
 fn State.explains(self, id: Str, trial: Trial, made: Moment?, was: Group, group: Group) -> Bool {
   is_unchanged = group.check == was.check and group.alarm == was.alarm
   at = made else return is_unchanged
+  if was.is_halted() { return is_unchanged }
   down = @pairs.all()
     .under((id, was.hardware))
     .values()
@@ -118,6 +120,7 @@ inline fn keep_pair_rules(before: State, after: State, edit tx: Tx) {
     pair = new_pair else return true
     build = trials.read(id, it => copy it.plan.old_build) else return false
     pair.is_open
+      and not pair.is_halted
       and pair.evidence == Evidence { baseline: pair.evidence.baseline }
       and before.is_free_as(pair.canary, hardware, pair.workload, build)
       and before.is_free_as(pair.control, hardware, pair.workload, build)
@@ -147,7 +150,7 @@ inline fn keep_pair_rules(before: State, after: State, edit tx: Tx) {
     if pair.is_open { return pair.outcome == old_pair?.outcome }
     (status, minutes) =
       trials.read(id, it => (it.status, it.plan.observe_minutes)) else return false
-    outcome = if status == :judged {
+    outcome = if status == :judged and not pair.is_halted {
       some(pair.evidence.outcome(minutes))
     } else {
       old_pair?.outcome
@@ -167,6 +170,14 @@ inline fn keep_pair_rules(before: State, after: State, edit tx: Tx) {
 
   kept_evidence = tx.keeps_rule("a pair keeps its baseline, and loses no evidence", only_grows)
   proved require kept_evidence
+
+  stay_halted = pairs.all_changes(before.pairs, (_, old_pair, new_pair) => {
+    was = old_pair else return true
+    not was.is_halted or new_pair == Pair { ..was, is_open: false }
+  })
+
+  kept_halted = tx.keeps_rule("a halted pair only changes by closing", stay_halted)
+  proved require kept_halted
 }
 
 inline fn keep_machine_rules(before: State, after: State, edit tx: Tx) {

@@ -1,14 +1,13 @@
 // Ends a trial, and frees its machines.
 import error
 import server/saved_state { Tx }
-import ./machine { Recall }
 import ./recall_rules { has_passed, recall_of }
 import ./state { State }
 import ./trial { Group, Judgement, PairKey, Trial }
 import ./verdict { Tally }
 
-// A trial is judged once, at its end. Testing again and again as evidence arrives would revert far
-// more harmless builds.
+// A trial is judged once, at its end. Testing its outcomes again and again as evidence arrives
+// would revert far more harmless builds, which is why a check only counts machines that are down.
 pub fn judge(edit state: State, edit tx: Tx, id: Str) {
   // The store's rules say what the verdicts have to be.
   claim if (old state.trials).row(id) is some(was)
@@ -26,6 +25,7 @@ pub fn judge(edit state: State, edit tx: Tx, id: Str) {
 }
 
 fn judge_group(state: State, id: Str, trial: Trial, group: Group) -> Group {
+  if group.is_halted() { return group }
   pairs = state.pairs.all().under((id, group.hardware)).values()
   tally = Tally.of(pairs.map(pair => pair.evidence.outcome(trial.plan.observe_minutes)))
   Group {
@@ -37,7 +37,7 @@ fn judge_group(state: State, id: Str, trial: Trial, group: Group) -> Group {
   }
 }
 
-// Ends the trial with no verdicts. It's safe to repeat.
+// Ends the trial with no more verdicts. It's safe to repeat.
 pub fn cancel(edit state: State, id: Str, now: Moment) {
   claim succeeds == ((old state.trials).row(id)?.status is some(:running | :canceled))
   claim if succeeds { state.trials.row(id)?.status == :canceled }
@@ -50,7 +50,8 @@ pub fn cancel(edit state: State, id: Str, now: Moment) {
   }
 }
 
-// Saves the ended trial and closes its pairs. Each canary is recalled, unless its group passed.
+// Saves the ended trial and closes its pairs. Each canary is recalled, unless its group passed, or
+// it was recalled when its group was halted.
 fn end(edit state: State, id: Str, trial: Trial, now: Moment) {
   claim state.trials.row(id) == trial and state.trials.differs_only_at(old state.trials, id)
   claim every key: PairKey {
@@ -68,12 +69,7 @@ fn end(edit state: State, id: Str, trial: Trial, now: Moment) {
   passed =
     Set.of(trial.groups.filter(it => it.judgement?.verdict == :proceed).map(it => copy it.hardware))
   prove every hardware: Text { passed.has(hardware) == has_passed(trial, hardware) }
-  recall = Recall {
-    trial: id,
-    old_build: trial.plan.old_build,
-    new_build: trial.plan.new_build,
-    settles_at: now + 1m * trial.plan.upgrade_minutes,
-  }
+  recall = trial.recall(id, now)
 
   keys = state.pairs.keys_in(:under(id))
   spec before = state
@@ -107,13 +103,13 @@ fn end(edit state: State, id: Str, trial: Trial, now: Moment) {
     var pair = state.pairs.get(key) else panic("its key was just listed")
     if not pair.is_open { panic("a running trial's pairs are open") }
     pair.is_open = false
-    if trial.status == :judged {
+    if trial.status == :judged and not pair.is_halted {
       pair.outcome = pair.evidence.outcome(trial.plan.observe_minutes)
     }
 
     state.pairs.put(key, pair)
 
-    if passed.has(key.1) { continue }
+    if passed.has(key.1) or pair.is_halted { continue }
     is_found = state.machines.update(pair.canary, canary => { canary.recall = recall })
     if not is_found { panic("a paired machine can't be retired") }
   }

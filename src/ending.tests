@@ -71,7 +71,7 @@ test "canaries that go silent are held against the build, and silent controls ar
 test "a harmful build doesn't pass because its canaries also miss two minutes of five" {
   with_server(() => {
     fleet = add_machines("arm", 20)
-    plan = short_trial.replace(`hardware":6`, `hardware":10`)
+    plan = short_trial.replace(`hardware":6`, `hardware":10,"watch":false`)
     id = engineer().post("/trials", plan).text_at("id")
     move_clock(7m)
     for control in following(fleet, "hold", "v1") { _ = control.report(5) }

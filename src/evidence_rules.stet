@@ -22,7 +22,7 @@ pub spec fn are_the_new_minutes(
     }
 }
 
-// Whether the report reaches the machine's open pair, and no other.
+// Whether the report reaches the machine's open pair, unless that's halted, and no other.
 pub spec fn reaches_own_pair(
   before: State,
   after: State,
@@ -34,6 +34,7 @@ pub spec fn reaches_own_pair(
   every key: PairKey {
     if before.pairs.row(key) is some(was)
         and was.is_open
+        and not was.is_halted
         and (was.canary == machine or was.control == machine) {
       before.trials.row(key.0) is some(trial)
         and after.pairs.row(key) is some(pair)

@@ -11,7 +11,8 @@ pub type Action = upgrade | hold | revert
 pub data Instruction is Json { action: Action, build: Label, trial: Text }
 
 pub fn instruction_for(state: State, machine: Str) -> Instruction? {
-  // A control is told to stay on the old build, and its canary to take the new one.
+  // A control is told to stay on the old build, and its canary to take the new one. A halted canary
+  // only has its recall, for as long as that stands.
   claim every key: PairKey {
     if state.pairs.row(key) is some(pair)
         and pair.is_open
@@ -19,9 +20,10 @@ pub fn instruction_for(state: State, machine: Str) -> Instruction? {
       (if pair.control == machine {
         result?.action == :hold and result?.build == trial.plan.old_build
       })
-        and (if pair.canary == machine {
+        and (if pair.canary == machine and not pair.is_halted {
           result?.action == :upgrade and result?.build == trial.plan.new_build
         })
+        and (if pair.canary == machine and pair.is_halted { result == recalled(state, machine) })
     }
   }
 
@@ -32,17 +34,15 @@ pub fn instruction_for(state: State, machine: Str) -> Instruction? {
         and pair.is_open
         and key.0 == told.trial
         and machine == if told.action == :upgrade { pair.canary } else { pair.control }
+        and not (told.action == :upgrade and pair.is_halted)
     }
   }
 
   // A machine that's in no open pair is told to revert if it's recalled, and otherwise nothing.
-  claim if state.is_unpaired(machine) {
-    result == state.machines.row(machine)?.recall.map(it => {
-      Instruction { action: :revert, build: it.old_build, trial: it.trial }
-    })
-  }
+  claim if state.is_unpaired(machine) { result == recalled(state, machine) }
 
   ((id, _, _), pair) = state.pair_of(machine) else return recall_of(state, machine)
+  if pair.is_halted and pair.canary == machine { return recall_of(state, machine) }
   plan = state.trials.read(id, it => copy it.plan) else panic("a pair's trial is never removed")
   if pair.canary == machine {
     Instruction { action: :upgrade, build: plan.new_build, trial: id }
@@ -54,4 +54,10 @@ pub fn instruction_for(state: State, machine: Str) -> Instruction? {
 fn recall_of(state: State, machine: Str) -> Instruction? {
   recall = try state.machines.get(machine)?.recall
   Instruction { action: :revert, build: recall.old_build, trial: recall.trial }
+}
+
+spec fn recalled(state: State, machine: Str) -> Instruction? {
+  state.machines.row(machine)?.recall.map(it => {
+    Instruction { action: :revert, build: it.old_build, trial: it.trial }
+  })
 }

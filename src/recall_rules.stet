@@ -12,12 +12,14 @@ pub spec fn has_passed(trial: Trial, hardware: Str) -> Bool {
 
 pub spec fn recall_of(state: State, machine: Str) -> Recall? { state.machines.row(machine)?.recall }
 
-// Whether the change closes this pair, and its group didn't pass.
+// Whether the change halts this pair, or else closes it when its group didn't pass.
 spec fn is_sent_back(before: State, after: State, key: PairKey) -> Bool {
-  before.pairs.row(key)?.is_open == true
-    and after.pairs.row(key)?.is_open == false
-    and after.trials.row(key.0) is some(trial)
-    and not has_passed(trial, key.1)
+  was = before.pairs.row(key) else return false
+  pair = after.pairs.row(key) else return false
+  trial = after.trials.row(key.0) else return false
+  was.is_open
+    and not was.is_halted
+    and (pair.is_halted or (not pair.is_open and not has_passed(trial, key.1)))
 }
 
 // Each canary of a group that didn't pass is told to go back to its trial's old build.

@@ -103,6 +103,7 @@ fn add_evidence(edit state: State, name: Str, profile: Profile, added: [Measurem
   claim loses_nothing(old state, state)
 
   (key, found) = state.pair_of(name) else return
+  if found.is_halted { return }
   (id, hardware, _) = key
   (plan, started_at) = state.trials.read(id, it => (copy it.plan, it.started_at))
     else panic("a pair's trial is never removed")

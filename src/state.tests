@@ -209,12 +209,35 @@ test "only a check of its own pairs alarms a group" {
   expect broken_by_checking(3, _ => {}, now: first_check - 1us) == rule
   expect broken_by_checking(3, _ => {}, now: first_check + 1m) == rule  // It isn't the latest.
   expect broken_by_checking(3, it => it.groups[0].alarm = :calm) == rule
+  expect broken_by_checking(4, it => it.groups[0].alarm = :halted) == rule
+  expect broken_by_checking(5, it => it.groups[0].alarm = :suspect) == rule
   expect broken_by_checking(3, it => it.groups[1].alarm = :suspect) == rule
   expect broken_by_checking(3, it => it.groups[1].check = none) == rule
   miscounted = Check { at: first_check, canaries_down: 4, controls_down: 0 }
   expect broken_by_checking(3, it => it.groups[0].check = miscounted) == rule
   expect broken_rule(watched(3), it => edit_trial(edit it, t => t.groups[0].alarm = :suspect))
     == rule
+}
+
+test "a halted group and its pairs never change, except that they close" {
+  var state = watched(5)
+  step(edit state)
+  expect allows(state, it => step(edit it, due))
+    and allows(state, it => ending.cancel(edit it, "t", due))
+
+  expect not allows(state, it => edit_trial(edit it, t => t.groups[0].alarm = :suspect))
+  expect not allows(state, it => edit_trial(edit it, t => t.groups[0].check = none))
+  expect not allows(state, it => set_arm(edit it, arm_tally, :revert))
+
+  var changed = copy state.pairs.get(key) else panic("it's there")
+  match each(0..3) {
+    0 => changed.is_halted = false
+    1 => changed.down = none
+    else => changed.evidence.is_spoiled = true
+  }
+
+  expect broken_rule(state, it => it.pairs.put(key, changed))
+    == "a halted pair only changes by closing"
 }
 
 test "a suspect group stays so, and never passes" {

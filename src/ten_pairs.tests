@@ -1,4 +1,4 @@
-// Whole trials of ten pairs, whose agents report each minute just after it ends.
+// Whole unwatched trials of ten pairs, whose agents report each minute just after it ends.
 import server/scenarios { Reply, kill, move_clock, start }
 import ./history { PerMinute }
 import ./scenes { FakeMachine, await_verdict, engineer, enroll, short_trial, summary, with_server }
@@ -39,7 +39,8 @@ fn play(
   })
 
   for it in players { _ = it.fake.report(5, it.errors, it.requests) }
-  id = engineer().post("/trials", short_trial.replace(`hardware":6`, `hardware":10`)).text_at("id")
+  plan = short_trial.replace(`hardware":6`, `hardware":10,"watch":false`)
+  id = engineer().post("/trials", plan).text_at("id")
   for edit it in players {
     it.is_canary = it.fake.instruction() == "upgrade v2"
     if it.is_canary { it.fake.build = "v2" }

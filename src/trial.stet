@@ -3,7 +3,7 @@ import arrays
 import json { Json }
 import ./evidence { Evidence, Minute, Role, Totals }
 import ./history { History, Measurement, kept_minutes }
-import ./machine { Label, Name }
+import ./machine { Label, Name, Recall }
 import ./verdict { Alarm, Check, Outcome, Tally, Verdict, max_group_pairs }
 
 // With fewer than five pairs, the sign test could never show harm.
@@ -31,12 +31,18 @@ pub data Judgement { tally: Tally, verdict: Verdict }
 
 pub data Group {
   hardware: Label,
-  judgement: Judgement? = none,
-  check: Check? = none,  // the latest
+  judgement: Judgement? = none,  // A halted group never gets one.
+  check: Check? = none,          // the latest
   alarm: Alarm = :calm,
 }
 
 pub fn Group.is_suspect(self) -> Bool { @alarm != :calm }
+
+pub fn Group.is_halted(self) -> Bool { @alarm == :halted }
+
+pub fn Group.verdict(self) -> Verdict? {
+  if @is_halted() { :revert } else { @judgement?.verdict }
+}
 
 pub fn Group.passed_with_fewer_than(self, pairs: Int) -> Bool {
   @judgement is some(Judgement { tally, verdict: :proceed })
@@ -110,6 +116,16 @@ pub fn Trial.check_due(self, now: Moment) -> Moment? {
   min(now.round_down(1m), @last_check())
 }
 
+// The order for this trial's canaries that are sent back `now`.
+pub fn Trial.recall(self, id: Str, now: Moment) -> Recall {
+  Recall {
+    trial: id,
+    old_build: @plan.old_build,
+    new_build: @plan.new_build,
+    settles_at: now + 1m * @plan.upgrade_minutes,
+  }
+}
+
 // The trial's id, the hardware, and a number within the trial.
 pub type PairKey = (Text, Text, Int)
 
@@ -120,7 +136,8 @@ pub data Pair {
   evidence: Evidence,
   is_open: Bool = true,  // Its machines belong to it. Afterward it's only a record.
   outcome: Outcome? = none,
-  down: Role? = none,  // as its group's latest check counted it
+  down: Role? = none,       // as its group's latest check counted it
+  is_halted: Bool = false,  // as its group is, so that a report needn't search the groups
 } where canary != control
 
 // Returns the machine that's counted by the check that was due `at` that time.

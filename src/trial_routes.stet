@@ -75,6 +75,7 @@ data GroupView {
   tally: Tally?,
   p_value: F64?,
   is_suspect: Bool,
+  is_halted: Bool,
   check: CheckView?,
 }
 
@@ -105,10 +106,11 @@ fn view(state: State, id: Str, trial: Trial) -> TrialView {
     groups: trial.groups.map(group => GroupView {
       hardware: group.hardware,
       pairs: state.pairs.count_under((id, group.hardware)),
-      verdict: group.judgement?.verdict,
+      verdict: group.verdict(),
       tally: group.judgement?.tally,
       p_value: group.judgement.map(it => it.tally.p_value().to_float()),
       is_suspect: group.is_suspect(),
+      is_halted: group.is_halted(),
       check: group.check.map(it => CheckView {
         at: it.at,
         canaries_down: it.canaries_down,

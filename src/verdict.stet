@@ -86,15 +86,18 @@ pub fn Check.of(at: Moment, down: [Role?]) -> Check {
 
 pub fn Check.p_value(self) -> PValue { sign_test.p_value(@canaries_down, @controls_down) }
 
-// The worst that any check of a group has found.
-pub type Alarm = calm | suspect
+// The worst that any check of a group has found. A halted group is suspect too.
+pub type Alarm = calm | suspect | halted
 
 // Returns the alarm of a group with this many pairs, once it has had this check too.
 pub fn Alarm.after(self, check: Check, pairs: Size) -> Alarm {
   claim (result != :calm) == (self != :calm or shows_harm(check, pairs, 20))
+  claim (result == :halted) == (self == :halted or shows_harm(check, pairs, 5))
 
-  if 20 * check.canaries_down < pairs { return self }
-  if check.p_value().is_at_most(doubt_percent) { :suspect } else { self }
+  if self == :halted or 20 * check.canaries_down < pairs { return self }
+  p = check.p_value()
+  if p.is_at_most(harm_percent) { return :halted }
+  if p.is_at_most(doubt_percent) { :suspect } else { self }
 }
 
 spec fn shows_harm(check: Check, pairs: Int, percent: Int) -> Bool {

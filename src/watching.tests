@@ -6,7 +6,7 @@ import time
 import server/scenarios { Reply, checkpoint, wait }
 import ./history { Measurement, PerMinute }
 import ./machine { Label }
-import ./scenes { FakeMachine, engineer, enroll, get_trial, summary, with_server }
+import ./scenes { FakeMachine, engineer, enroll, get_trial, post_trial, summary, with_server }
 
 with scenarios
 
@@ -95,9 +95,17 @@ fn Scene.last_check(self, group: Int) -> Text {
   "at {minute}: {shown.canaries_down} and {shown.controls_down}, p {shown.p_value}"
 }
 
-// Returns "calm" or "suspect".
+// Returns "calm", "suspect" or "halted".
 fn Scene.alarm(self, group: Int) -> Text {
-  if get_trial(@id).json_at("groups.{group}.is_suspect") == "true" { "suspect" } else { "calm" }
+  trial = get_trial(@id)
+  is_suspect = trial.json_at("groups.{group}.is_suspect") == "true"
+  if trial.json_at("groups.{group}.is_halted") == "false" {
+    return if is_suspect { "suspect" } else { "calm" }
+  }
+
+  expect is_suspect and trial.text_at("groups.{group}.verdict") == "revert"
+  expect ["tally", "p_value"].all(it => trial.json_at("groups.{group}.{it}") == "null")
+  "halted"
 }
 
 // Returns the instructions of one group's canaries, or its controls, each just once.
@@ -107,6 +115,12 @@ fn Scene.told(self, hardware: Str, are_canaries: Bool) -> List<Text> {
 }
 
 fn Scene.canaries_told(self, hardware: Str) -> List<Text> { @told(hardware, true) }
+
+fn Scene.controls_told(self, hardware: Str) -> List<Text> { @told(hardware, false) }
+
+fn Scene.status(self) -> Text { get_trial(@id).text_at("status") }
+
+fn Scene.cancel(self) -> Reply { engineer().post("/trials/{@id}/cancel", "") }
 
 fn Scene.pairs(self) -> Reply { engineer().get("/trials/{@id}/pairs") }
 
@@ -268,5 +282,113 @@ test "it takes a twentieth of a group's canaries to make it suspect" {
     var scene = begin(arm_pairs: pairs)
     scene.play(5, (it, _) => it.is_reporting = not it.is_among_first(3))
     expect scene.last_check(arm) == "at 5: 3 and 0, p 0.125" and scene.alarm(arm) == alarm
+  })
+}
+
+type Harm = errors | silence | old_build | idling | shedding | draining | drawing_traffic
+
+// Harms the first five pairs.
+fn harm(edit player: Player, how: Harm = :errors) {
+  if player.pair >= 5 { return }
+  if not player.is_canary {
+    if how is :drawing_traffic { player.serve(0, 0) }
+    return
+  }
+
+  match how {
+    :errors => player.errors = 210
+    :silence => player.is_reporting = false
+    :old_build => player.fake.build = "v1"
+    :idling => player.serve(0, 0)
+    :shedding => player.serve(249, 0)
+    :draining => player.fake.workload = "drained"
+    :drawing_traffic => player.serve(5000, 5000)
+  }
+}
+
+test "a group is halted at the first check if five of its canaries are down" {
+  how = each(Harm.all)
+  with_server(() => {
+    var scene = begin()
+    scene.play(4, (it, _) => harm(edit it, how))
+    scene.wait_until(5, -1s)
+    expect scene.last_check(arm) == "none" and scene.last_check(x86) == "none"
+
+    scene.play(5, (it, _) => harm(edit it, how))
+    expect scene.last_check(arm) == "at 5: 5 and 0, p 0.03125" and scene.alarm(arm) == "halted"
+    expect scene.pairs_down("canary") == List.filled_by(5, n => "arm w{n}")
+    expect scene.canaries_told("arm") == ["revert v1"] and scene.controls_told("arm") == ["hold v1"]
+    expect scene.last_check(x86) == "at 5: 0 and 0, p 1" and scene.alarm(x86) == "calm"
+    expect scene.canaries_told("x86") == ["upgrade v2"] and scene.status() == "running"
+  })
+}
+
+fn halt_arm() -> Scene {
+  var scene = begin()
+  scene.play(5, (it, _) => harm(edit it))
+  expect scene.alarm(arm) == "halted"
+  scene
+}
+
+// All that engineers can see of arm and its pairs.
+fn Scene.arm_as_shown(self) -> List<Text> {
+  pairs = @pairs()
+  List.filled_by(10, at => pairs.json_at("pairs.{at}")) + [get_trial(@id).json_at("groups.{arm}")]
+}
+
+test "a halted group never changes, while the others carry on" {
+  with_server(() => {
+    var scene = halt_arm()
+    at_halt = scene.arm_as_shown()
+
+    // These would move and spoil the pairs of any other group. One canary ignores its order.
+    scene.play(14, (it, _) => {
+      it.fake.workload = "db"
+      if not it.is_canary or it.pair == 9 { it.fake.build = "v2" }
+    })
+
+    expect scene.controls_told("arm") == ["hold v1"]
+    expect scene.canaries_told("arm") == ["none", "revert v1"]
+
+    scene.play(15, (it, _) => it.is_reporting = false)
+    expect scene.status() == "judged" and scene.summary(x86) == "10 tied: continue"
+    expect scene.arm_as_shown() == at_halt and scene.pairs().json_at("pairs.0.outcome") == "null"
+    expect scene.controls_told("arm") == ["none"]
+    expect scene.canaries_told("arm") == ["none", "revert v1"]
+  })
+}
+
+test "a halted canary's order ends by the time of the halt, and its trial still keeps it" {
+  with_server(() => {
+    var scene = halt_arm()
+    canary = copy scene.players.filter(it => it.is_canary)[0].fake
+    scene.wait_until(5, 59s)
+    expect canary.build == "v1" and canary.report(0).text_at("instruction.action") == "revert"
+    scene.play(6, (_, _) => {})
+    expect canary.instruction() == "none"
+
+    // By now it has a whole baseline on the old build, and so has a spare machine like it.
+    scene.play(12, (_, _) => {})
+    _ = FakeMachine { ..canary, name: "spare", agent: enroll("spare") }.report(5)
+    expect post_trial().text_at("error") == "no_pairs"
+    expect engineer().delete("/machines/{canary.name}").status() == 409
+
+    expect scene.cancel().status() == 200
+    expect post_trial().int_at("groups.0.pairs") == 6
+  })
+}
+
+test "canceling leaves a halted group its verdict, and doesn't recall its canaries again" {
+  with_server(() => {
+    var scene = halt_arm()
+    scene.play(8, (it, minute) => it.is_reporting = minute == 6 or not it.is_canary)
+    expect scene.canaries_told("arm") == ["none"]
+
+    expect scene.cancel().json_at("groups.{x86}.verdict") == "null" and scene.alarm(arm) == "halted"
+    expect scene.canaries_told("x86") == ["revert v1"] and scene.canaries_told("arm") == ["none"]
+    expect scene.controls_told("x86") == ["none"] and scene.controls_told("arm") == ["none"]
+
+    scene.play(15, (_, _) => {})
+    expect scene.status() == "canceled" and scene.last_check(x86) == "at 8: 0 and 0, p 1"
   })
 }
