@@ -24,12 +24,13 @@ inline fn keep_trial_rules(before: State, after: State, edit tx: Tx) {
   proved require kept_final
 
   // Judging early would free the controls, and count canaries as silent that still have time.
-  are_due = trials.all_changes(before.trials, (_, _, new_trial) => {
+  are_due = trials.all_changes(before.trials, (id, _, new_trial) => {
     trial = new_trial else return true
-    trial.status != :judged or tx.now >= trial.plan.observation(trial.started_at).until + 5m
+    if trial.status != :judged or before.is_all_halted(id, trial) { return true }
+    tx.now >= trial.plan.observation(trial.started_at).until + 5m
   })
 
-  kept_due = tx.keeps_rule("a trial isn't judged until five minutes after its observation", are_due)
+  kept_due = tx.keeps_rule("a trial isn't judged until it's due, or all halted", are_due)
   proved require kept_due
 
   has_enough_pairs = trials.all_changes(before.trials, (_, old_trial, new_trial) => {
@@ -91,6 +92,14 @@ inline fn keep_check_rules(before: State, after: State, edit tx: Tx) {
 
   kept_own_checks = tx.keeps_rule("only a check of its own pairs alarms a group", are_own_checks)
   proved require kept_own_checks
+
+  are_checked = trials.all_changes(before.trials, (id, old_trial, new_trial) => {
+    trial = new_trial else return true
+    trial.status != :judged or before.is_all_halted(id, trial) or old_trial?.next_check() is none
+  })
+
+  kept_checked = tx.keeps_rule("a trial's last check comes before its verdicts", are_checked)
+  proved require kept_checked
 }
 
 // Whether `group` is what `was` becomes by the check that was `made`, if one was. This counts its

@@ -18,7 +18,11 @@ pub fn judge(edit state: State, edit tx: Tx, id: Str) {
 
   trial = state.trials.get(id) else panic("a trial that's due is there")
   if trial.status != :running or tx.now < trial.verdict_due() { return }
+  give_verdicts(edit state, edit tx, id, trial)
+}
 
+// Ends a trial that's due, or that has no pairs left to observe.
+pub fn give_verdicts(edit state: State, edit tx: Tx, id: Str, trial: Trial) {
   groups = trial.groups.map(group => judge_group(state, id, trial, group))
   end(edit state, id, Trial { ..trial, groups, status: :judged }, tx.now)
   tx.log_after_commit("judged trial {id}")

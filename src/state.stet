@@ -65,6 +65,11 @@ pub spec fn State.is_unpaired(self, machine: Str) -> Bool {
   }
 }
 
+// Whether each of the trial's groups that has pairs is halted.
+pub fn State.is_all_halted(self, id: Str, trial: Trial) -> Bool {
+  trial.groups.all(group => group.is_halted() or @pairs.count_under((id, group.hardware)) == 0)
+}
+
 // Whether the machine may join a pair, and last reported just this.
 pub fn State.is_free_as(self, name: Str, hardware: Str, workload: Str, build: Str) -> Bool {
   machine = @machines.get(name) else return false

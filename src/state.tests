@@ -118,7 +118,7 @@ test "a trial keeps its plan, and never changes once it has ended" {
 test "a trial isn't judged until five minutes after its observation" {
   expect allows(running(), it => judge(edit it))
   expect broken_rule(running(), it => judge(edit it), now: due - 1us)
-    == "a trial isn't judged until five minutes after its observation"
+    == "a trial isn't judged until it's due, or all halted"
 
   var state = running()
   judge(edit state, now: due - 1us)
@@ -238,6 +238,24 @@ test "a halted group and its pairs never change, except that they close" {
 
   expect broken_rule(state, it => it.pairs.put(key, changed))
     == "a halted pair only changes by closing"
+}
+
+test "a trial isn't judged early while any group with pairs is still running" {
+  broken = broken_rule(watched(5), now: first_check, it => {
+    step(edit it)
+    var tx = saved_state.fake_tx("", first_check)
+    ending.give_verdicts(edit it, edit tx, "t", it.trials.get("t") else panic("it's running"))
+  })
+
+  expect broken == "a trial isn't judged until it's due, or all halted"
+}
+
+test "a trial's last check comes before its verdicts" {
+  var state = watched(0)
+  expect broken_rule(state, it => judge(edit it))
+    == "a trial's last check comes before its verdicts"
+  step(edit state, due)
+  expect allows(state, it => judge(edit it))
 }
 
 test "a suspect group stays so, and never passes" {

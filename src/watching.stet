@@ -11,7 +11,10 @@ pub fn check_or_judge(edit state: State, edit tx: Tx, id: Str) {
   at = trial.check_due(tx.now) else return ending.judge(edit state, edit tx, id)
 
   groups = trial.groups.map(group => check_group(state, id, trial, group, at))
-  save(edit state, id, Trial { ..trial, groups, checked_at: at }, at, tx.now)
+  checked = Trial { ..trial, groups, checked_at: at }
+  is_over = state.is_all_halted(id, checked)
+  save(edit state, id, checked, at, tx.now)
+  if is_over { ending.give_verdicts(edit state, edit tx, id, checked) }
 }
 
 fn check_group(state: State, id: Str, trial: Trial, group: Group, at: Moment) -> Group {

@@ -27,7 +27,7 @@ fn Player.serve(edit self, requests: PerMinute, errors: PerMinute) {
 
 fn Player.is_among_first(self, canaries: Int) -> Bool { @is_canary and @pair < canaries }
 
-type Scene { id: Text, from: Moment, players: List<Player> }
+type Scene { id: Text, from: Moment, players: List<Player>, varied: List<Text> = ["arm"] }
 
 fn now() -> Moment { Moment.from_ms(checkpoint().at) }
 
@@ -62,13 +62,13 @@ fn begin(settings: Str = "", arm_pairs: Size = 10, noisy_errors: PerMinute = 10)
 fn Scene.wait_until(self, minute: Int, past: Duration) { wait(@from + 1m * minute + past - now()) }
 
 // Plays on until ten seconds into `last`. Each agent obeys its instruction. `vary` changes what a
-// machine on arm does in an observed or later minute.
+// machine of a varied group does in an observed or later minute.
 fn Scene.play(edit self, last: Int, vary: fn(edit Player, Int)) {
   for minute in (now().round_down(1m) - @from).seconds() / 60..last {
     @wait_until(minute + 1, 1s)
     for edit player in @players {
       var varied = copy player
-      if minute >= 0 and player.fake.hardware == "arm" { vary(edit varied, minute) }
+      if minute >= 0 and @varied.has(player.fake.hardware) { vary(edit varied, minute) }
       if not varied.is_reporting { continue }
 
       reply = varied.fake.report(1, varied.errors, varied.requests)
@@ -390,5 +390,35 @@ test "canceling leaves a halted group its verdict, and doesn't recall its canari
 
     scene.play(15, (_, _) => {})
     expect scene.status() == "canceled" and scene.last_check(x86) == "at 8: 0 and 0, p 1"
+  })
+}
+
+test "a trial ends once all of its groups with pairs are halted" {
+  with_server(() => {
+    var scene = begin(`,"hardware":["arm","mips","x86"]`)
+    scene.varied.push("x86")
+    scene.play(5, (it, _) => harm(edit it))
+    expect scene.status() == "judged" and scene.cancel().status() == 409
+    expect List.filled_by(3, group => scene.alarm(group)) == ["halted", "calm", "halted"]
+    expect get_trial(scene.id).text_at("groups.1.verdict") == "insufficient_evidence"
+    expect scene.last_check(1) == "none" and scene.pairs().json_at("pairs.0.outcome") == "null"
+    for hardware in ["arm", "x86"] {
+      expect scene.canaries_told(hardware) == ["revert v1"]
+      expect scene.controls_told(hardware) == ["none"]
+    }
+  })
+}
+
+test "when a later halt ends the trial, the first group's canaries aren't recalled again" {
+  with_server(() => {
+    var scene = halt_arm()
+    scene.varied = ["x86"]
+    scene.play(9, (it, _) => harm(edit it))
+    expect scene.status() == "running"
+
+    scene.play(10, (it, _) => harm(edit it))
+    expect scene.status() == "judged" and scene.last_check(x86) == "at 10: 5 and 0, p 0.03125"
+    expect scene.last_check(arm) == "at 5: 5 and 0, p 0.03125"
+    expect scene.canaries_told("x86") == ["revert v1"] and scene.canaries_told("arm") == ["none"]
   })
 }
