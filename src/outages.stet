@@ -12,7 +12,12 @@ pub fn LastOutage.new(started_at: MonotonicTime) -> LastOutage {
   LastOutage { seen_at: started_at }
 }
 
-fn LastOutage.note(edit self, now: MonotonicTime) { @seen_at = max(@seen_at, now) }
+const noted = tasks.Notify.new()
+
+fn LastOutage.note(edit self, now: MonotonicTime) {
+  @seen_at = max(@seen_at, now)
+  noted.wake_all()
+}
 
 fn LastOutage.caught_up_at(self) -> MonotonicTime { @seen_at + grace }
 
@@ -27,10 +32,16 @@ pub fn while_caught_up(job: fn()) {
   var began = Clock.monotonic()
   while tasks.may_wait() {
     left = Outages.caught_up_at() - began
-    if left > 0s { _ = Timer.sleep(min(left, round)) } else { _ = tasks.within(round, job) }
+    if left > 0s {
+      _ = Timer.sleep(min(left, round))
+    } else {
+      _ = tasks.within(round, () => tasks.cancel_when(job, () => await_outage(began)))
+    }
 
     now = Clock.monotonic()
     if now - began >= hung_round { Outages.note(now) }
     began = now
   }
 }
+
+fn await_outage(since: MonotonicTime) { _ = noted.wait_until(() => Outages.caught_up_at() > since) }

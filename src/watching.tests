@@ -3,7 +3,7 @@
 // at 15.
 import json { Json }
 import time
-import server/scenarios { Reply, checkpoint, wait }
+import server/scenarios { Reply, checkpoint, kill, power_loss, set_disk_fault, start, wait }
 import ./history { Measurement, PerMinute }
 import ./machine { Label }
 import ./scenes { FakeMachine, engineer, enroll, get_trial, post_trial, summary, with_server }
@@ -420,5 +420,44 @@ test "when a later halt ends the trial, the first group's canaries aren't recall
     expect scene.status() == "judged" and scene.last_check(x86) == "at 10: 5 and 0, p 0.03125"
     expect scene.last_check(arm) == "at 5: 5 and 0, p 0.03125"
     expect scene.canaries_told("x86") == ["revert v1"] and scene.canaries_told("arm") == ["none"]
+  })
+}
+
+test "after a restart, checks wait five minutes, and then only the latest is made" {
+  with_server(() => {
+    var scene = begin()
+    scene.play(4, (it, _) => harm(edit it))
+    scene.wait_until(4, 30s)
+    kill()
+    start([])
+    scene.play(9, (it, _) => harm(edit it))
+    scene.wait_until(9, 29s)
+    expect scene.last_check(arm) == "none" and scene.last_check(x86) == "none"
+
+    scene.wait_until(9, 40s)
+    expect scene.last_check(arm) == "at 9: 5 and 0, p 0.03125" and scene.alarm(arm) == "halted"
+    at_halt = scene.arm_as_shown()
+    power_loss()
+    start([])
+    expect scene.arm_as_shown() == at_halt
+    expect scene.canaries_told("arm") == ["revert v1"] and scene.controls_told("arm") == ["hold v1"]
+  })
+}
+
+test "checks also wait five minutes from the moment that a report can't be saved" {
+  past = each(15s, 35s, 55s)
+  with_server(() => {
+    var scene = begin()
+    scene.play(4, (it, _) => harm(edit it))
+    scene.wait_until(4, past)
+    set_disk_fault(:full)
+    expect scene.players[0].fake.try_to_send([]).status() == 507
+    set_disk_fault(:ok)
+
+    scene.play(9, (it, _) => harm(edit it))
+    scene.wait_until(9, past - 1s)
+    expect scene.last_check(arm) == "none"
+    scene.wait_until(9, past + 3s)
+    expect scene.last_check(arm) == "at 9: 5 and 0, p 0.03125"
   })
 }
