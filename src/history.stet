@@ -68,6 +68,15 @@ pub spec fn History.remembers(self, earlier: History, machine: Str) -> Bool {
   }
 }
 
+// Whether this still has each of the machine's minutes that `earlier` had, starting at `from`.
+pub spec fn History.keeps(self, earlier: History, machine: Str, from: Moment?) -> Bool {
+  every minute: Moment {
+    if from is some(first) and first <= minute and earlier.row(machine, minute) is some(it) {
+      @row(machine, minute) == it
+    }
+  }
+}
+
 // Whether this is a whole minute that has ended, and isn't over an hour old.
 pub spec fn is_in_last_hour(minute: Moment, now: Moment) -> Bool {
   minute.round_down(1m) == minute and now.round_down(1m) - 1h <= minute and minute + 1m <= now
@@ -84,7 +93,14 @@ fn History.newest_minute(self, machine: Str) -> Moment? {
 }
 
 // A machine's minute is only ever `added` once, so a caller can keep totals of those that are.
-pub fn History.add(edit self, machine: Str, measurement: Measurement, now: Moment) -> Receipt {
+// Its minutes from `needed_from` on aren't erased, however old they are.
+pub fn History.add(
+  edit self,
+  machine: Str,
+  measurement: Measurement,
+  now: Moment,
+  needed_from: Moment? = none,
+) -> Receipt {
   // A machine can't report ahead, which would hide its going silent.
   claim if result is :added { measurement.minute + 1m <= now }
 
@@ -114,6 +130,8 @@ pub fn History.add(edit self, machine: Str, measurement: Measurement, now: Momen
     }
   }
 
+  claim @keeps(old self, machine, needed_from)
+
   // Each whole minute of the last hour is taken, the first time that it's sent.
   claim if is_in_last_hour(measurement.minute, now)
       and not (old self).has_had(machine, measurement.minute) {
@@ -133,7 +151,8 @@ pub fn History.add(edit self, machine: Str, measurement: Measurement, now: Momen
   }
 
   @rows.insert((machine, minute), measurement)
-  _ = @rows.remove_range(:between(machine, (machine, minute - 1m * kept_minutes)))
+  kept_from = min(minute - 1m * kept_minutes, needed_from else minute)
+  _ = @rows.remove_range(:between(machine, (machine, kept_from)))
   :added
 }
 

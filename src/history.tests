@@ -36,6 +36,18 @@ test "a machine's old minutes are erased, and no other machine's" {
   expect history.rows.all().keys() == [("a", at(0)), ("bb", at(0))]
 }
 
+test "minutes that are needed are kept, until they no longer are" {
+  var history = History {}
+  for minute in 0..=100 {
+    _ = history.add("a", measured(minute), at(minute + 1), at(7))
+  }
+
+  expect history.between("a", at(0), at(9)) == [measured(7), measured(8)]
+
+  _ = history.add("a", measured(101), at(102))
+  expect history.between("a", at(0), at(42)) == [measured(41)]
+}
+
 type Step = Int where 0 <= it <= 5
 
 test "however the clock jumps, no minute is added twice" (reports: List<(Step, Step)>) {

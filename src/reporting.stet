@@ -19,6 +19,7 @@ pub fn record(
   now: Moment,
 ) -> List<Rejected> {
   claim every machine: Text { state.history.remembers(old state.history, machine) }
+  claim state.history.keeps(old state.history, name, minutes_needed_from(old state, name))
   claim loses_nothing(old state, state)
   claim spoils_only_as_control(old state, state, name)
 
@@ -47,13 +48,19 @@ pub fn record(
     }
   }
 
+  needed_from = minutes_needed_from(state, name)
   if not state.machines.update(name, machine => machine.check_in(profile, now)) {
     fail error.not_found()
   }
 
-  (added, rejected) = add_minutes(edit state.history, name, readings, now)
+  (added, rejected) = add_minutes(edit state.history, name, readings, now, needed_from)
   add_evidence(edit state, name, profile, added, now)
   rejected
+}
+
+fn minutes_needed_from(state: State, name: Str) -> Moment? {
+  ((id, _, _), _) = try state.pair_of(name)
+  state.trials.read(id, it => it.needs_minutes_from()) else panic("a pair's trial is never removed")
 }
 
 // Returns the measurements that were new, and those that weren't taken.
@@ -62,7 +69,9 @@ fn add_minutes(
   name: Str,
   readings: [Reading],
   now: Moment,
+  needed_from: Moment?,
 ) -> (List<Measurement>, List<Rejected>) {
+  claim history.keeps(old history, name, needed_from)
   claim every machine: Text { history.remembers(old history, machine) }
   claim are_the_new_minutes(old history, history, name, result.0)
   claim every it in result.0 {
@@ -87,7 +96,7 @@ fn add_minutes(
       continue
     }
 
-    match history.add(name, measurement, now) {
+    match history.add(name, measurement, now, needed_from) {
       :added => added.push(measurement)
       :repeated => {}
       :rejected(reason) => rejected.push(Rejected { minute: measurement.minute, reason })

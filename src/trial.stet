@@ -116,6 +116,13 @@ pub fn Trial.check_due(self, now: Moment) -> Moment? {
   min(now.round_down(1m), @last_check())
 }
 
+// Returns the first minute of the last check, until that's been made. An outage may put it off for
+// longer than minutes are usually kept.
+pub fn Trial.needs_minutes_from(self) -> Moment? {
+  if @next_check() is none { return none }
+  @last_check() - check_delay - 1m * checked_minutes
+}
+
 // The order for this trial's canaries that are sent back `now`.
 pub fn Trial.recall(self, id: Str, now: Moment) -> Recall {
   Recall {

@@ -461,3 +461,35 @@ test "checks also wait five minutes from the moment that a report can't be saved
     expect scene.last_check(arm) == "at 9: 5 and 0, p 0.03125"
   })
 }
+
+// Stops the service once the last observed minute is reported, and starts it again two hours later.
+// The agents that are picked then send their last hour. Returns once the verdicts are given.
+fn Scene.sleep_through_the_end(self, is_back: fn(Player) -> Bool) {
+  kill()
+  wait(2h)
+  start([])
+  for it in @players.filter(is_back) { _ = it.fake.report(60) }
+  wait(5m + 10s)
+  expect @status() == "judged"
+}
+
+test "however late it is, the last check comes before the verdicts, and sees its minutes" {
+  with_server(() => {
+    var scene = begin()
+    scene.play(10, (it, minute) => if minute >= 7 { harm(edit it) })
+    scene.sleep_through_the_end(_ => true)
+    expect scene.last_check(arm) == "at 12: 5 and 0, p 0.03125" and scene.alarm(arm) == "halted"
+    expect scene.summary(x86) == "10 tied: continue"
+  })
+}
+
+test "machines don't look down to a late check for being the first ones back" {
+  are_canaries_first = each(true, false)
+  with_server(() => {
+    var scene = begin()
+    scene.play(10, (_, _) => {})
+    scene.sleep_through_the_end(it => it.is_canary == are_canaries_first)
+    expect scene.last_check(arm) == "at 12: 0 and 0, p 1"
+    expect scene.summary(arm) == "10 tied: continue"
+  })
+}
