@@ -1,16 +1,16 @@
 // Runs overlapping trials on the real server with a fleet of unreliable agents, and compares every
-// pair, verdict and instruction with those of the plain model.
+// pair, check, verdict and instruction with those of the plain model.
 import format
 import json { Json }
 import random { Rng }
 import server/scenarios { checkpoint, wait }
-import ./evidence { Evidence }
+import ./evidence { Evidence, Role }
 import ./fleet_model { Model, ModelPair, ModelTrial, Report }
 import ./history { Measurement }
 import ./machine { Profile }
 import ./scenes { FakeMachine, engineer, enroll, get_trial, with_server }
 import ./trial { Plan }
-import ./verdict { Outcome, Tally, Verdict }
+import ./verdict { Check, Outcome, Tally, Verdict }
 
 with scenarios
 
@@ -75,7 +75,12 @@ fn World.act(edit self, edit agent: Agent) {
   @seen.add("told {told.cut(' ').0}")
 }
 
-data ShownPair is Json { pair: format.Flat<ModelPair>, outcome: Outcome?, evidence: Evidence }
+data ShownPair is Json {
+  pair: format.Flat<ModelPair>,
+  outcome: Outcome?,
+  down: Role?,
+  evidence: Evidence,
+}
 
 fn shown_pairs(id: Str) -> List<ShownPair> {
   json.decode<List<ShownPair>>(engineer().get("/trials/{id}/pairs").json_at("pairs"))
@@ -91,17 +96,23 @@ fn World.start_trial(edit self) {
     baseline_minutes: 5,
     upgrade_minutes: 1 + @rng.below(2),
     observe_minutes: 5 + @rng.below(6),
+    watch: @rng.chance(0.6),
+    halt_percent: if @rng.chance(0.5) { 20 } else { 5 },
   }
 
   if plan.old_build == plan.new_build { return }
   var trial = ModelTrial { id: "", plan, started_at: now() }
+
+  // The gpu group is too small to halt, so a trial can only end early without it.
+  named: List<Text> = if @rng.chance(0.3) { ["arm"] } else { [] }
   var free = Map<Text, fleet_model.Free>()
   for name, _ in @model.reports {
-    if @model.free(trial, name) is some(found) { free[name] = found }
+    found = @model.free(trial, name) else continue
+    if named.is_empty() or named.has(found.hardware) { free[name] = found }
   }
 
-  settings = json.encode(plan).replace("}", `,"pairs_per_hardware":` + "{pairs_per_hardware}}")
-  reply = engineer().post("/trials", settings)
+  more = json.object().put("pairs_per_hardware", pairs_per_hardware).put("hardware", named).finish()
+  reply = engineer().post("/trials", json.encode(plan).replace("}", ",{more[1..]}"))
   if reply.status() == 201 {
     trial.id = reply.text_at("id")
     trial.pairs = shown_pairs(trial.id).map(it => copy it.pair.value)
@@ -125,8 +136,8 @@ fn World.start_trial(edit self) {
   }
 }
 
-fn World.cancel_newest(edit self) {
-  edit trial = @model.trials.last() else return
+fn World.cancel(edit self, at: Int) {
+  edit trial = @model.trials[at]
   is_judged = trial.canceled_at is none and trial.ends_at() < now()
   expect engineer().post("/trials/{trial.id}/cancel", "").status()
     == if is_judged { 409 } else { 200 }
@@ -138,17 +149,31 @@ fn status_of(trial: ModelTrial) -> Text {
   if now() < trial.ends_at() { "running" } else { "judged" }
 }
 
-data ShownGroup is Json { hardware: Text, verdict: Verdict?, tally: Tally?, p_value: F64? }
+data ShownCheck is Json { counts: format.Flat<Check>, p_value: F64 }
+
+data ShownGroup is Json {
+  hardware: Text,
+  verdict: Verdict?,
+  tally: Tally?,
+  p_value: F64?,
+  is_suspect: Bool,
+  is_halted: Bool,
+  check: ShownCheck?,
+}
 
 fn World.check(edit self, trial: ModelTrial) {
   is_judged = status_of(trial) == "judged"
   @seen.add(status_of(trial))
+  if trial.pairs.all(it => trial.halts.has(it.hardware)) { @seen.add("all halted") }
   shown = shown_pairs(trial.id)
   expect shown.map(it => copy it.pair.value) == trial.pairs
   for at, pair in trial.pairs {
     evidence = @model.evidence(trial, pair)
     expect shown[at].evidence == evidence
-    expect shown[at].outcome == if is_judged { some(@model.outcome(trial, pair)) } else { none }
+    expect shown[at].down == trial.down.get(pair.canary)
+    if shown[at].down is some(role) { @seen.add("{role} down") }
+    has_outcome = is_judged and not trial.halts.has(pair.hardware)
+    expect shown[at].outcome == if has_outcome { some(@model.outcome(trial, pair)) } else { none }
 
     outcome = shown[at].outcome else continue
     @seen.add("pair {outcome}")
@@ -162,7 +187,18 @@ fn World.check(edit self, trial: ModelTrial) {
 
   groups = json.decode<List<ShownGroup>>(get_trial(trial.id).json_at("groups"))
   expect trial.pairs.all(pair => groups.count(it => it.hardware == pair.hardware) == 1)
-  for ShownGroup { hardware, verdict, tally, p_value } in groups {
+  for ShownGroup { hardware, verdict, tally, p_value, is_suspect, is_halted, check } in groups {
+    expect is_suspect == trial.suspects.has(hardware) and is_halted == trial.halts.has(hardware)
+    expect check.map(it => it.counts.value) == trial.checks.get(hardware)
+    expect check?.p_value == trial.checks.get(hardware)
+      .map(it => fleet_model.sign_test(it.canaries_down, it.controls_down))
+    if is_halted {
+      expect verdict == :revert and tally is none and p_value is none
+      @seen.add("halted and {status_of(trial)}")
+      continue
+    }
+
+    if is_suspect { @seen.add("suspect and {status_of(trial)}") }
     if not is_judged {
       expect verdict is none and tally is none and p_value is none
       continue
@@ -190,11 +226,17 @@ fn run_fleet(seed: Int, effects: [Effect; 3]) -> Set<Text> {
 
   for minute in 0..36 {
     wait(now().round_up(1m) + 10s - now(), jumps: 1)
+    world.model.make_checks(now().round_down(1m))
     for edit agent in agents { world.act(edit agent) }
 
     wait(20s, jumps: 1)
     if minute >= 6 and (minute == 6 or world.rng.chance(0.2)) { world.start_trial() }
-    if world.rng.chance(0.05) { world.cancel_newest() }
+    for at, trial in copy world.model.trials {
+      is_newest = at == world.model.trials.size - 1
+      chance = if not trial.halts.is_empty() { 0.1 } else if is_newest { 0.05 } else { 0.0 }
+      if world.rng.chance(chance) { world.cancel(at) }
+    }
+
     for trial in copy world.model.trials {
       expect get_trial(trial.id).text_at("status") == status_of(trial)
       if minute % 5 == 0 { world.check(trial) }
@@ -227,6 +269,13 @@ const situations: List<Text> = [
   "group proceed",
   "group revert",
   "group insufficient_evidence",
+  "canary down",
+  "control down",
+  "suspect and judged",
+  "halted and running",
+  "halted and judged",
+  "halted and canceled",
+  "all halted",
 ]
 
 test "those runs reach every kind of outcome, verdict and instruction" {
@@ -237,5 +286,6 @@ test "those runs reach every kind of outcome, verdict and instruction" {
   }
 
   with_server(() => seen.add_all(run_fleet(6, [:sheds, :sheds, :harms])))
+  with_server(() => seen.add_all(run_fleet(31, [:starves, :harms, :harmless])))
   expect situations.filter(it => not seen.has(it)) == []
 }

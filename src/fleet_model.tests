@@ -1,10 +1,10 @@
 // A plain model of the service, written from README.md and NOTES.md. It keeps every report, and
 // works each answer out from all of them. It borrows the service's records, but none of its code.
-import ./evidence { Comparison, Evidence, Totals }
+import ./evidence { Comparison, Evidence, Role, Totals }
 import ./history { Measurement }
 import ./machine { Label, Profile }
 import ./trial { Plan }
-import ./verdict { Outcome, Tally, Verdict }
+import ./verdict { Check, Outcome, Tally, Verdict }
 
 pub data Report { at: Moment, profile: Profile, measurements: List<Measurement> }
 pub data ModelPair { hardware: Text, workload: Text, canary: Text, control: Text }
@@ -15,6 +15,12 @@ pub data ModelTrial {
   started_at: Moment,
   pairs: List<ModelPair> = [],
   canceled_at: Moment? = none,
+
+  // What checks have found. The first three are by hardware, and the last by each pair's canary.
+  checks: Map<Text, Check> = Map(),
+  suspects: Set<Text> = Set(),
+  halts: Map<Text, Moment> = Map(),
+  down: Map<Text, Role> = Map(),
 }
 
 pub data Model { reports: Map<Text, List<Report>> = Map(), trials: List<ModelTrial> = [] }
@@ -30,7 +36,18 @@ fn ModelTrial.observed(self) -> List<Moment> {
 
 fn ModelTrial.last_minute(self) -> Moment { @observed()[@plan.observe_minutes - 1] }
 
-pub fn ModelTrial.ends_at(self) -> Moment { @canceled_at else (@last_minute() + 6m) }
+pub fn ModelTrial.ends_at(self) -> Moment {
+  if @pairs.all(it => @halts.has(it.hardware)) and @halts.values().max() is some(last) {
+    return last
+  }
+
+  @canceled_at else (@last_minute() + 6m)
+}
+
+// When this pair stops gathering evidence, and its canary's fate is settled.
+fn ModelTrial.stops_at(self, pair: ModelPair) -> Moment {
+  @halts.get(pair.hardware) else @ends_at()
+}
 
 fn Model.reports_of(self, machine: Str, until: Moment) -> List<Report> {
   (@reports.get(machine) else return []).filter(it => it.at < until)
@@ -63,7 +80,13 @@ pub fn Model.free(self, trial: ModelTrial, machine: Str) -> Free? {
   latest = copy try @reports_of(machine, trial.started_at).last()
   minutes = @baseline(trial, machine)
   requests = minutes.sum(it => it.requests)
-  if @instruction(machine, trial.started_at) != "none"
+  is_paired = @trials.any(other => {
+    trial.started_at < other.ends_at()
+      and other.pairs.any(it => it.canary == machine or it.control == machine)
+  })
+
+  if is_paired
+      or @instruction(machine, trial.started_at) != "none"
       or latest.profile.build != trial.plan.old_build
       or trial.started_at - latest.at > 2m
       or 100 * minutes.size < 80 * trial.plan.baseline_minutes
@@ -93,12 +116,12 @@ fn compare(canary: [Measurement], control: [Measurement]) -> Comparison {
   }
 }
 
-fn Model.reports_during(self, trial: ModelTrial, machine: Str) -> List<Report> {
-  @reports_of(machine, trial.ends_at()).filter(it => it.at > trial.started_at)
+fn Model.reports_during(self, trial: ModelTrial, pair: ModelPair, machine: Str) -> List<Report> {
+  @reports_of(machine, trial.stops_at(pair)).filter(it => it.at > trial.started_at)
 }
 
 fn Model.has_moved(self, trial: ModelTrial, pair: ModelPair, machine: Str) -> Bool {
-  @reports_during(trial, machine).any(it => {
+  @reports_during(trial, pair, machine).any(it => {
     it.at < trial.last_minute() + 1m
       and (it.profile.hardware != pair.hardware or it.profile.workload != pair.workload)
   })
@@ -106,15 +129,17 @@ fn Model.has_moved(self, trial: ModelTrial, pair: ModelPair, machine: Str) -> Bo
 
 fn Model.is_spoiled(self, trial: ModelTrial, pair: ModelPair) -> Bool {
   @has_moved(trial, pair, pair.control)
-    or @reports_during(trial, pair.control).any(it => it.profile.build != trial.plan.old_build)
-    or @heard(pair.control, trial.ends_at()).any((minute, it) => {
+    or @reports_during(trial, pair, pair.control)
+      .any(it => it.profile.build != trial.plan.old_build)
+    or @heard(pair.control, trial.stops_at(pair)).any((minute, it) => {
       it.build != trial.plan.old_build and trial.started_at <= minute <= trial.last_minute()
     })
 }
 
 pub fn Model.evidence(self, trial: ModelTrial, pair: ModelPair) -> Evidence {
-  canary = on_build(@heard(pair.canary, trial.ends_at()), trial.plan.new_build, trial.observed())
-  control = on_build(@heard(pair.control, trial.ends_at()), trial.plan.old_build, trial.observed())
+  until = trial.stops_at(pair)
+  canary = on_build(@heard(pair.canary, until), trial.plan.new_build, trial.observed())
+  control = on_build(@heard(pair.control, until), trial.plan.old_build, trial.observed())
   Evidence {
     baseline: compare(@baseline(trial, pair.canary), @baseline(trial, pair.control)),
     observed: compare(canary, control),
@@ -166,14 +191,97 @@ pub fn Model.tally(self, trial: ModelTrial, hardware: Str) -> Tally {
 }
 
 // Tries every way that the coins could have fallen. A bit that's set is a better pair.
-pub fn p_value(tally: Tally) -> F64 {
-  ways = List.filled_by(1 << (tally.better + tally.worse + tally.silent), n => n.to_radix(2, 1))
-  F64(ways.count(way => way.count("1") <= tally.better)) / F64(ways.size)
+pub fn sign_test(worse: Int, better: Int) -> F64 {
+  ways = List.filled_by(1 << (better + worse), n => n.to_radix(2, 1))
+  F64(ways.count(way => way.count("1") <= better)) / F64(ways.size)
+}
+
+pub fn p_value(tally: Tally) -> F64 { sign_test(tally.worse + tally.silent, tally.better) }
+
+fn totals_in(heard: Map<Moment, Measurement>, build: Str, minute: Moment) -> Totals? {
+  on_build(heard, build, [minute])
+    .first()
+    .map(it => Totals { requests: it.requests, errors: it.errors })
+}
+
+fn rise(before: Totals, minute: Totals) -> F64 {
+  if minute.requests == 0 { 0.0 } else { rate(minute) - rate(before) }
+}
+
+fn down_in(plan: Plan, before: Comparison, from_canary: Totals?, from_control: Totals?) -> Role? {
+  (canary, control) = match (from_canary, from_control) {
+    (none, none) => return none
+    (none, some(_)) => return :canary
+    (some(_), none) => return :control
+    (some(a), some(b)) => (a, b)
+  }
+
+  points = 100.0 * (rise(before.canary, canary) - rise(before.control, control))
+  if points.abs() > F64(plan.halt_percent) - 1e-10 {
+    return if points > 0.0 { :canary } else { :control }
+  }
+
+  (by_canary, by_control) = (kept(before.canary, canary), kept(before.control, control))
+  if by_canary < by_control / 4.0 - 1e-12 { return :canary }
+  if by_control < by_canary / 4.0 - 1e-12 { :control } else { none }
+}
+
+fn Model.counted(self, trial: ModelTrial, pair: ModelPair, now: Moment) -> Role? {
+  seen = @evidence(trial, pair)
+  if seen.has_canary_moved and not seen.has_control_moved { return :canary }
+  if seen.has_control_moved and not seen.has_canary_moved { return :control }
+  if seen.is_spoiled or [seen.baseline.canary, seen.baseline.control].any(it => it.requests == 0) {
+    return none
+  }
+
+  (canary, control) = (@heard(pair.canary, now), @heard(pair.control, now))
+  down = [now - 2m, now - 3m, now - 4m].map(
+    end => down_in(
+      trial.plan,
+      seen.baseline,
+      totals_in(canary, trial.plan.new_build, end - 1m),
+      totals_in(control, trial.plan.old_build, end - 1m),
+    )
+  )
+
+  if down[0] == down[1] and down[1] == down[2] { down[0] } else { none }
+}
+
+// Call this at each whole minute, before any later report.
+pub fn Model.make_checks(edit self, now: Moment) {
+  @trials = @trials.map(trial => @after_checks(trial, now))
+}
+
+fn Model.after_checks(self, trial: ModelTrial, now: Moment) -> ModelTrial {
+  var next = copy trial
+  is_due = trial.observed()[0] + 5m <= now <= trial.last_minute() + 3m
+  if not trial.plan.watch or not is_due or trial.ends_at() < now { return next }
+
+  for hardware in Set.of(trial.pairs.map(it => copy it.hardware)) {
+    if trial.halts.has(hardware) { continue }
+    pairs = trial.pairs.filter(it => it.hardware == hardware)
+    var check = Check { at: now, canaries_down: 0, controls_down: 0 }
+    for pair in pairs {
+      _ = next.down.swap_remove(pair.canary)
+      role = @counted(trial, pair, now) else continue
+      next.down[pair.canary] = role
+      if role == :canary { check.canaries_down += 1 } else { check.controls_down += 1 }
+    }
+
+    next.checks[hardware] = check
+    if F64(check.canaries_down) < F64(pairs.size) / 20.0 { continue }
+    p = sign_test(check.canaries_down, check.controls_down)
+    if p <= 0.2 { next.suspects.add(hardware) }
+    if p <= 0.05 { next.halts[hardware] = now }
+  }
+
+  next
 }
 
 pub fn Model.verdict(self, trial: ModelTrial, hardware: Str) -> Verdict {
   tally = @tally(trial, hardware)
   if p_value(tally) <= 0.05 { return :revert }
+  if trial.suspects.has(hardware) { return :insufficient_evidence }
   has_enough = tally.better + tally.tied + tally.worse >= trial.plan.min_pairs
   if has_enough and p_value(tally) > 0.2 { :proceed } else { :insufficient_evidence }
 }
@@ -185,14 +293,12 @@ pub fn Model.instruction(self, machine: Str, now: Moment) -> Text {
     pair =
       trial.pairs.first_where(it => it.canary == machine or it.control == machine) else continue
     Plan { old_build, new_build, upgrade_minutes, .. } = trial.plan
-    if now < trial.ends_at() {
-      order = if pair.canary == machine { "upgrade {new_build}" } else { "hold {old_build}" }
-      return "{order} {trial.id}"
-    }
+    if pair.control == machine and now < trial.ends_at() { return "hold {old_build} {trial.id}" }
+    if now < trial.stops_at(pair) { return "upgrade {new_build} {trial.id}" }
 
     has_left = @reports_of(machine, now).any(it => {
       wait = if it.profile.build == old_build { 1m * upgrade_minutes } else { 0s }
-      it.profile.build != new_build and it.at >= trial.ends_at() + wait
+      it.profile.build != new_build and it.at >= trial.stops_at(pair) + wait
     })
 
     if pair.control == machine or has_left { return "none" }
