@@ -1,8 +1,9 @@
 // Tests of the whole service, under faults and generated requests.
 import json
+import tasks
 import server/access_test { Customer }
 import server/request_search
-import server/scenarios { Reply, anonymous, kill, move_clock, start, wait }
+import server/scenarios { Reply, anonymous, checkpoint, kill, move_clock, start, wait }
 import server/two_worlds
 import ./scenes {
   FakeMachine, add_machines, await_verdict, engineer, following, get_trial, post_trial, short_trial,
@@ -34,6 +35,63 @@ test "whatever fails as a trial is judged, it gets its verdict and recalls its c
 
     expect await_verdict(id).int_at("groups.0.tally.silent") == 1
     expect fleet.map(it => it.instruction()).sorted() == ["none", "revert v1"]
+  })
+}
+
+// Starts a trial in which the first check, two minutes from now, will halt arm and not x86.
+fn silence_arm_canaries() -> (Text, List<FakeMachine>) {
+  (arm, x86) = (add_machines("arm", 10), add_machines("x86", 2))
+  id = post_trial().text_at("id")
+  wait(5m, jumps: 1)
+  for control in following(arm, "hold", "v1") { _ = control.report(3) }
+  (id, arm + x86)
+}
+
+fn count_told(fleet: [FakeMachine], instruction: Str) -> Int {
+  fleet.count(it => it.instruction() == instruction)
+}
+
+test "whatever fails as a group is checked, it's halted with all of its canaries" {
+  with_server(() => {
+    (id, fleet) = silence_arm_canaries()
+    simulate(() => {
+      move_clock(2m)
+      wait(3s)
+    })
+
+    // The check may still be being retried, so this reads all of the instructions at one moment.
+    expect engineer().get("/machines").body.count(`"revert"`) is 0 | 5
+
+    // A restart puts the check off, so the controls have to cover the minutes of a later one.
+    for control in following(fleet, "hold", "v1") { _ = control.report(5) }
+    wait(5m + 10s, jumps: 6)
+    expect get_trial(id).json_at("groups.0.is_halted") == "true"
+    expect count_told(fleet[..10], "revert v1") == 5
+  })
+}
+
+test "a check, a cancel and late reports may come at the same time" {
+  with_server(() => {
+    (id, fleet) = silence_arm_canaries()
+    canaries = following(fleet[..10], "upgrade", "v2")
+    now = Moment.from_ms(checkpoint().at)
+    wait(now.round_down(1m) + 2m + each(-20ms, -5ms, 0ms, 20ms) - now)
+    _ = simulate(
+      only: [],
+      () => tasks.all(
+        () => engineer().post("/trials/{id}/cancel", ""),
+        () => tasks.map(canaries[..2], it => it.report(4)),
+      ),
+    )
+
+    wait(10s)
+    trial = get_trial(id)
+    pairs = engineer().get("/trials/{id}/pairs")
+    down = [0, 1, 2, 3, 4].count(at => pairs.json_at("pairs.{at}.down") == `"canary"`)
+    expect trial.text_at("status") == "canceled"
+    expect trial.json_at("groups.0.verdict") == if down == 5 { `"revert"` } else { "null" }
+    expect trial.json_at("groups.0.is_suspect") == "{down >= 3}"
+    expect count_told(fleet, "revert v1") == 6 and count_told(fleet, "none") == 6
   })
 }
 
