@@ -63,7 +63,7 @@ inline fn keep_trial_rules(before: State, after: State, edit tx: Tx) {
 // Whether the group has just the judgement that its own pairs call for. This counts them afresh, so
 // that a slip in `ending` or `Tally.of` isn't in the rule too.
 fn State.supports(self, id: Str, trial: Trial, group: Group) -> Bool {
-  if group.is_halted() { return group.judgement is none }
+  if group.is_halted() { return true }  // Its type says that it has none.
   Judgement { tally, verdict: given } = group.judgement else return trial.status != :judged
   outcomes = @pairs.all()
     .under((id, group.hardware))

@@ -18,14 +18,22 @@ pub fn judge(edit state: State, edit tx: Tx, id: Str) {
 
   trial = state.trials.get(id) else panic("a trial that's due is there")
   if trial.status != :running or tx.now < trial.verdict_due() { return }
-  give_verdicts(edit state, edit tx, id, trial)
+  end(edit state, id, judged(state, id, trial), tx.now)
+  tx.log_after_commit("judged trial {id}")
 }
 
-// Ends a trial that's due, or that has no pairs left to observe.
-pub fn give_verdicts(edit state: State, edit tx: Tx, id: Str, trial: Trial) {
+// Returns the trial with its verdicts.
+pub fn judged(state: State, id: Str, trial: Trial) -> Trial {
+  claim result == Trial { ..trial, groups: result.groups, status: :judged }
+  claim result.groups.size == trial.groups.size
+  claim every at, group in result.groups {
+    group.hardware == trial.groups[at].hardware
+      and group.check == trial.groups[at].check
+      and group.alarm == trial.groups[at].alarm
+  }
+
   groups = trial.groups.map(group => judge_group(state, id, trial, group))
-  end(edit state, id, Trial { ..trial, groups, status: :judged }, tx.now)
-  tx.log_after_commit("judged trial {id}")
+  Trial { ..trial, groups, status: :judged }
 }
 
 fn judge_group(state: State, id: Str, trial: Trial, group: Group) -> Group {
@@ -56,10 +64,15 @@ pub fn cancel(edit state: State, id: Str, now: Moment) {
 
 // Saves the ended trial and closes its pairs. Each canary is recalled, unless its group passed, or
 // it was recalled when its group was halted.
-fn end(edit state: State, id: Str, trial: Trial, now: Moment) {
+pub fn end(edit state: State, id: Str, trial: Trial, now: Moment) {
   claim state.trials.row(id) == trial and state.trials.differs_only_at(old state.trials, id)
   claim every key: PairKey {
     if key.0 == id and state.pairs.row(key) is some(pair) { not pair.is_open }
+  }
+
+  claim state.pairs.all().under(id).values().all(pair => not pair.is_open)
+  claim every key: PairKey {
+    state.pairs.row(key)?.is_halted == (old state.pairs).row(key)?.is_halted
   }
 
   claim if (old state.trials).row(id)?.plan == trial.plan {
@@ -85,21 +98,26 @@ fn end(edit state: State, id: Str, trial: Trial, now: Moment) {
     // The pairs so far are closed, and it's just their canaries that have been recalled.
     invariant every other: PairKey {
       if keys[..done].has(other) {
-        state.pairs.row(other)?.is_open == false and before.pairs.row(other)?.is_open == true
+        state.pairs.row(other)?.is_open == false
+          and before.pairs.row(other)?.is_open == true
+          and state.pairs.row(other)?.is_halted == before.pairs.row(other)?.is_halted
       } else {
         state.pairs.row(other) == before.pairs.row(other)
       }
     }
 
     invariant every other in keys[..done] {
-      if not passed.has(other.1) and before.pairs.row(other) is some(pair) {
+      if not passed.has(other.1) and before.pairs.row(other) is some(pair) and not pair.is_halted {
         recall_of(state, pair.canary) == recall
       }
     }
 
     invariant every machine: Text {
       recall_of(state, machine) == recall_of(before, machine) or any other in keys[..done] {
-        not passed.has(other.1) and before.pairs.row(other)?.canary == machine
+        not passed.has(other.1)
+          and before.pairs.row(other) is some(pair)
+          and not pair.is_halted
+          and pair.canary == machine
       }
     }
 

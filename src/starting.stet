@@ -29,6 +29,7 @@ pub fn start(edit state: State, id: Str, trial: Trial, per_hardware: GroupSize, 
     if (old state.pairs).row(key) is none and state.pairs.row(key) is some(pair) {
       key.0 == id
         and pair.is_open
+        and not pair.is_halted
         and pair.evidence == Evidence { baseline: pair.evidence.baseline }
         and (old state).is_free_as(pair.canary, key.1, pair.workload, trial.plan.old_build)
         and (old state).is_free_as(pair.control, key.1, pair.workload, trial.plan.old_build)
@@ -106,6 +107,7 @@ spec fn is_new_pair_of(pair: Pair, matched: Match) -> Bool {
     and pair.control == matched.control.name
     and pair.workload == matched.canary.workload
     and pair.is_open
+    and not pair.is_halted
     and pair.outcome is none
     and pair.evidence == Evidence { baseline: pair.evidence.baseline }
 }

@@ -4,6 +4,7 @@ part checked_rules
 import error
 import server/saved_state { Tx }
 import server/store
+import ./halt_rules
 import ./history { History }
 import ./machine { Machine }
 import ./pairing_rules
@@ -101,6 +102,10 @@ pub State is saved_state.Stored {
     if not tx.skips_proof {
       proved require if pairing_rules.has_one_pair_each(before) {
         pairing_rules.has_one_pair_each(after)
+      }
+
+      proved require if halt_rules.halts_whole_groups(before) {
+        halt_rules.halts_whole_groups(after)
       }
 
       proved require pairing_rules.adds_pairs_with_their_trial(before, after)

@@ -227,7 +227,6 @@ test "a halted group and its pairs never change, except that they close" {
 
   expect not allows(state, it => edit_trial(edit it, t => t.groups[0].alarm = :suspect))
   expect not allows(state, it => edit_trial(edit it, t => t.groups[0].check = none))
-  expect not allows(state, it => set_arm(edit it, arm_tally, :revert))
 
   var changed = copy state.pairs.get(key) else panic("it's there")
   match each(0..3) {
@@ -243,8 +242,8 @@ test "a halted group and its pairs never change, except that they close" {
 test "a trial isn't judged early while any group with pairs is still running" {
   broken = broken_rule(watched(5), now: first_check, it => {
     step(edit it)
-    var tx = saved_state.fake_tx("", first_check)
-    ending.give_verdicts(edit it, edit tx, "t", it.trials.get("t") else panic("it's running"))
+    trial = ending.judged(it, "t", it.trials.get("t") else panic("it's running"))
+    ending.end(edit it, "t", trial, first_check)
   })
 
   expect broken == "a trial isn't judged until it's due, or all halted"

@@ -31,10 +31,10 @@ pub data Judgement { tally: Tally, verdict: Verdict }
 
 pub data Group {
   hardware: Label,
-  judgement: Judgement? = none,  // A halted group never gets one.
-  check: Check? = none,          // the latest
+  judgement: Judgement? = none,
+  check: Check? = none,  // the latest
   alarm: Alarm = :calm,
-}
+} where alarm != :halted or judgement is none
 
 pub fn Group.is_suspect(self) -> Bool { @alarm != :calm }
 
@@ -112,6 +112,20 @@ pub fn Trial.next_check(self) -> Moment? {
 
 // Returns the check to make now, by when it was due. If several are, that's only the latest.
 pub fn Trial.check_due(self, now: Moment) -> Moment? {
+  claim if not @plan.watch or @status != :running { result is none }
+
+  // A check is due each minute, from five after the observation begins through two after it ends.
+  claim if @plan.watch and @status == :running and is_ordinary(@started_at) and is_ordinary(now) {
+    window = @plan.observation(@started_at)
+    latest = min(now.round_down(1m), window.until + 2m)
+    match @checked_at {
+      none => result == if latest >= window.from + 5m { some(latest) } else { none }
+      some(last) => if last.round_down(1m) == last {
+        result == if latest > last { some(latest) } else { none }
+      }
+    }
+  }
+
   if now < try @next_check() { return none }
   min(now.round_down(1m), @last_check())
 }

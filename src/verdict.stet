@@ -125,6 +125,20 @@ pub proof fn a_build_that_only_hurts_is_reverted(tally: Tally, min_pairs: Int, i
   sign_test.five_in_a_row_is_unlikely(tally.worse + tally.silent)
 }
 
+pub proof fn a_check_needs_more_canaries_down_than_controls(check: Check, pairs: Size) {
+  require check.canaries_down <= check.controls_down
+  claim Alarm.calm.after(check, pairs) == :calm
+
+  sign_test.an_even_split_is_likely(check.canaries_down, check.controls_down)
+}
+
+pub proof fn a_build_that_downs_every_canary_is_halted(alarm: Alarm, check: Check, pairs: Size) {
+  require pairs >= 5, check.canaries_down == pairs, check.controls_down == 0
+  claim alarm.after(check, pairs) == :halted
+
+  sign_test.five_in_a_row_is_unlikely(pairs)
+}
+
 // `after` is `before` with any number of its pairs gone silent.
 pub proof fn silence_never_helps_a_build(
   before: Tally,
