@@ -1,5 +1,5 @@
 #!/usr/bin/env python3
-"""Runs a whole trial of the largest fleet on the real clock, which takes about 13 minutes.
+"""Runs a whole unwatched trial of the largest fleet on the real clock, which takes about 13 minutes.
 
 Run it in an empty folder, with the built program's path in PROGRAM and a free port in PORT.
 """
@@ -38,7 +38,7 @@ def report_busy_afternoon(agent):
 with server():
     agents = in_parallel(lambda n: Agent(f"m{n}", hardware_of(n)), range(10_000))
     in_parallel(lambda agent: agent.report(10), agents)
-    plan = {"old_build": "v1", "new_build": "v2", "pairs_per_hardware": 1000}
+    plan = {"old_build": "v1", "new_build": "v2", "pairs_per_hardware": 1000, "watch": False}
     minutes = {"baseline_minutes": 10, "upgrade_minutes": 1, "observe_minutes": 5}
     trial = call(ENGINEER, "POST", "/trials", plan | minutes, 201)
     in_parallel(follow_instruction, agents)
