@@ -40,7 +40,6 @@ The owner has settled these:
 - Checks and verdicts wait for as long as reports can't be saved.
 - A pair that was spoiled before moves were saved stays spoiled, and what spoiled it counts as
   neither machine's move. But a later report that still says `drained` before `until` is a move.
-- Trials that were saved before `watch` existed are unwatched.
 
 The rest:
 - A machine can be paired if it reported in the last two minutes, isn't being sent back from another

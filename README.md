@@ -34,7 +34,8 @@ asks what the second machine should do. It needs `jq` and GNU `date`.
    workload, and the busier had at most 25% more requests in the baseline, which is the time just
    before the trial. A coin picks the *canary*, which is upgraded. Its partner is the *control*.
 2. **Observing.** The canaries get some minutes to upgrade, and then both machines are observed.
-   Only the minutes that both reported are compared.
+   Only the minutes that both reported are compared. Meanwhile a *watched* trial is checked each
+   minute, and a group whose canaries are going down is halted (see below).
 3. **Judging.** Five minutes after the observation, each pair gets an outcome, and each hardware
    group gets a verdict from a one-sided sign test of its `worse` and `silent` pairs against its
    `better` ones. Canaries are then told to revert, unless their group's verdict is `continue`.
@@ -57,12 +58,50 @@ control moves, or reports another build before the trial ends. The evidence show
 
 | Verdict | When (the first that fits) |
 |-|-|
-| `revert` | The p-value is at most 5% |
-| `insufficient_evidence` | Fewer than `min_pairs` pairs are complete, or the p-value is at most 20% |
+| `revert` | The group is halted, or the p-value is at most 5% |
+| `insufficient_evidence` | Fewer than `min_pairs` pairs are complete, the p-value is at most 20%, or the group is suspect |
 | `continue` | Otherwise |
+
+## Checks and halts
+
+A trial is watched unless `watch` is false, as it is in trials that were saved before that setting.
+A check is due each whole minute, from five minutes after the observation's `from` through two after
+its `until`, for each group that has pairs and isn't halted. It covers the three minutes that ended
+two, three and four minutes before, as reported so far. Checks wait out the five minutes after an
+outage of the service, as verdicts do. Then only the latest is made, before any verdict.
+
+In each minute, the first of these that fits makes one machine of a pair *down*:
+
+1. It has no measurement from its own build, and its partner has. If neither has, neither is down.
+2. Its error rate rose over its baseline by at least `halt_percent` percentage points more than its
+   partner's did. An idle minute's rise is 0.
+3. Its requests, divided by its baseline requests, are under a quarter of the same for its partner.
+
+A check counts a machine that's down in all three minutes. But if just one of a pair has moved, it
+counts that one regardless. Otherwise it counts neither if the pair is spoiled, or either baseline
+has no requests. Then it takes the sign test of the canaries counted against the controls counted.
+If those canaries number at least a twentieth of the group's pairs:
+
+- A p-value of at most 20% makes the group *suspect* for good. It runs on, but can't pass.
+- One of at most 5% also *halts* it. Its verdict is `revert` and its canaries are told to revert, at
+  once. Its tally, its p-value and its pairs' outcomes stay null, and its evidence and last check
+  never change. Until the trial ends, its controls hold the old build, and none of its machines can
+  be paired or retired.
+
+Other groups carry on. Once every group with pairs is halted, the trial ends as `judged`.
+
+Each group shows `is_suspect`, `is_halted` and its latest `check`, which is null or
+`{"at", "canaries_down", "controls_down", "p_value"}`, where `at` is when it was due. Each pair
+shows `down`, which is `"canary"`, `"control"` or null, as that check counted it.
 
 ## Limits that may surprise you
 
+- **Agents that report late look down.** A check gives them two minutes to send its newest minute.
+  Canaries that are further behind than their controls for all three of its minutes are counted, and
+  catching up doesn't undo a halt or clear a suspect group.
+- **Repeated checks can stop a harmless build by chance.** The 5% and the 20% apply to each check
+  alone, and a trial may have over a thousand. That's likeliest with noisy or often idle machines,
+  or a low `halt_percent`.
 - **A build can pass despite some silence.** A canary may miss two minutes that its pair doesn't
   need, so a build that takes every canary down that briefly can pass. And a silent canary is just
   one pair against the build: two dead ones beside eight tied pairs can pass (p = 0.25).
@@ -78,12 +117,12 @@ control moves, or reports another build before the trial ends. The evidence show
   5% and up to 20% by chance.
 - **`continue` rolls out nothing further.** The canaries keep the build, and the rest is up to you.
 - **An order to revert doesn't return.** It ends when the machine reports a third build, or the old
-  one at least `upgrade_minutes` after the trial ended. A machine keeps a failed build if its
-  upgrade lands later still, or if it's retired and enrolled again.
+  one at least `upgrade_minutes` after it was given, at the halt or the trial's end. A machine keeps
+  a failed build if its upgrade lands later still, or if it's retired and enrolled again.
 - **A machine is in one pair at a time,** so a second trial only gets those that the first left
   free.
-- **Verdicts wait for as long as reports can't be saved,** as when the disk is full. The canaries
-  keep the new build meanwhile.
+- **Checks and verdicts wait for as long as reports can't be saved,** as when the disk is full. The
+  canaries keep the new build meanwhile.
 
 ## Routes
 
@@ -97,9 +136,9 @@ A list takes `?limit=` (up to 500), and `?from=` with the `next` of the page bef
 | `POST /machines/:name/key` | Replace a key |
 | `DELETE /machines/:name` | Retire a machine that isn't in a running trial |
 | `POST /trials` | Start a trial. Send an `idempotency-key` header to make a retry safe |
-| `GET /trials`, `GET /trials/:id` | See each group's verdict, tally and p-value, which are null until it's judged |
-| `GET /trials/:id/pairs` | See each pair's machines, evidence and outcome |
-| `POST /trials/:id/cancel` | End a trial with no verdicts, and revert its canaries |
+| `GET /trials`, `GET /trials/:id` | See each group's latest check, and its verdict, tally and p-value, which are null until it has them |
+| `GET /trials/:id/pairs` | See each pair's machines, evidence and outcome, and which machine is down |
+| `POST /trials/:id/cancel` | End a trial, and revert its canaries. Only halted groups have verdicts |
 
 | A trial's setting | Default | Range |
 |-|-|-|
@@ -140,24 +179,27 @@ nothing, and it's only tested that none does.
 | Rule | Proved | Only tested |
 |-|-|-|
 | 1. One pair for each machine | A new server has no machine in two open pairs, and no change puts one there. A pair is only made as its trial starts, of machines that were in no pair, weren't being sent back, and whose saved profiles have the old build | Saving the profile that was reported, and that as many pairs are made as there can be |
-| 2. The partner stays | A control's instruction is to hold the old build, and only the canary of an open pair is told to upgrade. No change splits or closes a pair, or retires its machines, before its trial ends, and none judges a trial until five minutes after its observation. A control that reports another build spoils its pair | That the routes send that instruction |
-| 3. Silence counts | A report credits a canary with just its new observed minutes from the new build, and only the last of those finishes it. One that lacks the last minute, or over two, is `silent` whatever its partner did. Missing minutes can't make its pair `incomplete`, if the partner served requests in the rest. A `silent` pair is tallied as that, the sign test counts it as worse, and a pair's turning `silent` never improves a verdict | That nothing but a report adds to the evidence, and the time that agents get to catch up after an outage of the service |
+| 2. The partner stays | A control's instruction is to hold the old build, and only the canary of an open pair that isn't halted is told to upgrade. No change splits or closes a pair, or retires its machines, before its trial ends, and none judges a trial until five minutes after its observation, unless all of its groups with pairs are halted. A control that reports another build spoils its pair, unless that's halted | That the routes send that instruction |
+| 3. Silence counts | Until its group is halted, a report credits a canary with just its new observed minutes from the new build, and only the last of those finishes it. One that lacks the last minute, or over two, is `silent` whatever its partner did. Missing minutes can't make its pair `incomplete`, if the partner served requests in the rest. A `silent` pair is tallied as that, the sign test counts it as worse, and a pair's turning `silent` never improves a verdict | That nothing but a report adds to the evidence, and the time that agents get to catch up after an outage of the service |
 | 4. Too few pairs never pass | No change saves `continue` unless `min_pairs` of the group's own pairs are complete. A complete pair is unspoiled, shares 80% of the observed minutes, and had requests on both machines in the baseline and on the control since. A pair with all of that is never `incomplete` | That the plan has the settings that were asked for |
 | 5. Like is compared with like | A saved pair's machines had the same hardware and workload, and loads within 25%. A report adds an observed minute only if both machines have it, each from its own build. Changes in error rate are compared exactly, and that comparison favors neither machine | Working out a load, adding up the baseline, and the coin's fairness |
-| 6. Reverted only for harm | No change saves a tally other than the count of that group's own pairs, or a verdict other than the table's, with the exact p-value. A group with at least as many `better` pairs as `worse` and `silent` ones is never reverted | That a trial is judged when it's due, and that the routes show what was saved |
-| 7. Verdicts are final | No change edits or removes a trial that has ended, or its pairs | That they survive crashes and disk faults |
-| 8. The right machines go back | A change that ends a trial frees its machines, and orders back every canary of a group that didn't pass. No change orders back any other machine, or drops an order before it's over, unless it retires the machine. That order is the instruction of a machine that's in no open pair | That the routes send it, and that the order is dropped once it's over |
-| 9. Evidence is counted once, and kept | A report's whole minutes of the last hour are taken, unless they have more errors than requests, or the machine has already sent them or one over an hour later. No minute is taken twice while its machine is enrolled, even if the clock is set back. A report reaches its machine's open pair, as that machine's, and no other. No change alters a baseline, lowers a count, undoes a move or mends a spoiled pair | That the route passes on the agent's own name and report |
+| 6. Reverted only for harm | No change saves a tally other than the count of that group's own pairs, or a verdict other than the table's, with the exact p-value. Unless it's halted (rule 13), a group with at least as many `better` pairs as `worse` and `silent` ones is never reverted | That a trial is judged when it's due, and that the routes show what was saved |
+| 7. Verdicts are final | No change edits or removes a trial that has ended, or its pairs. None undoes a halt, or alters a halted group's check or its pairs, except to close them | That they survive crashes and disk faults |
+| 8. The right machines go back | A change that halts a group orders back its canaries. One that ends a trial frees its machines, and orders back every canary of any other group that didn't pass. No change orders back any other machine, or a halted canary again, or drops an order before it's over, unless it retires the machine. That order is the instruction of a halted canary, or of a machine that's in no open pair | That the routes send it, and that the order is dropped once it's over |
+| 9. Evidence is counted once, and kept | A report's whole minutes of the last hour are taken, unless they have more errors than requests, or the machine has already sent them or one over an hour later. No minute is taken twice while its machine is enrolled, even if the clock is set back. A report reaches its machine's open pair, as that machine's, unless it's halted, and no other. No change alters a baseline, lowers a count, undoes a move or mends a spoiled pair | That the route passes on the agent's own name and report |
 | 10. Lost traffic counts | A canary whose kept traffic is under a quarter of its control's is never `tied` or `better`, and its pair isn't left out for that. From a quarter up, error rates decide a complete pair. A pair is only `better` if its canary's error rate fell or its control's rose, and two machines with the same counts are never `worse` | Adding up the baseline |
-| 11. Moving doesn't get a canary out | A report marks its own machine as moved just if it has other hardware or another workload than its open pair's, before `until`. A canary's report never spoils its pair. One that moved is `silent` unless its control moved too, and otherwise its move changes no outcome | That nothing but a report marks a move or spoils a pair, and that the route gives a report the right time |
+| 11. Moving doesn't get a canary out | A report marks its own machine as moved just if it has other hardware or another workload than its open pair's, before `until` and any halt. A canary's report never spoils its pair. One that moved is `silent` unless its control moved too, and otherwise its move changes no outcome. Nor does its move help the build in a check | That nothing but a report marks a move or spoils a pair, and that the route gives a report the right time |
 | 12. An impossible measurement costs nothing else | A measurement with more errors than requests is listed as rejected for that, and adds nothing to the saved minutes or the evidence. Once a report has been read, such a measurement doesn't get it refused, or keep its other minutes from being taken | That the route reads such a report, and replies with the same instruction and other rejections as without it |
+| 13. Only a group's own check alarms it | No change gives a group a check other than the latest that's due, or counts other than those of its own pairs, and only a check makes it suspect or halted, at just the thresholds above. A check that's made reaches every group that has pairs and isn't halted, and the last comes before the verdicts. No change saves `continue` for a suspect or halted group. A check with no more canaries than controls down changes neither, and one with every canary of five or more down halts | Finding a check's three minutes from each machine's own build, that they're still there after a long outage, that checks are made on time and not just after an outage, that a trial ends once it's all halted, and that the routes show what was saved |
+| 14. A halt is for good | A new server's pairs are halted just when their groups are, and every change keeps that so. A halted pair stays halted, and stays open until its trial ends. While it's open, its canary's only instruction is its order to revert, and its control's is to hold | That the routes send those instructions |
+| 15. A check favors neither machine | Given a pair's evidence and three minutes, a machine is down and counted just as the rules above say, exactly. Swapping the two machines' counts and baselines swaps which is down in a minute, and two with the same counts and baselines never are | Adding up the baseline |
 
 The rules in src/checked_rules.stet are also checked as each change is saved, and so is rule 1, by a
 unique index. Those at the end of `State.rules` are only proved.
 
 src/fleet.tests runs the real server through overlapping and canceled trials with unreliable agents,
-and compares each pair, tally, verdict and instruction with a plain model. It's tested, and not
-proved, who may call what, that keys are never saved, and that an agent can't see what another
+and compares each pair, check, tally, verdict and instruction with a plain model. It's tested, and
+not proved, who may call what, that keys are never saved, and that an agent can't see what another
 reported, even its partner. Its own instruction does show whether it was paired or sent back.
-test/largest.py runs the built program with 10,000 machines. The two scripts in slow/ take such a
+test/largest.py runs the built program with 10,000 machines. The scripts in slow/ take such a
 fleet through a whole trial on the real clock, and aren't part of the gate.
