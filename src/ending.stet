@@ -3,7 +3,7 @@ import error
 import server/saved_state { Tx }
 import ./recall_rules { has_passed, recall_of }
 import ./state { State }
-import ./trial { Group, Judgement, PairKey, Trial }
+import ./trial { Group, Judgement, Pair, PairKey, Trial }
 import ./verdict { Tally }
 
 // A trial is judged once, at its end. Testing its outcomes again and again as evidence arrives
@@ -72,7 +72,11 @@ pub fn end(edit state: State, id: Str, trial: Trial, now: Moment) {
 
   claim state.pairs.all().under(id).values().all(pair => not pair.is_open)
   claim every key: PairKey {
-    state.pairs.row(key)?.is_halted == (old state.pairs).row(key)?.is_halted
+    if key.0 == id and (old state.pairs).row(key) is some(was) {
+      state.pairs.row(key) is some(pair) and is_closed(was, pair, trial)
+    } else {
+      state.pairs.row(key) == (old state.pairs).row(key)
+    }
   }
 
   claim if (old state.trials).row(id)?.plan == trial.plan {
@@ -80,6 +84,7 @@ pub fn end(edit state: State, id: Str, trial: Trial, now: Moment) {
   }
 
   claim recall_rules.recalls_no_others(old state, state)
+  claim recall_rules.drops_nothing(old state, state)
 
   state.trials.put(id, trial)
 
@@ -98,9 +103,9 @@ pub fn end(edit state: State, id: Str, trial: Trial, now: Moment) {
     // The pairs so far are closed, and it's just their canaries that have been recalled.
     invariant every other: PairKey {
       if keys[..done].has(other) {
-        state.pairs.row(other)?.is_open == false
-          and before.pairs.row(other)?.is_open == true
-          and state.pairs.row(other)?.is_halted == before.pairs.row(other)?.is_halted
+        before.pairs.row(other) is some(earlier)
+          and state.pairs.row(other) is some(closed)
+          and is_closed(earlier, closed, trial)
       } else {
         state.pairs.row(other) == before.pairs.row(other)
       }
@@ -121,6 +126,8 @@ pub fn end(edit state: State, id: Str, trial: Trial, now: Moment) {
       }
     }
 
+    invariant recall_rules.drops_nothing(before, state)
+
     prove key.0 == id  // So the store's rules know that this pair's trial has ended.
     var pair = state.pairs.get(key) else panic("its key was just listed")
     if not pair.is_open { panic("a running trial's pairs are open") }
@@ -135,4 +142,15 @@ pub fn end(edit state: State, id: Str, trial: Trial, now: Moment) {
     is_found = state.machines.update(pair.canary, canary => { canary.recall = recall })
     if not is_found { panic("a paired machine can't be retired") }
   }
+}
+
+// Whether `pair` is the open pair `was`, as the end of this trial leaves it.
+spec fn is_closed(was: Pair, pair: Pair, trial: Trial) -> Bool {
+  was.is_open
+    and pair == Pair { ..was, is_open: false, outcome: pair.outcome }
+    and if trial.status == :judged and not was.is_halted {
+      pair.outcome == was.evidence.outcome(trial.plan.observe_minutes)
+    } else {
+      pair.outcome == was.outcome
+    }
 }

@@ -48,3 +48,11 @@ pub spec fn recalls_no_others(before: State, after: State) -> Bool {
     }
   }
 }
+
+// Whether the fleet has the same machines, and each that had an order to revert still has one.
+pub spec fn drops_nothing(before: State, after: State) -> Bool {
+  every machine: Text {
+    (after.machines.row(machine) is none) == (before.machines.row(machine) is none)
+      and if recall_of(before, machine) is not none { recall_of(after, machine) is not none }
+  }
+}

@@ -3,6 +3,7 @@ import server/saved_state { Tx }
 import ./ending
 import ./halt_rules { has_halted }
 import ./history { History }
+import ./pairing_rules
 import ./recall_rules { recall_of }
 import ./state { State }
 import ./trial { Group, Pair, PairKey, Trial }
@@ -15,7 +16,10 @@ pub fn check_or_judge(edit state: State, edit tx: Tx, id: Str) {
     state.trials.row(id)?.checked_at == due
   }
 
+  claim recall_rules.recalls_all_that_failed(old state, state, old tx.now)
   claim recall_rules.recalls_no_others(old state, state)
+  claim recall_rules.drops_nothing(old state, state)
+  claim if pairing_rules.has_one_pair_each(old state) { pairing_rules.has_one_pair_each(state) }
   claim if halt_rules.halts_whole_groups(old state) { halt_rules.halts_whole_groups(state) }
 
   trial = state.trials.get(id) else panic("a trial that's due is there")
@@ -62,6 +66,7 @@ fn save(edit state: State, id: Str, trial: Trial, at: Moment, now: Moment) {
   }
 
   claim recall_rules.recalls_no_others(old state, state)
+  claim recall_rules.drops_nothing(old state, state)
 
   state.trials.put(id, trial)
 
@@ -103,6 +108,8 @@ fn save(edit state: State, id: Str, trial: Trial, at: Moment, now: Moment) {
           and earlier.canary == machine
       }
     }
+
+    invariant recall_rules.drops_nothing(before, state)
 
     prove key.0 == id
     was = state.pairs.get(key) else panic("its key was just listed")
