@@ -3,7 +3,7 @@ part of state
 
 import server/saved_state { Tx }
 import ./evidence { Evidence }
-import ./trial { Group, Judgement, Pair, Trial }
+import ./trial { Group, Judgement, Pair, Plan, Trial }
 import ./verdict { Outcome }
 
 inline fn keep_trial_rules(before: State, after: State, edit tx: Tx) {
@@ -12,11 +12,7 @@ inline fn keep_trial_rules(before: State, after: State, edit tx: Tx) {
   is_final = trials.all_changes(before.trials, (_, old_trial, new_trial) => {
     was = old_trial else return true
     trial = new_trial else return false
-    was.status == :running
-      and trial.plan == was.plan
-      and trial.started_at == was.started_at
-      and trial.groups.size == was.groups.size
-      and (every at, group in trial.groups { group.hardware == was.groups[at].hardware })
+    may_follow(was, trial)
   })
 
   kept_final =
@@ -60,9 +56,17 @@ inline fn keep_trial_rules(before: State, after: State, edit tx: Tx) {
   proved require kept_closed
 }
 
+pub fn may_follow(was: Trial, trial: Trial) -> Bool {
+  was.status == :running
+    and trial.plan == was.plan
+    and trial.started_at == was.started_at
+    and trial.groups.size == was.groups.size
+    and (every at, group in trial.groups { group.hardware == was.groups[at].hardware })
+}
+
 // Whether the group has just the judgement that its own pairs call for. This counts them afresh, so
 // that a slip in `ending` or `Tally.of` isn't in the rule too.
-fn State.supports(self, id: Str, trial: Trial, group: Group) -> Bool {
+pub fn State.supports(self, id: Str, trial: Trial, group: Group) -> Bool {
   if group.is_halted() { return true }  // Its type says that it has none.
   Judgement { tally, verdict: given } = group.judgement else return trial.status != :judged
   outcomes = @pairs.all()
@@ -82,12 +86,12 @@ inline fn keep_check_rules(before: State, after: State, edit tx: Tx) {
     was = old_trial else return trial.checked_at is none
       and trial.groups.all(group => group.check is none and group.alarm == :calm)
 
-    made = if trial.checked_at == was.checked_at { none } else { was.check_due(tx.now) }
-    trial.checked_at == (made else was.checked_at)
+    if trial.checked_at == was.checked_at { return has_same_checks(was, trial) }
+    at = was.check_due(tx.now) else return false
+    places = List.filled_by(was.groups.size, n => n)  // With `every`, the proof is seldom found.
+    trial.checked_at == at
       and trial.groups.size == was.groups.size
-      and (every at, group in trial.groups {
-        before.explains(id, was, made, was.groups[at], group)
-      })
+      and places.all(n => before.explains(id, was.plan, at, was.groups[n], trial.groups[n]))
   })
 
   kept_own_checks = tx.keeps_rule("only a check of its own pairs alarms a group", are_own_checks)
@@ -102,16 +106,18 @@ inline fn keep_check_rules(before: State, after: State, edit tx: Tx) {
   proved require kept_checked
 }
 
-// Whether `group` is what `was` becomes by the check that was `made`, if one was. This counts its
-// pairs afresh too.
-fn State.explains(self, id: Str, trial: Trial, made: Moment?, was: Group, group: Group) -> Bool {
+pub fn has_same_checks(was: Trial, trial: Trial) -> Bool {
+  trial.groups.size == was.groups.size and every n, group in trial.groups {
+    group.check == was.groups[n].check and group.alarm == was.groups[n].alarm
+  }
+}
+
+// Whether `group` is what `was` becomes by this check. This counts its pairs afresh too.
+pub fn State.explains(self, id: Str, plan: Plan, at: Moment, was: Group, group: Group) -> Bool {
   is_unchanged = group.check == was.check and group.alarm == was.alarm
-  at = made else return is_unchanged
   if was.is_halted() { return is_unchanged }
-  down = @pairs.all()
-    .under((id, was.hardware))
-    .values()
-    .map(pair => pair.counted(trial.plan, @history, at))
+  down =
+    @pairs.all().under((id, was.hardware)).values().map(pair => pair.counted(plan, @history, at))
   if down.is_empty() { return is_unchanged }
 
   check = group.check else return false

@@ -32,6 +32,8 @@ pub fn judged(state: State, id: Str, trial: Trial) -> Trial {
       and group.alarm == trial.groups[at].alarm
   }
 
+  claim every group in result.groups { state.supports(id, result, group) }
+
   groups = trial.groups.map(group => judge_group(state, id, trial, group))
   Trial { ..trial, groups, status: :judged }
 }

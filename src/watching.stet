@@ -5,7 +5,7 @@ import ./halt_rules { has_halted }
 import ./history { History }
 import ./pairing_rules
 import ./recall_rules { recall_of }
-import ./state { State }
+import ./state { State, has_same_checks, may_follow }
 import ./trial { Group, Pair, PairKey, Trial }
 import ./verdict { Check }
 
@@ -14,6 +14,37 @@ pub fn check_or_judge(edit state: State, edit tx: Tx, id: Str) {
   // The store's rules say what the check has to find.
   claim if (old state.trials).row(id) is some(was) and was.check_due(old tx.now) is some(due) {
     state.trials.row(id)?.checked_at == due
+  }
+
+  // These are what those rules need to know.
+  claim state.trials.differs_only_at(old state.trials, id)
+  claim (old state.trials).row(id) is some(was)
+    and state.trials.row(id) is some(next)
+    and (identical(next, was) or may_follow(was, next))
+    and (next.checked_at == was.checked_at) == (was.check_due(old tx.now) is none)
+    and if next.checked_at == was.checked_at { has_same_checks(was, next) }
+
+  claim if (old state.trials).row(id) is some(was)
+      and was.check_due(old tx.now) is some(due)
+      and state.trials.row(id) is some(next) {
+    next.groups.size == was.groups.size and every n, group in next.groups {
+      (old state).explains(id, was.plan, due, was.groups[n], group)
+    }
+  }
+
+  claim every key: PairKey {
+    if (old state.pairs).row(key) is some(was)
+        and state.pairs.row(key) is some(pair)
+        and pair != was {
+      pair.evidence == was.evidence
+        and state.trials.row(key.0) is some(next)
+        and (pair.is_open or next.status == :judged)
+        and if pair.is_open or pair.is_halted {
+          pair.outcome == was.outcome
+        } else {
+          pair.outcome == was.evidence.outcome(next.plan.observe_minutes)
+        }
+    }
   }
 
   claim recall_rules.recalls_all_that_failed(old state, state, old tx.now)
@@ -25,8 +56,7 @@ pub fn check_or_judge(edit state: State, edit tx: Tx, id: Str) {
   trial = state.trials.get(id) else panic("a trial that's due is there")
   at = trial.check_due(tx.now) else return ending.judge(edit state, edit tx, id)
 
-  groups = trial.groups.map(group => check_group(state, id, trial, group, at))
-  checked = Trial { ..trial, groups, checked_at: at }
+  checked = check_groups(state, id, trial, at)
   if not state.is_all_halted(id, checked) { return save(edit state, id, checked, at, tx.now) }
 
   judged = ending.judged(state, id, checked)
@@ -37,6 +67,19 @@ pub fn check_or_judge(edit state: State, edit tx: Tx, id: Str) {
   save(edit state, id, judged, at, tx.now)
   ending.end(edit state, id, judged, tx.now)
   tx.log_after_commit("judged trial {id}")
+}
+
+fn check_groups(state: State, id: Str, trial: Trial, at: Moment) -> Trial {
+  claim result == Trial { ..trial, groups: result.groups, checked_at: at }
+  claim result.groups.size == trial.groups.size
+  claim every n, group in result.groups {
+    group.hardware == trial.groups[n].hardware
+      and group.judgement is none
+      and state.explains(id, trial.plan, at, trial.groups[n], group)
+  }
+
+  groups = trial.groups.map(group => check_group(state, id, trial, group, at))
+  Trial { ..trial, groups, checked_at: at }
 }
 
 fn check_group(state: State, id: Str, trial: Trial, group: Group, at: Moment) -> Group {
