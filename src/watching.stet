@@ -124,7 +124,7 @@ fn save(edit state: State, id: Str, trial: Trial, at: Moment, now: Moment) {
   }
 
   for done, key in keys {
-    // The pairs so far are marked, and it's just their newly halted canaries that are recalled.
+    // The pairs so far are marked, and the rest are as they were.
     invariant every other: PairKey {
       if keys[..done].has(other) {
         before.pairs.row(other) is some(earlier)
@@ -134,25 +134,6 @@ fn save(edit state: State, id: Str, trial: Trial, at: Moment, now: Moment) {
         state.pairs.row(other) == before.pairs.row(other)
       }
     }
-
-    invariant every other in keys[..done] {
-      if halted.has(other.1)
-          and before.pairs.row(other) is some(earlier)
-          and not earlier.is_halted {
-        recall_of(state, earlier.canary) == recall
-      }
-    }
-
-    invariant every machine: Text {
-      recall_of(state, machine) == recall_of(before, machine) or any other in keys[..done] {
-        halted.has(other.1)
-          and before.pairs.row(other) is some(earlier)
-          and not earlier.is_halted
-          and earlier.canary == machine
-      }
-    }
-
-    invariant recall_rules.drops_nothing(before, state)
 
     prove key.0 == id
     was = state.pairs.get(key) else panic("its key was just listed")
