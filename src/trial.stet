@@ -1,5 +1,4 @@
 // A trial of a new build, and its pairs.
-import arrays
 import json { Json }
 import ./evidence { Evidence, Minute, Role, Totals }
 import ./history { History, Measurement, kept_minutes }
@@ -163,15 +162,21 @@ pub data Pair {
 
 // Returns the machine that's counted by the check that was due `at` that time.
 pub fn Pair.counted(self, plan: Plan, history: History, at: Moment) -> Role? {
-  minutes = arrays.map([1, 2, 3], back => {
-    minute = at - check_delay - 1m * back
-    Minute {
-      canary: totals_from(plan.new_build, history.get(@canary, minute)),
-      control: totals_from(plan.old_build, history.get(@control, minute)),
-    }
-  })
+  end = at - check_delay
+  minutes = [
+    @measured(plan, history, end - 1m),
+    @measured(plan, history, end - 2m),
+    @measured(plan, history, end - 3m),
+  ]
 
   @evidence.counted(minutes, plan.halt_percent)
+}
+
+fn Pair.measured(self, plan: Plan, history: History, minute: Moment) -> Minute {
+  Minute {
+    canary: totals_from(plan.new_build, history.get(@canary, minute)),
+    control: totals_from(plan.old_build, history.get(@control, minute)),
+  }
 }
 
 fn totals_from(build: Str, measurement: Measurement?) -> Totals? {
