@@ -1,19 +1,23 @@
 # Notes
 
 ## Open questions about the spec
-None.
+Should a machine that's retired during its trial count differently from one that stops reporting?
+The ticket doesn't say, so it doesn't: rule 3 stands, and a harmed canary can't be retired out of
+the sign test. Rule 17 is read as being about the retirement itself, and not later checks and
+verdicts. So retiring five healthy canaries of ten can get their group halted or reverted, and
+retired controls look down to a check, which can keep a harmed group from being halted.
 
 ## Rules that must always hold
 1. No machine belongs to more than one pair.
-2. An upgraded machine's partner stays on the old build throughout the trial.
+2. An upgraded machine's partner stays on the old build throughout the trial, unless it's retired.
 3. An upgraded machine that goes silent counts against the build.
 4. A group with too few complete pairs never passes.
 5. A busy afternoon isn't blamed on the build: only similar machines are compared, by their changes
    over the same minutes.
 6. Only hardware whose own pairs show harm gets the verdict `revert`.
 7. A verdict never changes once it's given.
-8. Every canary of a group that didn't pass is sent back, and no other machine. That happens once:
-   when its group is halted, or else when its trial ends.
+8. Every canary of a group that didn't pass is sent back, unless it's retired, and no other machine.
+   That happens once: when its group is halted, or else when its trial ends.
 9. A machine's minute is counted once, for that machine. A pair keeps its baseline and its evidence.
 10. A canary whose kept traffic is under a quarter of its control's is never `tied` or `better`.
 11. A canary can't get out of the sign test by changing its own hardware or workload.
@@ -22,8 +26,10 @@ None.
 13. A group is halted or suspect only because a check of its own pairs called for it, and then it
     never passes.
 14. A halted group's canary is never again told to upgrade by that trial, and its partner holds
-    until the trial ends.
+    until the trial ends or it's retired.
 15. Swapping the two machines' counts, baselines included, swaps which is down in a minute.
+16. Any enrolled machine can be retired, and its key never works again.
+17. Retiring a machine changes no other pair, and no machine's instruction in another pair.
 
 ## Other rules
 The owner has settled these:
@@ -58,6 +64,10 @@ The rest:
   or wakes from a hang of two minutes or more, so that agents can catch up. Minutes that are over an
   hour old by the time they're sent are lost, and count as silence.
 - However late a trial's last check is made, it sees all that was reported of its three minutes.
+- A retired machine's partner stays in their pair, with the same instruction, until the trial ends.
+- What a machine reported before it was retired still counts, in later checks and beside minutes
+  that its partner sends late.
+- A machine that takes a retired one's name has no part in that one's pair, and may join another.
 - A canceled trial gets no more checks. Its groups and pairs go on showing the last one.
 - All engineers share one fleet, and any of them may cancel any trial. Trials are kept forever.
 - The fleet has at most 10,000 machines, a label at most 200 bytes, a request at most 64 KiB, and a
