@@ -139,14 +139,14 @@ fn add_evidence(edit state: State, name: Str, profile: Profile, added: [Measurem
         plan,
         started_at,
         measurement,
-        state.history.get(pair.control, measurement.minute),
+        found.control_measurement(plan, state.history, measurement.minute),
       )
     } else {
       pair.add_from_control(
         plan,
         started_at,
         measurement,
-        state.history.get(pair.canary, measurement.minute),
+        found.canary_measurement(plan, state.history, measurement.minute),
       )
     }
   }

@@ -3,6 +3,7 @@ import json { Json }
 import ./evidence { Evidence, Minute, Role, Totals }
 import ./history { History, Measurement, kept_minutes }
 import ./machine { Label, Name, Recall }
+import ./retired { Retired }
 import ./verdict { Alarm, Check, Outcome, Tally, Verdict, max_group_pairs }
 
 // With fewer than five pairs, the sign test could never show harm.
@@ -158,7 +159,37 @@ pub data Pair {
   outcome: Outcome? = none,
   down: Role? = none,       // as its group's latest check counted it
   is_halted: Bool = false,  // as its group is, so that a report needn't search the groups
+
+  // Once a machine is retired, its name may be another's, so it's only a record here.
+  retired_canary: Retired? = none,
+  retired_control: Retired? = none,
 } where canary != control
+
+// Marks one of its two machines as retired. `history` still has that machine's minutes.
+pub fn Pair.retire(edit self, machine: Str, plan: Plan, started_at: Moment, history: History) {
+  window = plan.observation(started_at)
+  observed = history.between(machine, window.from, window.until)
+  if machine == @canary {
+    @retired_canary = Retired.of(observed, plan.new_build)
+  } else {
+    @retired_control = Retired.of(observed, plan.old_build)
+  }
+}
+
+pub fn Pair.canary_measurement(self, plan: Plan, history: History, minute: Moment) -> Measurement? {
+  retired = @retired_canary else return history.get(@canary, minute)
+  retired.get(minute, plan.new_build)
+}
+
+pub fn Pair.control_measurement(
+  self,
+  plan: Plan,
+  history: History,
+  minute: Moment,
+) -> Measurement? {
+  retired = @retired_control else return history.get(@control, minute)
+  retired.get(minute, plan.old_build)
+}
 
 // Returns the machine that's counted by the check that was due `at` that time.
 pub fn Pair.counted(self, plan: Plan, history: History, at: Moment) -> Role? {
@@ -174,8 +205,8 @@ pub fn Pair.counted(self, plan: Plan, history: History, at: Moment) -> Role? {
 
 fn Pair.measured(self, plan: Plan, history: History, minute: Moment) -> Minute {
   Minute {
-    canary: totals_from(plan.new_build, history.get(@canary, minute)),
-    control: totals_from(plan.old_build, history.get(@control, minute)),
+    canary: totals_from(plan.new_build, @canary_measurement(plan, history, minute)),
+    control: totals_from(plan.old_build, @control_measurement(plan, history, minute)),
   }
 }
 
