@@ -128,7 +128,7 @@ pub fn State.explains(self, id: Str, plan: Plan, at: Moment, was: Group, group: 
 }
 
 inline fn keep_pair_rules(before: State, after: State, edit tx: Tx) {
-  State { trials, pairs, .. } = after
+  State { machines, trials, pairs, .. } = after
 
   start_fairly = pairs.all_changes(before.pairs, ((id, hardware, _), old_pair, new_pair) => {
     if old_pair is not none { return true }
@@ -136,6 +136,8 @@ inline fn keep_pair_rules(before: State, after: State, edit tx: Tx) {
     build = trials.read(id, it => copy it.plan.old_build) else return false
     pair.is_open
       and not pair.is_halted
+      and not pair.is_canary_retired()
+      and not pair.is_control_retired()
       and pair.evidence == Evidence { baseline: pair.evidence.baseline }
       and before.is_free_as(pair.canary, hardware, pair.workload, build)
       and before.is_free_as(pair.control, hardware, pair.workload, build)
@@ -188,21 +190,37 @@ inline fn keep_pair_rules(before: State, after: State, edit tx: Tx) {
 
   stay_halted = pairs.all_changes(before.pairs, (_, old_pair, new_pair) => {
     was = old_pair else return true
-    not was.is_halted or new_pair == Pair { ..was, is_open: false }
+    if not was.is_halted { return true }
+    Pair { is_open, retired_canary, retired_control, .. } = new_pair else return false
+    new_pair == Pair { ..was, is_open, retired_canary, retired_control }
   })
 
-  kept_halted = tx.keeps_rule("a halted pair only changes by closing", stay_halted)
+  kept_halted = tx.keeps_rule("a halted pair only changes by closing or a retirement", stay_halted)
   proved require kept_halted
+
+  are_true_retirements = pairs.all_changes(before.pairs, (_, old_pair, new_pair) => {
+    was = old_pair else return true
+    pair = new_pair else return true
+    (pair.retired_canary == was.retired_canary
+        or (not was.is_canary_retired() and not machines.has(was.canary)))
+      and (pair.retired_control == was.retired_control
+        or (not was.is_control_retired() and not machines.has(was.control)))
+  })
+
+  kept_retirements =
+    tx.keeps_rule("a pair only marks a machine that's gone, and for good", are_true_retirements)
+  proved require kept_retirements
 }
 
 inline fn keep_machine_rules(before: State, after: State, edit tx: Tx) {
   State { machines, .. } = after
 
-  none_retired = machines.all_changes(before.machines, (name, _, machine) => {
+  leave_pairs = machines.all_changes(before.machines, (name, _, machine) => {
     machine is not none or after.pair_of(name) is none
   })
 
-  kept_machines = tx.keeps_rule("a paired machine is never retired", none_retired)
+  kept_machines =
+    tx.keeps_rule("a machine that's retired is marked so in its open pair", leave_pairs)
   proved require kept_machines
 
   recalls_stand = machines.all_changes(before.machines, (_, old_machine, new_machine) => {

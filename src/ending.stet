@@ -64,8 +64,8 @@ pub fn cancel(edit state: State, id: Str, now: Moment) {
   }
 }
 
-// Saves the ended trial and closes its pairs. Each canary is recalled, unless its group passed, or
-// it was recalled when its group was halted.
+// Saves the ended trial and closes its pairs. Each canary is recalled, unless its group passed, it
+// was recalled when its group was halted, or it's retired.
 pub fn end(edit state: State, id: Str, trial: Trial, now: Moment) {
   claim state.trials.row(id) == trial and state.trials.differs_only_at(old state.trials, id)
   claim every key: PairKey {
@@ -140,9 +140,11 @@ pub fn end(edit state: State, id: Str, trial: Trial, now: Moment) {
 
     state.pairs.put(key, pair)
 
-    if passed.has(key.1) or pair.is_halted { continue }
+    if passed.has(key.1) or pair.is_halted or pair.is_canary_retired() { continue }
     is_found = state.machines.update(pair.canary, canary => { canary.recall = recall })
-    if not is_found { panic("a paired machine can't be retired") }
+    if not is_found {
+      panic("a canary is enrolled until its pair marks it as retired")
+    }
   }
 }
 

@@ -9,6 +9,7 @@ import ./access { Engineer }
 import ./instructions { Instruction, instruction_for }
 import ./machine { Machine, Name, Profile }
 import ./paging { Paging }
+import ./retiring
 import ./state { State, database }
 
 // A trial pairs the whole fleet in one change, which other writers wait for.
@@ -73,13 +74,7 @@ fn replace_key(engineer: Engineer, request: Request, name: Name) -> Response {
 
 fn retire(engineer: Engineer, request: Request, name: Str) -> Response {
   database.write(request, engineer, (state, _) => {
-    if not state.machines.has(name) { fail error.not_found() }
-    if state.pair_of(name) is not none {
-      fail error.conflict("it's in a running trial", code: "in_trial")
-    }
-
-    state.machines.remove(name)
-    state.history.forget(name)
+    retiring.retire(edit state, name)
     http.empty(204)
   })
 }

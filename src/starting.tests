@@ -122,11 +122,11 @@ test "when two trials start at once, only one gets a machine" {
   })
 }
 
-test "a paired machine can't be retired" {
+test "a paired machine can be retired" {
   with_server(() => {
     _ = add_machines("arm", 2)
     _ = post_trial()
-    expect engineer().delete("/machines/arm-0").text_at("error") == "in_trial"
+    expect engineer().delete("/machines/arm-0").status() == 204
   })
 }
 

@@ -49,8 +49,8 @@ pub data PairIndexes { machine: store.Index<Text> }
 PairIndexes is store.Indexes<PairKey, Pair> {
   fn add_keys(edit self, _key: PairKey, pair: Pair) {
     if not pair.is_open { return }
-    @machine.add_unique(pair.canary)
-    @machine.add_unique(pair.control)
+    if not pair.is_canary_retired() { @machine.add_unique(pair.canary) }
+    if not pair.is_control_retired() { @machine.add_unique(pair.control) }
   }
 }
 

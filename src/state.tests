@@ -2,6 +2,8 @@
 import ./ending
 import ./evidence { Comparison, Evidence, Totals }
 import ./machine { Label, Name, Profile }
+import ./retired { Retired }
+import ./retiring
 import ./trial { Group, Judgement, Plan }
 import ./verdict { Check, Tally, Verdict }
 import ./watching
@@ -131,7 +133,16 @@ test "a group with too few complete pairs never passes" {
     == "a group with too few complete pairs never passes"
 }
 
-type Flaw = hardware | workload | build | unheard | recalled | paired | head_start | flawless
+type Flaw =
+  | hardware
+  | workload
+  | build
+  | unheard
+  | recalled
+  | paired
+  | head_start
+  | retired
+  | flawless
 
 test "a new pair has two free, like machines on the old build" {
   var state = running()
@@ -145,7 +156,7 @@ test "a new pair has two free, like machines on the old build" {
     :build => flawed.profile = Profile { ..profile, build: "v2" }
     :unheard => flawed.profile = none
     :recalled => flawed.recall = judged().machines.get("x")?.recall
-    :paired | :head_start | :flawless => {}
+    :paired | :head_start | :retired | :flawless => {}
   }
 
   state.machines.put("c", Machine { key_hash: "c", profile })
@@ -153,6 +164,10 @@ test "a new pair has two free, like machines on the old build" {
   var added = Pair { ..pair, canary: "c", control: name }
   if is_canary_flawed { added = Pair { ..pair, canary: name, control: "c" } }
   if flaw is :head_start { added.evidence.has_canary_finished = true }
+  if flaw is :retired {
+    edit mark = if is_canary_flawed { added.retired_canary } else { added.retired_control }
+    mark = Retired { minutes: [] }
+  }
 
   broken = broken_rule(state, it => {
     it.trials.insert("u", state.trials.get("t") else panic("it's running"))
@@ -236,7 +251,7 @@ test "a halted group and its pairs never change, except that they close" {
   }
 
   expect broken_rule(state, it => it.pairs.put(key, changed))
-    == "a halted pair only changes by closing"
+    == "a halted pair only changes by closing or a retirement"
 }
 
 test "a trial isn't judged early while any group with pairs is still running" {
@@ -330,10 +345,27 @@ test "a pair keeps its baseline, and loses no evidence" {
     == "a pair keeps its baseline, and loses no evidence"
 }
 
-test "a paired machine is never retired" {
-  expect not allows(running(), it => it.machines.remove("b"))
+test "a machine that's retired is marked so in its open pair" {
+  name = each("a", "b")
+  expect allows(running(), it => retiring.retire(edit it, name))
+  expect not allows(running(), it => it.machines.remove(name))
   expect allows(running(), it => it.machines.remove("c"))
   expect allows(judged(), it => it.machines.remove("b"))
+}
+
+test "a pair only marks a machine that's gone, and for good" {
+  rule = "a pair only marks a machine that's gone, and for good"
+  gone = Retired { minutes: [] }
+  (name, marked) = each(
+    ("a", Pair { ..pair, retired_canary: gone }),
+    ("b", Pair { ..pair, retired_control: gone }),
+  )
+  var state = running()
+  expect broken_rule(state, it => it.pairs.put(key, marked)) == rule
+
+  retiring.retire(edit state, name)
+  expect state.pairs.get(key) == marked
+  expect broken_rule(state, it => it.pairs.put(key, pair)) == rule
 }
 
 fn drop_recall(edit state: State, build: Label) {

@@ -165,6 +165,10 @@ pub data Pair {
   retired_control: Retired? = none,
 } where canary != control
 
+pub fn Pair.is_canary_retired(self) -> Bool { @retired_canary is not none }
+
+pub fn Pair.is_control_retired(self) -> Bool { @retired_control is not none }
+
 // Marks one of its two machines as retired. `history` still has that machine's minutes.
 pub fn Pair.retire(edit self, machine: Str, plan: Plan, started_at: Moment, history: History) {
   window = plan.observation(started_at)

@@ -153,6 +153,8 @@ data PairView {
   control: Text,
   outcome: Outcome?,
   down: Role?,
+  is_canary_retired: Bool,
+  is_control_retired: Bool,
   evidence: Evidence,
 }
 
@@ -172,6 +174,8 @@ fn list_pairs(_: Engineer, request: Request, id: Str, paging: Paging) -> PairPag
         control: pair.control,
         outcome: pair.outcome,
         down: pair.down,
+        is_canary_retired: pair.is_canary_retired(),
+        is_control_retired: pair.is_control_retired(),
         evidence: pair.evidence,
       })
     })

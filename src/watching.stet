@@ -144,9 +144,11 @@ fn save(edit state: State, id: Str, trial: Trial, at: Moment, now: Moment) {
     pair = Pair { ..was, down, is_halted: halted.has(key.1) }
     if pair != was { state.pairs.put(key, pair) }
 
-    if not pair.is_halted { continue }
+    if not pair.is_halted or pair.is_canary_retired() { continue }
     is_found = state.machines.update(pair.canary, canary => { canary.recall = recall })
-    if not is_found { panic("a paired machine can't be retired") }
+    if not is_found {
+      panic("a canary is enrolled until its pair marks it as retired")
+    }
   }
 }
 

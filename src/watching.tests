@@ -244,7 +244,7 @@ test "a halted canary's order ends by the time of the halt, and its trial still 
     scene.play(12, (_, _) => {})
     _ = FakeMachine { ..canary, name: "spare", agent: enroll("spare") }.report(5)
     expect post_trial().text_at("error") == "no_pairs"
-    expect engineer().delete("/machines/{canary.name}").status() == 409
+    expect engineer().delete("/machines/{canary.name}").status() == 204
 
     expect scene.cancel().status() == 200
     expect post_trial().int_at("groups.0.pairs") == 6
