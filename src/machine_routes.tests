@@ -86,6 +86,24 @@ test "a report that's under way when its key is replaced saves nothing" {
   })
 }
 
+test "a report that's under way when its machine is replaced isn't taken as the replacement's" {
+  with_server(() => {
+    agent = add_machines("arm", 2)[0].agent.with_slow_body(500ms)
+    expect post_trial().status() == 201
+    (late, _) = tasks.all(
+      () => agent.post("/agent/report", profile),
+      () => {
+        wait(200ms)
+        expect engineer().delete("/machines/arm-0").status() == 204
+        enroll("arm-0")
+      },
+    )
+
+    expect late.status() == 401
+    expect engineer().get("/machines/arm-0").json_at("profile") == "null"
+  })
+}
+
 test "a machine doesn't inherit the baseline of a retired one with its name" {
   with_server(() => {
     for fake in add_machines("arm", 2) { _ = engineer().delete("/machines/{fake.name}") }

@@ -6,8 +6,8 @@ import server/request_search
 import server/scenarios { Reply, anonymous, checkpoint, kill, move_clock, start, wait }
 import server/two_worlds
 import ./scenes {
-  FakeMachine, add_machines, await_verdict, engineer, following, get_trial, post_trial, short_trial,
-  with_server,
+  FakeMachine, add_machines, await_verdict, engineer, enroll, following, get_trial, post_trial,
+  short_trial, with_server,
 }
 
 with scenarios
@@ -92,6 +92,50 @@ test "a check, a cancel and late reports may come at the same time" {
     expect trial.json_at("groups.0.verdict") == if down == 5 { `"revert"` } else { "null" }
     expect trial.json_at("groups.0.is_suspect") == "{down >= 3}"
     expect count_told(fleet, "revert v1") == 6 and count_told(fleet, "none") == 6
+  })
+}
+
+test "whatever fails as a canary is retired, it's gone just if its pair says so" {
+  with_server(() => {
+    fleet = add_machines("arm", 2)
+    id = post_trial().text_at("id")
+    canary = copy following(fleet, "upgrade", "v2")[0]
+    reply = simulate(() => engineer().delete("/machines/{canary.name}"))
+    wait(1m)
+
+    is_marked = engineer().get("/trials/{id}/pairs").json_at("pairs.0.is_canary_retired") == "true"
+    expect is_marked or reply.end is not :status(204)
+    expect canary.try_to_send([]).status() == if is_marked { 401 } else { 200 }
+    expect engineer().delete("/machines/{canary.name}").status()
+      == if is_marked { 404 } else { 204 }
+    expect engineer().post("/trials/{id}/cancel", "").status() == 200
+  })
+}
+
+test "a canary may be replaced as it reports, its group is halted and its trial is canceled" {
+  with_server(() => {
+    (id, fleet) = silence_arm_canaries()
+    canary = copy following(fleet[..10], "upgrade", "v2")[0]
+    now = Moment.from_ms(checkpoint().at)
+    wait(now.round_down(1m) + 2m + each(-5ms, 0ms) - now)
+    (spare, _, canceled) = simulate(
+      only: [],
+      () => tasks.all(
+        () => {
+          expect engineer().delete("/machines/{canary.name}").status() == 204
+          FakeMachine { ..canary, agent: enroll(canary.name) }
+        },
+        () => canary.try_to_send([]),
+        () => engineer().post("/trials/{id}/cancel", ""),
+      ),
+    )
+
+    wait(10s)
+    expect canceled.status() == 200 and canary.try_to_send([]).status() == 401
+    expect spare.instruction() == "none"
+    expect engineer().get("/machines/{spare.name}").json_at("profile") == "null"
+    others = fleet.filter(it => it.name != canary.name)
+    expect count_told(others, "revert v1") == 5 and count_told(others, "none") == 6
   })
 }
 
