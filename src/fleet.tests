@@ -17,7 +17,15 @@ with scenarios
 // What a new build does to one kind of hardware.
 type Effect = harmless | helps | harms | sheds | starves | kills
 
-data Agent { fake: FakeMachine, effect: Effect, load: Size, outbox: List<Measurement> = [] }
+// `id` is what the model calls it, which is its name with a + for each earlier machine of that
+// name.
+data Agent {
+  id: Text,
+  fake: FakeMachine,
+  effect: Effect,
+  load: Size,
+  outbox: List<Measurement> = [],
+}
 
 // `seen` names the situations that a run has reached.
 type World { rng: Rng, model: Model = Model {}, seen: Set<Text> = Set() }
@@ -53,7 +61,7 @@ fn World.act(edit self, edit agent: Agent) {
   if @rng.chance(0.3) { return }
 
   @rng.shuffle(edit agent.outbox)
-  FakeMachine { name, hardware, workload, build, .. } = copy agent.fake
+  FakeMachine { hardware, workload, build, .. } = copy agent.fake
   report = Report {
     at: now(),
     profile: Profile { hardware, workload, build },
@@ -61,7 +69,7 @@ fn World.act(edit self, edit agent: Agent) {
   }
 
   reply = agent.fake.send(agent.outbox)
-  @model.reports.get_or_insert(name, []).push(report)
+  @model.reports.get_or_insert(agent.id, []).push(report)
   expect reply.int_at("rejected.size") == 0
   if @rng.chance(0.7) { agent.outbox.clear() }
 
@@ -71,14 +79,40 @@ fn World.act(edit self, edit agent: Agent) {
     if @rng.chance(0.9) { agent.fake.build = reply.text_at("instruction.build") }
   }
 
-  expect told == @model.instruction(name, now() + 1ms)
+  expect told == @model.instruction(agent.id, now() + 1ms)
   @seen.add("told {told.cut(' ').0}")
+}
+
+// Retires the machine, and enrolls another with its name. That's a fresh one with minutes of its
+// own to send, or the same one again, which keeps its build and its outbox.
+fn World.replace(edit self, edit agent: Agent) {
+  expect engineer().delete("/machines/{agent.fake.name}").status() == 204
+  @model.retired_at[agent.id] = now()
+  agent.id += "+"
+  agent.fake.agent = enroll(agent.fake.name)
+  if @rng.chance(0.7) {
+    agent.fake.build = "v1"
+    agent.outbox = agent.fake.measure(5, errors: 3, requests: history.PerMinute(agent.load))
+  }
+}
+
+// The id of the machine that has this name now.
+fn World.id_of(self, name: Str) -> Text {
+  var id: Text = name
+  while @model.retired_at.has(id) { id += "+" }
+  id
+}
+
+fn with_names(pair: ModelPair) -> ModelPair {
+  ModelPair { ..pair, canary: pair.canary.trim_chars("+"), control: pair.control.trim_chars("+") }
 }
 
 data ShownPair is Json {
   pair: format.Flat<ModelPair>,
   outcome: Outcome?,
   down: Role?,
+  is_canary_retired: Bool,
+  is_control_retired: Bool,
   evidence: Evidence,
 }
 
@@ -115,7 +149,12 @@ fn World.start_trial(edit self) {
   reply = engineer().post("/trials", json.encode(plan).replace("}", ",{more[1..]}"))
   if reply.status() == 201 {
     trial.id = reply.text_at("id")
-    trial.pairs = shown_pairs(trial.id).map(it => copy it.pair.value)
+    trial.pairs = shown_pairs(trial.id).map(it => {
+      pair = it.pair.value
+      ModelPair { ..pair, canary: @id_of(pair.canary), control: @id_of(pair.control) }
+    })
+
+    if trial.pairs.any(it => it != with_names(it)) { @seen.add("replacement paired") }
     if @model.trials.any(it => now() < it.ends_at()) { @seen.add("overlapping trials") }
     @model.trials.push(trial)
   } else {
@@ -166,18 +205,23 @@ fn World.check(edit self, trial: ModelTrial) {
   @seen.add(status_of(trial))
   if trial.pairs.all(it => trial.halts.has(it.hardware)) { @seen.add("all halted") }
   shown = shown_pairs(trial.id)
-  expect shown.map(it => copy it.pair.value) == trial.pairs
+  expect shown.map(it => copy it.pair.value) == trial.pairs.map(with_names)
   for at, pair in trial.pairs {
     evidence = @model.evidence(trial, pair)
     expect shown[at].evidence == evidence
     expect shown[at].down == trial.down.get(pair.canary)
     if shown[at].down is some(role) { @seen.add("{role} down") }
+    expect shown[at].is_canary_retired == @model.was_retired_during(trial, pair.canary)
+    expect shown[at].is_control_retired == @model.was_retired_during(trial, pair.control)
+    has_retired = shown[at].is_canary_retired or shown[at].is_control_retired
+    if has_retired and trial.halts.has(pair.hardware) { @seen.add("retired and halted") }
     has_outcome = is_judged and not trial.halts.has(pair.hardware)
     expect shown[at].outcome == if has_outcome { some(@model.outcome(trial, pair)) } else { none }
 
     outcome = shown[at].outcome else continue
     @seen.add("pair {outcome}")
     if evidence.is_spoiled { @seen.add("spoiled and {outcome}") }
+    if has_retired { @seen.add("retired and {outcome}") }
     if evidence.has_canary_moved { @seen.add("moved and {outcome}") }
     (served, partner_served) =
       (evidence.observed.canary.requests, evidence.observed.control.requests)
@@ -213,14 +257,19 @@ fn World.check(edit self, trial: ModelTrial) {
 
 // Agents report 10 s into each minute and the engineer acts at 30 s, so that the model needn't know
 // how long a request takes.
-fn run_fleet(seed: Int, effects: [Effect; 3]) -> Set<Text> {
+fn run_fleet(seed: Int, effects: [Effect; 3], replaces: Bool = false) -> Set<Text> {
   var world = World { rng: random.new(seed) }, agents = List<Agent>()
   for kind, (hardware, count) in [("arm", 21), ("arm64", 15), ("gpu", 4)] {
     effect = effects[kind]
     for at in 0..count {
       name = "{hardware}-{at}"
       fake = FakeMachine { name, agent: enroll(name), hardware }
-      agents.push(Agent { fake, effect, load: if at == 0 { 30 } else { 16 + at % 2 * 4 } })
+      agents.push(Agent {
+        id: name,
+        fake,
+        effect,
+        load: if at == 0 { 30 } else { 16 + at % 2 * 4 },
+      })
     }
   }
 
@@ -230,6 +279,10 @@ fn run_fleet(seed: Int, effects: [Effect; 3]) -> Set<Text> {
     for edit agent in agents { world.act(edit agent) }
 
     wait(20s, jumps: 1)
+    for edit agent in agents {
+      if replaces and world.rng.chance(0.01) { world.replace(edit agent) }
+    }
+
     if minute >= 6 and (minute == 6 or world.rng.chance(0.2)) { world.start_trial() }
     for at, trial in copy world.model.trials {
       is_newest = at == world.model.trials.size - 1
@@ -246,9 +299,9 @@ fn run_fleet(seed: Int, effects: [Effect; 3]) -> Set<Text> {
   world.seen
 }
 
-test "a fleet's trials agree with a plain model" (seed: Int, effects: [Effect; 3]) {
+test "a fleet's trials agree with a plain model" (seed: Int, effects: [Effect; 3], replaces: Bool) {
   set_time_limit(10m)
-  with_server(() => _ = run_fleet(seed, effects))
+  with_server(() => _ = run_fleet(seed, effects, replaces))
 }
 
 const situations: List<Text> = [
@@ -276,10 +329,15 @@ const situations: List<Text> = [
   "halted and judged",
   "halted and canceled",
   "all halted",
+  "retired and halted",
+  "retired and silent",
+  "retired and incomplete",
+  "retired and tied",
+  "replacement paired",
 ]
 
 test "those runs reach every kind of outcome, verdict and instruction" {
-  set_time_limit(2m)
+  set_time_limit(3m)
   var seen = Set<Text>()
   for seed in 0..6 {
     with_server(() => seen.add_all(run_fleet(seed, [:harmless, :starves, :kills])))
@@ -287,5 +345,12 @@ test "those runs reach every kind of outcome, verdict and instruction" {
 
   with_server(() => seen.add_all(run_fleet(6, [:sheds, :sheds, :harms])))
   with_server(() => seen.add_all(run_fleet(31, [:starves, :harms, :harmless])))
+
+  // A halt is rarer here, since retired controls look down. So this goes on until there's been one.
+  for seed in 0..12 {
+    if situations.all(it => seen.has(it)) { break }
+    with_server(() => seen.add_all(run_fleet(seed, [:starves, :harmless, :kills], replaces: true)))
+  }
+
   expect situations.filter(it => not seen.has(it)) == []
 }

@@ -23,7 +23,13 @@ pub data ModelTrial {
   down: Map<Text, Role> = Map(),
 }
 
-pub data Model { reports: Map<Text, List<Report>> = Map(), trials: List<ModelTrial> = [] }
+// It knows a machine by an id that's never used again. So a retired one just stops reporting, and
+// its replacement is like any other new machine.
+pub data Model {
+  reports: Map<Text, List<Report>> = Map(),
+  retired_at: Map<Text, Moment> = Map(),
+  trials: List<ModelTrial> = [],
+}
 
 fn ModelTrial.baseline(self) -> List<Moment> {
   List.filled_by(@plan.baseline_minutes, ago => @started_at.round_down(1m) - 1m * (ago + 1))
@@ -47,6 +53,10 @@ pub fn ModelTrial.ends_at(self) -> Moment {
 // When this pair stops gathering evidence, and its canary's fate is settled.
 fn ModelTrial.stops_at(self, pair: ModelPair) -> Moment {
   @halts.get(pair.hardware) else @ends_at()
+}
+
+pub fn Model.was_retired_during(self, trial: ModelTrial, machine: Str) -> Bool {
+  @retired_at.get(machine) is some(at) and at < trial.ends_at()
 }
 
 fn Model.reports_of(self, machine: Str, until: Moment) -> List<Report> {
@@ -86,6 +96,7 @@ pub fn Model.free(self, trial: ModelTrial, machine: Str) -> Free? {
   })
 
   if is_paired
+      or @retired_at.has(machine)
       or @instruction(machine, trial.started_at) != "none"
       or latest.profile.build != trial.plan.old_build
       or trial.started_at - latest.at > 2m
