@@ -20,7 +20,7 @@ def call(token, method, path, body=None, status=200):
     reply = connections.open.getresponse()
     text = reply.read()
     assert reply.status == status, (method, path, reply.status, text[:300])
-    return json.loads(text)
+    return json.loads(text) if text else None
 
 
 def in_parallel(function, items):
@@ -52,7 +52,7 @@ def server():
 
 class Agent:
     def __init__(self, name, hardware):
-        self.hardware, self.build = hardware, "v1"
+        self.name, self.hardware, self.build = name, hardware, "v1"
         self.key = call(ENGINEER, "POST", "/machines", {"name": name}, 201)["key"]
 
     def report(self, minutes, errors=10):

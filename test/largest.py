@@ -1,5 +1,5 @@
 #!/usr/bin/env python3
-"""Pairs the largest fleet, with the longest baseline, and checks the pairs after a kill."""
+"""Pairs the largest fleet, with the longest baseline, and retires a control after a kill."""
 import collections
 import time
 from fleet import ENGINEER, Agent, call, in_parallel, server
@@ -37,5 +37,12 @@ with server():
     assert len(timed("GET", "/machines?limit=500")["machines"]) == 500
     assert len(timed("GET", f"/trials/{trial['id']}/pairs?limit=500")["pairs"]) == 500
     assert timed("GET", "/trials")["trials"] == [trial]
+
+    control = call(ENGINEER, "GET", f"/trials/{trial['id']}/pairs?limit=1")["pairs"][0]["control"]
+    assert call(ENGINEER, "POST", "/machines", {"name": "spare"}, 409)["error"] == "fleet_full"
+    call(agents[0].key, "DELETE", f"/machines/{control}", None, 403)
+    timed("DELETE", f"/machines/{control}", None, 204)
+    agents = [it for it in agents if it.name != control] + [Agent("spare", hardware_of(0))]
+
     timed("POST", f"/trials/{trial['id']}/cancel")
     assert actions(agents) == {"revert": 5_000, None: 5_000}
