@@ -114,7 +114,10 @@ pub fn end(edit state: State, id: Str, trial: Trial, now: Moment) {
     }
 
     invariant every other in keys[..done] {
-      if not passed.has(other.1) and before.pairs.row(other) is some(pair) and not pair.is_halted {
+      if not passed.has(other.1)
+          and before.pairs.row(other) is some(pair)
+          and not pair.is_halted
+          and not pair.is_canary_retired() {
         recall_of(state, pair.canary) == recall
       }
     }
@@ -124,7 +127,7 @@ pub fn end(edit state: State, id: Str, trial: Trial, now: Moment) {
         not passed.has(other.1)
           and before.pairs.row(other) is some(pair)
           and not pair.is_halted
-          and pair.canary == machine
+          and pair.has_canary(machine)
       }
     }
 

@@ -1,7 +1,8 @@
 // What a report has to do to the pairs' evidence, for the claims in `reporting`.
 import ./evidence { Comparison }
 import ./history { History, Measurement }
-import ./machine { Profile }
+import ./machine { Label, Profile }
+import ./retired { Retired }
 import ./state { State }
 import ./trial { Pair, PairKey, Trial }
 
@@ -35,7 +36,7 @@ pub spec fn reaches_own_pair(
     if before.pairs.row(key) is some(was)
         and was.is_open
         and not was.is_halted
-        and (was.canary == machine or was.control == machine) {
+        and was.has(machine) {
       before.trials.row(key.0) is some(trial)
         and after.pairs.row(key) is some(pair)
         and has_gained(
@@ -63,7 +64,7 @@ pub spec fn loses_nothing(before: State, after: State) -> Bool {
 // A spoiled pair may be left out of the sign test, so that's never up to its canary.
 pub spec fn spoils_only_as_control(before: State, after: State, machine: Str) -> Bool {
   every key: PairKey {
-    if before.pairs.row(key) is some(was) and was.control != machine {
+    if before.pairs.row(key) is some(was) and not was.has_control(machine) {
       after.pairs.row(key) is some(pair) and pair.evidence.is_spoiled == was.evidence.is_spoiled
     }
   }
@@ -146,8 +147,10 @@ spec fn total(comparison: Comparison, count: Count) -> Int {
 
 // What a minute adds to one count. That's nothing unless each machine has it from its own build.
 spec fn share(pair: Pair, trial: Trial, history: History, minute: Moment, count: Count) -> Int {
-  canary = history.row(pair.canary, minute) else return 0
-  control = history.row(pair.control, minute) else return 0
+  canary =
+    reported(history, pair.canary, pair.retired_canary, trial.plan.new_build, minute) else return 0
+  control = reported(history, pair.control, pair.retired_control, trial.plan.old_build, minute)
+    else return 0
   if not is_observed(trial, canary, trial.plan.new_build) { return 0 }
   if not is_observed(trial, control, trial.plan.old_build) { return 0 }
   match count {
@@ -157,4 +160,15 @@ spec fn share(pair: Pair, trial: Trial, history: History, minute: Moment, count:
     :control_requests => control.requests
     :control_errors => control.errors
   }
+}
+
+// The history under a retired machine's name is another's.
+spec fn reported(
+  history: History,
+  machine: Str,
+  retired: Retired?,
+  build: Label,
+  minute: Moment,
+) -> Measurement? {
+  if retired is some(kept) { kept.get(minute, build) } else { history.row(machine, minute) }
 }

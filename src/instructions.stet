@@ -17,13 +17,13 @@ pub fn instruction_for(state: State, machine: Str) -> Instruction? {
     if state.pairs.row(key) is some(pair)
         and pair.is_open
         and state.trials.row(key.0) is some(trial) {
-      (if pair.control == machine {
-        result?.action == :hold and result?.build == trial.plan.old_build
+      (if pair.has_control(machine) {
+        result == Instruction { action: :hold, build: trial.plan.old_build, trial: key.0 }
       })
-        and (if pair.canary == machine and not pair.is_halted {
-          result?.action == :upgrade and result?.build == trial.plan.new_build
+        and (if pair.has_canary(machine) and not pair.is_halted {
+          result == Instruction { action: :upgrade, build: trial.plan.new_build, trial: key.0 }
         })
-        and (if pair.canary == machine and pair.is_halted { result == recalled(state, machine) })
+        and (if pair.has_canary(machine) and pair.is_halted { result == recalled(state, machine) })
     }
   }
 
@@ -33,7 +33,11 @@ pub fn instruction_for(state: State, machine: Str) -> Instruction? {
       state.pairs.row(key) is some(pair)
         and pair.is_open
         and key.0 == told.trial
-        and machine == if told.action == :upgrade { pair.canary } else { pair.control }
+        and (if told.action == :upgrade {
+          pair.has_canary(machine)
+        } else {
+          pair.has_control(machine)
+        })
         and not (told.action == :upgrade and pair.is_halted)
     }
   }

@@ -3,10 +3,8 @@ import ./state { State }
 import ./trial { Pair, PairKey }
 
 pub spec fn are_apart(a: Pair, b: Pair) -> Bool {
-  a.canary != b.canary
-    and a.canary != b.control
-    and a.control != b.canary
-    and a.control != b.control
+  (a.is_canary_retired() or not b.has(a.canary))
+    and (a.is_control_retired() or not b.has(a.control))
 }
 
 // No machine is in two open pairs, of one trial or of two, in either role.

@@ -12,13 +12,15 @@ pub spec fn has_passed(trial: Trial, hardware: Str) -> Bool {
 
 pub spec fn recall_of(state: State, machine: Str) -> Recall? { state.machines.row(machine)?.recall }
 
-// Whether the change halts this pair, or else closes it when its group didn't pass.
+// Whether the change halts this pair, or else closes it when its group didn't pass. A retired
+// canary is past recalling, and its name may be another's.
 spec fn is_sent_back(before: State, after: State, key: PairKey) -> Bool {
   was = before.pairs.row(key) else return false
   pair = after.pairs.row(key) else return false
   trial = after.trials.row(key.0) else return false
   was.is_open
     and not was.is_halted
+    and not was.is_canary_retired()
     and (pair.is_halted or (not pair.is_open and not has_passed(trial, key.1)))
 }
 

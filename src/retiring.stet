@@ -1,9 +1,33 @@
 // Takes a machine out of the fleet, whether or not a trial is using it.
 import error
+import ./instructions { instruction_for }
 import ./state { State }
+import ./trial { Pair, PairKey }
 
 // Its pair stays open, and goes on as if the machine had stopped reporting.
 pub fn retire(edit state: State, name: Str) {
+  claim succeeds == ((old state.machines).row(name) is not none)
+  claim if succeeds { state.machines.row(name) is none and state.is_unpaired(name) }
+
+  // Its own open pair is marked, and no other pair, machine or trial changes.
+  claim every key: PairKey {
+    if succeeds and (old state.pairs).row(key) is some(was) and was.is_open and was.has(name) {
+      state.pairs.row(key) is some(pair) and is_marked(was, pair, name)
+    } else {
+      state.pairs.row(key) == (old state.pairs).row(key)
+    }
+  }
+
+  claim state.machines.differs_only_at(old state.machines, name)
+  claim identical(state.trials, old state.trials)
+
+  // Every other machine keeps its instruction, even its partner.
+  claim every other: Text {
+    if instruction_for(old state, other) returns before {
+      if instruction_for(state, other) returns after { other == name or after == before }
+    }
+  }
+
   if not state.machines.has(name) { fail error.not_found() }
   leave_pair(edit state, name)
   state.machines.remove(name)
@@ -18,4 +42,12 @@ fn leave_pair(edit state: State, name: Str) {
   var pair = copy found
   pair.retire(name, plan, started_at, state.history)
   state.pairs.put(key, pair)
+}
+
+spec fn is_marked(was: Pair, pair: Pair, name: Str) -> Bool {
+  if was.canary == name {
+    pair.is_canary_retired() and pair == Pair { ..was, retired_canary: pair.retired_canary }
+  } else {
+    pair.is_control_retired() and pair == Pair { ..was, retired_control: pair.retired_control }
+  }
 }

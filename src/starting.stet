@@ -30,6 +30,8 @@ pub fn start(edit state: State, id: Str, trial: Trial, per_hardware: GroupSize, 
       key.0 == id
         and pair.is_open
         and not pair.is_halted
+        and not pair.is_canary_retired()
+        and not pair.is_control_retired()
         and pair.evidence == Evidence { baseline: pair.evidence.baseline }
         and (old state).is_free_as(pair.canary, key.1, pair.workload, trial.plan.old_build)
         and (old state).is_free_as(pair.control, key.1, pair.workload, trial.plan.old_build)
@@ -103,8 +105,8 @@ fn save_pairs(edit state: State, id: Str, trial: Trial, matches: [Match]) {
 }
 
 spec fn is_new_pair_of(pair: Pair, matched: Match) -> Bool {
-  pair.canary == matched.canary.name
-    and pair.control == matched.control.name
+  pair.has_canary(matched.canary.name)
+    and pair.has_control(matched.control.name)
     and pair.workload == matched.canary.workload
     and pair.is_open
     and not pair.is_halted

@@ -60,9 +60,7 @@ pub fn State.pair_of(self, machine: Str) -> (PairKey, Pair)? {
 
 pub spec fn State.is_unpaired(self, machine: Str) -> Bool {
   every key: PairKey {
-    if @pairs.row(key) is some(pair) and pair.is_open {
-      pair.canary != machine and pair.control != machine
-    }
+    if @pairs.row(key) is some(pair) and pair.is_open { not pair.has(machine) }
   }
 }
 

@@ -169,6 +169,17 @@ pub fn Pair.is_canary_retired(self) -> Bool { @retired_canary is not none }
 
 pub fn Pair.is_control_retired(self) -> Bool { @retired_control is not none }
 
+// Whether the machine that has this name now is its canary, and not one that took the name later.
+pub spec fn Pair.has_canary(self, machine: Str) -> Bool {
+  @canary == machine and @retired_canary is none
+}
+
+pub spec fn Pair.has_control(self, machine: Str) -> Bool {
+  @control == machine and @retired_control is none
+}
+
+pub spec fn Pair.has(self, machine: Str) -> Bool { @has_canary(machine) or @has_control(machine) }
+
 // Marks one of its two machines as retired. `history` still has that machine's minutes.
 pub fn Pair.retire(edit self, machine: Str, plan: Plan, started_at: Moment, history: History) {
   window = plan.observation(started_at)
