@@ -49,7 +49,22 @@ pub fn History.get(self, machine: Str, minute: Moment) -> Measurement? {
 
 // Returns the measurements from the minute `from` up to, but not including, the minute `until`.
 pub fn History.between(self, machine: Str, from: Moment, until: Moment) -> List<Measurement> {
-  @rows.all().from((machine, from)).before((machine, until)).values()
+  claim every minute: Moment {
+    if from <= minute < until and @row(machine, minute) is some(it) { result.has(it) }
+  }
+
+  claim every it in result {
+    any minute: Moment { from <= minute < until and @row(machine, minute) == it }
+  }
+
+  found = @rows.all().from((machine, from)).before((machine, until)).values()
+  prove every it in found {
+    any key: (Text, Moment) {
+      key.0 == machine and from <= key.1 < until and @rows.row(key) == it
+    }
+  }
+
+  found
 }
 
 pub spec fn History.row(self, machine: Str, minute: Moment) -> Measurement? {

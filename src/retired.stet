@@ -9,7 +9,15 @@ pub data Counts { minute: Moment, requests: PerMinute, errors: PerMinute } where
 pub data Retired { minutes: List<Counts> }
 
 // Keeps the measurements from `build`. No others are ever compared.
-pub fn Retired.of(measurements: [Measurement], build: Str) -> Retired {
+pub fn Retired.of(measurements: [Measurement], build: Label) -> Retired {
+  claim every it in measurements {
+    if it.build == build { result.get(it.minute, build) is not none }
+  }
+
+  claim every minute: Moment {
+    if result.get(minute, build) is some(it) { it.minute == minute and measurements.has(it) }
+  }
+
   Retired {
     minutes: measurements
       .filter(it => it.build == build)

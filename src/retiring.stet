@@ -18,6 +18,18 @@ pub fn retire(edit state: State, name: Str) {
     }
   }
 
+  // That pair can still read each observed minute that it reported from its own build.
+  claim every key: PairKey {
+    if succeeds
+        and (old state.pairs).row(key) is some(was)
+        and was.is_open
+        and was.has(name)
+        and state.trials.row(key.0) is some(trial) {
+      state.pairs.row(key) is some(pair)
+        and pair.keeps_minutes_of(name, trial.plan, trial.started_at, old state.history)
+    }
+  }
+
   claim state.machines.differs_only_at(old state.machines, name)
   claim identical(state.trials, old state.trials)
 

@@ -182,12 +182,35 @@ pub spec fn Pair.has(self, machine: Str) -> Bool { @has_canary(machine) or @has_
 
 // Marks one of its two machines as retired. `history` still has that machine's minutes.
 pub fn Pair.retire(edit self, machine: Str, plan: Plan, started_at: Moment, history: History) {
+  claim @keeps_minutes_of(machine, plan, started_at, history)
+
   window = plan.observation(started_at)
   observed = history.between(machine, window.from, window.until)
   if machine == @canary {
     @retired_canary = Retired.of(observed, plan.new_build)
   } else {
     @retired_control = Retired.of(observed, plan.old_build)
+  }
+}
+
+// Whether it has the retired machine's observed minutes from its own build, and no others.
+pub spec fn Pair.keeps_minutes_of(
+  self,
+  machine: Str,
+  plan: Plan,
+  started_at: Moment,
+  history: History,
+) -> Bool {
+  build = if machine == @canary { plan.new_build } else { plan.old_build }
+  kept = (if machine == @canary { @retired_canary } else { @retired_control }) else return false
+  window = plan.observation(started_at)
+  every minute: Moment {
+    (if window.has(minute) and history.row(machine, minute) is some(it) and it.build == build {
+      kept.get(it.minute, build) is not none
+    })
+      and if kept.get(minute, build) is some(it) {
+        any at: Moment { window.has(at) and history.row(machine, at) == it }
+      }
   }
 }
 
