@@ -86,13 +86,26 @@ If those canaries number at least a twentieth of the group's pairs:
 - One of at most 5% also *halts* it. Its verdict is `revert` and its canaries are told to revert, at
   once. Its tally, its p-value and its pairs' outcomes stay null, and its evidence and last check
   never change. Until the trial ends, its controls hold the old build, and none of its machines can
-  be paired or retired.
+  be paired.
 
 Other groups carry on. Once every group with pairs is halted, the trial ends as `judged`.
 
 Each group shows `is_suspect`, `is_halted` and its latest `check`, which is null or
 `{"at", "canaries_down", "controls_down", "p_value"}`, where `at` is when it was due. Each pair
 shows `down`, which is `"canary"`, `"control"` or null, as that check counted it.
+
+## Retiring a machine
+
+An engineer can retire any machine at any time. Its key stops working at once, and its name and its
+place in the fleet are free. If it's in a running trial, that carries on with the same times:
+
+- Its pair shows `is_canary_retired` or `is_control_retired` as true, for good. Retiring it after
+  the trial has ended changes neither.
+- It counts as a machine that has stopped reporting. What it had reported still counts, in later
+  checks and beside minutes that its partner sends late.
+- Its partner stays in the pair, and keeps its instruction.
+- A machine that's enrolled with its name starts afresh. It has no part in that pair, isn't sent
+  back for it, and may join another trial.
 
 ## Limits that may surprise you
 
@@ -111,6 +124,9 @@ shows `down`, which is `"canary"`, `"control"` or null, as that check counted it
   silent too. That may be an outage of the fleet or the network, one of this service for over an
   hour, or a jump ahead in its clock.
 - **So can canaries that never upgraded, or that you drain without their controls.** They're silent.
+- **So can canaries that you retire** before they've reported the last observed minute. They're
+  silent too, and look down to later checks. Retired controls also look down, which can put off a
+  halt or prevent it.
 - **So can machines that often idle.** An idle canary is `worse`, but an idle control isn't
   `better`.
 - **Insufficient evidence sends canaries back too.** Up to 18% of harmless groups get a p-value over
@@ -118,7 +134,8 @@ shows `down`, which is `"canary"`, `"control"` or null, as that check counted it
 - **`continue` rolls out nothing further.** The canaries keep the build, and the rest is up to you.
 - **An order to revert doesn't return.** It ends when the machine reports a third build, or the old
   one at least `upgrade_minutes` after it was given, at the halt or the trial's end. A machine keeps
-  a failed build if its upgrade lands later still, or if it's retired and enrolled again.
+  a failed build if its upgrade lands later still, or if it's retired and enrolled again, even
+  during its trial.
 - **A machine is in one pair at a time,** so a second trial only gets those that the first left
   free.
 - **Checks and verdicts wait for as long as reports can't be saved,** as when the disk is full. The
@@ -134,10 +151,10 @@ A list takes `?limit=` (up to 500), and `?from=` with the `next` of the page bef
 | `POST /machines` | Enroll `{"name"}`. The reply has the machine's `key`, which is shown only once |
 | `GET /machines`, `GET /machines/:name` | See what machines last reported, and their instructions |
 | `POST /machines/:name/key` | Replace a key |
-| `DELETE /machines/:name` | Retire a machine that isn't in a running trial |
+| `DELETE /machines/:name` | Retire a machine, even one in a running trial |
 | `POST /trials` | Start a trial. Send an `idempotency-key` header to make a retry safe |
 | `GET /trials`, `GET /trials/:id` | See each group's latest check, and its verdict, tally and p-value, which are null until it has them |
-| `GET /trials/:id/pairs` | See each pair's machines, evidence and outcome, and which machine is down |
+| `GET /trials/:id/pairs` | See each pair's machines, evidence and outcome, and which machines are down or retired |
 | `POST /trials/:id/cancel` | End a trial, and revert its canaries. Only halted groups have verdicts |
 
 | A trial's setting | Default | Range |
@@ -174,18 +191,19 @@ as a count below 0 or over a billion, gets the whole report refused with 400.
 The numbers are those of the rules in NOTES.md. "No change" covers every route and job, including
 those that are added later. The proofs take the store's word for what it saves and finds, and an
 agent's word for what its machine runs. They're about calls that return: a change that panics saves
-nothing, and it's only tested that none does.
+nothing, and it's only tested that none does. A pair's canary and control are the machines that were
+paired, until they're retired, and never later ones with their names.
 
 | Rule | Proved | Only tested |
 |-|-|-|
 | 1. One pair for each machine | A new server has no machine in two open pairs, and no change puts one there. A pair is only made as its trial starts, of machines that were in no pair, weren't being sent back, and whose saved profiles have the old build | Saving the profile that was reported, and that as many pairs are made as there can be |
-| 2. The partner stays | A control's instruction is to hold the old build, and only the canary of an open pair that isn't halted is told to upgrade. No change splits or closes a pair, or retires its machines, before its trial ends, and none judges a trial until five minutes after its observation, unless all of its groups with pairs are halted. A control that reports another build spoils its pair, unless that's halted | That the routes send that instruction |
+| 2. The partner stays | A control's instruction is to hold the old build, and only the canary of an open pair that isn't halted is told to upgrade. No change splits or closes a pair before its trial ends, and none judges a trial until five minutes after its observation, unless all of its groups with pairs are halted. A control that reports another build spoils its pair, unless that's halted | That the routes send that instruction |
 | 3. Silence counts | Until its group is halted, a report credits a canary with just its new observed minutes from the new build, and only the last of those finishes it. One that lacks the last minute, or over two, is `silent` whatever its partner did. Missing minutes can't make its pair `incomplete`, if the partner served requests in the rest. A `silent` pair is tallied as that, the sign test counts it as worse, and a pair's turning `silent` never improves a verdict | That nothing but a report adds to the evidence, and the time that agents get to catch up after an outage of the service |
 | 4. Too few pairs never pass | No change saves `continue` unless `min_pairs` of the group's own pairs are complete. A complete pair is unspoiled, shares 80% of the observed minutes, and had requests on both machines in the baseline and on the control since. A pair with all of that is never `incomplete` | That the plan has the settings that were asked for |
 | 5. Like is compared with like | A saved pair's machines had the same hardware and workload, and loads within 25%. A report adds an observed minute only if both machines have it, each from its own build. Changes in error rate are compared exactly, and that comparison favors neither machine | Working out a load, adding up the baseline, and the coin's fairness |
 | 6. Reverted only for harm | No change saves a tally other than the count of that group's own pairs, or a verdict other than the table's, with the exact p-value. Unless it's halted (rule 13), a group with at least as many `better` pairs as `worse` and `silent` ones is never reverted | That a trial is judged when it's due, and that the routes show what was saved |
-| 7. Verdicts are final | No change edits or removes a trial that has ended, or its pairs. None undoes a halt, or alters a halted group's check or its pairs, except to close them | That they survive crashes and disk faults |
-| 8. The right machines go back | A change that halts a group orders back its canaries. One that ends a trial frees its machines, and orders back every canary of any other group that didn't pass. No change orders back any other machine, or a halted canary again, or drops an order before it's over, unless it retires the machine. That order is the instruction of a halted canary, or of a machine that's in no open pair | That the routes send it, and that the order is dropped once it's over |
+| 7. Verdicts are final | No change edits or removes a trial that has ended, or its pairs. None undoes a halt, or alters a halted group's check or its pairs, except to close them or mark a retired machine | That they survive crashes and disk faults |
+| 8. The right machines go back | A change that halts a group orders back its canaries that aren't retired. One that ends a trial frees its machines, and orders back every such canary of any other group that didn't pass. No change orders back any other machine, or a halted canary again, or drops an order before it's over, unless it retires the machine. That order is the instruction of a halted canary, or of a machine that's in no open pair | That the routes send it, and that the order is dropped once it's over |
 | 9. Evidence is counted once, and kept | A report's whole minutes of the last hour are taken, unless they have more errors than requests, or the machine has already sent them or one over an hour later. No minute is taken twice while its machine is enrolled, even if the clock is set back. A report reaches its machine's open pair, as that machine's, unless it's halted, and no other. No change alters a baseline, lowers a count, undoes a move or mends a spoiled pair | That the route passes on the agent's own name and report |
 | 10. Lost traffic counts | A canary whose kept traffic is under a quarter of its control's is never `tied` or `better`, and its pair isn't left out for that. From a quarter up, error rates decide a complete pair. A pair is only `better` if its canary's error rate fell or its control's rose, and two machines with the same counts are never `worse` | Adding up the baseline |
 | 11. Moving doesn't get a canary out | A report marks its own machine as moved just if it has other hardware or another workload than its open pair's, before `until` and any halt. A canary's report never spoils its pair. One that moved is `silent` unless its control moved too, and otherwise its move changes no outcome. Nor does its move help the build in a check | That nothing but a report marks a move or spoils a pair, and that the route gives a report the right time |
@@ -193,13 +211,16 @@ nothing, and it's only tested that none does.
 | 13. Only a group's own check alarms it | No change gives a group a check other than the latest that's due, or counts other than those of its own pairs, and only a check makes it suspect or halted, at just the thresholds above. A check that's made reaches every group that has pairs and isn't halted, and the last comes before the verdicts. No change saves `continue` for a suspect or halted group. A check with no more canaries than controls down changes neither, and one with every canary of five or more down halts | Finding a check's three minutes from each machine's own build, that they're still there after a long outage, that checks are made on time and not just after an outage, that a trial ends once it's all halted, and that the routes show what was saved |
 | 14. A halt is for good | A new server's pairs are halted just when their groups are, and every change keeps that so. A halted pair stays halted, and stays open until its trial ends. While it's open, its canary's only instruction is its order to revert, and its control's is to hold | That the routes send those instructions |
 | 15. A check favors neither machine | Given a pair's evidence and three minutes, a machine is down and counted just as the rules above say, exactly. Swapping the two machines' counts and baselines swaps which is down in a minute, and two with the same counts and baselines never are | Adding up the baseline |
+| 16. Any machine can be retired | Retiring refuses only a name that isn't enrolled, and leaves that name in neither the fleet nor a pair. No change removes a machine without marking it in its open pair, marks one that's still enrolled, or undoes a mark | That its key gets 401 from then on, that its place is free, and that the routes retire it and show the marks |
+| 17. Retiring touches only its own pair | Retiring changes no trial, no other pair, and no other machine or its instruction. In its own pair it only adds the mark, which keeps just the observed minutes that its history had from its own build | That later checks read those minutes, and that the route does nothing else |
 
 The rules in src/checked_rules.stet are also checked as each change is saved, and so is rule 1, by a
 unique index. Those at the end of `State.rules` are only proved.
 
-src/fleet.tests runs the real server through overlapping and canceled trials with unreliable agents,
-and compares each pair, check, tally, verdict and instruction with a plain model. It's tested, and
-not proved, who may call what, that keys are never saved, and that an agent can't see what another
-reported, even its partner. Its own instruction does show whether it was paired or sent back.
+src/fleet.tests runs the real server through overlapping and canceled trials with unreliable agents
+and replaced machines, and compares each pair, check, tally, verdict and instruction with a plain
+model. It's tested, and not proved, who may call what, that keys are never saved, and that an agent
+can't see what another reported, even its partner. Its own instruction does show whether it was
+paired or sent back.
 test/largest.py runs the built program with 10,000 machines. The scripts in slow/ take such a
 fleet through a whole trial on the real clock, and aren't part of the gate.
