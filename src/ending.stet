@@ -113,6 +113,7 @@ pub fn end(edit state: State, id: Str, trial: Trial, now: Moment) {
       }
     }
 
+    // The prover can find this one. It shows which canaries have to be recalled.
     invariant every other in keys[..done] {
       if not passed.has(other.1)
           and before.pairs.row(other) is some(pair)
