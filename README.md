@@ -188,31 +188,43 @@ as a count below 0 or over a billion, gets the whole report refused with 400.
 
 ## What's proved, and what isn't
 
-The numbers are those of the rules in NOTES.md. "No change" covers every route and job, including
-those that are added later. The proofs take the store's word for what it saves and finds, and an
-agent's word for what its machine runs. They're about calls that return: a change that panics saves
-nothing, and it's only tested that none does. A pair's canary and control are the machines that were
-paired, until they're retired, and never later ones with their names.
+The numbers are those of the rules in NOTES.md. A *change* is anything that a route or a job saves,
+so "no change" covers those that are added later too. A pair is *open* until its trial ends. Its
+canary and control are the machines that were paired, until they're retired, and never later ones
+with their names.
+
+The proofs trust the store to save and find data, and each agent to say what its machine runs. For
+all of the rules, these things are only tested:
+
+- **The routes.** That they pass on the right machine, report, time and settings, and reply with the
+  instructions and results that were saved.
+- **The timing.** That checks and verdicts come when they're due, and wait after an outage of the
+  service.
+- **What the rules start from.** Saving the hardware, workload and build that a machine reported,
+  and adding up a pair's baseline. Also that nothing but a report adds evidence, marks a move or
+  spoils a pair.
+- **Failures.** That saved data survives crashes and disk faults, and that no change panics. One
+  that did would save nothing.
 
 | Rule | Proved | Only tested |
 |-|-|-|
-| 1. One pair for each machine | A new server has no machine in two open pairs, and no change puts one there. A pair is only made as its trial starts, of machines that were in no pair, weren't being sent back, and whose saved profiles have the old build | Saving the profile that was reported, and that as many pairs are made as there can be |
-| 2. The partner stays | A control's instruction is to hold the old build, and only the canary of an open pair that isn't halted is told to upgrade. No change splits or closes a pair before its trial ends, and none judges a trial until five minutes after its observation, unless all of its groups with pairs are halted. A control that reports another build spoils its pair, unless that's halted | That the routes send that instruction |
-| 3. Silence counts | Until its group is halted, a report credits a canary with just its new observed minutes from the new build, and only the last of those finishes it. One that lacks the last minute, or over two, is `silent` whatever its partner did. Missing minutes can't make its pair `incomplete`, if the partner served requests in the rest. A `silent` pair is tallied as that, the sign test counts it as worse, and a pair's turning `silent` never improves a verdict | That nothing but a report adds to the evidence, and the time that agents get to catch up after an outage of the service |
-| 4. Too few pairs never pass | No change saves `continue` unless `min_pairs` of the group's own pairs are complete. A complete pair is unspoiled, shares 80% of the observed minutes, and had requests on both machines in the baseline and on the control since. A pair with all of that is never `incomplete` | That the plan has the settings that were asked for |
-| 5. Like is compared with like | A saved pair's machines had the same hardware and workload, and loads within 25%. A report adds an observed minute only if both machines have it, each from its own build. Changes in error rate are compared exactly, and that comparison favors neither machine | Working out a load, adding up the baseline, and the coin's fairness |
-| 6. Reverted only for harm | No change saves a tally other than the count of that group's own pairs, or a verdict other than the table's, with the exact p-value. Unless it's halted (rule 13), a group with at least as many `better` pairs as `worse` and `silent` ones is never reverted | That a trial is judged when it's due, and that the routes show what was saved |
-| 7. Verdicts are final | No change edits or removes a trial that has ended, or its pairs. None undoes a halt, or alters a halted group's check or its pairs, except to close them or mark a retired machine | That they survive crashes and disk faults |
-| 8. The right machines go back | A change that halts a group orders back its canaries that aren't retired. One that ends a trial frees its machines, and orders back every such canary of any other group that didn't pass. No change orders back any other machine, or a halted canary again, or drops an order before it's over, unless it retires the machine. That order is the instruction of a halted canary, or of a machine that's in no open pair | That the routes send it, and that the order is dropped once it's over |
-| 9. Evidence is counted once, and kept | A report's whole minutes of the last hour are taken, unless they have more errors than requests, or the machine has already sent them or one over an hour later. No minute is taken twice while its machine is enrolled, even if the clock is set back. A report reaches its machine's open pair, as that machine's, unless it's halted, and no other. No change alters a baseline, lowers a count, undoes a move or mends a spoiled pair | That the route passes on the agent's own name and report |
-| 10. Lost traffic counts | A canary whose kept traffic is under a quarter of its control's is never `tied` or `better`, and its pair isn't left out for that. From a quarter up, error rates decide a complete pair. A pair is only `better` if its canary's error rate fell or its control's rose, and two machines with the same counts are never `worse` | Adding up the baseline |
-| 11. Moving doesn't get a canary out | A report marks its own machine as moved just if it has other hardware or another workload than its open pair's, before `until` and any halt. A canary's report never spoils its pair. One that moved is `silent` unless its control moved too, and otherwise its move changes no outcome. Nor does its move help the build in a check | That nothing but a report marks a move or spoils a pair, and that the route gives a report the right time |
-| 12. An impossible measurement costs nothing else | A measurement with more errors than requests is listed as rejected for that, and adds nothing to the saved minutes or the evidence. Once a report has been read, such a measurement doesn't get it refused, or keep its other minutes from being taken | That the route reads such a report, and replies with the same instruction and other rejections as without it |
-| 13. Only a group's own check alarms it | No change gives a group a check other than the latest that's due, or counts other than those of its own pairs, and only a check makes it suspect or halted, at just the thresholds above. A check that's made reaches every group that has pairs and isn't halted, and the last comes before the verdicts. No change saves `continue` for a suspect or halted group. A check with no more canaries than controls down changes neither, and one with every canary of five or more down halts | Finding a check's three minutes from each machine's own build, that they're still there after a long outage, that checks are made on time and not just after an outage, that a trial ends once it's all halted, and that the routes show what was saved |
-| 14. A halt is for good | A new server's pairs are halted just when their groups are, and every change keeps that so. A halted pair stays halted, and stays open until its trial ends. While it's open, its canary's only instruction is its order to revert, and its control's is to hold | That the routes send those instructions |
-| 15. A check favors neither machine | Given a pair's evidence and three minutes, a machine is down and counted just as the rules above say, exactly. Swapping the two machines' counts and baselines swaps which is down in a minute, and two with the same counts and baselines never are | Adding up the baseline |
-| 16. Any machine can be retired | Retiring refuses only a name that isn't enrolled, and leaves that name in neither the fleet nor a pair. No change removes a machine without marking it in its open pair, marks one that's still enrolled, or undoes a mark | That its key gets 401 from then on, that its place is free, and that the routes retire it and show the marks |
-| 17. Retiring touches only its own pair | Retiring changes no trial, no other pair, and no other machine or its instruction. In its own pair it only adds the mark, which keeps just the observed minutes that its history had from its own build | That later checks read those minutes, and that the route does nothing else |
+| 1. One pair for each machine | No machine is ever in two open pairs. A pair is only made as its trial starts, of machines on the old build that are in no open pair and aren't being sent back | That as many pairs are made as there can be |
+| 2. The partner stays | While a pair is open, its control is told to hold the old build. Only the canary of an open pair that isn't halted is told to upgrade. No change splits or closes a pair before its trial ends. No trial is judged until five minutes after its observation, unless all of its groups with pairs are halted. A control that reports running another build spoils its pair, unless that's halted | |
+| 3. Silence counts | Until its group is halted, a canary is credited with just the observed minutes that it reports from the new build. If it lacks the last one, or over two, it's `silent`, whatever its partner did. Its missing minutes can't make its pair `incomplete`, if the partner served requests in the rest. The sign test counts `silent` as worse, so a pair's turning `silent` never improves a verdict | |
+| 4. Too few pairs never pass | No group gets `continue` unless `min_pairs` of its own pairs are complete. A complete pair isn't spoiled, shares 80% of the observed minutes, and had requests on both machines in the baseline and on the control since. A pair with all of that is never `incomplete` | |
+| 5. Like is compared with like | A pair's machines had the same hardware and workload, and loads within 25%. An observed minute is only compared if both have it, each from its own build. Their changes in error rate are compared exactly, in a way that favors neither | The coin's fairness, and working out a load. That's a machine's average over the baseline minutes that it reported. If its partner reported other minutes, their requests in the minutes that they share can be more than 25% apart |
+| 6. Reverted only for harm | A group's tally is the count of its own pairs, and its verdict follows the table of verdicts, with the exact p-value. Unless it's halted, a group never gets `revert` if its `better` pairs are at least as many as its `worse` and `silent` ones together. Its canaries may still be sent back for insufficient evidence | |
+| 7. Verdicts are final | No change edits or removes a trial that has ended, or its pairs. None undoes a halt, or alters a halted group's check or its pairs, except to close them or mark a retired machine | |
+| 8. The right machines go back | A group's canaries are ordered back when it's halted, or else when its trial ends without its passing. No other machine is, and no canary twice by one trial. The order is the machine's instruction until it's over or the machine is retired. A trial that ends frees its machines | That the order is dropped once it's over |
+| 9. Evidence is counted once, and kept | A report's whole minutes of the last hour are taken, unless they have more errors than requests, or the machine has already sent them or a minute over an hour later. No minute is taken twice while its machine is enrolled, even if the clock is set back. A report counts for its own machine in its open pair, unless that's halted, and in no other pair. No change alters a baseline, lowers a count, undoes a move or mends a spoiled pair | |
+| 10. Lost traffic counts | A canary whose kept traffic is under a quarter of its control's is never `tied` or `better`, and its pair isn't left out for that. From a quarter up, error rates decide a complete pair. A pair is only `better` if its canary's error rate fell or its control's rose, and two machines with the same counts are never `worse` | |
+| 11. Moving doesn't get a canary out | A report marks its machine as moved just if it has other hardware or another workload than its open pair's, before `until` and any halt. A canary that moved alone is `silent`. If its control moved too, the canary's move changes no outcome. A canary's report never spoils its pair, and its move never helps the build in a check | |
+| 12. An impossible measurement costs nothing else | A measurement with more errors than requests is listed as rejected for that, and is never saved or counted. Once its report has been read, it doesn't get that refused, or keep the other minutes from being taken | That such a report is read, and gets the same instruction and other rejections as it would without that measurement |
+| 13. Only a group's own check alarms it | Only a check makes a group suspect or halted, at just the thresholds above, and that group then never gets `continue`. A check is the latest that's due, counts each group's own pairs, and reaches every group that has pairs and isn't halted. The last check comes before the verdicts, unless all of those groups are halted sooner. A check with no more canaries than controls down raises no alarm. One with every canary down halts a group of five pairs or more | That a check reads the right three minutes, from each machine's own build, even after a long outage. That a trial ends once it's all halted |
+| 14. A halt is for good | A pair is halted just when its group is, and stays so. Until its trial ends, its canary's only instruction is its order to revert, and its control's is to hold | |
+| 15. A check favors neither machine | Given a pair's evidence and three minutes, a check counts exactly the machine that "Checks and halts" says. Swapping the two machines' counts and baselines swaps which is down in a minute. If those are the same, neither is down | |
+| 16. Any machine can be retired | Retiring refuses only a name that isn't enrolled. The machine leaves the fleet, and its open pair keeps its name only as a record, marked as retired. No change removes a machine and leaves it unmarked in an open pair, marks one that's still enrolled, or undoes a mark | That its key gets 401 from then on, that its place is free, and that a replacement starts with none of its minutes |
+| 17. Retiring touches only its own pair | At the moment that a machine is retired, no trial, other pair, other machine or other machine's instruction changes. Its own pair only gains the mark, and a copy of its stored observed minutes from its own build. This doesn't cover later checks and verdicts, which take it for a machine that stopped reporting. So retiring can still change its group's verdict, and which canaries go back | That later checks read the copied minutes |
 
 The rules in src/checked_rules.stet are also checked as each change is saved, and so is rule 1, by a
 unique index. Those at the end of `State.rules` are only proved.
