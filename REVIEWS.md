@@ -96,3 +96,71 @@ These follow README.md and NOTES.md, but could hurt a user. Each group has ten p
 - Starting and listing 40 trials with 9,601 groups each, which took under 0.1 s a call.
 - A second server on the same data, which is refused. A journal that's cut short opens with what's
   left and says so in the log, and an emptied one is refused.
+
+## 2027-01-07, second review, at 48bd139
+
+No new bug was found. The code is the same as in the review above, so its two bugs are still open.
+This one looked where that didn't, with the same settings and counts unless it says otherwise.
+Everything was seen in the built program, on the real clock, except for changes to the clock, which
+were tried in a scene.
+
+### For the owner to decide
+
+Each of these could hurt a user. A group has ten pairs, unless it says otherwise.
+
+1. **A restart of the service can pass a build that would have been halted.** Six canaries fail
+   every request from F to F+6 and then recover, and the other four have 9 errors a minute. That's
+   halted at F+5. But after a restart at F+4, with no report lost, the checks from F+5 to F+8 were
+   never made, and the verdict was `continue`, from six `worse` pairs and four `better`. README.md
+   says that only the latest check is made, but not that this can change a verdict. Should the
+   checks that were put off be made once the agents have caught up?
+2. **Canaries that drop the new build can pass it, though NOTES.md says that they count as silent.**
+   Its line is "A canary that drops the new build before the end counts as silent". All ten fell
+   back to the old build for two observed minutes, reported that, and upgraded again. They were all
+   `tied`, and got `continue`. So did ten that fell back from F+11 until the verdict, and ten that
+   went dead at F+11. That follows README.md's table, and the two minutes that a canary may miss, so
+   it isn't listed as a bug. Is NOTES.md's line meant only of the last observed minute? Should a
+   canary that says it has fallen back be forgiven like one whose report was lost?
+3. **Patching controls after the observation throws away finished evidence.** Five canaries fail 15%
+   of their requests, which gets `revert`. If three of their controls report a hotfix at F+11, when
+   every observed minute is already in, those pairs are spoiled, and the verdict is `continue`.
+   README.md gives that rule, but a move at that time spoils nothing. Should a new build?
+4. **Canaries that fail every request aren't halted in a very small group, or if they're under a
+   twentieth of a large one.** In a group of four pairs, all four were told to upgrade until the
+   verdict, which could be a day away. In one of 1,000 pairs, 49 were counted as down, against no
+   controls, and the group wasn't even suspect. With 464 of the other pairs `worse` by one error and
+   487 `better` by one, it got `continue`, and the 49 kept the build.
+5. **A build passes when both machines of every pair fail every request,** as they might if it broke
+   a database that they share. All ten pairs were `tied`. Should such a group have insufficient
+   evidence?
+6. **While reports can't be saved, canceling doesn't reach an agent that only reports.** With the
+   memory limit reached (`STET_MEMORY=64M`), a cancel got 200, but each report got 507 with no
+   instruction. So the canaries kept the new build until enough machines were retired to make room.
+   `GET /agent/instruction` did say to revert, but README.md doesn't ask an agent to fall back on
+   it. `/healthz` said `ok` throughout, as it did when the disk refused every write.
+7. **A clock that's briefly ahead leaves orders to revert that outlast it.** The service's clock was
+   a day ahead for one minute, which reverted a trial of six pairs, as README.md warns. But 40
+   minutes after it was put right, the canaries were on the old build and still told to revert, and
+   a new trial couldn't use them. The orders were gone a day later.
+
+### What else was tried, with no bug found
+
+- Four trials of 5 to 64 observed minutes, with 2,239 pairs in all, against a separate model that
+  was written from README.md. Agents were late, idle, failing, moved, on a third build, or retired
+  and replaced. Each check, outcome, p-value and verdict matched. Only two of the 240 groups halted.
+- Data from three older commits (8f26cbb, dca5c41 and b8b3a56), upgraded in the middle of a trial.
+  It read the same, its machines could be retired, and its verdicts were right. Each older build
+  then refused to start on it, so going back takes a backup.
+- A disk that refused writes for six minutes (by a limit on file size), a process stopped for 13
+  minutes, and an outage of 59 minutes just before the last check. Each time the harmful build was
+  halted, and the harmless one passed. A clock set back ten minutes lost no pair.
+- 10,000 machines with the longest names and labels and 61 observed minutes, all retired before the
+  verdict. The trial could be canceled in 0.3 s, and was judged after a kill.
+- 1,000 trials at once, of five pairs each. The 500 harmful builds were halted, and the rest passed.
+- One agent sending on 4,000 connections got no 5xx, which could have put off checks. A log that
+  nobody read, or that had no room, held up no report.
+- Repeating a start whose reply is over 1 MiB, which gets 409 `already_done`. Paging through 111
+  trials of 9,901 groups each, a proxy's headers, and null or unknown fields.
+- A data folder that's reached through a link, or is removed, moved or replaced while in use. In the
+  last three the store refuses writes, though one that came just after a move or a swap got 201, and
+  was saved only in the folder that had been moved away.
