@@ -1,0 +1,89 @@
+// Canaries that are failing, whatever their controls do.
+import json
+import server/scenarios { kill, start }
+import ./history { PerMinute }
+import ./scenes { engineer, with_server }
+import ./two_groups { Player, Scene, arm, begin, x86 }
+
+with scenarios
+
+// Returns the pairs that show `is_canary_failing`, in a form such as "arm w0".
+fn Scene.failing(self) -> List<Text> {
+  pairs = json.parse(@pairs().body)
+  failing = pairs.at("pairs").items().filter(it => it.at("is_canary_failing").bool())
+  failing.map(it => "{it.at("hardware").text()} {it.at("workload").text()}").sorted()
+}
+
+// The first five canaries fail every request, and their controls only report the first minute.
+fn fail_unseen(edit player: Player, minute: Int) {
+  if player.pair >= 5 { return }
+  if player.is_canary { player.errors = 1000 } else { player.is_reporting = minute < 1 }
+}
+
+type Twist = retired | silent | unwatched | restarted
+
+test "canaries that fail every request don't pass for want of their controls" {
+  twist = each(Twist.all)
+  with_server(() => {
+    var scene = begin(if twist is :unwatched { `,"watch":false` } else { "" })
+    scene.play(1, fail_unseen)
+    for it in scene.players {
+      if twist is not :silent and it.fake.hardware == "arm" and it.pair < 5 and not it.is_canary {
+        expect engineer().delete("/machines/{it.fake.name}").status() == 204
+      }
+    }
+
+    scene.play(3, fail_unseen)
+    if twist is :restarted {
+      kill()
+      start([])
+    }
+
+    scene.play(15, fail_unseen)
+    expect scene.summary(arm) == "5 tied, 5 incomplete: insufficient_evidence"
+    expect scene.alarm(arm) == "calm" and scene.canaries_told("arm") == ["revert v1"]
+    expect scene.failing() == List.filled_by(5, n => "arm w{n}")
+    expect scene.summary(x86) == "10 tied: continue"
+  })
+}
+
+test "it takes a twentieth of the canaries, each 50 points above its baseline" {
+  (pairs, errors, verdict): (Size, PerMinute, Str) = each(
+    (10, 510, "insufficient_evidence"),
+    (10, 509, "continue"),
+    (20, 510, "insufficient_evidence"),
+    (21, 510, "continue"),
+  )
+
+  with_server(() => {
+    var scene = begin(arm_pairs: pairs)
+    scene.play(15, (it, _) => if it.is_among_first(1) { it.errors = errors })
+    expect scene.summary(arm) == "{pairs - 1} tied, 1 worse: {verdict}"
+    expect scene.failing().size == if errors == 510 { 1 } else { 0 }
+  })
+}
+
+test "controls that fail too don't excuse failing canaries" {
+  (errors, verdict): (PerMinute, Str) = each((1000, "insufficient_evidence"), (300, "continue"))
+  with_server(() => {
+    var scene = begin()
+    scene.play(15, (it, _) => it.errors = errors)
+    expect scene.summary(arm) == "10 tied: {verdict}"
+  })
+}
+
+test "a canary is failing by its minutes so far, or up to its halt" {
+  (canaries, at_the_end) = each((1, 0), (5, 5))
+  with_server(() => {
+    var scene = begin()
+    scene.play(0, (_, _) => {})
+    expect scene.failing() == []
+
+    scene.play(5, (it, _) => if it.is_among_first(canaries) { it.errors = 1000 })
+    expect scene.failing().size == canaries
+
+    // They recover, and stay on the new build even if they're halted.
+    scene.play(15, (it, _) => if it.is_canary { it.fake.build = "v2" })
+    expect scene.failing().size == at_the_end
+  })
+}
