@@ -3,6 +3,7 @@ part of state
 
 import server/saved_state { Tx }
 import ./evidence { Evidence }
+import ./machine { Label }
 import ./trial { Group, Judgement, Pair, Plan, Trial }
 import ./verdict { Outcome }
 
@@ -39,6 +40,17 @@ inline fn keep_trial_rules(before: State, after: State, edit tx: Tx) {
     tx.keeps_rule("a group with too few complete pairs never passes", has_enough_pairs)
   proved require kept_enough_pairs
 
+  pass_few_failing = trials.all_changes(before.trials, (id, old_trial, new_trial) => {
+    trial = new_trial else return true
+    old_trial?.groups == trial.groups or trial.groups.all(group => {
+      group.verdict() != :proceed or before.has_few_failing(id, group.hardware)
+    })
+  })
+
+  kept_few_failing =
+    tx.keeps_rule("a group never passes with a twentieth of its canaries failing", pass_few_failing)
+  proved require kept_few_failing
+
   are_own_verdicts = trials.all_changes(before.trials, (id, old_trial, new_trial) => {
     trial = new_trial else return true
     if trial.status != :judged and old_trial?.groups == trial.groups { return true }
@@ -62,6 +74,12 @@ pub fn may_follow(was: Trial, trial: Trial) -> Bool {
     and trial.started_at == was.started_at
     and trial.groups.size == was.groups.size
     and (every at, group in trial.groups { group.hardware == was.groups[at].hardware })
+}
+
+// Whether under 5% of the group's canaries are failing.
+fn State.has_few_failing(self, id: Str, hardware: Label) -> Bool {
+  pairs = @pairs.all().under((id, hardware)).values()
+  100 * pairs.count(pair => pair.evidence.is_canary_failing()) < 5 * pairs.size
 }
 
 // Whether the group has just the judgement that its own pairs call for. This counts them afresh, so

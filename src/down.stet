@@ -61,8 +61,7 @@ fn down_in(minute: Minute, baseline: Comparison, halt_percent: Int) -> Role? {
 
 // An idle minute has no error rate, and its rise is taken as 0.
 fn RateChange.in_minute(before: Totals, minute: Totals) -> RateChange {
-  if minute.requests > 0 { return RateChange.of(before, minute) }
-  RateChange { numerator: Integer.from_int(0), denominator: Integer.from_int(1) }
+  if minute.requests > 0 { RateChange.of(before, minute) } else { RateChange.zero() }
 }
 
 // Whether this is at least `points` percentage points more than `other`.

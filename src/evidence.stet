@@ -4,12 +4,13 @@ part down
 
 import big { Integer }
 import json { Json }
+import server/store
 import ./history { Measurement }
 import ./verdict { Outcome }
 
 pub data Totals { requests: Size = 0, errors: Size = 0 }
 
-fn Totals.add(edit self, measurement: Measurement) {
+pub fn Totals.add(edit self, measurement: Measurement) {
   @requests += measurement.requests
   @errors += measurement.errors
 }
@@ -29,7 +30,7 @@ pub fn Comparison.add(edit self, canary: Measurement, control: Measurement) {
   @control.add(control)
 }
 
-pub data Evidence is Json {
+pub data Evidence {
   baseline: Comparison,
   observed: Comparison = Comparison {},
 
@@ -44,7 +45,14 @@ pub data Evidence is Json {
   // It reported other hardware or another workload before the observation was over.
   has_canary_moved: Bool = false,
   has_control_moved: Bool = false,
+
+  // The canary's totals over `canary_minutes`. A pair that was saved without them lacks the minutes
+  // that had arrived by then.
+  canary_totals: Totals = Totals {},
 }
+
+pub Evidence is Json { skip canary_totals }
+pub Evidence is store.Row
 
 // Whether this has the same baseline as `earlier`, and has taken back nothing that was observed.
 pub fn Evidence.builds_on(self, earlier: Evidence) -> Bool {
@@ -53,6 +61,7 @@ pub fn Evidence.builds_on(self, earlier: Evidence) -> Bool {
     and @observed.canary.is_at_least(earlier.observed.canary)
     and @observed.control.is_at_least(earlier.observed.control)
     and @canary_minutes >= earlier.canary_minutes
+    and @canary_totals.is_at_least(earlier.canary_totals)
     and (@has_canary_finished or not earlier.has_canary_finished)
     and (@is_spoiled or not earlier.is_spoiled)
     and (@has_canary_moved or not earlier.has_canary_moved)
@@ -135,6 +144,21 @@ pub fn Evidence.outcome(self, observe_minutes: Size) -> Outcome {
   compare_changes(@baseline, @observed)
 }
 
+const failing_points = 50
+
+// Whether the canary's error rate is far above its baseline's, whatever its control did.
+pub fn Evidence.is_canary_failing(self) -> Bool {
+  // The rise and the 50 points are both multiplied by both counts of requests.
+  claim result
+    == (@baseline.canary.requests > 0
+      and @canary_totals.requests > 0
+      and 100 * rise(@baseline.canary, @canary_totals)
+        >= 50 * @baseline.canary.requests * @canary_totals.requests)
+
+  if @baseline.canary.requests == 0 or @canary_totals.requests == 0 { return false }
+  RateChange.of(@baseline.canary, @canary_totals).exceeds(RateChange.zero(), failing_points)
+}
+
 // There's no such rule for the control, since a canary that fails fast can draw its requests.
 fn Evidence.has_canary_lost_traffic(self) -> Bool {
   has_lost_traffic(@baseline.canary, @observed.canary, @baseline.control, @observed.control)
@@ -195,6 +219,10 @@ fn RateChange.of(before: Totals, after: Totals) -> RateChange {
     numerator: product(after.errors, before.requests).sub(product(before.errors, after.requests)),
     denominator: product(before.requests, after.requests),
   }
+}
+
+fn RateChange.zero() -> RateChange {
+  RateChange { numerator: Integer.from_int(0), denominator: Integer.from_int(1) }
 }
 
 fn product(a: Int, b: Int) -> Integer { Integer.from_int(a).mul_int(b) }

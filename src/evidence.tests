@@ -90,3 +90,22 @@ test "only its control's move excuses a canary's, and that doesn't excuse its si
   expect both.outcome(10) == :incomplete
   expect Evidence { ..both, canary_minutes: 7 }.outcome(10) == :silent
 }
+
+test "a canary is failing from 50 points above its baseline, if it had requests both times" {
+  (hour, day) = (60_000_000_000, 1_440_000_000_000)
+  (before, since, expected): ((Size, Size), (Size, Size), Bool) = each(
+    ((1, 3), (5, 6), true),
+    ((1, hour), (day / 2 + 24, day), true),
+    ((1, hour), (day / 2 + 23, day), false),
+    ((51, 100), (9, 9), false),
+    ((0, 0), (9, 9), false),
+    ((0, 9), (0, 0), false),
+  )
+
+  seen = Evidence {
+    baseline: ten_minutes(before, (0, 0)),
+    canary_totals: Totals { errors: since.0, requests: since.1 },
+  }
+
+  expect seen.is_canary_failing() == expected
+}

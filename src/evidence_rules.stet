@@ -101,13 +101,10 @@ pub spec fn has_gained(
 ) -> Bool {
   (before, after) = (was.evidence, pair.evidence)
   until = trial.plan.observation(trial.started_at).until
-  heard = added.count(it => machine == was.canary and is_observed(trial, it, trial.plan.new_build))
-  finishes = added.any(it => {
-    machine == was.canary
-      and is_observed(trial, it, trial.plan.new_build)
-      and it.minute + 1m == until
-  })
-
+  heard = added.count(it => is_credited(was, trial, machine, it))
+  served = added.sum(it => if is_credited(was, trial, machine, it) { it.requests } else { 0 })
+  failed = added.sum(it => if is_credited(was, trial, machine, it) { it.errors } else { 0 })
+  finishes = added.any(it => is_credited(was, trial, machine, it) and it.minute + 1m == until)
   strays = added.any(it => {
     machine == was.control
       and it.build != trial.plan.old_build
@@ -117,6 +114,8 @@ pub spec fn has_gained(
   pair == Pair { ..was, evidence: after }
     and after.baseline == before.baseline
     and after.canary_minutes == before.canary_minutes + heard
+    and after.canary_totals.requests == before.canary_totals.requests + served
+    and after.canary_totals.errors == before.canary_totals.errors + failed
     and after.has_canary_finished == (before.has_canary_finished or finishes)
     and after.is_spoiled == (before.is_spoiled or strays)
     and after.has_canary_moved == before.has_canary_moved
@@ -126,6 +125,11 @@ pub spec fn has_gained(
         == total(before.observed, count)
           + added.sum(it => share(was, trial, history, it.minute, count))
     }
+}
+
+// Whether this is an observed minute of the pair's canary, from the new build.
+spec fn is_credited(pair: Pair, trial: Trial, machine: Str, measurement: Measurement) -> Bool {
+  machine == pair.canary and is_observed(trial, measurement, trial.plan.new_build)
 }
 
 spec fn is_observed(trial: Trial, measurement: Measurement, build: Str) -> Bool {

@@ -15,7 +15,7 @@ import ./verdict { Check, Outcome, Tally, Verdict }
 with scenarios
 
 // What a new build does to one kind of hardware.
-type Effect = harmless | helps | harms | sheds | starves | kills
+type Effect = harmless | helps | harms | sheds | starves | kills | breaks_some
 
 // `id` is what the model calls it, which is its name with a + for each earlier machine of that
 // name.
@@ -46,6 +46,9 @@ fn World.measure(edit self, agent: Agent) -> Measurement {
     :harmless => if @rng.chance(0.05) { 2 } else { 1 }
     :helps | :sheds | :starves | :kills => 0
     :harms => 1 + @rng.below(2)
+
+    // A few machines fail about half of their requests, and the rest are helped.
+    :breaks_some => if agent.fake.name.ends_with("1") { requests / 2 + @rng.below(4) } else { 0 }
   }
 
   Measurement { minute: now().round_down(1m) - 1m, build: agent.fake.build, requests, errors }
@@ -111,6 +114,7 @@ data ShownPair is Json {
   pair: format.Flat<ModelPair>,
   outcome: Outcome?,
   down: Role?,
+  is_canary_failing: Bool,
   is_canary_retired: Bool,
   is_control_retired: Bool,
   evidence: Evidence,
@@ -211,6 +215,7 @@ fn World.check(edit self, trial: ModelTrial) {
     expect shown[at].evidence == evidence
     expect shown[at].down == trial.down.get(pair.canary)
     if shown[at].down is some(role) { @seen.add("{role} down") }
+    expect shown[at].is_canary_failing == @model.is_failing(trial, pair)
     expect shown[at].is_canary_retired == @model.was_retired_during(trial, pair.canary)
     expect shown[at].is_control_retired == @model.was_retired_during(trial, pair.control)
     has_retired = shown[at].is_canary_retired or shown[at].is_control_retired
@@ -252,6 +257,9 @@ fn World.check(edit self, trial: ModelTrial) {
     expect p_value == fleet_model.p_value(@model.tally(trial, hardware))
     expect verdict == @model.verdict(trial, hardware)
     @seen.add("group {@model.verdict(trial, hardware)}")
+    has_failing = shown.any(it => it.pair.value.hardware == hardware and it.is_canary_failing)
+    would_pass = not is_suspect and tally?.complete() is some(5..=8) and (p_value else 0.0) > 0.2
+    if has_failing and would_pass { @seen.add("held back for failing") }
   }
 }
 
@@ -322,6 +330,7 @@ const situations: List<Text> = [
   "group proceed",
   "group revert",
   "group insufficient_evidence",
+  "held back for failing",
   "canary down",
   "control down",
   "suspect and judged",
@@ -345,6 +354,7 @@ test "those runs reach every kind of outcome, verdict and instruction" {
 
   with_server(() => seen.add_all(run_fleet(6, [:sheds, :sheds, :harms])))
   with_server(() => seen.add_all(run_fleet(31, [:starves, :harms, :harmless])))
+  with_server(() => seen.add_all(run_fleet(7, [:breaks_some, :breaks_some, :harmless])))
 
   // A halt is rarer here, since retired controls look down. So this goes on until there's been one.
   for seed in 0..12 {

@@ -186,6 +186,12 @@ pub fn Model.outcome(self, trial: ModelTrial, pair: ModelPair) -> Outcome {
   if excess.abs() < 1e-12 { :tied } else if excess > 0.0 { :worse } else { :better }
 }
 
+pub fn Model.is_failing(self, trial: ModelTrial, pair: ModelPair) -> Bool {
+  own = on_build(@heard(pair.canary, trial.stops_at(pair)), trial.plan.new_build, trial.observed())
+  (before, after) = (@evidence(trial, pair).baseline.canary, shared_totals(own, own))
+  before.requests > 0 and after.requests > 0 and rate(after) - rate(before) > 0.5 - 1e-12
+}
+
 pub fn Model.tally(self, trial: ModelTrial, hardware: Str) -> Tally {
   var tally = Tally { better: 0, tied: 0, worse: 0, silent: 0, incomplete: 0 }
   for pair in trial.pairs.filter(it => it.hardware == hardware) {
@@ -293,6 +299,11 @@ pub fn Model.verdict(self, trial: ModelTrial, hardware: Str) -> Verdict {
   tally = @tally(trial, hardware)
   if p_value(tally) <= 0.05 { return :revert }
   if trial.suspects.has(hardware) { return :insufficient_evidence }
+  pairs = trial.pairs.filter(it => it.hardware == hardware)
+  if F64(pairs.count(it => @is_failing(trial, it))) >= F64(pairs.size) / 20.0 {
+    return :insufficient_evidence
+  }
+
   has_enough = tally.better + tally.tied + tally.worse >= trial.plan.min_pairs
   if has_enough and p_value(tally) > 0.2 { :proceed } else { :insufficient_evidence }
 }

@@ -133,6 +133,20 @@ test "a group with too few complete pairs never passes" {
     == "a group with too few complete pairs never passes"
 }
 
+test "a group never passes with a twentieth of its canaries failing" {
+  (tied, is_allowed): (Size, Bool) = each((18, false), (19, true))
+  var state = running(tied)
+  failed = Totals { requests: 9, errors: 9 }
+  expect state.pairs.update(("t", "arm", 1), it => it.evidence.canary_totals = failed)
+  broken = broken_rule(state, it => {
+    judge(edit it)
+    set_arm(edit it, Tally { ..arm_tally, tied: verdict.PairCount(tied) }, :proceed)
+  })
+
+  rule = "a group never passes with a twentieth of its canaries failing"
+  expect if is_allowed { broken is none } else { broken == rule }
+}
+
 type Flaw =
   | hardware
   | workload
@@ -318,6 +332,7 @@ test "a pair keeps its baseline, and loses no evidence" {
       baseline: Comparison {},
       observed,
       canary_minutes: 1,
+      canary_totals: totals,
       has_canary_finished: true,
       is_spoiled: true,
       has_canary_moved: true,
@@ -328,7 +343,7 @@ test "a pair keeps its baseline, and loses no evidence" {
   var state = running(), changed = copy gathered
   expect allows(state, it => it.pairs.put(key, gathered))
   state.pairs.put(key, gathered)
-  match each(0..10) {
+  match each(0..11) {
     0 => changed.workload = "db"
     1 => changed.evidence.baseline = observed
     2 => changed.evidence.observed.minutes = 0
@@ -338,6 +353,7 @@ test "a pair keeps its baseline, and loses no evidence" {
     6 => changed.evidence.has_canary_finished = false
     7 => changed.evidence.has_canary_moved = false
     8 => changed.evidence.has_control_moved = false
+    9 => changed.evidence.canary_totals.errors = 0
     else => changed.evidence.is_spoiled = false
   }
 

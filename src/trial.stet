@@ -284,6 +284,7 @@ pub fn Pair.add_from_canary(
   window = plan.observation(started_at)
   if canary.build != plan.new_build or not window.has(canary.minute) { return }
   @evidence.canary_minutes += 1
+  @evidence.canary_totals.add(canary)
   if canary.minute + 1m == window.until { @evidence.has_canary_finished = true }
   if control is some(partner) and partner.build == plan.old_build {
     @evidence.observed.add(canary, partner)
@@ -299,6 +300,7 @@ pub fn Pair.add_from_control(
 ) {
   // A control can't vouch for its canary.
   claim @evidence.canary_minutes == old @evidence.canary_minutes
+    and @evidence.canary_totals == old @evidence.canary_totals
     and @evidence.has_canary_finished == old @evidence.has_canary_finished
 
   // Its minutes on any other build are never compared.

@@ -153,6 +153,7 @@ data PairView {
   control: Text,
   outcome: Outcome?,
   down: Role?,
+  is_canary_failing: Bool,
   is_canary_retired: Bool,
   is_control_retired: Bool,
   evidence: Evidence,
@@ -174,6 +175,7 @@ fn list_pairs(_: Engineer, request: Request, id: Str, paging: Paging) -> PairPag
         control: pair.control,
         outcome: pair.outcome,
         down: pair.down,
+        is_canary_failing: pair.evidence.is_canary_failing(),
         is_canary_retired: pair.is_canary_retired(),
         is_control_retired: pair.is_control_retired(),
         evidence: pair.evidence,
