@@ -30,6 +30,7 @@ retired controls look down to a check, which can keep a harmed group from being 
 15. Swapping the two machines' counts, baselines included, swaps which is down in a minute.
 16. Any enrolled machine can be retired, and its key never works again.
 17. Retiring a machine changes no other pair, and no machine's instruction in another pair.
+18. A group never passes if a twentieth or more of its canaries are failing.
 
 ## Other rules
 The owner has settled these:
@@ -56,7 +57,8 @@ The rest:
   none still gets a group, and its few canaries are still upgraded.
 - Where error rates decide a pair, any difference counts, however small.
 - A canary that drops the new build before the end counts as silent.
-- A running trial is judged by the rules of the release that judges it.
+- A running trial is judged by the rules of the release that judges it. Whether a canary is failing
+  goes only by the minutes that arrived since a release with that rule was started.
 - Silent pairs can get a group reverted even if none of its pairs is complete.
 - A group that isn't halted is judged only once, at its trial's end. The 5% and the 20% apply to
   each group and each check alone, and aren't corrected for the number of either.

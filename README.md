@@ -56,10 +56,15 @@ from `until` on, hardware and workload don't affect the pair. A pair is *spoiled
 control moves, or reports another build before the trial ends. The evidence shows these as
 `has_canary_moved`, `has_control_moved` and `is_spoiled`.
 
+A canary is *failing* if its error rate, over all the observed minutes that it reported from the new
+build, is at least 50 percentage points above its baseline's, whatever its control did. One with no
+requests there, or in its baseline, isn't. Each pair shows this as `is_canary_failing`, by its
+minutes so far, or up to its halt. It doesn't affect outcomes or checks.
+
 | Verdict | When (the first that fits) |
 |-|-|
 | `revert` | The group is halted, or the p-value is at most 5% |
-| `insufficient_evidence` | Fewer than `min_pairs` pairs are complete, the p-value is at most 20%, or the group is suspect |
+| `insufficient_evidence` | Fewer than `min_pairs` pairs are complete, the p-value is at most 20%, the group is suspect, or at least a twentieth of its canaries are failing |
 | `continue` | Otherwise |
 
 ## Checks and halts
@@ -154,7 +159,7 @@ A list takes `?limit=` (up to 500), and `?from=` with the `next` of the page bef
 | `DELETE /machines/:name` | Retire a machine, even one in a running trial |
 | `POST /trials` | Start a trial. Send an `idempotency-key` header to make a retry safe |
 | `GET /trials`, `GET /trials/:id` | See each group's latest check, and its verdict, tally and p-value, which are null until it has them |
-| `GET /trials/:id/pairs` | See each pair's machines, evidence and outcome, and which machines are down or retired |
+| `GET /trials/:id/pairs` | See each pair's machines, evidence and outcome, and which machines are down, failing or retired |
 | `POST /trials/:id/cancel` | End a trial, and revert its canaries. Only halted groups have verdicts |
 
 | A trial's setting | Default | Range |
@@ -210,7 +215,7 @@ all of the rules, these things are only tested:
 |-|-|-|
 | 1. One pair for each machine | No machine is ever in two open pairs. A pair is only made as its trial starts, of machines on the old build that are in no open pair and aren't being sent back | That as many pairs are made as there can be |
 | 2. The partner stays | While a pair is open, its control is told to hold the old build. Only the canary of an open pair that isn't halted is told to upgrade. No change splits or closes a pair before its trial ends. No trial is judged until five minutes after its observation, unless all of its groups with pairs are halted. A control that reports running another build spoils its pair, unless that's halted | |
-| 3. Silence counts | Until its group is halted, a canary is credited with just the observed minutes that it reports from the new build. If it lacks the last one, or over two, it's `silent`, whatever its partner did. Its missing minutes can't make its pair `incomplete`, if the partner served requests in the rest. The sign test counts `silent` as worse, so a pair's turning `silent` never improves a verdict | |
+| 3. Silence counts | Until its group is halted, a canary is credited with just the observed minutes that it reports from the new build. If it lacks the last one, or over two, it's `silent`, whatever its partner did. Its missing minutes can't make its pair `incomplete`, if the partner served requests in the rest. The sign test counts `silent` as worse, so a pair's turning `silent` never improves a verdict, as long as the same number of canaries are failing | |
 | 4. Too few pairs never pass | No group gets `continue` unless `min_pairs` of its own pairs are complete. A complete pair isn't spoiled, shares 80% of the observed minutes, and had requests on both machines in the baseline and on the control since. A pair with all of that is never `incomplete` | |
 | 5. Like is compared with like | A pair's machines had the same hardware and workload, and loads within 25%. An observed minute is only compared if both have it, each from its own build. Their changes in error rate are compared exactly, in a way that favors neither | The coin's fairness, and working out a load. That's a machine's average over the baseline minutes that it reported. If its partner reported other minutes, their requests in the minutes that they share can be more than 25% apart |
 | 6. Reverted only for harm | A group's tally is the count of its own pairs, and its verdict follows the table of verdicts, with the exact p-value. Unless it's halted, a group never gets `revert` if its `better` pairs are at least as many as its `worse` and `silent` ones together. Its canaries may still be sent back for insufficient evidence | |
@@ -225,6 +230,7 @@ all of the rules, these things are only tested:
 | 15. A check favors neither machine | Given a pair's evidence and three minutes, a check counts exactly the machine that "Checks and halts" says. Swapping the two machines' counts and baselines swaps which is down in a minute. If those are the same, neither is down | |
 | 16. Any machine can be retired | Retiring refuses only a name that isn't enrolled. The machine leaves the fleet, and its open pair keeps its name only as a record, marked as retired. No change removes a machine and leaves it unmarked in an open pair, marks one that's still enrolled, or undoes a mark | That its key gets 401 from then on, that its place is free, and that a replacement starts with none of its minutes |
 | 17. Retiring touches only its own pair | At the moment that a machine is retired, no trial, other pair, other machine or other machine's instruction changes. Its own pair only gains the mark, and a copy of its stored observed minutes from its own build. This doesn't cover later checks and verdicts, which take it for a machine that stopped reporting. So retiring can still change its group's verdict, and which canaries go back | That later checks read the copied minutes |
+| 18. Failing canaries don't pass | No group gets `continue` if a twentieth or more of its canaries are failing. Until its group is halted, a canary's totals gain just the observed minutes that it reports from the new build, whatever its control does. It's failing at exactly the 50 points above | |
 
 The rules in src/checked_rules.stet are also checked as each change is saved, and so is rule 1, by a
 unique index. Those at the end of `State.rules` are only proved.

@@ -77,7 +77,7 @@ pub fn may_follow(was: Trial, trial: Trial) -> Bool {
 }
 
 // Whether under 5% of the group's canaries are failing.
-fn State.has_few_failing(self, id: Str, hardware: Label) -> Bool {
+pub fn State.has_few_failing(self, id: Str, hardware: Label) -> Bool {
   pairs = @pairs.all().under((id, hardware)).values()
   100 * pairs.count(pair => pair.evidence.is_canary_failing()) < 5 * pairs.size
 }
@@ -87,13 +87,12 @@ fn State.has_few_failing(self, id: Str, hardware: Label) -> Bool {
 pub fn State.supports(self, id: Str, trial: Trial, group: Group) -> Bool {
   if group.is_halted() { return true }  // Its type says that it has none.
   Judgement { tally, verdict: given } = group.judgement else return trial.status != :judged
-  outcomes = @pairs.all()
-    .under((id, group.hardware))
-    .values()
-    .map(pair => pair.evidence.outcome(trial.plan.observe_minutes))
+  pairs = @pairs.all().under((id, group.hardware)).values()
+  outcomes = pairs.map(pair => pair.evidence.outcome(trial.plan.observe_minutes))
+  failing = pairs.count(pair => pair.evidence.is_canary_failing())
   trial.status == :judged
     and Outcome.all.all(kind => tally.count_of(kind) == outcomes.count(it => it == kind))
-    and given == verdict.decide(tally, trial.plan.min_pairs, group.is_suspect())
+    and given == verdict.decide(tally, trial.plan.min_pairs, group.is_suspect(), failing)
 }
 
 inline fn keep_check_rules(before: State, after: State, edit tx: Tx) {

@@ -33,6 +33,10 @@ pub fn judged(state: State, id: Str, trial: Trial) -> Trial {
   }
 
   claim every group in result.groups { state.supports(id, result, group) }
+  claim every group in result.groups {
+    not group.passed_with_fewer_than(trial.plan.min_pairs)
+      and if group.verdict() == :proceed { state.has_few_failing(id, group.hardware) }
+  }
 
   groups = trial.groups.map(group => judge_group(state, id, trial, group))
   Trial { ..trial, groups, status: :judged }
@@ -42,11 +46,12 @@ fn judge_group(state: State, id: Str, trial: Trial, group: Group) -> Group {
   if group.is_halted() { return group }
   pairs = state.pairs.all().under((id, group.hardware)).values()
   tally = Tally.of(pairs.map(pair => pair.evidence.outcome(trial.plan.observe_minutes)))
+  failing = pairs.count(pair => pair.evidence.is_canary_failing())
   Group {
     ..group,
     judgement: Judgement {
       tally,
-      verdict: verdict.decide(tally, trial.plan.min_pairs, group.is_suspect()),
+      verdict: verdict.decide(tally, trial.plan.min_pairs, group.is_suspect(), failing),
     },
   }
 }

@@ -46,6 +46,8 @@ pub fn Tally.count_of(self, outcome: Outcome) -> PairCount {
 
 pub fn Tally.complete(self) -> Int { @better + @tied + @worse }
 
+pub fn Tally.pairs(self) -> Int { @complete() + @silent + @incomplete }
+
 pub fn Tally.p_value(self) -> PValue { sign_test.p_value(@worse + @silent, @better) }
 
 pub type Verdict = proceed | revert | insufficient_evidence
@@ -56,18 +58,20 @@ const harm_percent = 5
 const doubt_percent = 20
 
 // Silent pairs can get a build reverted even if no pair is complete, since otherwise a build that
-// kills every machine would never be.
-pub fn decide(tally: Tally, min_pairs: Int, is_suspect: Bool) -> Verdict {
+// kills every machine would never be. `failing` counts the group's canaries that are failing.
+pub fn decide(tally: Tally, min_pairs: Int, is_suspect: Bool, failing: Size) -> Verdict {
   claim (result == :revert) == p_is_at_most(5, tally.worse + tally.silent, tally.better)
   claim (result == :proceed)
     == (tally.better + tally.tied + tally.worse >= min_pairs
       and not is_suspect
+      and 100 * failing
+        < 5 * (tally.better + tally.tied + tally.worse + tally.silent + tally.incomplete)
       and not p_is_at_most(20, tally.worse + tally.silent, tally.better))
 
   p = tally.p_value()
   if p.is_at_most(harm_percent) { return :revert }
   if tally.complete() < min_pairs or p.is_at_most(doubt_percent) { return :insufficient_evidence }
-  if is_suspect { :insufficient_evidence } else { :proceed }
+  if is_suspect or 20 * failing >= tally.pairs() { :insufficient_evidence } else { :proceed }
 }
 
 // How many of a group's machines were down, by the check that was due `at` that time.
@@ -111,16 +115,22 @@ pub proof fn a_build_that_mostly_helps_is_never_reverted(
   tally: Tally,
   min_pairs: Int,
   is_suspect: Bool,
+  failing: Size,
 ) {
   require tally.better >= tally.worse + tally.silent
-  claim decide(tally, min_pairs, is_suspect) != :revert
+  claim decide(tally, min_pairs, is_suspect, failing) != :revert
 
   sign_test.an_even_split_is_likely(tally.worse + tally.silent, tally.better)
 }
 
-pub proof fn a_build_that_only_hurts_is_reverted(tally: Tally, min_pairs: Int, is_suspect: Bool) {
+pub proof fn a_build_that_only_hurts_is_reverted(
+  tally: Tally,
+  min_pairs: Int,
+  is_suspect: Bool,
+  failing: Size,
+) {
   require tally.better == 0, tally.worse + tally.silent >= 5
-  claim decide(tally, min_pairs, is_suspect) == :revert
+  claim decide(tally, min_pairs, is_suspect, failing) == :revert
 
   sign_test.five_in_a_row_is_unlikely(tally.worse + tally.silent)
 }
@@ -139,21 +149,23 @@ pub proof fn a_build_that_downs_every_canary_is_halted(alarm: Alarm, check: Chec
   sign_test.five_in_a_row_is_unlikely(pairs)
 }
 
-// `after` is `before` with any number of its pairs gone silent.
+// `after` is `before` with any number of its pairs gone silent, and as many canaries failing.
 pub proof fn silence_never_helps_a_build(
   before: Tally,
   after: Tally,
   min_pairs: Int,
   is_suspect: Bool,
+  failing: Size,
 ) {
   require after.better <= before.better, after.tied <= before.tied, after.worse <= before.worse
   require after.silent >= before.silent + (before.worse - after.worse)
-  claim if decide(before, min_pairs, is_suspect) == :revert {
-    decide(after, min_pairs, is_suspect) == :revert
+  require after.pairs() == before.pairs()
+  claim if decide(before, min_pairs, is_suspect, failing) == :revert {
+    decide(after, min_pairs, is_suspect, failing) == :revert
   }
 
-  claim if decide(after, min_pairs, is_suspect) == :proceed {
-    decide(before, min_pairs, is_suspect) == :proceed
+  claim if decide(after, min_pairs, is_suspect, failing) == :proceed {
+    decide(before, min_pairs, is_suspect, failing) == :proceed
   }
 
   spec (was, now) = (before.worse + before.silent, after.worse + after.silent)

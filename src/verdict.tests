@@ -5,8 +5,9 @@ fn with_ten_needed(
   silent: PairCount = 0,
   incomplete: PairCount = 0,
   is_suspect: Bool = false,
+  failing: Size = 0,
 ) -> Verdict {
-  decide(Tally { better, tied, worse, silent, incomplete }, 10, is_suspect)
+  decide(Tally { better, tied, worse, silent, incomplete }, 10, is_suspect, failing)
 }
 
 test "a group passes if its pairs split about evenly, or don't differ" {
@@ -35,6 +36,12 @@ test "silent machines count as worse, even if no pair is complete" {
 test "a suspect group never passes, and can still be reverted" {
   expect with_ten_needed(better: 10, is_suspect: true) == :insufficient_evidence
   expect with_ten_needed(worse: 10, is_suspect: true) == :revert
+}
+
+test "failing canaries are weighed against all of a group's pairs, and don't stop a revert" {
+  expect with_ten_needed(tied: 10, silent: 1, incomplete: 9, failing: 1) == :insufficient_evidence
+  expect with_ten_needed(tied: 10, silent: 1, incomplete: 10, failing: 1) == :proceed
+  expect with_ten_needed(worse: 10, failing: 10) == :revert
 }
 
 expect Tally.of([:worse, :silent, :worse, :incomplete])
