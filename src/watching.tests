@@ -114,10 +114,16 @@ test "controls that are down count against the canaries that are" {
   })
 }
 
-// Some canaries fail every request at first. The rest have fewer errors than before.
-fn stumble(edit player: Player, minute: Int, canaries: Int, minutes: Int) {
+// Some canaries fail at first. The rest have fewer errors than before.
+fn stumble(
+  edit player: Player,
+  minute: Int,
+  canaries: Int,
+  minutes: Int,
+  errors: PerMinute = 1000,
+) {
   if player.is_among_first(canaries) {
-    if minute < minutes { player.errors = 1000 }
+    if minute < minutes { player.errors = errors }
   } else if player.is_canary {
     player.errors = 9
   }
@@ -314,6 +320,28 @@ test "after a restart, checks wait five minutes, and then only the latest is mad
     start([])
     expect scene.arm_as_shown() == at_halt
     expect scene.canaries_told("arm") == ["revert v1"] and scene.controls_told("arm") == ["hold v1"]
+  })
+}
+
+test "a restart doesn't hide harm that's over by the time that checks resume" {
+  (canaries, check, alarm) =
+    each((6, "at 5: 6 and 0, p 0.015625", "halted"), (3, "at 10: 0 and 0, p 1", "suspect"))
+
+  with_server(() => {
+    var scene = begin()
+    scene.play(4, (it, at) => stumble(edit it, at, canaries, 6, errors: 300))
+    kill()
+    start([])
+    scene.play(8, (it, at) => stumble(edit it, at, canaries, 6, errors: 300))
+    scene.wait_until(9, 0s)
+    expect scene.last_check(arm) == "none"
+
+    scene.play(10, (it, at) => stumble(edit it, at, canaries, 6, errors: 300))
+    expect scene.last_check(arm) == check and scene.alarm(arm) == alarm
+
+    scene.play(15, (it, at) => stumble(edit it, at, canaries, 6, errors: 300))
+    expect alarm == "halted" or scene.summary(arm) == "7 better, 3 worse: insufficient_evidence"
+    expect scene.summary(x86) == "10 tied: continue"
   })
 }
 
