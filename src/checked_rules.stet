@@ -98,6 +98,17 @@ pub fn State.supports(self, id: Str, trial: Trial, group: Group) -> Bool {
 inline fn keep_check_rules(before: State, after: State, edit tx: Tx) {
   State { trials, .. } = after
 
+  skip_none = trials.all_changes(before.trials, (_, old_trial, new_trial) => {
+    at = new_trial?.checked_at else return true
+    first_unmade = old_trial?.next_check() else return true
+
+    // The latest one that was skipped was due a minute earlier, and began five minutes before that.
+    at <= first_unmade or tx.now - at + 6m > 1h
+  })
+
+  kept_recent = tx.keeps_rule("no check of the last hour's minutes is skipped", skip_none)
+  proved require kept_recent
+
   are_own_checks = trials.all_changes(before.trials, (id, old_trial, new_trial) => {
     trial = new_trial else return true
     was = old_trial else return trial.checked_at is none

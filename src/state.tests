@@ -248,6 +248,17 @@ test "only a check of its own pairs alarms a group" {
     == rule
 }
 
+test "no check of the last hour's minutes is skipped" {
+  // The first check's first minute is the trial's second.
+  (now, is_skipped_too_soon) = each((Moment.epoch() + 61m, true), (Moment.epoch() + 62m, false))
+  broken = broken_rule(watched(0), now: now, it => {
+    step(edit it)
+    step(edit it, first_check + 1m)
+  })
+
+  expect (broken == "no check of the last hour's minutes is skipped") == is_skipped_too_soon
+}
+
 test "a halted group and its pairs never change, except that they close" {
   var state = watched(5)
   step(edit state)
