@@ -31,6 +31,7 @@ retired controls look down to a check, which can keep a harmed group from being 
 16. Any enrolled machine can be retired, and its key never works again.
 17. Retiring a machine changes no other pair, and no machine's instruction in another pair.
 18. A group never passes if a twentieth or more of its canaries are failing.
+19. No check is skipped while its minutes are under an hour old.
 
 ## Other rules
 The owner has settled these:

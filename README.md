@@ -73,7 +73,9 @@ A trial is watched unless `watch` is false, as it is in trials that were saved b
 A check is due each whole minute, from five minutes after the observation's `from` through two after
 its `until`, for each group that has pairs and isn't halted. It covers the three minutes that ended
 two, three and four minutes before, as reported so far. Checks wait out the five minutes after an
-outage of the service, as verdicts do. Then only the latest is made, before any verdict.
+outage of the service, as verdicts do. Then each that was put off is made, in order, on what's been
+reported by then, and before the trial's verdicts. One whose first minute is over an hour old is
+skipped, unless it's the trial's last.
 
 In each minute, the first of these that fits makes one machine of a pair *down*:
 
@@ -225,12 +227,13 @@ all of the rules, these things are only tested:
 | 10. Lost traffic counts | A canary whose kept traffic is under a quarter of its control's is never `tied` or `better`, and its pair isn't left out for that. From a quarter up, error rates decide a complete pair. A pair is only `better` if its canary's error rate fell or its control's rose, and two machines with the same counts are never `worse` | |
 | 11. Moving doesn't get a canary out | A report marks its machine as moved just if it has other hardware or another workload than its open pair's, before `until` and any halt. A canary that moved alone is `silent`. If its control moved too, the canary's move changes no outcome. A canary's report never spoils its pair, and its move never helps the build in a check | |
 | 12. An impossible measurement costs nothing else | A measurement with more errors than requests is listed as rejected for that, and is never saved or counted. Once its report has been read, it doesn't get that refused, or keep the other minutes from being taken | That such a report is read, and gets the same instruction and other rejections as it would without that measurement |
-| 13. Only a group's own check alarms it | Only a check makes a group suspect or halted, at just the thresholds above, and that group then never gets `continue`. A check is the latest that's due, counts each group's own pairs, and reaches every group that has pairs and isn't halted. The last check comes before the verdicts, unless all of those groups are halted sooner. A check with no more canaries than controls down raises no alarm. One with every canary down halts a group of five pairs or more | That a check reads the right three minutes, from each machine's own build, even after a long outage. That a trial ends once it's all halted |
+| 13. Only a group's own check alarms it | Only a check makes a group suspect or halted, at just the thresholds above, and that group then never gets `continue`. A check counts each group's own pairs, and reaches every group that has pairs and isn't halted. The last check comes before the verdicts, unless all of those groups are halted sooner. A check with no more canaries than controls down raises no alarm. One with every canary down halts a group of five pairs or more | That a check reads the right three minutes, from each machine's own build, even after a long outage. That a trial ends once it's all halted |
 | 14. A halt is for good | A pair is halted just when its group is, and stays so. Until its trial ends, its canary's only instruction is its order to revert, and its control's is to hold | |
 | 15. A check favors neither machine | Given a pair's evidence and three minutes, a check counts exactly the machine that "Checks and halts" says. Swapping the two machines' counts and baselines swaps which is down in a minute. If those are the same, neither is down | |
 | 16. Any machine can be retired | Retiring refuses only a name that isn't enrolled. The machine leaves the fleet, and its open pair keeps its name only as a record, marked as retired. No change removes a machine and leaves it unmarked in an open pair, marks one that's still enrolled, or undoes a mark | That its key gets 401 from then on, that its place is free, and that a replacement starts with none of its minutes |
 | 17. Retiring touches only its own pair | At the moment that a machine is retired, no trial, other pair, other machine or other machine's instruction changes. Its own pair only gains the mark, and a copy of its stored observed minutes from its own build. This doesn't cover later checks and verdicts, which take it for a machine that stopped reporting. So retiring can still change its group's verdict, and which canaries go back | That later checks read the copied minutes |
 | 18. Failing canaries don't pass | No group gets `continue` if a twentieth or more of its canaries are failing. Until its group is halted, a canary's totals gain just the observed minutes that it reports from the new build, whatever its control does. It's failing at exactly the 50 points above | |
+| 19. No recent check is skipped | A trial's checks are made in order, and none is passed over unless its first minute is over an hour old. Nor is a trial judged with one left to make, unless all of its groups with pairs are halted | That a late check still finds its minutes |
 
 The rules in src/checked_rules.stet are also checked as each change is saved, and so is rule 1, by a
 unique index. Those at the end of `State.rules` are only proved.

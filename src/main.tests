@@ -62,8 +62,7 @@ test "whatever fails as a group is checked, it's halted with all of its canaries
     // The check may still be being retried, so this reads all of the instructions at one moment.
     expect engineer().get("/machines").body.count(`"revert"`) is 0 | 5
 
-    // A restart puts the check off, so the controls have to cover the minutes of a later one.
-    for control in following(fleet, "hold", "v1") { _ = control.report(5) }
+    // A restart puts the check off.
     wait(5m + 10s, jumps: 6)
     expect get_trial(id).json_at("groups.0.is_halted") == "true"
     expect count_told(fleet[..10], "revert v1") == 5

@@ -236,7 +236,8 @@ test "only a check of its own pairs alarms a group" {
   rule = "only a check of its own pairs alarms a group"
   expect broken_by_checking(3, _ => {}) is none
   expect broken_by_checking(3, _ => {}, now: first_check - 1us) == rule
-  expect broken_by_checking(3, _ => {}, now: first_check + 1m) == rule  // It isn't the latest.
+  expect broken_by_checking(3, _ => {}, now: first_check + 1m) is none
+  expect broken_by_checking(3, _ => {}, now: first_check + 56m) == rule  // It's too old.
   expect broken_by_checking(3, it => it.groups[0].alarm = :calm) == rule
   expect broken_by_checking(4, it => it.groups[0].alarm = :halted) == rule
   expect broken_by_checking(5, it => it.groups[0].alarm = :suspect) == rule
@@ -291,9 +292,12 @@ test "a trial isn't judged early while any group with pairs is still running" {
 
 test "a trial's last check comes before its verdicts" {
   var state = watched(0)
-  expect broken_rule(state, it => judge(edit it))
-    == "a trial's last check comes before its verdicts"
-  step(edit state, due)
+  for _ in 0..3 {
+    expect broken_rule(state, it => judge(edit it))
+      == "a trial's last check comes before its verdicts"
+    step(edit state, due)
+  }
+
   expect allows(state, it => judge(edit it))
 }
 

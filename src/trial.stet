@@ -110,24 +110,29 @@ pub fn Trial.next_check(self) -> Moment? {
   if next <= @last_check() { next } else { none }
 }
 
-// Returns the check to make now, by when it was due. If several are, that's only the latest.
+// Returns the check to make now, by when it was due. Those that were put off come in order.
 pub fn Trial.check_due(self, now: Moment) -> Moment? {
   claim if not @plan.watch or @status != :running { result is none }
 
   // A check is due each minute, from five after the observation begins through two after it ends.
   claim if @plan.watch and @status == :running and is_ordinary(@started_at) and is_ordinary(now) {
     window = @plan.observation(@started_at)
-    latest = min(now.round_down(1m), window.until + 2m)
-    match @checked_at {
-      none => result == if latest >= window.from + 5m { some(latest) } else { none }
-      some(last) => if last.round_down(1m) == last {
-        result == if latest > last { some(latest) } else { none }
+    next = @checked_at.map(it => it + 1m) else (window.from + 5m)
+    (result is not none) == (next <= now and next <= window.until + 2m)
+      and if result is some(at) {
+        // It only passes over those whose first minute is over an hour old, and never the last.
+        next <= at <= min(now, window.until + 2m)
+          and (at == next or at - 6m < now.round_down(1m) - 1h)
+          and (at == window.until + 2m or at - 5m >= now.round_down(1m) - 1h)
       }
-    }
   }
 
-  if now < try @next_check() { return none }
-  min(now.round_down(1m), @last_check())
+  next = try @next_check()
+  if now < next { return none }
+
+  // An earlier check's first minute can no longer be sent, and may have been erased.
+  earliest = now.round_down(1m) - 1m * (kept_minutes - checked_minutes) + check_delay
+  min(max(next, earliest), @last_check())
 }
 
 // Returns the first minute of the last check, until that's been made. An outage may put it off for

@@ -302,7 +302,7 @@ test "when a later halt ends the trial, the first group's canaries aren't recall
   })
 }
 
-test "after a restart, checks wait five minutes, and then only the latest is made" {
+test "after a restart, checks wait five minutes, and then begin with the first" {
   with_server(() => {
     var scene = begin()
     scene.play(4, (it, _) => harm(edit it))
@@ -314,7 +314,8 @@ test "after a restart, checks wait five minutes, and then only the latest is mad
     expect scene.last_check(arm) == "none" and scene.last_check(x86) == "none"
 
     scene.wait_until(9, 40s)
-    expect scene.last_check(arm) == "at 9: 5 and 0, p 0.03125" and scene.alarm(arm) == "halted"
+    expect scene.last_check(arm) == "at 5: 5 and 0, p 0.03125" and scene.alarm(arm) == "halted"
+    expect scene.last_check(x86) == "at 9: 0 and 0, p 1"
     at_halt = scene.arm_as_shown()
     power_loss()
     start([])
@@ -359,7 +360,30 @@ test "checks also wait five minutes from the moment that a report can't be saved
     scene.wait_until(9, past - 1s)
     expect scene.last_check(arm) == "none"
     scene.wait_until(9, past + 3s)
-    expect scene.last_check(arm) == "at 9: 5 and 0, p 0.03125"
+    expect scene.last_check(arm) == "at 5: 5 and 0, p 0.03125"
+  })
+}
+
+test "a check that was put off is made before the verdicts, until its first minute is an hour old" {
+  (back_at, check) = each(
+    (12, "at 7: 5 and 0, p 0.03125"),
+    (57, "at 7: 5 and 0, p 0.03125"),
+    (58, "at 12: 0 and 0, p 1"),
+  )
+
+  with_server(() => {
+    var scene = begin()
+    scene.play(5, (it, minute) => if minute >= 2 { harm(edit it) })
+    kill()
+    scene.wait_until(back_at, 30s)
+    start([])
+
+    // The agents send what they still can, and then go on reporting.
+    for it in scene.players { _ = it.fake.report(back_at - 5) }
+    scene.play(back_at + 5, (_, _) => {})
+    scene.wait_until(back_at + 5, 40s)
+    expect scene.status() == "judged" and scene.last_check(arm) == check
+    expect scene.last_check(x86) == "at 12: 0 and 0, p 1"
   })
 }
 
