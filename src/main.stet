@@ -33,12 +33,15 @@ fn run_trials() {
   })
 }
 
-fn main() {
+pub const http_limits = http.Config { max_body: 65_536, staff_role: access.engineer_role }
+
+fn main() { serve(http_limits) }
+
+pub fn serve(http_config: http.Config) {
   system.private_file_modes()  // so that this machine's other users can't read what it saves
   host = settings.host("HOST") else "127.0.0.1"
   port = settings.port("PORT") else 8080
   engineers = config.tokens_from_env("ENGINEER_TOKENS")
-  http_config = http.Config { max_body: 65_536, staff_role: access.engineer_role }
 
   // Check the settings first, since opening the data may upgrade it, and that can't be undone.
   http_config.validate(host)

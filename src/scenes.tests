@@ -1,5 +1,6 @@
 // Helpers for the tests that run the real server on a simulated network, disk and clock.
 import json
+import server/http
 import server/scenarios { Reply, TestClient, as_user, becomes_true, checkpoint, wait }
 import ./history { Measurement, PerMinute }
 import ./machine { Label }
@@ -10,6 +11,16 @@ const engineer_token = "a-token-for-the-tests-only"
 
 pub fn with_server(scene: fn()) {
   scenarios.run(main.main, settings: ["ENGINEER_TOKENS=eve:{engineer_token}"], scene)
+}
+
+// This one turns requests away with 503 if over a dozen come at once.
+pub fn with_small_server(scene: fn()) {
+  scenarios.run(serve_few, settings: ["ENGINEER_TOKENS=eve:{engineer_token}"], scene)
+}
+
+fn serve_few() -> u8 {
+  main.serve(http.Config { ..main.http_limits, max_running: 8, max_queued: 4 }) catch _ { return 1 }
+  0
 }
 
 pub fn bearer(name: Str, token: Str) -> TestClient {

@@ -1,0 +1,94 @@
+// Trials whose agents all report at the same moment, so that many are turned away with 503.
+import tasks
+import server/scenarios { wait }
+import ./scenes { with_small_server }
+import ./two_groups { Player, Scene, arm, begin, x86 }
+
+with scenarios
+
+// `sent` counts the minutes, from the observation's first, that the service has taken.
+data Agent { player: Player, retries: Bool = false, sent: Int = 0 }
+
+// Starts a trial, and returns its agents once they've upgraded. The controls come first.
+fn begin_crowd() -> (Scene, List<Agent>) {
+  var scene = begin()
+  scene.play(0, (_, _) => {})
+  agents = scene.players.sorted_by(it => it.is_canary).map(player => Agent { player })
+  (scene, agents)
+}
+
+// Sends all that it has of the minutes before `minute`, and returns whether that was taken.
+fn Agent.try_to_report(self, minute: Int) -> Bool {
+  Player { fake, errors, .. } = @player
+  status = fake.try_to_send(fake.measure(minute - @sent, errors)).status()
+  expect status is 200 | 503
+  status == 200
+}
+
+// Returns how many agents were turned away at first.
+fn Scene.report_at_once(self, edit agents: List<Agent>, minute: Int) -> Int {
+  @wait_until(minute, 1s)
+  were_taken = tasks.map(agents, it => it.try_to_report(minute))
+  for at, edit agent in agents {
+    if were_taken[at] { agent.sent = minute }
+  }
+
+  while agents.any(it => it.retries and it.sent < minute) {
+    wait(1500ms)
+    are_taken =
+      tasks.map(agents, it => it.retries and it.sent < minute and it.try_to_report(minute))
+    for at, edit agent in agents {
+      if are_taken[at] { agent.sent = minute }
+    }
+  }
+
+  were_taken.count(it => not it)
+}
+
+fn Scene.report_in_turn(self, edit agents: List<Agent>, minute: Int) {
+  @wait_until(minute, 1s)
+  for edit agent in agents {
+    expect agent.try_to_report(minute)
+    agent.sent = minute
+  }
+}
+
+test "reports that are turned away, and sent a minute later, aren't held against the build" {
+  with_small_server(() => {
+    var (scene, agents) = begin_crowd()
+    for minute in 1..=17 {
+      if minute <= 12 {
+        expect scene.report_at_once(edit agents, minute) > 20
+      } else {
+        scene.report_in_turn(edit agents, minute)
+      }
+
+      expect scene.alarm(arm) == "calm" and scene.alarm(x86) == "calm"
+    }
+
+    scene.wait_until(17, 10s)
+    expect scene.summary(arm) == "10 tied: continue" and scene.summary(x86) == "10 tied: continue"
+  })
+}
+
+test "agents that retry within seconds don't keep a trial waiting, even if some canaries are dead" {
+  are_dead = each(false, true)
+  with_small_server(() => {
+    var (scene, agents) = begin_crowd()
+    for edit it in agents {
+      it.retries = true
+      if it.player.is_canary and it.player.fake.hardware == "arm" { it.player.errors = 1000 }
+    }
+
+    if are_dead {
+      agents.retain(it => it.player.errors < 1000 or it.player.pair >= 5)
+    }
+
+    for minute in 1..=15 {
+      expect scene.report_at_once(edit agents, minute) > 10
+      expect scene.alarm(arm) == if minute < 5 { "calm" } else { "halted" }
+    }
+
+    expect scene.summary(x86) == "10 tied: continue"
+  })
+}
