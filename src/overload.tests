@@ -1,4 +1,5 @@
 // Trials whose agents all report at the same moment, so that many are turned away with 503.
+import random
 import tasks
 import server/scenarios { wait }
 import ./scenes { with_small_server }
@@ -46,7 +47,7 @@ fn Scene.report_at_once(self, edit agents: List<Agent>, minute: Int) -> Int {
 }
 
 fn Scene.report_in_turn(self, edit agents: List<Agent>, minute: Int) {
-  @wait_until(minute, 1s)
+  @wait_until(minute, 5s)
   for edit agent in agents {
     expect agent.try_to_report(minute)
     agent.sent = minute
@@ -68,6 +69,36 @@ test "reports that are turned away, and sent a minute later, aren't held against
 
     scene.wait_until(17, 10s)
     expect scene.summary(arm) == "10 tied: continue" and scene.summary(x86) == "10 tied: continue"
+  })
+}
+
+type Minute = Int where 1 <= it <= 20
+type CrowdSize = Int where 13 <= it <= 40
+
+// From `first` to `last`, this many agents report at once. They come in a random order, which may
+// be the same each minute.
+data Rush { first: Minute, last: Minute, agents: CrowdSize, seed: Int, keeps_order: Bool }
+
+test "whichever reports are turned away, each group ends as if none were" (rush: Rush) {
+  set_time_limit(5m)
+  with_small_server(() => {
+    var (scene, agents) = begin_crowd()
+    var rng = random.new(rush.seed)
+    for edit it in agents {
+      if it.player.fake.hardware == "arm" and it.player.is_among_first(5) { it.player.errors = 210 }
+    }
+
+    (first, last) = (min(rush.first, rush.last), max(rush.first, rush.last))
+    for minute in 1..=max(last + 5, 15) {
+      if minute == 1 or not rush.keeps_order { rng.shuffle(edit agents) }
+      var crowd = agents.split_off(if first <= minute <= last { 40 - rush.agents } else { 40 })
+      _ = scene.report_at_once(edit crowd, minute)
+      scene.report_in_turn(edit agents, minute)
+      agents.append(crowd)
+    }
+
+    wait(10s)
+    expect scene.alarm(arm) == "halted" and scene.summary(x86) == "10 tied: continue"
   })
 }
 
