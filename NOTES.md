@@ -45,7 +45,8 @@ The owner has settled these:
   after its group was halted or else its trial ended, or reports some third build, or is retired. It
   doesn't return, and a machine that's enrolled again starts afresh.
 - A machine is in one pair at a time, over all trials.
-- Checks and verdicts wait for as long as reports can't be saved.
+- Checks and verdicts wait for as long as reports can't be saved, or are turned away and not sent
+  again within seconds.
 - A pair that was spoiled before moves were saved stays spoiled, and what spoiled it counts as
   neither machine's move. But a later report that still says `drained` before `until` is a move.
 

@@ -101,6 +101,14 @@ Each group shows `is_suspect`, `is_halted` and its latest `check`, which is null
 `{"at", "canaries_down", "controls_down", "p_value"}`, where `at` is when it was due. Each pair
 shows `down`, which is `"canary"`, `"control"` or null, as that check counted it.
 
+## Overload
+
+If too many reports come at once, some are turned away with 503. The service can't tell whose they
+were, so every 30 seconds it counts the machines that are *overdue*, whose last report was between 90
+seconds and an hour ago. If those number at least a fifth of the reports that it turned away in the
+last two minutes, that's an outage. Checks and verdicts then wait until five minutes after the last
+refusal. Agents that retry within seconds are never overdue, so they keep nothing waiting.
+
 ## Retiring a machine
 
 An engineer can retire any machine at any time. Its key stops working at once, and its name and its
@@ -147,6 +155,10 @@ place in the fleet are free. If it's in a running trial, that carries on with th
   free.
 - **Checks and verdicts wait for as long as reports can't be saved,** as when the disk is full. The
   canaries keep the new build meanwhile.
+- **The rule for overload only compares two counts.** If most 503s go to agents that retry, or to
+  strangers, the few agents that don't retry aren't waited for. And dead machines are overdue too, so
+  if there's one for every five refusals, trials wait until the 503s stop or those have been dead an
+  hour. A report that's lost with no 503 from this service, as at a proxy, isn't counted.
 
 ## Routes
 
@@ -179,7 +191,14 @@ A list takes `?limit=` (up to 500), and `?from=` with the `next` of the page bef
 An agent calls `POST /agent/report` every minute, with its `hardware`, `workload`, current `build`
 and `measurements`, as in the example. A measurement covers one whole minute that has ended, and
 `errors` counts the requests that failed. The agent should send it again, for up to an hour, if
-it gets no reply or a 5xx. The reply has:
+it gets no reply or a 5xx. An agent should also:
+
+- **Spread out its reports,** by picking its own second of the minute, and not the one that cron does.
+- **Follow `retry-after`,** and try again then, without waiting for its next minute.
+- **Fetch its instruction after a 507,** with `GET /agent/instruction`. A refused report brings none,
+  and it may have been told to revert.
+
+The reply has:
 
 - `instruction`: null, or `{"action", "build", "trial"}`. The action is `upgrade`, `hold` or
   `revert`, and the machine should run `build`. `GET /agent/instruction` returns it too.
@@ -206,7 +225,7 @@ all of the rules, these things are only tested:
 - **The routes.** That they pass on the right machine, report, time and settings, and reply with the
   instructions and results that were saved.
 - **The timing.** That checks and verdicts come when they're due, and wait after an outage of the
-  service.
+  service, or overload.
 - **What the rules start from.** Saving the hardware, workload and build that a machine reported,
   and adding up a pair's baseline. Also that nothing but a report adds evidence, marks a move or
   spoils a pair.

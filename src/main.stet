@@ -11,6 +11,7 @@ import ./access
 import ./agent_routes
 import ./machine_routes
 import ./outages { LastOutage, Outages }
+import ./overload { RefusalCount, Refusals }
 import ./state { database }
 import ./trial_routes
 import ./watching
@@ -21,6 +22,7 @@ fn add_routes(edit router: http.Router<Text>) {
   trial_routes.add_routes(edit router)
   router.health("/healthz", () => true)
   router.background(run_trials)
+  router.background(overload.watch)
 }
 
 fn run_trials() {
@@ -45,14 +47,16 @@ pub fn serve(http_config: http.Config) {
 
   // Check the settings first, since opening the data may upgrade it, and that can't be undone.
   http_config.validate(host)
-  with saved_state.Store = database.open(), Outages = LastOutage(Clock.monotonic()) {
+  with saved_state.Store = database.open(),
+      Outages = LastOutage(Clock.monotonic()),
+      Refusals = RefusalCount() {
     cores.each(config.core_count(port), _ => {
       http.serve(
         host,
         port,
         http_config,
         request => access.sign_in(engineers, request),
-        http.coded_errors,
+        overload.count_and_respond,
         add_routes,
         store: database.upkeep(),
       )

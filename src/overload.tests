@@ -2,7 +2,7 @@
 import random
 import tasks
 import server/scenarios { wait }
-import ./scenes { with_small_server }
+import ./scenes { add_machines, with_small_server }
 import ./two_groups { Player, Scene, arm, begin, x86 }
 
 with scenarios
@@ -121,5 +121,17 @@ test "agents that retry within seconds don't keep a trial waiting, even if some 
     }
 
     expect scene.summary(x86) == "10 tied: continue"
+  })
+}
+
+test "a large share of dead machines looks like lost reports, but only for an hour" {
+  (dead_for, check) = each((50m, "none"), (60m, "at 5: 0 and 0, p 1"))
+  with_small_server(() => {
+    _ = add_machines("z80", 30)
+    wait(dead_for)
+    var (scene, agents) = begin_crowd()
+    for edit it in agents { it.retries = true }
+    for minute in 1..=5 { _ = scene.report_at_once(edit agents, minute) }
+    expect scene.last_check(arm) == check
   })
 }

@@ -55,8 +55,7 @@ class Agent:
         self.name, self.hardware, self.build = name, hardware, "v1"
         self.key = call(ENGINEER, "POST", "/machines", {"name": name}, 201)["key"]
 
-    def report(self, minutes, errors=10):
-        """Reports the last whole minutes, and returns the machine's instruction."""
+    def report_of(self, minutes, errors):
         now = int(time.time()) // 60 * 60
         measurements = [
             {
@@ -68,5 +67,9 @@ class Agent:
             for ago in range(minutes, 0, -1)
         ]
         profile = {"hardware": self.hardware, "workload": "web", "build": self.build}
-        answer = call(self.key, "POST", "/agent/report", {**profile, "measurements": measurements})
+        return {**profile, "measurements": measurements}
+
+    def report(self, minutes, errors=10):
+        """Reports the last whole minutes, and returns the machine's instruction."""
+        answer = call(self.key, "POST", "/agent/report", self.report_of(minutes, errors))
         return answer["instruction"]

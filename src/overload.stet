@@ -1,0 +1,60 @@
+// Treats overload as an outage if it's keeping reports from us. The server turns a request away
+// before it knows whose it is. But an agent that doesn't try again goes overdue, so those are
+// counted, and weighed against the refusals.
+import error
+import tasks
+import server/http { Request, Response }
+import ./outages { Outages }
+import ./state { State, database }
+
+// The reports that have been turned away since the service started.
+pub type RefusalCount { total: Size = 0, last_at: MonotonicTime? = none }
+
+pub locked port Refusals = RefusalCount { note, total, last_at }
+
+pub fn RefusalCount.new() -> RefusalCount { RefusalCount {} }
+
+fn RefusalCount.note(edit self, now: MonotonicTime) {
+  @total += 1
+  @last_at = now
+}
+
+fn RefusalCount.total(self) -> Size { @total }
+
+fn RefusalCount.last_at(self) -> MonotonicTime? { @last_at }
+
+// This is the server's `errors`, since a report that it turns away never reaches its route.
+pub fn count_and_respond(request: Request, failure: error.Error) -> Response {
+  // A slow caller can bring a `:not_started` on itself, however idle the server is.
+  is_overload = failure.status == 503 and failure.cause is not :not_started
+  if is_overload and request.path == "/agent/report" { Refusals.note(Clock.monotonic()) }
+  http.coded_errors(request, failure)
+}
+
+// An agent that waits for its next minute is overdue for half a minute, so one look will see it.
+const overdue_after = 90s
+const between_looks = 30s
+const looks_in_two_minutes = 4
+
+// After an hour a machine's first missing minute is lost anyway, and it's taken for dead.
+fn overdue_machines(state: State, now: Moment) -> Size {
+  state.machines.all().values().count(it => {
+    it.last_seen is some(seen) and overdue_after <= now - seen <= 1h
+  })
+}
+
+// Runs until the server stops.
+pub fn watch() {
+  var totals = List.filled(looks_in_two_minutes, 0)  // at the last looks, oldest first
+  while tasks.may_wait() {
+    _ = Timer.sleep(between_looks)
+    total = Refusals.total()
+    refused = total - totals.remove(0)
+    totals.push(total)
+
+    // An agent that doesn't retry is refused at most twice in that time, so five leaves a margin.
+    if refused > 0 and refused <= 5 * overdue_machines(database.state(), Clock.now()) {
+      Outages.note(Refusals.last_at() else panic("one was refused"))
+    }
+  }
+}
