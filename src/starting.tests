@@ -1,6 +1,7 @@
 import json
 import tasks
 import server/scenarios { move_clock }
+import ./history { PerMinute }
 import ./scenes {
   FakeMachine, add_machines, engineer, enroll, get_trial, post_trial, short_trial, with_server,
 }
@@ -96,6 +97,55 @@ test "machines without a usable baseline aren't paired" {
     body = if flaw is :gone_quiet { `{"old_build":"v1","new_build":"v2"}` } else { short_trial }
     expect engineer().post("/trials", body).text_at("error") == "no_pairs"
   })
+}
+
+// Enrolls a machine that had these requests in the last minutes. A none hasn't been sent.
+fn add_machine_with(name: Str, requests: [PerMinute?]) {
+  fake = FakeMachine { name, agent: enroll(name), hardware: "arm" }
+  var sent = List<Measurement>()
+  for at, measurement in fake.measure(requests.size, errors: 0).reversed() {
+    if requests[at] is some(count) { sent.push(Measurement { ..measurement, requests: count }) }
+  }
+
+  _ = fake.send(sent)
+}
+
+// Returns the baseline that two machines are paired with, as "4 minutes: 9 and 10", or the error.
+fn pairing_of(a: [PerMinute?], b: [PerMinute?]) -> Text {
+  add_machine_with("a", a)
+  add_machine_with("b", b)
+  plan = short_trial.replace(`baseline_minutes":5`, `baseline_minutes":` + "{a.size}")
+  started = engineer().post("/trials", plan)
+  if started.status() == 409 { return started.text_at("error") }
+
+  pairs = engineer().get("/trials/{started.text_at("id")}/pairs")
+  baseline = json.decode<Evidence>(pairs.json_at("pairs.0.evidence")).baseline
+  (one, other) = (baseline.canary.requests, baseline.control.requests)
+  "{baseline.minutes} minutes: {min(one, other)} and {max(one, other)}"
+}
+
+test "a busy minute that only one machine has reported doesn't pair unlike machines" {
+  with_server(() => {
+    expect pairing_of([1000, 1000, 1000, 1000, 8000], [2000, 2000, 2000, 2000, none]) == "no_pairs"
+  })
+}
+
+test "nor does it part like ones" {
+  with_server(() => {
+    expect pairing_of([1000, 1000, 1000, 1000, 3000], [1000, 1000, 1000, 1000, none])
+      == "4 minutes: 4000 and 4000"
+  })
+}
+
+test "machines aren't paired if they were idle in the minutes that they share" {
+  with_server(() => expect pairing_of([none, 0, 0, 0, 500], [500, 0, 0, 0, none]) == "no_pairs")
+}
+
+test "the busier machine may have exactly 25% more requests" {
+  (last, expected): (PerMinute, Str) = each((130, "11 minutes: 1104 and 1380"), (131, "no_pairs"))
+  quieter: List<PerMinute?> = List.filled_by(11, n => if n < 10 { 100 } else { 104 })
+  busier: List<PerMinute?> = List.filled_by(11, n => if n < 10 { 125 } else { last })
+  with_server(() => expect pairing_of(quieter, busier) == expected)
 }
 
 test "a plan that could never pass or never compare is refused" {
