@@ -174,6 +174,16 @@ inline fn keep_pair_rules(before: State, after: State, edit tx: Tx) {
   kept_fair = tx.keeps_rule("a new pair has two free, like machines on the old build", start_fairly)
   proved require kept_fair
 
+  start_evenly = pairs.all_changes(before.pairs, (_, old_pair, new_pair) => {
+    if old_pair is not none { return true }
+    baseline = new_pair?.evidence.baseline else return true
+    (a, b) = (i128(baseline.canary.requests), i128(baseline.control.requests))
+    a > 0 and b > 0 and 100 * a <= 125 * b and 100 * b <= 125 * a
+  })
+
+  kept_even = tx.keeps_rule("a new pair's baseline has requests on both, within 25%", start_evenly)
+  proved require kept_even
+
   // Along with the claim on `instruction_for`, this holds each control on the old build.
   stay_together = pairs.all_changes(before.pairs, ((id, _, _), old_pair, new_pair) => {
     was = old_pair else return true

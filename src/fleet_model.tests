@@ -83,7 +83,7 @@ fn Model.baseline(self, trial: ModelTrial, machine: Str) -> List<Measurement> {
   on_build(@heard(machine, trial.started_at), trial.plan.old_build, minutes)
 }
 
-pub data Free { hardware: Label, workload: Label, load: Int }
+pub data Free { hardware: Label, workload: Label, minutes: List<Measurement> }
 
 // Describes the machine, if the trial that's about to start may pair it.
 pub fn Model.free(self, trial: ModelTrial, machine: Str) -> Free? {
@@ -106,12 +106,15 @@ pub fn Model.free(self, trial: ModelTrial, machine: Str) -> Free? {
   }
 
   Profile { hardware, workload, .. } = latest.profile
-  Free { hardware, workload, load: 60 * requests / minutes.size }
+  Free { hardware, workload, minutes }
 }
 
 pub fn Free.is_like(self, other: Free) -> Bool {
+  shared = compare(@minutes, other.minutes)
+  (a, b) = (shared.canary.requests, shared.control.requests)
   (@hardware, @workload) == (other.hardware, other.workload)
-    and F64(max(@load, other.load)) <= 1.25 * F64(min(@load, other.load))
+    and min(a, b) > 0
+    and F64(max(a, b)) <= 1.25 * F64(min(a, b))
 }
 
 fn shared_totals(own: [Measurement], partner: [Measurement]) -> Totals {

@@ -148,6 +148,25 @@ test "the busier machine may have exactly 25% more requests" {
   with_server(() => expect pairing_of(quieter, busier) == expected)
 }
 
+type Few = Int where 0 <= it <= 4
+
+// A machine's five minutes, of which it may not have sent one.
+data Sent { requests: [Few; 5], missing: Few? }
+
+fn Sent.minutes(self) -> List<PerMinute?> {
+  List.filled_by(5, n => if @missing == n { none } else { some(PerMinute(@requests[n])) })
+}
+
+test "two machines are paired just if the minutes that they share are alike" (a: Sent, b: Sent) {
+  shared = [0, 1, 2, 3, 4].filter(n => a.missing != n and b.missing != n)
+  totals = [a, b].map(it => shared.sum(n => Int(it.requests[n]))).sorted()
+  are_alike = totals[0] > 0 and F64(totals[1]) <= 1.25 * F64(totals[0])
+  with_server(() => {
+    expect pairing_of(a.minutes(), b.minutes())
+      == if are_alike { "{shared.size} minutes: {totals[0]} and {totals[1]}" } else { "no_pairs" }
+  })
+}
+
 test "a plan that could never pass or never compare is refused" {
   with_server(() => {
     for (good, bad) in [(`"v2"`, `"v1"`), (`pairs":5`, `pairs":4`), (`pairs":5`, `pairs":7`)] {

@@ -156,9 +156,11 @@ type Flaw =
   | paired
   | head_start
   | retired
+  | idle
+  | busier
   | flawless
 
-test "a new pair has two free, like machines on the old build" {
+test "a new pair has two free, like machines on the old build, with like baselines" {
   var state = running()
   profile = Profile { hardware: "arm", workload: "web", build: "v1" }
   (flaw, is_canary_flawed) = (each(Flaw.all), each(true, false))
@@ -170,13 +172,21 @@ test "a new pair has two free, like machines on the old build" {
     :build => flawed.profile = Profile { ..profile, build: "v2" }
     :unheard => flawed.profile = none
     :recalled => flawed.recall = judged().machines.get("x")?.recall
-    :paired | :head_start | :retired | :flawless => {}
+    :paired | :head_start | :retired | :idle | :busier | :flawless => {}
   }
 
   state.machines.put("c", Machine { key_hash: "c", profile })
   state.machines.put(name, flawed)
   var added = Pair { ..pair, canary: "c", control: name }
   if is_canary_flawed { added = Pair { ..pair, canary: name, control: "c" } }
+  (own, partner): (Size, Size) = if flaw is :idle {
+    (0, 0)
+  } else {
+    (if flaw is :busier { 126 } else { 125 }, 100)
+  }
+
+  added.evidence.baseline.canary.requests = if is_canary_flawed { own } else { partner }
+  added.evidence.baseline.control.requests = if is_canary_flawed { partner } else { own }
   if flaw is :head_start { added.evidence.has_canary_finished = true }
   if flaw is :retired {
     edit mark = if is_canary_flawed { added.retired_canary } else { added.retired_control }
@@ -188,8 +198,11 @@ test "a new pair has two free, like machines on the old build" {
     it.pairs.insert(("u", "arm", 0), added)
   })
 
-  rule = "a new pair has two free, like machines on the old build"
-  expect if flaw is :flawless { broken is none } else { broken == rule }
+  match flaw {
+    :flawless => expect broken is none
+    :idle | :busier => expect broken == "a new pair's baseline has requests on both, within 25%"
+    else => expect broken == "a new pair has two free, like machines on the old build"
+  }
 }
 
 test "a group is judged on its own pairs" {
