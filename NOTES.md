@@ -32,6 +32,7 @@ retired controls look down to a check, which can keep a harmed group from being 
 17. Retiring a machine changes no other pair, and no machine's instruction in another pair.
 18. A group never passes if a twentieth or more of its canaries are failing.
 19. No check is skipped while its minutes are under an hour old.
+20. Every new pair's own baseline shows requests on both machines, within 25%.
 
 ## Other rules
 The owner has settled these:

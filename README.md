@@ -31,8 +31,9 @@ asks what the second machine should do. It needs `jq` and GNU `date`.
 ## How a trial works
 
 1. **Pairing.** Free machines on the old build are paired if they have the same hardware and
-   workload, and the busier had at most 25% more requests in the baseline, which is the time just
-   before the trial. A coin picks the *canary*, which is upgraded. Its partner is the *control*.
+   workload, and are similar in the baseline, which is the time just before the trial. That means
+   that over the minutes that both reported, each had some requests, and the busier had at most 25%
+   more. A coin picks the *canary*, which is upgraded. Its partner is the *control*.
 2. **Observing.** The canaries get some minutes to upgrade, and then both machines are observed.
    Only the minutes that both reported are compared. Meanwhile a *watched* trial is checked each
    minute, and a group whose canaries are going down is halted (see below).
@@ -151,6 +152,8 @@ place in the fleet are free. If it's in a running trial, that carries on with th
   one at least `upgrade_minutes` after it was given, at the halt or the trial's end. A machine keeps
   a failed build if its upgrade lands later still, or if it's retired and enrolled again, even
   during its trial.
+- **Where machines lack different minutes of the baseline, there may not be the most pairs
+  possible.** But unless a group is full, no two machines that it leaves out are similar.
 - **A machine is in one pair at a time,** so a second trial only gets those that the first left
   free.
 - **Checks and verdicts wait for as long as reports can't be saved,** as when the disk is full. The
@@ -234,11 +237,11 @@ all of the rules, these things are only tested:
 
 | Rule | Proved | Only tested |
 |-|-|-|
-| 1. One pair for each machine | No machine is ever in two open pairs. A pair is only made as its trial starts, of machines on the old build that are in no open pair and aren't being sent back | That as many pairs are made as there can be |
+| 1. One pair for each machine | No machine is ever in two open pairs. A pair is only made as its trial starts, of machines on the old build that are in no open pair and aren't being sent back | That as many pairs are made as there can be, if the machines have the same minutes |
 | 2. The partner stays | While a pair is open, its control is told to hold the old build. Only the canary of an open pair that isn't halted is told to upgrade. No change splits or closes a pair before its trial ends. No trial is judged until five minutes after its observation, unless all of its groups with pairs are halted. A control that reports running another build spoils its pair, unless that's halted | |
 | 3. Silence counts | Until its group is halted, a canary is credited with just the observed minutes that it reports from the new build. If it lacks the last one, or over two, it's `silent`, whatever its partner did. Its missing minutes can't make its pair `incomplete`, if the partner served requests in the rest. The sign test counts `silent` as worse, so a pair's turning `silent` never improves a verdict, as long as the same number of canaries are failing | |
 | 4. Too few pairs never pass | No group gets `continue` unless `min_pairs` of its own pairs are complete. A complete pair isn't spoiled, shares 80% of the observed minutes, and had requests on both machines in the baseline and on the control since. A pair with all of that is never `incomplete` | |
-| 5. Like is compared with like | A pair's machines had the same hardware and workload, and loads within 25%. An observed minute is only compared if both have it, each from its own build. Their changes in error rate are compared exactly, in a way that favors neither | The coin's fairness, and working out a load. That's a machine's average over the baseline minutes that it reported. If its partner reported other minutes, their requests in the minutes that they share can be more than 25% apart |
+| 5. Like is compared with like | A pair's machines had the same hardware and workload, and were similar (see rule 20). An observed minute is only compared if both have it, each from its own build. Their changes in error rate are compared exactly, in a way that favors neither | The coin's fairness |
 | 6. Reverted only for harm | A group's tally is the count of its own pairs, and its verdict follows the table of verdicts, with the exact p-value. Unless it's halted, a group never gets `revert` if its `better` pairs are at least as many as its `worse` and `silent` ones together. Its canaries may still be sent back for insufficient evidence | |
 | 7. Verdicts are final | No change edits or removes a trial that has ended, or its pairs. None undoes a halt, or alters a halted group's check or its pairs, except to close them or mark a retired machine | |
 | 8. The right machines go back | A group's canaries are ordered back when it's halted, or else when its trial ends without its passing. No other machine is, and no canary twice by one trial. The order is the machine's instruction until it's over or the machine is retired. A trial that ends frees its machines | That the order is dropped once it's over |
@@ -253,6 +256,7 @@ all of the rules, these things are only tested:
 | 17. Retiring touches only its own pair | At the moment that a machine is retired, no trial, other pair, other machine or other machine's instruction changes. Its own pair only gains the mark, and a copy of its stored observed minutes from its own build. This doesn't cover later checks and verdicts, which take it for a machine that stopped reporting. So retiring can still change its group's verdict, and which canaries go back | That later checks read the copied minutes |
 | 18. Failing canaries don't pass | No group gets `continue` if a twentieth or more of its canaries are failing. Until its group is halted, a canary's totals gain just the observed minutes that it reports from the new build, whatever its control does. It's failing at exactly the 50 points above | |
 | 19. No recent check is skipped | A trial's checks are made in order, and none is passed over unless its first minute is over an hour old. Nor is a trial judged with one left to make, unless all of its groups with pairs are halted | That a late check still finds its minutes |
+| 20. Baselines are alike | Every new pair's saved baseline has requests on both machines, and the busier has at most 25% more | That it adds up the right minutes, and that similar machines do get paired |
 
 The rules in src/checked_rules.stet are also checked as each change is saved, and so is rule 1, by a
 unique index. Those at the end of `State.rules` are only proved.

@@ -1,25 +1,80 @@
 // Pairs similar machines, and draws the one of each pair that's upgraded.
 import random { Rng }
+import ./evidence { Comparison, Totals }
 import ./machine { Label, Name }
 
-// `load` is the machine's requests an hour during the baseline.
-pub data Candidate { name: Name, hardware: Label, workload: Label, load: Size }
+pub data Candidate {
+  name: Name,
+  hardware: Label,
+  workload: Label,
+  minutes: List<Totals?>,  // each of the baseline's, in order, or none where it lacks one
+  load: Size,              // its requests an hour in those, which only decides whom it's tried with
+}
+
+fn Candidate.has_minute(self, at: Int) -> Bool { @minutes.get(at) is some(some(_)) }
+
+// Its totals over the minutes that both reported.
+fn Candidate.shared_with(self, other: Candidate) -> Totals {
+  claim result.requests == shared_requests(self, other, @minutes.size)
+
+  var totals = Totals {}
+  for at, minute in @minutes {
+    invariant totals.requests == shared_requests(self, other, at)
+
+    if minute is some(own) and other.has_minute(at) {
+      totals.requests += own.requests
+      totals.errors += own.errors
+    }
+  }
+
+  totals
+}
+
+// The machine's requests in those of the first `minutes` that both reported.
+spec fn shared_requests(machine: Candidate, other: Candidate, minutes: Int) -> Int {
+  if minutes <= 0 { return 0 }
+  earlier = shared_requests(machine, other, minutes - 1)
+  match (machine.minutes.get(minutes - 1), other.minutes.get(minutes - 1)) {
+    (some(some(own)), some(some(_))) => earlier + own.requests
+    else => earlier
+  }
+}
 
 pub data Match { canary: Candidate, control: Candidate }
 
-// The busier one has at most a quarter more load.
-fn are_similar(a: Candidate, b: Candidate) -> Bool {
-  a.hardware == b.hardware
-    and a.workload == b.workload
-    and 4 * max(a.load, b.load) <= 5 * min(a.load, b.load)
+pub fn Match.baseline(self) -> Comparison {
+  claim result.canary.requests == shared_requests(@canary, @control, @canary.minutes.size)
+  claim result.control.requests == shared_requests(@control, @canary, @control.minutes.size)
+
+  places = List.filled_by(@canary.minutes.size, at => at)
+  Comparison {
+    minutes: places.count(at => @canary.has_minute(at) and @control.has_minute(at)),
+    canary: @canary.shared_with(@control),
+    control: @control.shared_with(@canary),
+  }
+}
+
+fn are_of_a_kind(a: Candidate, b: Candidate) -> Bool {
+  a.hardware == b.hardware and a.workload == b.workload
+}
+
+// In the minutes that both reported, each had requests, and the busier had at most a quarter more.
+fn have_similar_loads(a: Candidate, b: Candidate) -> Bool {
+  claim if are_of_a_kind(a, b) { result == is_fair(Match { canary: a, control: b }) }
+
+  (one, other) = (a.shared_with(b).requests, b.shared_with(a).requests)
+  min(one, other) > 0 and 4 * Int(max(one, other)) <= 5 * Int(min(one, other))
 }
 
 pub spec fn is_fair(pair: Match) -> Bool {
   (a, b) = (pair.canary, pair.control)
+  (by_a, by_b) = (shared_requests(a, b, a.minutes.size), shared_requests(b, a, b.minutes.size))
   a.hardware == b.hardware
     and a.workload == b.workload
-    and 100 * a.load <= 125 * b.load
-    and 100 * b.load <= 125 * a.load
+    and by_a > 0
+    and by_b > 0
+    and 100 * by_a <= 125 * by_b
+    and 100 * by_b <= 125 * by_a
 }
 
 spec fn places_of(name: Str, pair: Match) -> Int {
@@ -96,7 +151,8 @@ pub fn pair_up(candidates: [Candidate], per_hardware: Size, edit rng: Rng) -> Li
   chosen
 }
 
-// In order of load, taking each two similar neighbors makes as many pairs as there can be.
+// In order of load, each machine takes the nearest similar one that's still waiting. So no two that
+// are left over are similar. If all have the same minutes, that's as many pairs as there can be.
 fn pair_neighbors(sorted: [Candidate]) -> List<Match> {
   claim every pair in result { is_fair(pair) }
   claim every pair in result { sorted.has(pair.canary) and sorted.has(pair.control) }
@@ -104,18 +160,21 @@ fn pair_neighbors(sorted: [Candidate]) -> List<Match> {
     result.sum(pair => places_of(name, pair)) <= sorted.count(it => it.name == name)
   }
 
-  var pairs = List<Match>(), at = 0
-  while at + 1 < sorted.size {
-    invariant 0 <= at <= sorted.size
+  var pairs = List<Match>(), waiting = List<Candidate>()
+  for at, next in sorted {
+    invariant every pair in pairs { is_fair(pair) }
+    invariant every it in waiting { sorted.has(it) and are_of_a_kind(it, waiting[0]) }
     invariant every name: Text {
-      pairs.sum(pair => places_of(name, pair)) <= sorted[..at].count(it => it.name == name)
+      pairs.sum(pair => places_of(name, pair)) + waiting.count(it => it.name == name)
+        <= sorted[..at].count(it => it.name == name)
     }
 
-    if are_similar(sorted[at], sorted[at + 1]) {
-      pairs.push(Match { canary: sorted[at], control: sorted[at + 1] })
-      at += 2
+    if waiting.first() is some(first) and not are_of_a_kind(first, next) { waiting.clear() }
+    if waiting.find_last_where(it => have_similar_loads(it, next)) is some(found) {
+      prove are_of_a_kind(waiting[found], next)
+      pairs.push(Match { canary: waiting.remove(found), control: next })
     } else {
-      at += 1
+      waiting.push(next)
     }
   }
 

@@ -4,7 +4,7 @@ fn candidate(
   hardware: Label = "arm",
   workload: Label = "web",
 ) -> Candidate {
-  Candidate { name, hardware, workload, load }
+  Candidate { name, hardware, workload, minutes: [Totals { requests: load }], load }
 }
 
 fn draw(candidates: [Candidate], per_hardware: Size = 99, seed: Int = 1) -> List<Match> {
@@ -75,4 +75,18 @@ type Loads = List<Load> where it.size <= 8
 test "no other pairing makes more pairs" (loads: Loads) {
   fleet = List.filled_by(loads.size, i => candidate("m{i}", loads[i]))
   expect draw(fleet).size == most_pairs(loads.map(load => Int(load)))
+}
+
+type Minutes = [Load?; 3]
+type Fleet = List<Minutes> where it.size <= 12
+
+test "whatever minutes they lack, no two machines that are left over are similar" (all: Fleet) {
+  fleet = List.filled_by(all.size, i => Candidate {
+    ..candidate("m{i}", all[i].sum(it => Int(it else 0))),
+    minutes: all[i].map(it => it.map(requests => Totals { requests })),
+  })
+
+  paired = draw(fleet).flat_map(it => [copy it.canary.name, copy it.control.name])
+  left = fleet.filter(it => not paired.has(it.name))
+  expect left.all(a => left.all(b => a.name == b.name or not have_similar_loads(a, b)))
 }

@@ -1,7 +1,7 @@
 // Starts a trial: finds the machines that can take part, pairs them and fixes their baselines.
 import error
 import random { Rng }
-import ./evidence { Comparison, Evidence }
+import ./evidence { Evidence, Totals }
 import ./history { Measurement }
 import ./machine { Label }
 import ./matching { Candidate, Match }
@@ -14,7 +14,7 @@ const max_silence = 2m
 
 // Saves the trial, with up to `per_hardware` pairs for each of its groups.
 pub fn start(edit state: State, id: Str, trial: Trial, per_hardware: GroupSize, edit rng: Rng) {
-  // Each pair that's saved is of two candidates, whose loads are within 25%.
+  // Each pair that's saved is of two candidates that are similar in the minutes that they share.
   claim every key: PairKey {
     if (old state.pairs).row(key) is none and state.pairs.row(key) is some(pair) {
       candidate(old state, trial, pair.canary) is some(canary)
@@ -33,6 +33,7 @@ pub fn start(edit state: State, id: Str, trial: Trial, per_hardware: GroupSize, 
         and not pair.is_canary_retired()
         and not pair.is_control_retired()
         and pair.evidence == Evidence { baseline: pair.evidence.baseline }
+        and has_even_baseline(pair)
         and (old state).is_free_as(pair.canary, key.1, pair.workload, trial.plan.old_build)
         and (old state).is_free_as(pair.control, key.1, pair.workload, trial.plan.old_build)
     }
@@ -47,7 +48,7 @@ pub fn start(edit state: State, id: Str, trial: Trial, per_hardware: GroupSize, 
   }
 
   state.trials.insert(id, trial)
-  save_pairs(edit state, id, trial, matches)
+  save_pairs(edit state, id, matches)
 }
 
 fn candidates(state: State, trial: Trial) -> List<Candidate> {
@@ -72,7 +73,8 @@ fn candidates(state: State, trial: Trial) -> List<Candidate> {
 }
 
 // Adds a pair for each match, and changes no other.
-fn save_pairs(edit state: State, id: Str, trial: Trial, matches: [Match]) {
+fn save_pairs(edit state: State, id: Str, matches: [Match]) {
+  proved require every it in matches { matching.is_fair(it) }
   claim every key: PairKey {
     if key.0 == id and 0 <= key.2 < matches.size and key.1 == matches[key.2].canary.hardware {
       (old state.pairs).row(key) is none
@@ -83,7 +85,7 @@ fn save_pairs(edit state: State, id: Str, trial: Trial, matches: [Match]) {
     }
   }
 
-  for number, Match { canary, control } in matches {
+  for number, matched in matches {
     invariant every key: PairKey {
       if key.0 == id and 0 <= key.2 < number and key.1 == matches[key.2].canary.hardware {
         (old state.pairs).row(key) is none
@@ -94,12 +96,12 @@ fn save_pairs(edit state: State, id: Str, trial: Trial, matches: [Match]) {
       }
     }
 
-    baseline = shared_baseline(state, trial, canary.name, control.name)
+    Match { canary, control } = matched
     state.pairs.insert((id, canary.hardware, number), Pair {
       canary: canary.name,
       control: control.name,
       workload: canary.workload,
-      evidence: Evidence { baseline },
+      evidence: Evidence { baseline: matched.baseline() },
     })
   }
 }
@@ -112,6 +114,12 @@ spec fn is_new_pair_of(pair: Pair, matched: Match) -> Bool {
     and not pair.is_halted
     and pair.outcome is none
     and pair.evidence == Evidence { baseline: pair.evidence.baseline }
+    and has_even_baseline(pair)
+}
+
+spec fn has_even_baseline(pair: Pair) -> Bool {
+  (a, b) = (pair.evidence.baseline.canary.requests, pair.evidence.baseline.control.requests)
+  a > 0 and b > 0 and 100 * a <= 125 * b and 100 * b <= 125 * a
 }
 
 // Returns a group for each hardware that's named, or if none is, for each that runs the old build.
@@ -154,6 +162,7 @@ fn candidate(state: State, trial: Trial, name: Str) -> Candidate? {
     name,
     hardware: profile.hardware,
     workload: profile.workload,
+    minutes: by_minute(trial, minutes),
     load: 60 * requests / minutes.size,
   }
 }
@@ -168,14 +177,11 @@ fn baseline_of(state: State, trial: Trial, name: Str) -> List<Measurement> {
   minutes
 }
 
-fn shared_baseline(state: State, trial: Trial, canary: Str, control: Str) -> Comparison {
-  controls = baseline_of(state, trial, control)
-  var shared = Comparison {}
-  for measurement in baseline_of(state, trial, canary) {
-    if controls.first_where(it => it.minute == measurement.minute) is some(partner) {
-      shared.add(measurement, partner)
-    }
-  }
-
-  shared
+// Puts each measurement in its minute's place in the baseline.
+fn by_minute(trial: Trial, measurements: [Measurement]) -> List<Totals?> {
+  from = trial.plan.baseline(trial.started_at).from
+  List.filled_by(trial.plan.baseline_minutes, at => {
+    found = try measurements.first_where(it => it.minute == from + 1m * at)
+    Totals { requests: found.requests, errors: found.errors }
+  })
 }
