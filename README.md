@@ -107,8 +107,9 @@ shows `down`, which is `"canary"`, `"control"` or null, as that check counted it
 If too many reports come at once, some are turned away with 503. The service can't tell whose they
 were, so every 30 seconds it counts the machines that are *overdue*, whose last report was between 90
 seconds and an hour ago. If those number at least a fifth of the reports that it turned away in the
-last two minutes, that's an outage. Checks and verdicts then wait until five minutes after the last
-refusal. Agents that retry within seconds are never overdue, so they keep nothing waiting.
+last two minutes, and not all of those in the last 30 seconds, that's an outage. Checks and verdicts
+then wait until five minutes after the last refusal. Agents that retry within 30 seconds aren't
+overdue by then, so they keep nothing waiting.
 
 ## Retiring a machine
 

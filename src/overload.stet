@@ -49,11 +49,14 @@ pub fn watch() {
   while tasks.may_wait() {
     _ = Timer.sleep(between_looks)
     total = Refusals.total()
-    refused = total - totals.remove(0)
-    totals.push(total)
+    (earliest, latest) = (totals[0], totals[looks_in_two_minutes - 1])
+    totals = totals[1..] + [total]
+
+    // Until a refusal is a look old, its agent may not have had time to retry.
+    if latest == earliest { continue }
 
     // An agent that doesn't retry is refused at most twice in that time, so five leaves a margin.
-    if refused > 0 and refused <= 5 * overdue_machines(database.state(), Clock.now()) {
+    if total - earliest <= 5 * overdue_machines(database.state(), Clock.now()) {
       Outages.note(Refusals.last_at() else panic("one was refused"))
     }
   }

@@ -124,6 +124,18 @@ test "agents that retry within seconds don't keep a trial waiting, even if some 
   })
 }
 
+test "agents that were already overdue get time to retry too" {
+  with_small_server(() => {
+    var (scene, agents) = begin_crowd()
+    scene.wait_until(3, -5s)
+    expect tasks.map(agents, it => it.try_to_report(2)).count(it => not it) > 20
+
+    // The service counts overdue machines meanwhile.
+    for minute in 3..=5 { scene.report_in_turn(edit agents, minute) }
+    expect scene.last_check(arm) == "at 5: 0 and 0, p 1"
+  })
+}
+
 test "a large share of dead machines looks like lost reports, but only for an hour" {
   (dead_for, check) = each((50m, "none"), (60m, "at 5: 0 and 0, p 1"))
   with_small_server(() => {
