@@ -78,6 +78,18 @@ test "a trial can be limited to some hardware" {
   })
 }
 
+test "an empty list of hardware is refused, and leaving the list out means all of it" {
+  with_server(() => {
+    fleet = add_machines("x86", 2) + add_machines("arm", 2)
+    expect engineer().post("/trials", short_trial.replace("}", `,"hardware":[]}`)).status() == 400
+    expect engineer().get("/trials").int_at("trials.size") == 0
+    expect fleet.all(it => it.instruction() == "none")
+
+    started = post_trial()
+    expect started.status() == 201 and started.int_at("groups.size") == 2
+  })
+}
+
 type Flaw = short_history | other_build | new_workload | gone_quiet | idle
 
 test "machines without a usable baseline aren't paired" {
