@@ -90,6 +90,16 @@ test "an empty list of hardware is refused, and leaving the list out means all o
   })
 }
 
+test "whatever `hardware` is sent, a trial reaches just the hardware that it names" {
+  kinds = ["arm", "x86", "gpu"].filter(_ => each(false, true))
+  sent = if kinds.is_empty() { each("[]", "null", `[""]`, `""`) } else { json.encode(kinds) }
+  with_server(() => {
+    fleet = add_machines("x86", 2) + add_machines("arm", 2)
+    _ = engineer().post("/trials", short_trial.replace("}", `,"hardware":` + "{sent}}"))
+    expect fleet.all(it => (it.instruction() != "none") == kinds.has(it.hardware))
+  })
+}
+
 type Flaw = short_history | other_build | new_workload | gone_quiet | idle
 
 test "machines without a usable baseline aren't paired" {
