@@ -183,7 +183,7 @@ A list takes `?limit=` (up to 500), and `?from=` with the `next` of the page bef
 | A trial's setting | Default | Range |
 |-|-|-|
 | `old_build`, `new_build` | required | |
-| `hardware` | all that runs the old build | a list of names |
+| `hardware` | all that runs the old build | a list of one or more names |
 | `pairs_per_hardware`, the most to make | 20 | 5 to 1,000 |
 | `min_pairs` | 10 | 5 to `pairs_per_hardware` |
 | `baseline_minutes` | 30 | 5 to 60 |

@@ -149,7 +149,9 @@ fn World.start_trial(edit self) {
     if named.is_empty() or named.has(found.hardware) { free[name] = found }
   }
 
-  more = json.object().put("pairs_per_hardware", pairs_per_hardware).put("hardware", named).finish()
+  var settings = json.object().put("pairs_per_hardware", pairs_per_hardware)
+  if not named.is_empty() { settings = settings.put("hardware", named) }
+  more = settings.finish()
   reply = engineer().post("/trials", json.encode(plan).replace("}", ",{more[1..]}"))
   if reply.status() == 201 {
     trial.id = reply.text_at("id")

@@ -90,7 +90,7 @@ fn checked_outcome(seed: Int) -> Outcome {
     plan,
     started_by: "eve",
     started_at: at(0),
-    groups: starting.groups(state, plan, []),
+    groups: starting.groups(state, plan, none),
   }
 
   starting.start(edit state, "t", trial, 5, edit rng)

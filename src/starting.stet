@@ -122,19 +122,24 @@ spec fn has_even_baseline(pair: Pair) -> Bool {
   a > 0 and b > 0 and 100 * a <= 125 * b and 100 * b <= 125 * a
 }
 
-// Returns a group for each hardware that's named, or if none is, for each that runs the old build.
-// One that has no pairs is kept, so that it's seen not to have passed.
-pub fn groups(state: State, plan: Plan, named: [Label]) -> List<Group> {
-  var hardware = Set.of(named)
-  if named.is_empty() {
-    for row in state.machines.all() {
-      if row.value().profile is some(profile) and profile.build == plan.old_build {
-        hardware.add(profile.hardware)
-      }
+pub type HardwareList = List<Label> where not it.is_empty(), "can't be empty"
+
+// Returns a group for each hardware that's named, or with no list, for each that runs the old
+// build. One that has no pairs is kept, so that it's seen not to have passed.
+pub fn groups(state: State, plan: Plan, named: HardwareList?) -> List<Group> {
+  hardware = if named is some(list) { Set.of(list) } else { hardware_on(state, plan.old_build) }
+  hardware.keys().sorted().map(it => Group { hardware: it })
+}
+
+fn hardware_on(state: State, build: Str) -> Set<Label> {
+  var hardware = Set<Label>()
+  for row in state.machines.all() {
+    if row.value().profile is some(profile) and profile.build == build {
+      hardware.add(profile.hardware)
     }
   }
 
-  hardware.keys().sorted().map(it => Group { hardware: it })
+  hardware
 }
 
 fn candidate(state: State, trial: Trial, name: Str) -> Candidate? {

@@ -9,7 +9,7 @@ import ./ending
 import ./evidence { Evidence, Role }
 import ./machine { Label }
 import ./paging { Paging }
-import ./starting
+import ./starting { HardwareList }
 import ./state { State, database }
 import ./trial {
   BaselineMinutes, GroupSize, HaltPercent, ObserveMinutes, Plan, Status, Trial, UpgradeMinutes,
@@ -29,10 +29,10 @@ pub fn add_routes(edit router: http.Router<Text>) {
   router.read("GET /trials/:id/pairs", list_pairs)
 }
 
-data NewTrial is Json {
+data NewTrial {
   old_build: Label,
   new_build: Label,
-  hardware: List<Label> = [],  // If it's empty, all hardware that runs the old build.
+  hardware: HardwareList? = none,  // If it's left out, all hardware that runs the old build.
   pairs_per_hardware: GroupSize = 20,
   min_pairs: GroupSize = 10,
   baseline_minutes: BaselineMinutes = 30,
@@ -41,6 +41,9 @@ data NewTrial is Json {
   watch: Bool = true,
   halt_percent: HaltPercent = 20,
 }
+
+// A script may well send null for an empty list, so that mustn't mean all hardware either.
+NewTrial is Json { null_is_none = false }
 
 fn start(engineer: Engineer, request: Request, new: NewTrial) -> Response {
   error.check(new.new_build != new.old_build, "new_build must differ from old_build")
