@@ -1,11 +1,7 @@
 # Notes
 
 ## Open questions about the spec
-Should a machine that's retired during its trial count differently from one that stops reporting?
-The ticket doesn't say, so it doesn't: rule 3 stands, and a harmed canary can't be retired out of
-the sign test. Rule 17 is read as being about the retirement itself, and not later checks and
-verdicts. So retiring five healthy canaries of ten can get their group halted or reverted, and
-retired controls look down to a check, which can keep a harmed group from being halted.
+None.
 
 ## Rules that must always hold
 1. No machine belongs to more than one pair.
@@ -50,6 +46,9 @@ The owner has settled these:
   again within seconds.
 - A pair that was spoiled before moves were saved stays spoiled, and what spoiled it counts as
   neither machine's move. But a later report that still says `drained` before `until` is a move.
+- A retired machine counts as one that stopped reporting. So rule 17 is about the retirement itself,
+  and not later checks and verdicts.
+- A canary that drops the new build is silent only as README.md's table of outcomes says.
 
 The rest:
 - A machine can be paired if it reported in the last two minutes, isn't being sent back from another
@@ -59,7 +58,6 @@ The rest:
 - A trial with no pairs at all is refused with 409 `no_pairs`. Otherwise, hardware with few pairs or
   none still gets a group, and its few canaries are still upgraded.
 - Where error rates decide a pair, any difference counts, however small.
-- A canary that drops the new build before the end counts as silent.
 - A running trial is judged by the rules of the release that judges it. Whether a canary is failing
   goes only by the minutes that arrived since a release with that rule was started.
 - Silent pairs can get a group reverted even if none of its pairs is complete.

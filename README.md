@@ -105,11 +105,12 @@ shows `down`, which is `"canary"`, `"control"` or null, as that check counted it
 ## Overload
 
 If too many reports come at once, some are turned away with 503. The service can't tell whose they
-were, so every 30 seconds it counts the machines that are *overdue*, whose last report was between 90
-seconds and an hour ago. If those number at least a fifth of the reports that it turned away in the
-last two minutes, and not all of those in the last 30 seconds, that's an outage. Checks and verdicts
-then wait until five minutes after the last refusal. Agents that retry within 30 seconds aren't
-overdue by then, so they keep nothing waiting.
+were, so it looks for *overdue* machines, whose last report was between 90 seconds and an hour ago.
+If those number at least a fifth of the reports that it turned away in the last two minutes, that's
+an outage. Checks and verdicts then wait until five minutes after the last refusal.
+
+It looks every 30 seconds, and gives the first refusals at least that long. So agents that retry
+within seconds aren't overdue, and keep nothing waiting.
 
 ## Retiring a machine
 
@@ -135,15 +136,28 @@ place in the fleet are free. If it's in a running trial, that carries on with th
 - **A build can pass despite some silence.** A canary may miss two minutes that its pair doesn't
   need, so a build that takes every canary down that briefly can pass. And a silent canary is just
   one pair against the build: two dead ones beside eight tied pairs can pass (p = 0.25).
+- **It can pass although its canaries dropped it,** for two minutes, or after the observation.
+  That's silence only as the table of outcomes says.
+- **It can pass with under a twentieth of its canaries failing,** such as 49 of 1,000, and they keep
+  the build. That few don't make a group suspect either.
+- **It can pass despite harm that's short of failing,** if the controls suffer alike, or if the
+  harmed canaries' controls are silent, retired or spoiled. A control spoils its pair by taking a
+  hotfix even after the observation, which can turn a `revert` into a `continue`.
 - **It can pass despite lost traffic,** as long as its canaries' kept traffic is at least a quarter
   of their controls'.
+- **Failing canaries keep the build until the verdict,** unless a check halts their group. A group
+  of under five pairs can never be halted.
+- **Failing canaries hold back a harmless build too,** as when an outage elsewhere fails most
+  requests on every machine.
 - **A long outage can revert a harmless build,** since a silent canary counts even if its partner is
   silent too. That may be an outage of the fleet or the network, one of this service for over an
   hour, or a jump ahead in its clock.
+- **So can a short outage or overload of this service,** if it keeps canaries from getting their
+  instruction in time. They're silent for the minutes that they spend on the old build.
 - **So can canaries that never upgraded, or that you drain without their controls.** They're silent.
 - **So can canaries that you retire** before they've reported the last observed minute. They're
-  silent too, and look down to later checks. Retired controls also look down, which can put off a
-  halt or prevent it.
+  silent too, and look down to later checks, so retiring five healthy ones can halt their group.
+  Retired controls also look down, which can put off a halt or prevent it.
 - **So can machines that often idle.** An idle canary is `worse`, but an idle control isn't
   `better`.
 - **Insufficient evidence sends canaries back too.** Up to 18% of harmless groups get a p-value over
@@ -153,16 +167,21 @@ place in the fleet are free. If it's in a running trial, that carries on with th
   one at least `upgrade_minutes` after it was given, at the halt or the trial's end. A machine keeps
   a failed build if its upgrade lands later still, or if it's retired and enrolled again, even
   during its trial.
+- **An order that's given while the service's clock is ahead lasts until that time really comes,**
+  even on a machine that's back on the old build. No trial can use that machine meanwhile.
 - **Where machines lack different minutes of the baseline, there may not be the most pairs
   possible.** But unless a group is full, no two machines that it leaves out are similar.
 - **A machine is in one pair at a time,** so a second trial only gets those that the first left
   free.
 - **Checks and verdicts wait for as long as reports can't be saved,** as when the disk is full. The
-  canaries keep the new build meanwhile.
+  canaries keep the new build meanwhile. A cancel only reaches agents that fetch their instruction,
+  and `/healthz` still says `ok`.
 - **The rule for overload only compares two counts.** If most 503s go to agents that retry, or to
-  strangers, the few agents that don't retry aren't waited for. And dead machines are overdue too, so
-  if there's one for every five refusals, trials wait until the 503s stop or those have been dead an
-  hour. A report that's lost with no 503 from this service, as at a proxy, isn't counted.
+  strangers, the few agents that don't retry aren't waited for. And dead machines are overdue too,
+  so if there's one for every five refusals, trials wait until the 503s stop or those have been dead
+  an hour. A report that's lost with no 503 from this service, as at a proxy, isn't counted.
+- **Going back to an older release takes a backup,** since it won't start on data that a newer one
+  has upgraded.
 
 ## Routes
 
@@ -197,10 +216,10 @@ and `measurements`, as in the example. A measurement covers one whole minute tha
 `errors` counts the requests that failed. The agent should send it again, for up to an hour, if
 it gets no reply or a 5xx. An agent should also:
 
-- **Spread out its reports,** by picking its own second of the minute, and not the one that cron does.
+- **Spread out its reports,** by picking its own second of the minute, as cron doesn't.
 - **Follow `retry-after`,** and try again then, without waiting for its next minute.
-- **Fetch its instruction after a 507,** with `GET /agent/instruction`. A refused report brings none,
-  and it may have been told to revert.
+- **Fetch its instruction after a 507,** with `GET /agent/instruction`. That reply has none, and
+  it may have been told to revert.
 
 The reply has:
 
