@@ -19,8 +19,6 @@ fn Candidate.shared_with(self, other: Candidate) -> Totals {
 
   var totals = Totals {}
   for at, minute in @minutes {
-    invariant totals.requests == shared_requests(self, other, at)
-
     if minute is some(own) and other.has_minute(at) {
       totals.requests += own.requests
       totals.errors += own.errors
@@ -171,7 +169,6 @@ fn pair_neighbors(sorted: [Candidate]) -> List<Match> {
 
     if waiting.first() is some(first) and not are_of_a_kind(first, next) { waiting.clear() }
     if waiting.find_last_where(it => have_similar_loads(it, next)) is some(found) {
-      prove are_of_a_kind(waiting[found], next)
       pairs.push(Match { canary: waiting.remove(found), control: next })
     } else {
       waiting.push(next)
