@@ -122,7 +122,7 @@ pub fn Trial.check_due(self, now: Moment) -> Moment? {
       and if result is some(at) {
         // It only passes over those whose first minute is over an hour old, and never the last.
         next <= at <= min(now, window.until + 2m)
-          and (at == next or at - 6m < now.round_down(1m) - 1h)
+          and (at == next or at - 5m <= now.round_down(1m) - 1h)
           and (at == window.until + 2m or at - 5m >= now.round_down(1m) - 1h)
       }
   }
