@@ -170,7 +170,7 @@ place in the fleet are free. If it's in a running trial, that carries on with th
 - **An order that's given while the service's clock is ahead lasts until that time really comes,**
   even on a machine that's back on the old build. No trial can use that machine meanwhile.
 - **Where machines lack different minutes of the baseline, there may not be the most pairs
-  possible.** But unless a group is full, no two machines that it leaves out are similar.
+  possible.** But unless a group is full, no two free machines that it leaves out are similar.
 - **A machine is in one pair at a time,** so a second trial only gets those that the first left
   free.
 - **Checks and verdicts wait for as long as reports can't be saved,** as when the disk is full. The
