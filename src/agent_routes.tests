@@ -1,3 +1,4 @@
+import json
 import server/scenarios { anonymous }
 import ./scenes { engineer, enroll, with_server }
 
@@ -58,5 +59,31 @@ test "a count below 0 or over a billion is refused" {
         .finish()
       expect agent.post("/agent/report", report_of(measurement)).status() == 400
     }
+  })
+}
+
+fn profile_on(hardware: Str) -> Text {
+  json.object().put("hardware", hardware).put("workload", "web").put("build", "v1").finish()
+}
+
+test "a label has at most 200 bytes, and isn't blank" {
+  with_server(() => {
+    (agent, longest) = (enroll("web-1"), "é".repeat(100))
+    expect agent.post("/agent/report", profile_on(longest)).status() == 200
+    expect agent.post("/agent/report", profile_on("{longest}x")).status() == 400
+    expect agent.post("/agent/report", profile_on(" ")).status() == 400
+  })
+}
+
+test "a report of over 64 KiB is refused, and changes nothing" {
+  with_server(() => {
+    agent = enroll("web-1")
+    expect agent.post("/agent/report", profile).status() == 200
+
+    expect agent.post("/agent/report", profile_on("x86").pad_end(65_537)).status() == 413
+    expect engineer().get("/machines/web-1").json_at("profile") == profile
+
+    expect agent.post("/agent/report", profile_on("x86").pad_end(65_536)).status() == 200
+    expect engineer().get("/machines/web-1").json_at("profile") == profile_on("x86")
   })
 }

@@ -2,7 +2,7 @@
 import json
 import server/scenarios { kill, start }
 import ./history { PerMinute }
-import ./scenes { engineer, with_server }
+import ./scenes { engineer, get_trial, with_server }
 import ./two_groups { Player, Scene, arm, begin, x86 }
 
 with scenarios
@@ -85,5 +85,51 @@ test "a canary is failing by its minutes so far, or up to its halt" {
     // They recover, and stay on the new build even if they're halted.
     scene.play(15, (it, _) => if it.is_canary { it.fake.build = "v2" })
     expect scene.failing().size == at_the_end
+  })
+}
+
+fn begin_one_group() -> Scene { begin(`,"hardware":["arm"]`) }
+
+// Returns a trial whose first canary has just reported two minutes in which every request failed.
+fn fail_for_two_minutes() -> Scene {
+  var scene = begin_one_group()
+  scene.play(2, (it, _) => if it.is_among_first(1) { it.errors = 1000 })
+  scene
+}
+
+test "a failing canary still holds its group back once it's retired" {
+  with_server(() => {
+    var scene = fail_for_two_minutes()
+    _ = scene.retire(it => it.is_among_first(1))
+    scene.play_on(15)
+    expect scene.alarm(arm) == "calm"
+    expect scene.summary(arm) == "9 tied, 1 silent: insufficient_evidence"
+    expect scene.failing() == ["arm w0"] and scene.canaries_told("arm") == ["revert v1"]
+  })
+}
+
+test "a canary stops failing once its good minutes outweigh its bad ones" {
+  with_server(() => {
+    var scene = fail_for_two_minutes()
+    scene.play_on(3)
+    expect scene.failing() == ["arm w0"]
+    scene.play_on(4)
+    expect scene.failing() == []
+    scene.play_on(15)
+    expect scene.summary(arm) == "9 tied, 1 worse: continue"
+  })
+}
+
+test "a canceled trial's pairs stay as they were, though its canaries keep the build and recover" {
+  with_server(() => {
+    var scene = fail_for_two_minutes()
+    expect scene.cancel().status() == 200
+    at_cancel = scene.pairs().body
+
+    scene.play(6, (it, _) => if it.is_canary { it.fake.build = "v2" })
+    expect scene.pairs().body == at_cancel and scene.failing() == ["arm w0"]
+    expect at_cancel.count(`"outcome":null`) == 10
+    expect get_trial(scene.id).json_at("groups.{arm}.verdict") == "null"
+    expect scene.last_check(arm) == "none" and scene.canaries_told("arm") == ["revert v1"]
   })
 }

@@ -1,6 +1,7 @@
 import tasks
 import server/scenarios { anonymous, count_writes_containing, kill, start, wait }
 import ./scenes { add_machines, bearer, engineer, enroll, post_machine, post_trial, with_server }
+import ./two_groups { arm, begin }
 
 with scenarios
 
@@ -55,6 +56,28 @@ test "a new key takes the place of the old one" {
     expect agent.post("/agent/report", profile).status() == 401
     expect bearer("web-1", key).post("/agent/report", profile).status() == 200
     expect engineer().post("/machines/web-2/key", "").status() == 404
+  })
+}
+
+test "a canary whose key is replaced carries on in its pair" {
+  with_server(() => {
+    var scene = begin(`,"hardware":["arm"]`)
+    scene.play_on(3)
+    at = scene.players.find_where(it => it.is_among_first(1)) else panic("a pair has a canary")
+    edit canary = scene.players[at].fake
+    key = engineer().post("/machines/{canary.name}/key", "").text_at("key")
+    expect canary.try_to_send([]).status() == 401
+    canary.agent = bearer(canary.name, key)
+    expect canary.instruction() == "upgrade v2"
+
+    scene.play_on(15)
+    pairs = scene.pairs()
+    for pair in 0..10 {
+      expect pairs.json_at("pairs.{pair}.is_canary_retired") == "false"
+      expect pairs.int_at("pairs.{pair}.evidence.observed.minutes") == 10
+    }
+
+    expect scene.summary(arm) == "10 tied: continue"
   })
 }
 

@@ -12,6 +12,10 @@ import ./scenes {
 
 with scenarios
 
+test "the health check needs no token" {
+  with_server(() => expect anonymous().get("/healthz").status() == 200)
+}
+
 test "whatever fails, a retry doesn't start a second trial" {
   with_server(() => {
     fleet = add_machines("arm", 2)

@@ -2,21 +2,10 @@
 import json
 import server/scenarios { kill, power_loss, start }
 import ./scenes { FakeMachine, engineer, enroll, get_trial, post_trial, with_server }
-import ./two_groups { Player, Scene, arm, begin, x86 }
+import ./two_groups { Scene, arm, begin, x86 }
 import ./machine
 
 with scenarios
-
-// Retires the machines of arm that are picked, which then stop reporting. Returns them.
-fn Scene.retire(edit self, is_picked: fn(Player) -> Bool) -> List<FakeMachine> {
-  picked = @players.filter(it => it.fake.hardware == "arm" and is_picked(it))
-  for it in picked {
-    expect engineer().delete("/machines/{it.fake.name}").status() == 204
-  }
-
-  @players.retain(player => picked.all(it => it.fake.name != player.fake.name))
-  picked.map(it => copy it.fake)
-}
 
 // Returns the machines that the pairs show as retired, in a form such as "arm w0 control".
 fn Scene.shown_retired(self) -> List<Text> {
@@ -31,10 +20,6 @@ fn Scene.shown_retired(self) -> List<Text> {
   }
 
   shown.sorted()
-}
-
-fn Scene.play_on(edit self, last: Int) {
-  @play(last, (_, _) => {})
 }
 
 // Returns the trial half a minute after its second minute, and the control that's just been

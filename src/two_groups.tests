@@ -80,6 +80,21 @@ pub fn Scene.play(edit self, last: Int, vary: fn(edit Player, Int)) {
   @wait_until(last, 10s)
 }
 
+pub fn Scene.play_on(edit self, last: Int) {
+  @play(last, (_, _) => {})
+}
+
+// Retires the machines of arm that are picked, which then stop reporting. Returns them.
+pub fn Scene.retire(edit self, is_picked: fn(Player) -> Bool) -> List<FakeMachine> {
+  picked = @players.filter(it => it.fake.hardware == "arm" and is_picked(it))
+  for it in picked {
+    expect engineer().delete("/machines/{it.fake.name}").status() == 204
+  }
+
+  @players.retain(player => picked.all(it => it.fake.name != player.fake.name))
+  picked.map(it => copy it.fake)
+}
+
 pub const arm = 0
 pub const x86 = 1
 
