@@ -3,8 +3,11 @@ part of state
 
 import server/saved_state { Tx }
 import ./evidence { Evidence }
+import ./group { Group, Judgement }
 import ./machine { Label }
-import ./trial { Group, Judgement, Pair, Plan, Trial }
+import ./pair { Pair }
+import ./plan { Plan }
+import ./trial { Trial }
 import ./verdict { Outcome }
 
 inline fn keep_trial_rules(before: State, after: State, edit tx: Tx) {
@@ -24,7 +27,7 @@ inline fn keep_trial_rules(before: State, after: State, edit tx: Tx) {
   are_due = trials.all_changes(before.trials, (id, _, new_trial) => {
     trial = new_trial else return true
     if trial.status != :judged or before.is_all_halted(id, trial) { return true }
-    tx.now >= trial.plan.observation(trial.started_at).until + 5m
+    tx.now >= trial.observation().until + 5m
   })
 
   kept_due = tx.keeps_rule("a trial isn't judged until it's due, or all halted", are_due)

@@ -1,9 +1,11 @@
 // Ends a trial, and frees its machines.
 import error
 import server/saved_state { Tx }
+import ./group { Group, Judgement }
+import ./pair { Pair, PairKey }
 import ./recall_rules { has_passed, recall_of }
 import ./state { State }
-import ./trial { Group, Judgement, Pair, PairKey, Trial }
+import ./trial { Trial }
 import ./verdict { Tally }
 
 // A trial is judged once, at its end. Testing its outcomes again and again as evidence arrives

@@ -2,9 +2,10 @@
 import ./evidence { Comparison }
 import ./history { History, Measurement }
 import ./machine { Label, Profile }
+import ./pair { Pair, PairKey }
 import ./retired { Retired }
 import ./state { State }
-import ./trial { Pair, PairKey, Trial }
+import ./trial { Trial }
 
 // Whether `added` lists each minute that the machine's history has gained, once, and no other.
 pub spec fn are_the_new_minutes(
@@ -80,7 +81,7 @@ spec fn given_profile(
   now: Moment,
 ) -> Pair {
   has_moved = (profile.hardware != hardware or profile.workload != pair.workload)
-    and now < trial.plan.observation(trial.started_at).until
+    and now < trial.observation().until
   has_strayed = profile.build != trial.plan.old_build
   var next = pair
   if machine == pair.canary and has_moved { next.evidence.has_canary_moved = true }
@@ -100,7 +101,7 @@ pub spec fn has_gained(
   added: [Measurement],
 ) -> Bool {
   (before, after) = (was.evidence, pair.evidence)
-  until = trial.plan.observation(trial.started_at).until
+  until = trial.observation().until
   heard = added.count(it => is_credited(was, trial, machine, it))
   served = added.sum(it => if is_credited(was, trial, machine, it) { it.requests } else { 0 })
   failed = added.sum(it => if is_credited(was, trial, machine, it) { it.errors } else { 0 })
@@ -133,7 +134,7 @@ spec fn is_credited(pair: Pair, trial: Trial, machine: Str, measurement: Measure
 }
 
 spec fn is_observed(trial: Trial, measurement: Measurement, build: Str) -> Bool {
-  window = trial.plan.observation(trial.started_at)
+  window = trial.observation()
   measurement.build == build and window.from <= measurement.minute < window.until
 }
 

@@ -8,8 +8,8 @@ import ./evidence { Evidence, Role }
 import ./fleet_model { Model, ModelPair, ModelTrial, Report }
 import ./history { Measurement }
 import ./machine { Profile }
+import ./plan { Plan }
 import ./scenes { FakeMachine, engineer, enroll, get_trial, with_server }
-import ./trial { Plan }
 import ./verdict { Check, Outcome, Tally, Verdict }
 
 with scenarios

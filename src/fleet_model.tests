@@ -3,7 +3,7 @@
 import ./evidence { Comparison, Evidence, Role, Totals }
 import ./history { Measurement }
 import ./machine { Label, Profile }
-import ./trial { Plan }
+import ./plan { Plan }
 import ./verdict { Check, Outcome, Tally, Verdict }
 
 pub data Report { at: Moment, profile: Profile, measurements: List<Measurement> }

@@ -1,6 +1,7 @@
 // A pair saves whether its group is halted. `State.rules` has it proved that the two always agree.
+import ./pair { PairKey }
 import ./state { State }
-import ./trial { PairKey, Trial }
+import ./trial { Trial }
 
 pub spec fn has_halted(trial: Trial, hardware: Str) -> Bool {
   any group in trial.groups { group.hardware == hardware and group.alarm == :halted }

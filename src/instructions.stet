@@ -1,8 +1,8 @@
 // What each agent is told to do.
 import json { Json }
 import ./machine { Label }
+import ./pair { PairKey }
 import ./state { State }
-import ./trial { PairKey }
 
 pub type Action = upgrade | hold | revert
 
@@ -45,13 +45,13 @@ pub fn instruction_for(state: State, machine: Str) -> Instruction? {
   // A machine that's in no open pair is told to revert if it's recalled, and otherwise nothing.
   claim if state.is_unpaired(machine) { result == recalled(state, machine) }
 
-  ((id, _, _), pair) = state.pair_of(machine) else return recall_of(state, machine)
+  (key, pair) = state.pair_of(machine) else return recall_of(state, machine)
   if pair.is_halted and pair.canary == machine { return recall_of(state, machine) }
-  plan = state.trials.read(id, it => copy it.plan) else panic("a pair's trial is never removed")
+  plan = state.with_trial_of(key, it => copy it.plan)
   if pair.canary == machine {
-    Instruction { action: :upgrade, build: plan.new_build, trial: id }
+    Instruction { action: :upgrade, build: plan.new_build, trial: key.0 }
   } else {
-    Instruction { action: :hold, build: plan.old_build, trial: id }
+    Instruction { action: :hold, build: plan.old_build, trial: key.0 }
   }
 }
 

@@ -5,13 +5,14 @@ import server/saved_state
 import ./ending
 import ./history { Measurement, Reading }
 import ./machine { Machine, Profile }
+import ./plan { Plan }
 import ./reporting
 import ./starting
 import ./state { State }
-import ./trial { Plan, Trial }
+import ./trial { Trial }
 import ./verdict { Outcome }
 
-const plan = Plan {
+const ten_minutes = Plan {
   old_build: "v1",
   new_build: "v2",
   min_pairs: 5,
@@ -87,10 +88,10 @@ fn checked_outcome(seed: Int) -> Outcome {
 
   for sent in before { send(edit state, sent, at(0)) }
   trial = Trial {
-    plan,
+    plan: ten_minutes,
     started_by: "eve",
     started_at: at(0),
-    groups: starting.groups(state, plan, none),
+    groups: starting.groups(state, ten_minutes, none),
   }
 
   starting.start(edit state, "t", trial, 5, edit rng)

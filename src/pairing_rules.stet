@@ -1,6 +1,6 @@
 // Rules about all of the pairs at once, which `State.rules` has proved of every change.
+import ./pair { Pair, PairKey }
 import ./state { State }
-import ./trial { Pair, PairKey }
 
 pub spec fn are_apart(a: Pair, b: Pair) -> Bool {
   (a.is_canary_retired() or not b.has(a.canary))

@@ -1,8 +1,9 @@
 // Which machines a change may tell to revert. `State.rules` has these proved of every change. They
 // aren't checked at run time, where finding each pair's group would be slow.
 import ./machine { Recall }
+import ./pair { PairKey }
 import ./state { State }
-import ./trial { PairKey, Trial }
+import ./trial { Trial }
 
 pub spec fn has_passed(trial: Trial, hardware: Str) -> Bool {
   any group in trial.groups {

@@ -59,8 +59,8 @@ pub fn record(
 }
 
 fn minutes_needed_from(state: State, name: Str) -> Moment? {
-  ((id, _, _), _) = try state.pair_of(name)
-  state.trials.read(id, it => it.needs_minutes_from()) else panic("a pair's trial is never removed")
+  (key, _) = try state.pair_of(name)
+  state.with_trial_of(key, it => it.needs_minutes_from())
 }
 
 // Returns the measurements that were new, and those that weren't taken.
@@ -113,43 +113,32 @@ fn add_evidence(edit state: State, name: Str, profile: Profile, added: [Measurem
 
   (key, found) = state.pair_of(name) else return
   if found.is_halted { return }
-  (id, hardware, _) = key
-  (plan, started_at) = state.trials.read(id, it => (copy it.plan, it.started_at))
-    else panic("a pair's trial is never removed")
-
   var pair = copy found
-  is_canary = pair.canary == name
-  moves = now < plan.observation(started_at).until
-    and (profile.hardware != hardware or profile.workload != pair.workload)
-  if is_canary {
-    if moves { pair.evidence.has_canary_moved = true }
-  } else {
-    if moves { pair.evidence.has_control_moved = true }
-    if moves or profile.build != plan.old_build { pair.evidence.is_spoiled = true }
-  }
-
-  spec was = pair
-  for done, measurement in added {
-    invariant pair.evidence.builds_on(found.evidence)
-    invariant state.trials.row(id) is some(trial)
-      and has_gained(was, pair, trial, state.history, name, added[..done])
-
+  state.with_trial_of(key, trial => {
+    is_canary = pair.canary == name
+    moves = now < trial.observation().until
+      and (profile.hardware != key.1 or profile.workload != pair.workload)
     if is_canary {
-      pair.add_from_canary(
-        plan,
-        started_at,
-        measurement,
-        found.control_measurement(plan, state.history, measurement.minute),
-      )
+      if moves { pair.evidence.has_canary_moved = true }
     } else {
-      pair.add_from_control(
-        plan,
-        started_at,
-        measurement,
-        found.canary_measurement(plan, state.history, measurement.minute),
-      )
+      if moves { pair.evidence.has_control_moved = true }
+      if moves or profile.build != trial.plan.old_build { pair.evidence.is_spoiled = true }
     }
-  }
+
+    spec was = pair
+    for done, measurement in added {
+      invariant pair.evidence.builds_on(found.evidence)
+      invariant has_gained(was, pair, trial, state.history, name, added[..done])
+
+      if is_canary {
+        partner = found.control_measurement(trial.plan, state.history, measurement.minute)
+        pair.add_from_canary(trial, measurement, partner)
+      } else {
+        partner = found.canary_measurement(trial.plan, state.history, measurement.minute)
+        pair.add_from_control(trial, measurement, partner)
+      }
+    }
+  })
 
   state.pairs.put(key, pair)
 }

@@ -1,8 +1,8 @@
 // Takes a machine out of the fleet, whether or not a trial is using it.
 import error
 import ./instructions { instruction_for }
+import ./pair { Pair, PairKey }
 import ./state { State }
-import ./trial { Pair, PairKey }
 
 // Its pair stays open, and goes on as if the machine had stopped reporting.
 pub fn retire(edit state: State, name: Str) {
@@ -25,8 +25,7 @@ pub fn retire(edit state: State, name: Str) {
         and was.is_open
         and was.has(name)
         and state.trials.row(key.0) is some(trial) {
-      state.pairs.row(key) is some(pair)
-        and pair.keeps_minutes_of(name, trial.plan, trial.started_at, old state.history)
+      state.pairs.row(key) is some(pair) and pair.keeps_minutes_of(name, trial, old state.history)
     }
   }
 
@@ -48,11 +47,8 @@ pub fn retire(edit state: State, name: Str) {
 
 fn leave_pair(edit state: State, name: Str) {
   (key, found) = state.pair_of(name) else return
-  (plan, started_at) = state.trials.read(key.0, it => (copy it.plan, it.started_at))
-    else panic("a pair's trial is never removed")
-
   var pair = copy found
-  pair.retire(name, plan, started_at, state.history)
+  state.with_trial_of(key, trial => pair.retire(name, trial, state.history))
   state.pairs.put(key, pair)
 }
 

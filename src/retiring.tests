@@ -1,9 +1,9 @@
 // Retiring machines from a trial of two groups.
 import json
 import server/scenarios { kill, power_loss, start }
+import ./machine
 import ./scenes { FakeMachine, engineer, enroll, get_trial, post_trial, with_server }
 import ./two_groups { Scene, arm, begin, x86 }
-import ./machine
 
 with scenarios
 

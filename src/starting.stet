@@ -2,12 +2,15 @@
 import error
 import random { Rng }
 import ./evidence { Evidence, Totals }
+import ./group { Group }
 import ./history { Measurement }
 import ./machine { Label }
 import ./matching { Candidate, Match }
+import ./pair { Pair, PairKey }
 import ./pairing_rules
+import ./plan { GroupSize, Plan }
 import ./state { State }
-import ./trial { Group, GroupSize, Pair, PairKey, Plan, Trial }
+import ./trial { Trial }
 
 // A machine that was already silent would be held against the build.
 const max_silence = 2m
@@ -175,7 +178,7 @@ fn candidate(state: State, trial: Trial, name: Str) -> Candidate? {
 // The machine's baseline minutes that show it as it is now.
 fn baseline_of(state: State, trial: Trial, name: Str) -> List<Measurement> {
   machine = state.machines.get(name) else panic("only enrolled machines are candidates")
-  window = trial.plan.baseline(trial.started_at)
+  window = trial.baseline()
   from = max(window.from, machine.changed_at else window.from)
   var minutes = state.history.between(name, from, window.until)
   minutes.retain(it => it.build == trial.plan.old_build)
@@ -184,7 +187,7 @@ fn baseline_of(state: State, trial: Trial, name: Str) -> List<Measurement> {
 
 // Puts each measurement in its minute's place in the baseline.
 fn by_minute(trial: Trial, measurements: [Measurement]) -> List<Totals?> {
-  from = trial.plan.baseline(trial.started_at).from
+  from = trial.baseline().from
   List.filled_by(trial.plan.baseline_minutes, at => {
     found = try measurements.first_where(it => it.minute == from + 1m * at)
     Totals { requests: found.requests, errors: found.errors }

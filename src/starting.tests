@@ -2,10 +2,10 @@ import json
 import tasks
 import server/scenarios { move_clock }
 import ./history { PerMinute }
+import ./plan { Plan }
 import ./scenes {
   FakeMachine, add_machines, engineer, enroll, get_trial, post_trial, short_trial, with_server,
 }
-import ./trial { Plan }
 
 with scenarios
 

@@ -7,9 +7,10 @@ import server/store
 import ./halt_rules
 import ./history { History }
 import ./machine { Machine }
+import ./pair { Pair, PairKey }
 import ./pairing_rules
 import ./recall_rules
-import ./trial { Pair, PairKey, Trial }
+import ./trial { Trial }
 
 pub type State {
   pub machines: store.Table<Text, Machine, store.InMemory, MachineIndexes> = store.Table(),
@@ -56,6 +57,11 @@ PairIndexes is store.Indexes<PairKey, Pair> {
 
 pub fn State.pair_of(self, machine: Str) -> (PairKey, Pair)? {
   @pairs.find(it => it.machine, machine)
+}
+
+// Calls `f` on this pair's trial, without copying its groups.
+pub inline fn State.with_trial_of<R: Owned>(self, key: PairKey, f: fn(Trial) -> R) -> R {
+  @trials.read(key.0, f) else panic("a pair's trial is never removed")
 }
 
 pub spec fn State.is_unpaired(self, machine: Str) -> Bool {

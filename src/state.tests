@@ -1,24 +1,25 @@
 // Each test breaks a rule in `State.rules` on purpose, so that it's noticed if one is weakened.
 import ./ending
 import ./evidence { Comparison, Evidence, Totals }
+import ./group { Group, Judgement }
 import ./machine { Label, Name, Profile }
+import ./plan { Plan }
 import ./retired { Retired }
 import ./retiring
-import ./trial { Group, Judgement, Plan }
 import ./verdict { Check, Tally, Verdict }
 import ./watching
 
 const key: PairKey = ("t", "arm", 0)
 
-const pair = Pair {
+const first_pair = Pair {
   canary: "a",
   control: "b",
   workload: "web",
   evidence: Evidence { baseline: Comparison {} },
 }
 
-// Trial "t" has two groups. On arm, `pair` is silent, one pair is incomplete and the rest are tied.
-// On x86, the only pair is silent. Machine "c" is in no pair.
+// Trial "t" has two groups. On arm, `first_pair` is silent, one pair is incomplete and the rest are
+// tied. On x86, the only pair is silent. Machine "c" is in no pair.
 fn running(tied: Size = 5) -> State {
   plan = Plan {
     old_build: "v1",
@@ -41,12 +42,12 @@ fn running(tied: Size = 5) -> State {
   same = Comparison { minutes: 5, canary: totals, control: totals }
   whole = Evidence { baseline: same, observed: same, canary_minutes: 5, has_canary_finished: true }
   add_machine(edit state, "c")
-  add_pair(edit state, key, pair)
-  add_pair(edit state, ("t", "x86", 0), Pair { ..pair, canary: "x", control: "y" })
+  add_pair(edit state, key, first_pair)
+  add_pair(edit state, ("t", "x86", 0), Pair { ..first_pair, canary: "x", control: "y" })
   for n in 1..=tied + 1 {
     evidence = Evidence { ..whole, is_spoiled: n == 1 }
     add_pair(edit state, ("t", "arm", n), Pair {
-      ..pair,
+      ..first_pair,
       canary: "a{n}",
       control: "b{n}",
       evidence,
@@ -65,7 +66,7 @@ fn add_pair(edit state: State, at: PairKey, added: Pair) {
   state.pairs.insert(at, added)
 }
 
-fn close_pair(edit state: State) { state.pairs.put(key, Pair { ..pair, is_open: false }) }
+fn close_pair(edit state: State) { state.pairs.put(key, Pair { ..first_pair, is_open: false }) }
 
 // Trial "t" is observed until its sixth minute is over.
 const due = Moment.epoch() + 11m
@@ -177,8 +178,8 @@ test "a new pair has two free, like machines on the old build, with like baselin
 
   state.machines.put("c", Machine { key_hash: "c", profile })
   state.machines.put(name, flawed)
-  var added = Pair { ..pair, canary: "c", control: name }
-  if is_canary_flawed { added = Pair { ..pair, canary: name, control: "c" } }
+  var added = Pair { ..first_pair, canary: "c", control: name }
+  if is_canary_flawed { added = Pair { ..first_pair, canary: name, control: "c" } }
   (own, partner): (Size, Size) = if flaw is :idle {
     (0, 0)
   } else {
@@ -326,36 +327,42 @@ test "a suspect group stays so, and never passes" {
 }
 
 test "a trial that ends frees all of its machines" {
-  expect broken_by_judging(it => it.pairs.put(key, pair))
+  expect broken_by_judging(it => it.pairs.put(key, first_pair))
     == "a trial that ends frees all of its machines"
 }
 
 test "a pair's outcome is the one that was tallied" {
   rule = "a pair's outcome is the one that was tallied"
-  closed = Pair { ..pair, is_open: false, outcome: :silent }
+  closed = Pair { ..first_pair, is_open: false, outcome: :silent }
   wrong = each(
     Pair { ..closed, outcome: :tied },
     Pair { ..closed, outcome: none },
-    Pair { ..closed, evidence: Evidence { ..pair.evidence, canary_minutes: 1 } },
+    Pair { ..closed, evidence: Evidence { ..first_pair.evidence, canary_minutes: 1 } },
   )
 
   expect broken_by_judging(it => it.pairs.put(key, closed)) is none
   expect broken_by_judging(it => it.pairs.put(key, wrong)) == rule
-  expect broken_rule(running(), it => it.pairs.put(key, Pair { ..pair, outcome: :silent })) == rule
+  expect broken_rule(running(), it => it.pairs.put(key, Pair { ..first_pair, outcome: :silent }))
+    == rule
 }
 
 test "a pair keeps its machines until its trial ends, and then never changes" {
   expect not allows(running(), close_pair)
   expect not allows(running(), it => it.pairs.remove(key))
-  expect not allows(running(), it => it.pairs.put(key, Pair { ..pair, canary: "b", control: "a" }))
-  expect not allows(judged(), it => it.pairs.put(key, pair))
+  expect not allows(running(), it => it.pairs.put(key, Pair {
+    ..first_pair,
+    canary: "b",
+    control: "a",
+  }))
+
+  expect not allows(judged(), it => it.pairs.put(key, first_pair))
 }
 
 test "a pair keeps its baseline, and loses no evidence" {
   totals = Totals { requests: 9, errors: 1 }
   observed = Comparison { minutes: 1, canary: totals, control: totals }
   gathered = Pair {
-    ..pair,
+    ..first_pair,
     evidence: Evidence {
       baseline: Comparison {},
       observed,
@@ -401,15 +408,15 @@ test "a pair only marks a machine that's gone, and for good" {
   rule = "a pair only marks a machine that's gone, and for good"
   gone = Retired { minutes: [] }
   (name, marked) = each(
-    ("a", Pair { ..pair, retired_canary: gone }),
-    ("b", Pair { ..pair, retired_control: gone }),
+    ("a", Pair { ..first_pair, retired_canary: gone }),
+    ("b", Pair { ..first_pair, retired_control: gone }),
   )
   var state = running()
   expect broken_rule(state, it => it.pairs.put(key, marked)) == rule
 
   retiring.retire(edit state, name)
   expect state.pairs.get(key) == marked
-  expect broken_rule(state, it => it.pairs.put(key, pair)) == rule
+  expect broken_rule(state, it => it.pairs.put(key, first_pair)) == rule
 }
 
 fn drop_recall(edit state: State, build: Label) {
@@ -427,7 +434,8 @@ test "an order to revert stands until it's over" {
 }
 
 test "a machine can't be in two open pairs, in either role" {
-  second = each(Pair { ..pair, control: "c" }, Pair { ..pair, canary: "c", control: "a" })
+  second =
+    each(Pair { ..first_pair, control: "c" }, Pair { ..first_pair, canary: "c", control: "a" })
   expect running().pairs.has_conflict(("u", "arm", 0), second)
   expect not judged().pairs.has_conflict(("u", "arm", 0), second)
 }

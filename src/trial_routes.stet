@@ -9,12 +9,10 @@ import ./ending
 import ./evidence { Evidence, Role }
 import ./machine { Label }
 import ./paging { Paging }
+import ./plan { BaselineMinutes, GroupSize, HaltPercent, ObserveMinutes, Plan, UpgradeMinutes }
 import ./starting { HardwareList }
 import ./state { State, database }
-import ./trial {
-  BaselineMinutes, GroupSize, HaltPercent, ObserveMinutes, Plan, Status, Trial, UpgradeMinutes,
-  Window,
-}
+import ./trial { Status, Trial, Window }
 import ./verdict { Outcome, Tally, Verdict }
 
 pub fn add_routes(edit router: http.Router<Text>) {
@@ -103,8 +101,8 @@ fn view(state: State, id: Str, trial: Trial) -> TrialView {
     plan: trial.plan,
     started_by: trial.started_by,
     started_at: trial.started_at,
-    baseline: trial.plan.baseline(trial.started_at),
-    observation: trial.plan.observation(trial.started_at),
+    baseline: trial.baseline(),
+    observation: trial.observation(),
     verdict_due: trial.verdict_due(),
     groups: trial.groups.map(group => GroupView {
       hardware: group.hardware,

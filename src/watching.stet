@@ -1,12 +1,14 @@
 // Checks a watched trial each minute as it runs.
 import server/saved_state { Tx }
 import ./ending
+import ./group { Group }
 import ./halt_rules { has_halted }
 import ./history { History }
+import ./pair { Pair, PairKey }
 import ./pairing_rules
-import ./recall_rules { recall_of }
+import ./recall_rules
 import ./state { State, has_same_checks, may_follow }
-import ./trial { Group, Pair, PairKey, Trial }
+import ./trial { Trial }
 import ./verdict { Check }
 
 // Does what's next for a running trial. Its verdicts wait for its last check, however late that is.
