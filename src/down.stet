@@ -1,9 +1,7 @@
 // Which machine of a pair is down, as the checks of a watched trial count it.
 part of evidence
 
-import json { Json }
-
-pub type Role is Json = canary | control
+import ./role { Role }
 
 // What each machine measured in one minute, if it has that minute from its own build.
 pub data Minute { canary: Totals?, control: Totals? }

@@ -1,5 +1,4 @@
-// What a pair has measured, and how that comes out for the new build. The *canary* is the machine
-// that's upgraded, and the *control* is its partner.
+// What a pair has measured, and how that comes out for the new build.
 part down
 
 import big { Integer }

@@ -4,11 +4,12 @@ import format
 import json { Json }
 import random { Rng }
 import server/scenarios { checkpoint, wait }
-import ./evidence { Evidence, Role }
+import ./evidence { Evidence }
 import ./fleet_model { Model, ModelPair, ModelTrial, Report }
 import ./history { Measurement }
 import ./machine { Profile }
 import ./plan { Plan }
+import ./role { Role }
 import ./scenes { FakeMachine, engineer, enroll, get_trial, with_server }
 import ./verdict { Check, Outcome, Tally, Verdict }
 

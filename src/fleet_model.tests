@@ -1,9 +1,10 @@
 // A plain model of the service, written from README.md and NOTES.md. It keeps every report, and
 // works each answer out from all of them. It borrows the service's records, but none of its code.
-import ./evidence { Comparison, Evidence, Role, Totals }
+import ./evidence { Comparison, Evidence, Totals }
 import ./history { Measurement }
 import ./machine { Label, Profile }
 import ./plan { Plan }
+import ./role { Role }
 import ./verdict { Check, Outcome, Tally, Verdict }
 
 pub data Report { at: Moment, profile: Profile, measurements: List<Measurement> }

@@ -1,9 +1,10 @@
 // Two similar machines in a trial, and how they gather their evidence.
-import ./evidence { Evidence, Minute, Role, Totals }
+import ./evidence { Evidence, Minute, Totals }
 import ./history { History, Measurement }
-import ./machine { Label, Name }
+import ./machine { Label, Name, Profile }
 import ./plan { Plan }
 import ./retired { Retired }
+import ./role { Role }
 import ./trial { Trial, check_delay }
 import ./verdict { Outcome }
 
@@ -40,17 +41,21 @@ pub spec fn Pair.has_control(self, machine: Str) -> Bool {
 
 pub spec fn Pair.has(self, machine: Str) -> Bool { @has_canary(machine) or @has_control(machine) }
 
+// `machine` has to be one of its two.
+pub fn Pair.role_of(self, machine: Str) -> Role {
+  if machine == @canary { :canary } else { :control }
+}
+
+// ## Retired machines
+
 // Marks one of its two machines as retired. `history` still has that machine's minutes.
 pub fn Pair.retire(edit self, machine: Str, trial: Trial, history: History) {
   claim @keeps_minutes_of(machine, trial, history)
 
-  window = trial.observation()
+  (role, window) = (@role_of(machine), trial.observation())
   observed = history.between(machine, window.from, window.until)
-  if machine == @canary {
-    @retired_canary = Retired.of(observed, trial.plan.new_build)
-  } else {
-    @retired_control = Retired.of(observed, trial.plan.old_build)
-  }
+  edit retired = if role == :canary { @retired_canary } else { @retired_control }
+  retired = Retired.of(observed, trial.plan.build_for(role))
 }
 
 // Whether it has the retired machine's observed minutes from its own build, and no others.
@@ -68,19 +73,22 @@ pub spec fn Pair.keeps_minutes_of(self, machine: Str, trial: Trial, history: His
   }
 }
 
-pub fn Pair.canary_measurement(self, plan: Plan, history: History, minute: Moment) -> Measurement? {
-  retired = @retired_canary else return history.get(@canary, minute)
-  retired.get(minute, plan.new_build)
-}
+// ## What its machines measured
 
-pub fn Pair.control_measurement(
+// Returns one machine's measurement of this minute, if it has one from its own build.
+fn Pair.measurement(
   self,
+  role: Role,
   plan: Plan,
   history: History,
   minute: Moment,
 ) -> Measurement? {
-  retired = @retired_control else return history.get(@control, minute)
-  retired.get(minute, plan.old_build)
+  build = plan.build_for(role)
+  retired = if role == :canary { @retired_canary } else { @retired_control }
+  if retired is some(kept) { return kept.get(minute, build) }
+
+  found = try history.get(if role == :canary { @canary } else { @control }, minute)
+  if found.build == build { found } else { none }
 }
 
 // Returns the machine that's counted by the check that was due `at` that time.
@@ -97,66 +105,95 @@ pub fn Pair.counted(self, plan: Plan, history: History, at: Moment) -> Role? {
 
 fn Pair.measured(self, plan: Plan, history: History, minute: Moment) -> Minute {
   Minute {
-    canary: totals_from(plan.new_build, @canary_measurement(plan, history, minute)),
-    control: totals_from(plan.old_build, @control_measurement(plan, history, minute)),
+    canary: totals_from(@measurement(:canary, plan, history, minute)),
+    control: totals_from(@measurement(:control, plan, history, minute)),
   }
 }
 
-fn totals_from(build: Str, measurement: Measurement?) -> Totals? {
+fn totals_from(measurement: Measurement?) -> Totals? {
   found = try measurement
-  if found.build != build { return none }
   Totals { requests: found.requests, errors: found.errors }
 }
 
-// These two take a measurement that's new, and the partner's for the same minute if that has come.
-// So a minute is compared once, when the second of its measurements arrives.
-pub fn Pair.add_from_canary(edit self, trial: Trial, canary: Measurement, control: Measurement?) {
-  // A canary that never took the build, or has dropped it, is as good as silent.
-  claim if canary.build != trial.plan.new_build { identical(self, old self) }
+// ## Taking a report
 
-  // It's credited with each observed minute on the new build, whatever its partner does.
-  claim @evidence.canary_minutes - old @evidence.canary_minutes
-    == if canary.build == trial.plan.new_build and trial.observation().has(canary.minute) {
-      1
-    } else {
-      0
+// Notes whether one machine's report is a move, and whether it spoils the pair. `hardware` is the
+// pair's own, and `added` has the report's new measurements.
+pub fn Pair.note_changes(
+  edit self,
+  role: Role,
+  trial: Trial,
+  hardware: Str,
+  profile: Profile,
+  added: [Measurement],
+  now: Moment,
+) {
+  moves = now < trial.observation().until
+    and (profile.hardware != hardware or profile.workload != @workload)
+  match role {
+    :canary => if moves { @evidence.has_canary_moved = true }
+    :control => {
+      if moves { @evidence.has_control_moved = true }
+      if moves or has_left_old_build(trial, profile, added) { @evidence.is_spoiled = true }
     }
-
-  // Only the last observed minute, from the new build, shows that it has finished.
-  claim @evidence.has_canary_finished
-    == (old @evidence.has_canary_finished
-      or (canary.build == trial.plan.new_build
-        and canary.minute + 1m == trial.observation().until
-        and trial.observation().has(canary.minute)))
-
-  window = trial.observation()
-  if canary.build != trial.plan.new_build or not window.has(canary.minute) { return }
-  @evidence.canary_minutes += 1
-  @evidence.canary_totals.add(canary)
-  if canary.minute + 1m == window.until { @evidence.has_canary_finished = true }
-  if control is some(partner) and partner.build == trial.plan.old_build {
-    @evidence.observed.add(canary, partner)
   }
 }
 
-pub fn Pair.add_from_control(edit self, trial: Trial, control: Measurement, canary: Measurement?) {
-  // A control can't vouch for its canary.
-  claim @evidence.canary_minutes == old @evidence.canary_minutes
-    and @evidence.canary_totals == old @evidence.canary_totals
-    and @evidence.has_canary_finished == old @evidence.has_canary_finished
+// Whether a machine runs another build now, or did between the trial's start and its `until`.
+fn has_left_old_build(trial: Trial, profile: Profile, added: [Measurement]) -> Bool {
+  until = trial.observation().until
+  profile.build != trial.plan.old_build
+    or added.any(it => it.build != trial.plan.old_build and trial.started_at <= it.minute < until)
+}
 
-  // Its minutes on any other build are never compared.
-  claim if control.build != trial.plan.old_build { @evidence.observed == old @evidence.observed }
+// Takes a measurement that's new. So a minute is compared once, when the second of its measurements
+// arrives.
+pub fn Pair.add_minute(edit self, role: Role, trial: Trial, history: History, own: Measurement) {
+  // A canary that never took the build, or has dropped it, is as good as silent.
+  claim if role == :canary and own.build != trial.plan.new_build { identical(self, old self) }
 
-  window = trial.observation()
-  if control.build != trial.plan.old_build {
-    if trial.started_at <= control.minute < window.until { @evidence.is_spoiled = true }
-    return
+  // It's credited with each observed minute on the new build, whatever its partner does.
+  claim if role == :canary {
+    @evidence.canary_minutes - old @evidence.canary_minutes
+      == if own.build == trial.plan.new_build and trial.observation().has(own.minute) {
+        1
+      } else {
+        0
+      }
   }
 
-  if window.has(control.minute)
-      and canary is some(partner)
-      and partner.build == trial.plan.new_build {
-    @evidence.observed.add(partner, control)
+  // Only the last observed minute, from the new build, shows that it has finished.
+  claim if role == :canary {
+    @evidence.has_canary_finished
+      == (old @evidence.has_canary_finished
+        or (own.build == trial.plan.new_build
+          and own.minute + 1m == trial.observation().until
+          and trial.observation().has(own.minute)))
+  }
+
+  // A control can't vouch for its canary.
+  claim if role == :control {
+    @evidence.canary_minutes == old @evidence.canary_minutes
+      and @evidence.canary_totals == old @evidence.canary_totals
+      and @evidence.has_canary_finished == old @evidence.has_canary_finished
+  }
+
+  // Its minutes on any other build are never compared.
+  claim if role == :control and own.build != trial.plan.old_build {
+    @evidence.observed == old @evidence.observed
+  }
+
+  window = trial.observation()
+  if own.build != trial.plan.build_for(role) or not window.has(own.minute) { return }
+  if role == :canary {
+    @evidence.canary_minutes += 1
+    @evidence.canary_totals.add(own)
+    if own.minute + 1m == window.until { @evidence.has_canary_finished = true }
+  }
+
+  partner = @measurement(role.partner(), trial.plan, history, own.minute) else return
+  match role {
+    :canary => @evidence.observed.add(own, partner)
+    :control => @evidence.observed.add(partner, own)
   }
 }

@@ -28,7 +28,13 @@ test "a control's minute on another build spoils its pair, if it's during the tr
   var pair = copy new_pair
   minute = each(8..20)
   measurement = Measurement { minute: at(minute), build: "v2", requests: 1, errors: 0 }
-  pair.add_from_control(running, measurement, measurement)
+  var history = History()
+  expect history.add("a", measurement, at(20)) is :added
+
+  // It's back on the old build by the time that it reports.
+  profile = Profile { hardware: "arm", workload: "web", build: "v1" }
+  pair.note_changes(:control, running, "arm", profile, [measurement], at(20))
+  pair.add_minute(:control, running, history, measurement)
   expect pair.evidence.is_spoiled == (10 <= minute < 17) and pair.evidence.observed.minutes == 0
 }
 

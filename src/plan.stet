@@ -2,6 +2,7 @@
 import json { Json }
 import ./history { kept_minutes }
 import ./machine { Label }
+import ./role { Role }
 import ./verdict { max_group_pairs }
 
 // With fewer than five pairs, the sign test could never show harm.
@@ -23,4 +24,9 @@ pub data Plan is Json {
   // These defaults are for trials that were saved without them. A new trial's are in `NewTrial`.
   watch: Bool = false,             // It's checked each minute as it runs.
   halt_percent: HaltPercent = 20,  // the excess rise in its error rate at which a machine is down
+}
+
+// The build that a machine with this role is told to run, which is called its own.
+pub fn Plan.build_for(self, role: Role) -> read Label {
+  if role == :canary { @new_build } else { @old_build }
 }

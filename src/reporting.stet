@@ -114,29 +114,16 @@ fn add_evidence(edit state: State, name: Str, profile: Profile, added: [Measurem
   (key, found) = state.pair_of(name) else return
   if found.is_halted { return }
   var pair = copy found
+  role = pair.role_of(name)
   state.with_trial_of(key, trial => {
-    is_canary = pair.canary == name
-    moves = now < trial.observation().until
-      and (profile.hardware != key.1 or profile.workload != pair.workload)
-    if is_canary {
-      if moves { pair.evidence.has_canary_moved = true }
-    } else {
-      if moves { pair.evidence.has_control_moved = true }
-      if moves or profile.build != trial.plan.old_build { pair.evidence.is_spoiled = true }
-    }
+    pair.note_changes(role, trial, key.1, profile, added, now)
 
     spec was = pair
     for done, measurement in added {
       invariant pair.evidence.builds_on(found.evidence)
       invariant has_gained(was, pair, trial, state.history, name, added[..done])
 
-      if is_canary {
-        partner = found.control_measurement(trial.plan, state.history, measurement.minute)
-        pair.add_from_canary(trial, measurement, partner)
-      } else {
-        partner = found.canary_measurement(trial.plan, state.history, measurement.minute)
-        pair.add_from_control(trial, measurement, partner)
-      }
+      pair.add_minute(role, trial, state.history, measurement)
     }
   })
 

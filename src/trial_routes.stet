@@ -6,10 +6,11 @@ import server/http { Created, Reply, Request, Response }
 import server/verbs { Verbs }
 import ./access { Engineer }
 import ./ending
-import ./evidence { Evidence, Role }
+import ./evidence { Evidence }
 import ./machine { Label }
 import ./paging { Paging }
 import ./plan { BaselineMinutes, GroupSize, HaltPercent, ObserveMinutes, Plan, UpgradeMinutes }
+import ./role { Role }
 import ./starting { HardwareList }
 import ./state { State, database }
 import ./trial { Status, Trial, Window }

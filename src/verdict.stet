@@ -1,6 +1,6 @@
 // A hardware group's verdict, from how its pairs came out.
 import json { Json }
-import ./evidence { Role }
+import ./role { Role }
 import ./sign_test { PValue, p_is_at_most }
 
 // How a pair came out for the new build. The first three are the complete pairs.
