@@ -2,7 +2,6 @@
 // service gets them late, twice and in any order.
 import random
 import server/saved_state
-import ./ending
 import ./history { Measurement, Reading }
 import ./machine { Machine, Profile }
 import ./plan { Plan }
@@ -11,6 +10,7 @@ import ./starting
 import ./state { State }
 import ./trial { Trial }
 import ./verdict { Outcome }
+import ./watching
 
 const ten_minutes = Plan {
   old_build: "v1",
@@ -108,7 +108,7 @@ fn checked_outcome(seed: Int) -> Outcome {
   for sent in arrivals { send(edit state, sent, at(14)) }
 
   var tx = saved_state.fake_tx("", trial.verdict_due())
-  ending.judge(edit state, edit tx, "t")
+  watching.check_or_judge(edit state, edit tx, "t")
   expected = model(before + during, pair.canary, pair.control)
   expect state.pairs.all().values()[0].outcome == expected
   expected

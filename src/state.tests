@@ -71,9 +71,11 @@ fn close_pair(edit state: State) { state.pairs.put(key, Pair { ..first_pair, is_
 // Trial "t" is observed until its sixth minute is over.
 const due = Moment.epoch() + 11m
 
+// Judges it, whether or not it's ready.
 fn judge(edit state: State, now: Moment = due) {
   var tx = saved_state.fake_tx("", now)
-  ending.judge(edit state, edit tx, "t")
+  trial = state.trials.get("t") else panic("it's running")
+  ending.judge(edit state, edit tx, "t", trial)
 }
 
 fn judged() -> State {
@@ -124,7 +126,7 @@ test "a trial isn't judged until five minutes after its observation" {
     == "a trial isn't judged until it's due, or all halted"
 
   var state = running()
-  judge(edit state, now: due - 1us)
+  step(edit state, now: due - 1us)
   expect state.trials.get("t")?.status == :running
 }
 
@@ -297,8 +299,7 @@ test "a halted group and its pairs never change, except that they close" {
 test "a trial isn't judged early while any group with pairs is still running" {
   broken = broken_rule(watched(5), now: first_check, it => {
     step(edit it)
-    trial = ending.judged(it, "t", it.trials.get("t") else panic("it's running"))
-    ending.end(edit it, "t", trial, first_check)
+    judge(edit it, now: first_check)
   })
 
   expect broken == "a trial isn't judged until it's due, or all halted"

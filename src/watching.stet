@@ -2,11 +2,13 @@
 import server/saved_state { Tx }
 import ./ending
 import ./group { Group }
-import ./halt_rules { has_halted }
-import ./history { History }
+import ./halt_rules
 import ./pair { Pair, PairKey }
 import ./pairing_rules
+import ./plan { Plan }
 import ./recall_rules
+import ./recalling { save_and_recall }
+import ./role { Role }
 import ./state { State, has_same_checks, may_follow }
 import ./trial { Trial }
 import ./verdict { Check }
@@ -16,6 +18,26 @@ pub fn check_or_judge(edit state: State, edit tx: Tx, id: Str) {
   // The store's rules say what the check has to find.
   claim if (old state.trials).row(id) is some(was) and was.check_due(old tx.now) is some(due) {
     state.trials.row(id)?.checked_at == due
+  }
+
+  // They also say what the verdicts have to be.
+  claim if (old state.trials).row(id) is some(was)
+      and was.status == :running
+      and was.check_due(old tx.now) is none
+      and old tx.now >= was.verdict_due() {
+    state.trials.row(id)?.status == :judged
+  }
+
+  // Each pair that wasn't halted shows whom the check counted.
+  claim every key: PairKey {
+    if key.0 == id
+        and (old state.trials).row(id) is some(trial)
+        and trial.check_due(old tx.now) is some(due)
+        and (old state.pairs).row(key) is some(was) {
+      state.pairs.row(key) is some(pair)
+        and pair.down
+          == if was.is_halted { was.down } else { was.counted(trial.plan, state.history, due) }
+    }
   }
 
   // These are what those rules need to know.
@@ -38,7 +60,14 @@ pub fn check_or_judge(edit state: State, edit tx: Tx, id: Str) {
     if (old state.pairs).row(key) is some(was)
         and state.pairs.row(key) is some(pair)
         and pair != was {
-      pair.evidence == was.evidence
+      was.is_open
+        and pair == Pair {
+          ..was,
+          is_open: pair.is_open,
+          is_halted: pair.is_halted,
+          outcome: pair.outcome,
+          down: pair.down,
+        }
         and state.trials.row(key.0) is some(next)
         and (pair.is_open or next.status == :judged)
         and if pair.is_open or pair.is_halted {
@@ -49,6 +78,11 @@ pub fn check_or_judge(edit state: State, edit tx: Tx, id: Str) {
     }
   }
 
+  claim if state.pairs.all().under(id).values() returns pairs {
+    state.trials.row(id)?.status == (old state.trials).row(id)?.status
+      or pairs.all(it => not it.is_open)
+  }
+
   claim recall_rules.recalls_all_that_failed(old state, state, old tx.now)
   claim recall_rules.recalls_no_others(old state, state)
   claim recall_rules.drops_nothing(old state, state)
@@ -56,22 +90,69 @@ pub fn check_or_judge(edit state: State, edit tx: Tx, id: Str) {
   claim if halt_rules.halts_whole_groups(old state) { halt_rules.halts_whole_groups(state) }
 
   trial = state.trials.get(id) else panic("a trial that's due is there")
-  at = trial.check_due(tx.now) else return ending.judge(edit state, edit tx, id)
-
-  checked = check_groups(state, id, trial, at)
-  if not state.is_all_halted(id, checked) { return save(edit state, id, checked, at, tx.now) }
-
-  judged = ending.judged(state, id, checked)
-  prove every hardware: Text {
-    has_halted(judged, hardware) == has_halted(checked, hardware)
+  at = trial.check_due(tx.now) else {
+    is_due = trial.status == :running and tx.now >= trial.verdict_due()
+    if is_due { ending.judge(edit state, edit tx, id, trial) }
+    return
   }
 
-  save(edit state, id, judged, at, tx.now)
-  ending.end(edit state, id, judged, tx.now)
-  tx.log_after_commit("judged trial {id}")
+  down = find_down(state, id, trial.plan, at)
+  checked = check_groups(state, id, trial, at, down)
+  if state.is_all_halted(id, checked) {
+    ending.judge(edit state, edit tx, id, checked)
+  } else {
+    save_and_recall(edit state, id, checked, tx.now)
+  }
+
+  save_down(edit state, down)
 }
 
-fn check_groups(state: State, id: Str, trial: Trial, at: Moment) -> Trial {
+// The machine that a check counts, if any, in each of a trial's pairs that wasn't halted before it.
+type DownByPair = Map<PairKey, Role?>
+
+fn find_down(state: State, id: Str, plan: Plan, at: Moment) -> DownByPair {
+  claim is_what_check_finds(result, state, id, plan, at)
+
+  var down = DownByPair()
+  keys = state.pairs.keys_in(:under(id))
+  prove every key: PairKey {
+    if key.0 == id and state.pairs.row(key) is not none { keys.has(key) }
+  }
+
+  for done, key in keys {
+    invariant every other: PairKey {
+      if keys[..done].has(other) and state.pairs.row(other) is some(pair) and not pair.is_halted {
+        down.get(other) is some(role) and role == pair.counted(plan, state.history, at)
+      } else {
+        not down.has(other)
+      }
+    }
+
+    pair = state.pairs.get(key) else panic("its key was just listed")
+    if not pair.is_halted { down[key] = pair.counted(plan, state.history, at) }
+  }
+
+  down
+}
+
+spec fn is_what_check_finds(
+  down: DownByPair,
+  state: State,
+  id: Str,
+  plan: Plan,
+  at: Moment,
+) -> Bool {
+  every key: PairKey {
+    if key.0 == id and state.pairs.row(key) is some(pair) and not pair.is_halted {
+      down.get(key) is some(role) and role == pair.counted(plan, state.history, at)
+    } else {
+      not down.has(key)
+    }
+  }
+}
+
+fn check_groups(state: State, id: Str, trial: Trial, at: Moment, down: DownByPair) -> Trial {
+  proved require is_what_check_finds(down, state, id, trial.plan, at)
   claim result == Trial { ..trial, groups: result.groups, checked_at: at }
   claim result.groups.size == trial.groups.size
   claim every n, group in result.groups {
@@ -80,91 +161,51 @@ fn check_groups(state: State, id: Str, trial: Trial, at: Moment) -> Trial {
       and state.explains(id, trial.plan, at, trial.groups[n], group)
   }
 
-  groups = trial.groups.map(group => check_group(state, id, trial, group, at))
+  groups = trial.groups.map(group => check_group(state, id, trial.plan, group, at, down))
   Trial { ..trial, groups, checked_at: at }
 }
 
-fn check_group(state: State, id: Str, trial: Trial, group: Group, at: Moment) -> Group {
+fn check_group(
+  state: State,
+  id: Str,
+  plan: Plan,
+  group: Group,
+  at: Moment,
+  down: DownByPair,
+) -> Group {
+  proved require is_what_check_finds(down, state, id, plan, at)
+  claim result.hardware == group.hardware and result.judgement is none
+  claim state.explains(id, plan, at, group, result)
+
   if group.judgement is not none { panic("a running trial has no judgements") }
   if group.is_halted() { return group }
-  pairs = state.pairs.all().under((id, group.hardware)).values()
-  if pairs.is_empty() { return group }
+  rows = state.pairs.all().under((id, group.hardware)).to_list()
+  if rows.is_empty() { return group }
 
-  check = Check.of(at, pairs.map(pair => pair.counted(trial.plan, state.history, at)))
-  Group { ..group, check, alarm: group.alarm.after(check, pairs.size) }
+  counted = rows.map(row => copy down.get(row.0) else panic("a pair is only halted with its group"))
+  prove if state.pairs.all().under((id, group.hardware)).values() returns pairs {
+    identical(pairs, rows.map(row => row.1))
+  }
+
+  prove if state.pairs.all().under((id, group.hardware)).values() returns pairs {
+    counted == pairs.map(pair => pair.counted(plan, state.history, at))
+  }
+
+  check = Check.of(at, counted)
+  Group { ..group, check, alarm: group.alarm.after(check, rows.size) }
 }
 
-// Saves the checked trial, and what was counted in each pair. The canaries of each group that has
-// just been halted are recalled. Their pairs stay open, so that the trial keeps their machines.
-fn save(edit state: State, id: Str, trial: Trial, at: Moment, now: Moment) {
-  claim state.trials.row(id) == trial and state.trials.differs_only_at(old state.trials, id)
+fn save_down(edit state: State, down: DownByPair) {
   claim every key: PairKey {
-    if key.0 == id and (old state.pairs).row(key) is some(was) {
-      state.pairs.row(key) is some(pair) and is_marked(was, pair, key.1, trial, state.history, at)
+    if down.get(key) is some(role) and (old state.pairs).row(key) is some(was) {
+      state.pairs.row(key) == Pair { ..was, down: role }
     } else {
       state.pairs.row(key) == (old state.pairs).row(key)
     }
   }
 
-  claim if (old state.trials).row(id)?.plan == trial.plan {
-    recall_rules.recalls_all_that_failed(old state, state, now)
+  for key, role in down {
+    pair = state.pairs.get(key) else panic("it was just counted")
+    if pair.down != role { state.pairs.put(key, Pair { ..pair, down: role }) }
   }
-
-  claim recall_rules.recalls_no_others(old state, state)
-  claim recall_rules.drops_nothing(old state, state)
-
-  state.trials.put(id, trial)
-
-  halted = Set.of(trial.groups.filter(it => it.is_halted()).map(it => copy it.hardware))
-  prove every hardware: Text { halted.has(hardware) == has_halted(trial, hardware) }
-  recall = trial.recall(id, now)
-
-  keys = state.pairs.keys_in(:under(id))
-  spec before = state
-  prove every other: PairKey {
-    if other.0 == id and before.pairs.row(other) is not none { keys.has(other) }
-  }
-
-  for done, key in keys {
-    // The pairs so far are marked, and the rest are as they were.
-    invariant every other: PairKey {
-      if keys[..done].has(other) {
-        before.pairs.row(other) is some(earlier)
-          and state.pairs.row(other) is some(marked)
-          and is_marked(earlier, marked, other.1, trial, state.history, at)
-      } else {
-        state.pairs.row(other) == before.pairs.row(other)
-      }
-    }
-
-    prove key.0 == id
-    was = state.pairs.get(key) else panic("its key was just listed")
-    if not was.is_open { panic("a running trial's pairs are open") }
-    if was.is_halted { continue }
-
-    down = was.counted(trial.plan, state.history, at)
-    pair = Pair { ..was, down, is_halted: halted.has(key.1) }
-    if pair != was { state.pairs.put(key, pair) }
-
-    if not pair.is_halted or pair.is_canary_retired() { continue }
-    is_found = state.machines.update(pair.canary, canary => { canary.recall = recall })
-    if not is_found {
-      panic("a canary is enrolled until its pair marks it as retired")
-    }
-  }
-}
-
-// Whether `pair` is the open pair `was`, with what the check found, unless it was halted already.
-spec fn is_marked(
-  was: Pair,
-  pair: Pair,
-  hardware: Str,
-  trial: Trial,
-  history: History,
-  at: Moment,
-) -> Bool {
-  if was.is_halted { return was.is_open and pair == was }
-  was.is_open
-    and pair == Pair { ..was, down: pair.down, is_halted: has_halted(trial, hardware) }
-    and pair.down == was.counted(trial.plan, history, at)
 }
