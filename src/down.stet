@@ -57,17 +57,6 @@ fn down_in(minute: Minute, baseline: Comparison, halt_percent: Int) -> Role? {
   none
 }
 
-// An idle minute has no error rate, and its rise is taken as 0.
-fn RateChange.in_minute(before: Totals, minute: Totals) -> RateChange {
-  if minute.requests > 0 { RateChange.of(before, minute) } else { RateChange.zero() }
-}
-
-// Whether this is at least `points` percentage points more than `other`.
-fn RateChange.exceeds(self, other: RateChange, points: Int) -> Bool {
-  excess = @numerator.mul(other.denominator).sub(other.numerator.mul(@denominator))
-  excess.mul_int(100).compare(@denominator.mul(other.denominator).mul_int(points)) >= 0
-}
-
 // Whether a machine is down in a minute, given its baseline and that minute, and then its
 // partner's. It doesn't know which of the two is the canary.
 spec fn is_down(

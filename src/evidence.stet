@@ -1,33 +1,11 @@
 // What a pair has measured, and how that comes out for the new build.
 part down
 
-import big { Integer }
 import json { Json }
 import server/store
-import ./history { Measurement }
+import ./rate_change { RateChange, product }
+import ./totals { Comparison, Totals }
 import ./verdict { Outcome }
-
-pub data Totals { requests: Size = 0, errors: Size = 0 }
-
-pub fn Totals.add(edit self, measurement: Measurement) {
-  @requests += measurement.requests
-  @errors += measurement.errors
-}
-
-fn Totals.is_at_least(self, other: Totals) -> Bool {
-  @requests >= other.requests and @errors >= other.errors
-}
-
-// Both machines' totals over the minutes that both reported.
-pub data Comparison { minutes: Size = 0, canary: Totals = Totals {}, control: Totals = Totals {} }
-
-pub fn Comparison.add(edit self, canary: Measurement, control: Measurement) {
-  require canary.minute == control.minute
-
-  @minutes += 1
-  @canary.add(canary)
-  @control.add(control)
-}
 
 pub data Evidence {
   baseline: Comparison,
@@ -194,10 +172,8 @@ fn compare_changes(before: Comparison, after: Comparison) -> Outcome {
       else => :better
     }
 
-  canary = RateChange.of(before.canary, after.canary)
-  control = RateChange.of(before.control, after.control)
   order =
-    canary.numerator.mul(control.denominator).compare(control.numerator.mul(canary.denominator))
+    RateChange.of(before.canary, after.canary).compare(RateChange.of(before.control, after.control))
   if order > 0 { :worse } else if order < 0 { :better } else { :tied }
 }
 
@@ -209,22 +185,6 @@ spec fn rise(before: Totals, after: Totals) -> Int {
 spec fn sign(n: Int) -> Int {
   if n > 0 { 1 } else if n == 0 { 0 } else { -1 }
 }
-
-// An exact fraction, since rounding would break ties at random.
-type RateChange { numerator: Integer, denominator: Integer }
-
-fn RateChange.of(before: Totals, after: Totals) -> RateChange {
-  RateChange {
-    numerator: product(after.errors, before.requests).sub(product(before.errors, after.requests)),
-    denominator: product(before.requests, after.requests),
-  }
-}
-
-fn RateChange.zero() -> RateChange {
-  RateChange { numerator: Integer.from_int(0), denominator: Integer.from_int(1) }
-}
-
-fn product(a: Int, b: Int) -> Integer { Integer.from_int(a).mul_int(b) }
 
 // ## The harm that a comparison must never do
 

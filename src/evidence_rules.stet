@@ -1,10 +1,10 @@
 // What a report has to do to the pairs' evidence, for the claims in `reporting`.
-import ./evidence { Comparison }
 import ./history { History, Measurement }
 import ./machine { Label, Profile }
 import ./pair { Pair, PairKey }
 import ./retired { Retired }
 import ./state { State }
+import ./totals { Comparison }
 import ./trial { Trial }
 
 // Whether `added` lists each minute that the machine's history has gained, once, and no other.

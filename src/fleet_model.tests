@@ -1,10 +1,11 @@
 // A plain model of the service, written from README.md and NOTES.md. It keeps every report, and
 // works each answer out from all of them. It borrows the service's records, but none of its code.
-import ./evidence { Comparison, Evidence, Totals }
+import ./evidence { Evidence }
 import ./history { Measurement }
 import ./machine { Label, Profile }
 import ./plan { Plan }
 import ./role { Role }
+import ./totals { Comparison, Totals }
 import ./verdict { Check, Outcome, Tally, Verdict }
 
 pub data Report { at: Moment, profile: Profile, measurements: List<Measurement> }

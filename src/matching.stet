@@ -1,7 +1,7 @@
 // Pairs similar machines, and draws the one of each pair that's upgraded.
 import random { Rng }
-import ./evidence { Comparison, Totals }
 import ./machine { Label, Name }
+import ./totals { Comparison, Totals }
 
 pub data Candidate {
   name: Name,
@@ -11,21 +11,24 @@ pub data Candidate {
   load: Size,              // its requests an hour in those, which only decides whom it's tried with
 }
 
-fn Candidate.has_minute(self, at: Int) -> Bool { @minutes.get(at) is some(some(_)) }
+// The baseline that these two would have as a pair, which is of the minutes that both reported.
+pub fn shared_baseline(canary: Candidate, control: Candidate) -> Comparison {
+  claim result.canary.requests == shared_requests(canary, control, canary.minutes.size)
+  claim result.control.requests == shared_requests(control, canary, control.minutes.size)
 
-// Its totals over the minutes that both reported.
-fn Candidate.shared_with(self, other: Candidate) -> Totals {
-  claim result.requests == shared_requests(self, other, @minutes.size)
+  var shared = Comparison {}
+  for at, minute in canary.minutes {
+    invariant shared.canary.requests == shared_requests(canary, control, at)
+    invariant shared.control.requests
+      == shared_requests(control, canary, min(at, control.minutes.size))
 
-  var totals = Totals {}
-  for at, minute in @minutes {
-    if minute is some(own) and other.has_minute(at) {
-      totals.requests += own.requests
-      totals.errors += own.errors
+    if minute is some(own) and control.minutes.get(at) is some(some(partner)) {
+      shared.add(own, partner)
     }
   }
 
-  totals
+  proof nothing_is_shared_past_the_end(control, canary, control.minutes.size)
+  shared
 }
 
 // The machine's requests in those of the first `minutes` that both reported.
@@ -40,18 +43,6 @@ spec fn shared_requests(machine: Candidate, other: Candidate, minutes: Int) -> I
 
 pub data Match { canary: Candidate, control: Candidate }
 
-pub fn Match.baseline(self) -> Comparison {
-  claim result.canary.requests == shared_requests(@canary, @control, @canary.minutes.size)
-  claim result.control.requests == shared_requests(@control, @canary, @control.minutes.size)
-
-  places = List.filled_by(@canary.minutes.size, at => at)
-  Comparison {
-    minutes: places.count(at => @canary.has_minute(at) and @control.has_minute(at)),
-    canary: @canary.shared_with(@control),
-    control: @control.shared_with(@canary),
-  }
-}
-
 fn are_of_a_kind(a: Candidate, b: Candidate) -> Bool {
   a.hardware == b.hardware and a.workload == b.workload
 }
@@ -60,7 +51,8 @@ fn are_of_a_kind(a: Candidate, b: Candidate) -> Bool {
 fn have_similar_loads(a: Candidate, b: Candidate) -> Bool {
   claim if are_of_a_kind(a, b) { result == is_fair(Match { canary: a, control: b }) }
 
-  (one, other) = (a.shared_with(b).requests, b.shared_with(a).requests)
+  shared = shared_baseline(a, b)
+  (one, other) = (shared.canary.requests, shared.control.requests)
   min(one, other) > 0 and 4 * Int(max(one, other)) <= 5 * Int(min(one, other))
 }
 
@@ -176,6 +168,13 @@ fn pair_neighbors(sorted: [Candidate]) -> List<Match> {
   }
 
   pairs
+}
+
+proof fn nothing_is_shared_past_the_end(machine: Candidate, other: Candidate, minutes: Int) {
+  claim shared_requests(machine, other, minutes)
+    == shared_requests(machine, other, min(minutes, other.minutes.size))
+
+  if minutes > other.minutes.size { nothing_is_shared_past_the_end(machine, other, minutes - 1) }
 }
 
 proof fn distinct_names_count_once(candidates: [Candidate], name: Text) {

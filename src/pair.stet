@@ -1,10 +1,11 @@
 // Two similar machines in a trial, and how they gather their evidence.
-import ./evidence { Evidence, Minute, Totals }
+import ./evidence { Evidence, Minute }
 import ./history { History, Measurement }
 import ./machine { Label, Name, Profile }
 import ./plan { Plan }
 import ./retired { Retired }
 import ./role { Role }
+import ./totals { Totals }
 import ./trial { Trial, check_delay }
 import ./verdict { Outcome }
 
@@ -105,14 +106,9 @@ pub fn Pair.counted(self, plan: Plan, history: History, at: Moment) -> Role? {
 
 fn Pair.measured(self, plan: Plan, history: History, minute: Moment) -> Minute {
   Minute {
-    canary: totals_from(@measurement(:canary, plan, history, minute)),
-    control: totals_from(@measurement(:control, plan, history, minute)),
+    canary: @measurement(:canary, plan, history, minute).map(Totals.of),
+    control: @measurement(:control, plan, history, minute).map(Totals.of),
   }
-}
-
-fn totals_from(measurement: Measurement?) -> Totals? {
-  found = try measurement
-  Totals { requests: found.requests, errors: found.errors }
 }
 
 // ## Taking a report
@@ -187,13 +183,16 @@ pub fn Pair.add_minute(edit self, role: Role, trial: Trial, history: History, ow
   if own.build != trial.plan.build_for(role) or not window.has(own.minute) { return }
   if role == :canary {
     @evidence.canary_minutes += 1
-    @evidence.canary_totals.add(own)
+    @evidence.canary_totals.add(Totals.of(own))
     if own.minute + 1m == window.until { @evidence.has_canary_finished = true }
   }
 
   partner = @measurement(role.partner(), trial.plan, history, own.minute) else return
-  match role {
-    :canary => @evidence.observed.add(own, partner)
-    :control => @evidence.observed.add(partner, own)
-  }
+  if role == :canary { @compare(own, partner) } else { @compare(partner, own) }
+}
+
+fn Pair.compare(edit self, canary: Measurement, control: Measurement) {
+  require canary.minute == control.minute
+
+  @evidence.observed.add(Totals.of(canary), Totals.of(control))
 }

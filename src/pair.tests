@@ -1,4 +1,4 @@
-import ./evidence { Comparison }
+import ./totals { Comparison }
 
 fn at(minute: Int) -> Moment { Moment.epoch() + 1m * minute }
 

@@ -2,9 +2,10 @@ import json { Json }
 import random
 import tasks
 import server/scenarios { Reply, checkpoint, move_clock }
-import ./evidence { Comparison, Evidence, Totals }
+import ./evidence { Evidence }
 import ./history { PerMinute }
 import ./scenes { FakeMachine, add_machines, engineer, following, post_trial, with_server }
+import ./totals { Comparison, Totals }
 
 with scenarios
 

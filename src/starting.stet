@@ -1,7 +1,7 @@
 // Starts a trial: finds the machines that can take part, pairs them and fixes their baselines.
 import error
 import random { Rng }
-import ./evidence { Evidence, Totals }
+import ./evidence { Evidence }
 import ./group { Group }
 import ./history { Measurement }
 import ./machine { Label }
@@ -10,6 +10,7 @@ import ./pair { Pair, PairKey }
 import ./pairing_rules
 import ./plan { GroupSize, Plan }
 import ./state { State }
+import ./totals { Totals }
 import ./trial { Trial }
 
 // A machine that was already silent would be held against the build.
@@ -104,7 +105,7 @@ fn save_pairs(edit state: State, id: Str, matches: [Match]) {
       canary: canary.name,
       control: control.name,
       workload: canary.workload,
-      evidence: Evidence { baseline: matched.baseline() },
+      evidence: Evidence { baseline: matching.shared_baseline(canary, control) },
     })
   }
 }
@@ -189,7 +190,6 @@ fn baseline_of(state: State, trial: Trial, name: Str) -> List<Measurement> {
 fn by_minute(trial: Trial, measurements: [Measurement]) -> List<Totals?> {
   from = trial.baseline().from
   List.filled_by(trial.plan.baseline_minutes, at => {
-    found = try measurements.first_where(it => it.minute == from + 1m * at)
-    Totals { requests: found.requests, errors: found.errors }
+    Totals.of(try measurements.first_where(it => it.minute == from + 1m * at))
   })
 }

@@ -1,11 +1,12 @@
 // Each test breaks a rule in `State.rules` on purpose, so that it's noticed if one is weakened.
 import ./ending
-import ./evidence { Comparison, Evidence, Totals }
+import ./evidence { Evidence }
 import ./group { Group, Judgement }
 import ./machine { Label, Name, Profile }
 import ./plan { Plan }
 import ./retired { Retired }
 import ./retiring
+import ./totals { Comparison, Totals }
 import ./verdict { Check, Tally, Verdict }
 import ./watching
 
