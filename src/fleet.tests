@@ -4,6 +4,7 @@ import format
 import json { Json }
 import random { Rng }
 import server/scenarios { checkpoint, wait }
+import ./alarm { Check }
 import ./evidence { Evidence }
 import ./fleet_model { Model, ModelPair, ModelTrial, Report }
 import ./history { Measurement }
@@ -11,7 +12,7 @@ import ./machine { Profile }
 import ./plan { Plan }
 import ./role { Role }
 import ./scenes { FakeMachine, engineer, enroll, get_trial, with_server }
-import ./verdict { Check, Outcome, Tally, Verdict }
+import ./verdict { Outcome, Tally, Verdict }
 
 with scenarios
 

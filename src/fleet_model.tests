@@ -1,12 +1,13 @@
 // A plain model of the service, written from README.md and NOTES.md. It keeps every report, and
 // works each answer out from all of them. It borrows the service's records, but none of its code.
+import ./alarm { Check }
 import ./evidence { Evidence }
 import ./history { Measurement }
 import ./machine { Label, Profile }
 import ./plan { Plan }
 import ./role { Role }
 import ./totals { Comparison, Totals }
-import ./verdict { Check, Outcome, Tally, Verdict }
+import ./verdict { Outcome, Tally, Verdict }
 
 pub data Report { at: Moment, profile: Profile, measurements: List<Measurement> }
 pub data ModelPair { hardware: Text, workload: Text, canary: Text, control: Text }

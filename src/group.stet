@@ -1,6 +1,7 @@
 // The part of a trial that's on one kind of hardware, and what has been found of it.
+import ./alarm { Alarm, Check }
 import ./machine { Label }
-import ./verdict { Alarm, Check, Tally, Verdict }
+import ./verdict { Tally, Verdict }
 
 pub data Judgement { tally: Tally, verdict: Verdict }
 

@@ -1,4 +1,5 @@
 // Each test breaks a rule in `State.rules` on purpose, so that it's noticed if one is weakened.
+import ./alarm { Check }
 import ./ending
 import ./evidence { Evidence }
 import ./group { Group, Judgement }
@@ -7,7 +8,7 @@ import ./plan { Plan }
 import ./retired { Retired }
 import ./retiring
 import ./totals { Comparison, Totals }
-import ./verdict { Check, Tally, Verdict }
+import ./verdict { Tally, Verdict }
 import ./watching
 
 const key: PairKey = ("t", "arm", 0)

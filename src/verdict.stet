@@ -1,7 +1,7 @@
 // A hardware group's verdict, from how its pairs came out.
 import json { Json }
-import ./role { Role }
 import ./sign_test { PValue, p_is_at_most }
+import ./thresholds { is_widespread, raises_doubt, shows_harm }
 
 // How a pair came out for the new build. The first three are the complete pairs.
 pub type Outcome is Json = better | tied | worse | silent | incomplete
@@ -53,10 +53,6 @@ pub fn Tally.p_value(self) -> PValue { sign_test.p_value(@worse + @silent, @bett
 pub type Verdict = proceed | revert | insufficient_evidence
 pub Verdict is Json { proceed as "continue" }
 
-// A p-value up to the first shows harm. One up to the second is too suspicious to pass.
-const harm_percent = 5
-const doubt_percent = 20
-
 // Silent pairs can get a build reverted even if no pair is complete, since otherwise a build that
 // kills every machine would never be. `failing` counts the group's canaries that are failing.
 pub fn decide(tally: Tally, min_pairs: Int, is_suspect: Bool, failing: Size) -> Verdict {
@@ -69,44 +65,13 @@ pub fn decide(tally: Tally, min_pairs: Int, is_suspect: Bool, failing: Size) -> 
       and not p_is_at_most(20, tally.worse + tally.silent, tally.better))
 
   p = tally.p_value()
-  if p.is_at_most(harm_percent) { return :revert }
-  if tally.complete() < min_pairs or p.is_at_most(doubt_percent) { return :insufficient_evidence }
-  if is_suspect or 20 * failing >= tally.pairs() { :insufficient_evidence } else { :proceed }
-}
-
-// How many of a group's machines were down, by the check that was due `at` that time.
-pub data Check { at: Moment, canaries_down: PairCount, controls_down: PairCount }
-
-// `down` has the machine that's counted in each of the group's pairs.
-pub fn Check.of(at: Moment, down: [Role?]) -> Check {
-  require down.size <= max_group_pairs
-
-  Check {
-    at,
-    canaries_down: down.count(it => it == :canary),
-    controls_down: down.count(it => it == :control),
+  if shows_harm(p) { return :revert }
+  if tally.complete() < min_pairs or raises_doubt(p) { return :insufficient_evidence }
+  if is_suspect or is_widespread(failing, tally.pairs()) {
+    :insufficient_evidence
+  } else {
+    :proceed
   }
-}
-
-pub fn Check.p_value(self) -> PValue { sign_test.p_value(@canaries_down, @controls_down) }
-
-// The worst that any check of a group has found. A halted group is suspect too.
-pub type Alarm = calm | suspect | halted
-
-// Returns the alarm of a group with this many pairs, once it has had this check too.
-pub fn Alarm.after(self, check: Check, pairs: Size) -> Alarm {
-  claim (result != :calm) == (self != :calm or shows_harm(check, pairs, 20))
-  claim (result == :halted) == (self == :halted or shows_harm(check, pairs, 5))
-
-  if self == :halted or 20 * check.canaries_down < pairs { return self }
-  p = check.p_value()
-  if p.is_at_most(harm_percent) { return :halted }
-  if p.is_at_most(doubt_percent) { :suspect } else { self }
-}
-
-spec fn shows_harm(check: Check, pairs: Int, percent: Int) -> Bool {
-  100 * check.canaries_down >= 5 * pairs
-    and p_is_at_most(percent, check.canaries_down, check.controls_down)
 }
 
 // ## The harm that a verdict must never do
@@ -133,20 +98,6 @@ pub proof fn a_build_that_only_hurts_is_reverted(
   claim decide(tally, min_pairs, is_suspect, failing) == :revert
 
   sign_test.five_in_a_row_is_unlikely(tally.worse + tally.silent)
-}
-
-pub proof fn a_check_needs_more_canaries_down_than_controls(check: Check, pairs: Size) {
-  require check.canaries_down <= check.controls_down
-  claim Alarm.calm.after(check, pairs) == :calm
-
-  sign_test.an_even_split_is_likely(check.canaries_down, check.controls_down)
-}
-
-pub proof fn a_build_that_downs_every_canary_is_halted(alarm: Alarm, check: Check, pairs: Size) {
-  require pairs >= 5, check.canaries_down == pairs, check.controls_down == 0
-  claim alarm.after(check, pairs) == :halted
-
-  sign_test.five_in_a_row_is_unlikely(pairs)
 }
 
 // `after` is `before` with any number of its pairs gone silent, and as many canaries failing.

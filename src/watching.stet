@@ -1,5 +1,6 @@
 // Checks a watched trial each minute as it runs.
 import server/saved_state { Tx }
+import ./alarm { Check }
 import ./ending
 import ./group { Group }
 import ./halt_rules
@@ -11,7 +12,6 @@ import ./recalling { save_and_recall }
 import ./role { Role }
 import ./state { State, has_same_checks, may_follow }
 import ./trial { Trial }
-import ./verdict { Check }
 
 // Does what's next for a running trial. Its verdicts wait for its last check, however late that is.
 pub fn check_or_judge(edit state: State, edit tx: Tx, id: Str) {
