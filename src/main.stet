@@ -22,7 +22,7 @@ fn add_routes(edit router: http.Router<Text>) {
   trial_routes.add_routes(edit router)
   router.health("/healthz", () => true)
   router.background(run_trials)
-  router.background(overload.watch)
+  router.background(overload.look_for_lost_reports)
 }
 
 fn run_trials() {

@@ -36,27 +36,36 @@ const overdue_after = 90s
 const between_looks = 30s
 const looks_in_two_minutes = 4
 
-// After an hour a machine's first missing minute is lost anyway, and it's taken for dead.
+// By then a machine's first missing minute is lost anyway.
+const dead_after = 1h
+
+// An agent that doesn't retry is refused at most twice in two minutes, so this leaves a margin.
+const refusals_per_overdue_machine = 5
+
 fn overdue_machines(state: State, now: Moment) -> Size {
   state.machines.all().values().count(it => {
-    it.last_seen is some(seen) and overdue_after <= now - seen <= 1h
+    it.last_seen is some(seen) and overdue_after <= now - seen <= dead_after
   })
 }
 
-// Runs until the server stops.
-pub fn watch() {
-  var totals = List.filled(looks_in_two_minutes, 0)  // at the last looks, oldest first
+// Notes an outage whenever overdue machines account for the recent refusals. It runs until the
+// server stops.
+pub fn look_for_lost_reports() {
+  var total_at_last_look = 0
+  var refused_by_look = List.filled(looks_in_two_minutes, 0)  // since the look before, oldest first
   while tasks.may_wait() {
     _ = Timer.sleep(between_looks)
     total = Refusals.total()
-    (earliest, latest) = (totals[0], totals[looks_in_two_minutes - 1])
-    totals = totals[1..] + [total]
+    just_refused = total - total_at_last_look
+    total_at_last_look = total
+    refused_by_look = refused_by_look[1..] + [just_refused]
+    refused_in_two_minutes = refused_by_look.sum()
 
     // Until a refusal is a look old, its agent may not have had time to retry.
-    if latest == earliest { continue }
+    if refused_in_two_minutes == just_refused { continue }
 
-    // An agent that doesn't retry is refused at most twice in that time, so five leaves a margin.
-    if total - earliest <= 5 * overdue_machines(database.state(), Clock.now()) {
+    overdue = overdue_machines(database.state(), Clock.now())
+    if refused_in_two_minutes <= refusals_per_overdue_machine * overdue {
       Outages.note(Refusals.last_at() else panic("one was refused"))
     }
   }

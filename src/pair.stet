@@ -6,7 +6,7 @@ import ./plan { Plan }
 import ./retired { Retired }
 import ./role { Role }
 import ./totals { Totals }
-import ./trial { Trial, check_delay }
+import ./trial { Trial, first_minute_checked_at }
 import ./verdict { Outcome }
 
 // The trial's id, the hardware, and a number within the trial.
@@ -94,11 +94,11 @@ fn Pair.measurement(
 
 // Returns the machine that's counted by the check that was due `at` that time.
 pub fn Pair.counted(self, plan: Plan, history: History, at: Moment) -> Role? {
-  end = at - check_delay
+  first = first_minute_checked_at(at)
   minutes = [
-    @measured(plan, history, end - 1m),
-    @measured(plan, history, end - 2m),
-    @measured(plan, history, end - 3m),
+    @measured(plan, history, first),
+    @measured(plan, history, first + 1m),
+    @measured(plan, history, first + 2m),
   ]
 
   @evidence.counted(minutes, plan.halt_percent)

@@ -42,15 +42,22 @@ pub fn Trial.verdict_due(self) -> Moment { @observation().until + grace }
 
 // A check covers three minutes, and agents get two more to send the last of them.
 const checked_minutes = 3
-pub const check_delay = 2m
+const check_delay = 2m
+
+fn check_starting_with(first_minute: Moment) -> Moment {
+  first_minute + 1m * checked_minutes + check_delay
+}
+
+pub fn first_minute_checked_at(due: Moment) -> Moment { due - check_delay - 1m * checked_minutes }
+
+fn Trial.first_check(self) -> Moment { check_starting_with(@observation().from) }
 
 fn Trial.last_check(self) -> Moment { @observation().until + check_delay }
 
 // Returns when the next check is due, or none if there are no more.
 pub fn Trial.next_check(self) -> Moment? {
   if not @plan.watch or @status != :running { return none }
-  first = @observation().from + 1m * checked_minutes + check_delay
-  next = @checked_at.map(it => it + 1m) else first
+  next = @checked_at.map(it => it + 1m) else @first_check()
   if next <= @last_check() { next } else { none }
 }
 
@@ -74,14 +81,15 @@ pub fn Trial.check_due(self, now: Moment) -> Moment? {
   next = try @next_check()
   if now < next { return none }
 
-  // An earlier check's first minute can no longer be sent, and may have been erased.
-  earliest = now.round_down(1m) - 1m * (kept_minutes - checked_minutes) + check_delay
-  min(max(next, earliest), @last_check())
+  // An older minute can no longer be sent, and may have been erased. So a check that needs one is
+  // skipped, unless it's the last.
+  oldest_minute = now.round_down(1m) - 1m * kept_minutes
+  min(max(next, check_starting_with(oldest_minute)), @last_check())
 }
 
 // Returns the first minute of the last check, until that's been made. An outage may put it off for
 // longer than minutes are usually kept.
 pub fn Trial.needs_minutes_from(self) -> Moment? {
   if @next_check() is none { return none }
-  @last_check() - check_delay - 1m * checked_minutes
+  first_minute_checked_at(@last_check())
 }
