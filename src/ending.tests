@@ -1,4 +1,4 @@
-import server/scenarios { Reply, kill, move_clock, set_disk_fault, start, wait }
+import server/scenarios { Reply, move_clock, wait }
 import ./scenes {
   FakeMachine, add_machines, await_verdict, engineer, following, get_trial, post_trial, short_trial,
   with_server,
@@ -97,38 +97,6 @@ test "controls are held until the verdict, which late reports can't change" {
     expect controls.all(it => it.instruction() == "none")
     for late in canaries + controls { _ = late.report(15) }
     expect get_trial(id).body == judged.body and verdicts(judged) == ["arm revert"]
-  })
-}
-
-test "after an outage of the service, agents can catch up before the verdict" {
-  with_server(() => {
-    fleet = add_machines("arm", 10)
-    id = post_trial().text_at("id")
-    paired = following(fleet, "upgrade", "v2") + following(fleet, "hold", "v1")
-    kill()
-    move_clock(30m)
-    start([])
-    wait(4m, jumps: 4)
-    for fake in paired { _ = fake.report(34) }
-    expect verdicts(await_verdict(id)) == ["arm continue"]
-  })
-}
-
-test "after the disk has been full, agents can catch up before the verdict" {
-  with_server(() => {
-    fleet = add_machines("arm", 10)
-    id = post_trial().text_at("id")
-    paired = following(fleet, "upgrade", "v2") + following(fleet, "hold", "v1")
-    set_disk_fault(:full)
-    for _ in 0..13 {
-      wait(1m, jumps: 1)
-      for fake in paired { expect fake.try_to_send(fake.measure(1)).status() == 507 }
-    }
-
-    set_disk_fault(:ok)
-    wait(1m, jumps: 6)
-    for fake in paired { _ = fake.report(14) }
-    expect verdicts(await_verdict(id)) == ["arm continue"]
   })
 }
 

@@ -45,8 +45,8 @@ pub fn instruction_for(state: State, machine: Str) -> Instruction? {
   // A machine that's in no open pair is told to revert if it's recalled, and otherwise nothing.
   claim if state.is_unpaired(machine) { result == recalled(state, machine) }
 
-  (key, pair) = state.pair_of(machine) else return recall_of(state, machine)
-  if pair.is_halted and pair.canary == machine { return recall_of(state, machine) }
+  (key, pair) = state.pair_of(machine) else return order_to_revert(state, machine)
+  if pair.is_halted and pair.canary == machine { return order_to_revert(state, machine) }
   plan = state.with_trial_of(key, it => copy it.plan)
   if pair.canary == machine {
     Instruction { action: :upgrade, build: plan.new_build, trial: key.0 }
@@ -55,7 +55,7 @@ pub fn instruction_for(state: State, machine: Str) -> Instruction? {
   }
 }
 
-fn recall_of(state: State, machine: Str) -> Instruction? {
+fn order_to_revert(state: State, machine: Str) -> Instruction? {
   recall = try state.machines.get(machine)?.recall
   Instruction { action: :revert, build: recall.old_build, trial: recall.trial }
 }

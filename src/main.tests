@@ -106,11 +106,12 @@ test "whatever fails as a canary is retired, it's gone just if its pair says so"
     reply = simulate(() => engineer().delete("/machines/{canary.name}"))
     wait(1m)
 
-    is_marked = engineer().get("/trials/{id}/pairs").json_at("pairs.0.is_canary_retired") == "true"
-    expect is_marked or reply.end is not :status(204)
-    expect canary.try_to_send([]).status() == if is_marked { 401 } else { 200 }
+    is_shown_retired =
+      engineer().get("/trials/{id}/pairs").json_at("pairs.0.is_canary_retired") == "true"
+    expect is_shown_retired or reply.end is not :status(204)
+    expect canary.try_to_send([]).status() == if is_shown_retired { 401 } else { 200 }
     expect engineer().delete("/machines/{canary.name}").status()
-      == if is_marked { 404 } else { 204 }
+      == if is_shown_retired { 404 } else { 204 }
     expect engineer().post("/trials/{id}/cancel", "").status() == 200
   })
 }

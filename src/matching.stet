@@ -71,7 +71,7 @@ spec fn places_of(name: Str, pair: Match) -> Int {
   (if pair.canary.name == name { 1 } else { 0 }) + (if pair.control.name == name { 1 } else { 0 })
 }
 
-spec fn are_apart(a: Match, b: Match) -> Bool {
+spec fn have_different_names(a: Match, b: Match) -> Bool {
   a.canary.name != b.canary.name
     and a.canary.name != b.control.name
     and a.control.name != b.canary.name
@@ -80,7 +80,7 @@ spec fn are_apart(a: Match, b: Match) -> Bool {
 
 pub spec fn share_no_machine(pairs: [Match]) -> Bool {
   every j in 0..pairs.size {
-    every i in 0..j { are_apart(pairs[i], pairs[j]) }
+    every i in 0..j { have_different_names(pairs[i], pairs[j]) }
   }
 }
 
@@ -131,7 +131,7 @@ pub fn pair_up(candidates: [Candidate], per_hardware: Size, edit rng: Rng) -> Li
     }
 
     prove every j in 0..chosen.size {
-      every i in 0..j { are_apart(chosen[i], chosen[j]) }
+      every i in 0..j { have_different_names(chosen[i], chosen[j]) }
     } by {
       two_pairs_count_apart(chosen, i, j, chosen[j].canary.name)
       two_pairs_count_apart(chosen, i, j, chosen[j].control.name)

@@ -1,9 +1,10 @@
 import tasks
 import server/scenarios {
-  becomes_true, checkpoint, kill, power_loss, send_sigterm, set_disk_fault, start, wait,
+  becomes_true, checkpoint, kill, move_clock, power_loss, send_sigterm, set_disk_fault, start, wait,
 }
 import ./scenes {
-  FakeMachine, add_machines, engineer, following, get_trial, post_machine, post_trial, with_server,
+  FakeMachine, add_machines, await_verdict, engineer, following, get_trial, post_machine,
+  post_trial, summary, with_server,
 }
 
 with scenarios
@@ -75,6 +76,38 @@ test "an outage of the service costs a pair no evidence, and its verdict five mi
 test "nor does a process that hangs" {
   (begins, ends) = each((0, 11), (0, 12), (1, 14), (6, 25), (11, 22))
   check_outage(:hung, begins, ends, each(0, 3))
+}
+
+test "after an outage of the service, agents can catch up before the verdict" {
+  with_server(() => {
+    fleet = add_machines("arm", 10)
+    id = post_trial().text_at("id")
+    paired = following(fleet, "upgrade", "v2") + following(fleet, "hold", "v1")
+    kill()
+    move_clock(30m)
+    start([])
+    wait(4m, jumps: 4)
+    for fake in paired { _ = fake.report(34) }
+    expect summary(await_verdict(id)) == "5 tied: continue"
+  })
+}
+
+test "after the disk has been full, agents can catch up before the verdict" {
+  with_server(() => {
+    fleet = add_machines("arm", 10)
+    id = post_trial().text_at("id")
+    paired = following(fleet, "upgrade", "v2") + following(fleet, "hold", "v1")
+    set_disk_fault(:full)
+    for _ in 0..13 {
+      wait(1m, jumps: 1)
+      for fake in paired { expect fake.try_to_send(fake.measure(1)).status() == 507 }
+    }
+
+    set_disk_fault(:ok)
+    wait(1m, jumps: 6)
+    for fake in paired { _ = fake.report(14) }
+    expect summary(await_verdict(id)) == "5 tied: continue"
+  })
 }
 
 test "an agent can't put off a verdict by getting its own reports refused" {

@@ -2,7 +2,7 @@
 import ./pair { Pair, PairKey }
 import ./state { State }
 
-pub spec fn are_apart(a: Pair, b: Pair) -> Bool {
+pub spec fn have_no_machine_in_common(a: Pair, b: Pair) -> Bool {
   (a.is_canary_retired() or not b.has(a.canary))
     and (a.is_control_retired() or not b.has(a.control))
 }
@@ -16,7 +16,7 @@ pub spec fn has_one_pair_each(state: State) -> Bool {
           and state.pairs.row(other_key) is some(other)
           and pair.is_open
           and other.is_open {
-        are_apart(pair, other)
+        have_no_machine_in_common(pair, other)
       }
     }
   }

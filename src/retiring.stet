@@ -12,7 +12,7 @@ pub fn retire(edit state: State, name: Str) {
   // Its own open pair is marked, and no other pair, machine or trial changes.
   claim every key: PairKey {
     if succeeds and (old state.pairs).row(key) is some(was) and was.is_open and was.has(name) {
-      state.pairs.row(key) is some(pair) and is_marked(was, pair, name)
+      state.pairs.row(key) is some(pair) and shows_retirement(was, pair, name)
     } else {
       state.pairs.row(key) == (old state.pairs).row(key)
     }
@@ -52,7 +52,8 @@ fn leave_pair(edit state: State, name: Str) {
   state.pairs.put(key, pair)
 }
 
-spec fn is_marked(was: Pair, pair: Pair, name: Str) -> Bool {
+// Whether `pair` is `was` with just this machine marked as retired.
+spec fn shows_retirement(was: Pair, pair: Pair, name: Str) -> Bool {
   if was.canary == name {
     pair.is_canary_retired() and pair == Pair { ..was, retired_canary: pair.retired_canary }
   } else {

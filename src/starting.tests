@@ -213,14 +213,6 @@ test "when two trials start at once, only one gets a machine" {
   })
 }
 
-test "a paired machine can be retired" {
-  with_server(() => {
-    _ = add_machines("arm", 2)
-    _ = post_trial()
-    expect engineer().delete("/machines/arm-0").status() == 204
-  })
-}
-
 test "minutes on another build aren't a baseline, even in a machine's first report" {
   with_server(() => {
     measurements = List.filled_by(5, at => {

@@ -278,11 +278,12 @@ test "no check of the last hour's minutes is skipped" {
   expect (broken == "no check of the last hour's minutes is skipped") == is_skipped_too_soon
 }
 
-test "a halted group and its pairs never change, except that they close" {
+test "a halted group never changes, and its pairs only close or mark a retired machine" {
   var state = watched(5)
   step(edit state)
   expect allows(state, it => step(edit it, due))
     and allows(state, it => ending.cancel(edit it, "t", due))
+    and allows(state, it => retiring.retire(edit it, "a"))
 
   expect not allows(state, it => edit_trial(edit it, t => t.groups[0].alarm = :suspect))
   expect not allows(state, it => edit_trial(edit it, t => t.groups[0].check = none))

@@ -1,5 +1,5 @@
-// Compares a pair's outcome with a plain model that sees all of the measurements at once, while the
-// service gets them late, twice and in any order.
+// Sends one pair's measurements late, twice and in any order, with no server. Its outcome has to be
+// that of a plain model that sees all of them at once.
 import random
 import server/saved_state
 import ./history { Measurement, Reading }
