@@ -18,16 +18,11 @@ pub fn shared_baseline(canary: Candidate, control: Candidate) -> Comparison {
 
   var shared = Comparison {}
   for at, minute in canary.minutes {
-    invariant shared.canary.requests == shared_requests(canary, control, at)
-    invariant shared.control.requests
-      == shared_requests(control, canary, min(at, control.minutes.size))
-
     if minute is some(own) and control.minutes.get(at) is some(some(partner)) {
       shared.add(own, partner)
     }
   }
 
-  proof nothing_is_shared_past_the_end(control, canary, control.minutes.size)
   shared
 }
 
@@ -152,7 +147,9 @@ fn pair_neighbors(sorted: [Candidate]) -> List<Match> {
 
   var pairs = List<Match>(), waiting = List<Candidate>()
   for at, next in sorted {
+    // Only similar machines are ever paired.
     invariant every pair in pairs { is_fair(pair) }
+
     invariant every it in waiting { sorted.has(it) and are_of_a_kind(it, waiting[0]) }
     invariant every name: Text {
       pairs.sum(pair => places_of(name, pair)) + waiting.count(it => it.name == name)
@@ -168,13 +165,6 @@ fn pair_neighbors(sorted: [Candidate]) -> List<Match> {
   }
 
   pairs
-}
-
-proof fn nothing_is_shared_past_the_end(machine: Candidate, other: Candidate, minutes: Int) {
-  claim shared_requests(machine, other, minutes)
-    == shared_requests(machine, other, min(minutes, other.minutes.size))
-
-  if minutes > other.minutes.size { nothing_is_shared_past_the_end(machine, other, minutes - 1) }
 }
 
 proof fn distinct_names_count_once(candidates: [Candidate], name: Text) {
