@@ -1,6 +1,6 @@
 import server/scenarios { Reply, move_clock, wait }
 import ./scenes {
-  FakeMachine, add_machines, await_verdict, engineer, following, get_trial, post_trial, short_trial,
+  FakeMachine, Settings, add_machines, await_verdict, engineer, following, get_trial, post_trial,
   with_server,
 }
 
@@ -40,7 +40,7 @@ test "on a busy afternoon, only the hardware that the build harms is reverted" {
 test "a group needs as many complete pairs as the engineer asked for" {
   with_server(() => {
     fleet = add_machines("arm", 10) + add_machines("x86", 12)
-    id = engineer().post("/trials", short_trial.replace(`pairs":5`, `pairs":6`)).text_at("id")
+    id = post_trial(Settings { min_pairs: 6 }).text_at("id")
     move_clock(7m)
     for fake in following(fleet, "upgrade", "v2") + following(fleet, "hold", "v1") {
       _ = fake.report(5)
@@ -71,8 +71,7 @@ test "canaries that go silent are held against the build, and silent controls ar
 test "a harmful build doesn't pass because its canaries also miss two minutes of five" {
   with_server(() => {
     fleet = add_machines("arm", 20)
-    plan = short_trial.replace(`hardware":6`, `hardware":10,"watch":false`)
-    id = engineer().post("/trials", plan).text_at("id")
+    id = post_trial(Settings { pairs_per_hardware: 10, watch: false }).text_at("id")
     move_clock(7m)
     for control in following(fleet, "hold", "v1") { _ = control.report(5) }
     for at, canary in following(fleet, "upgrade", "v2") {

@@ -2,8 +2,8 @@
 import json
 import server/scenarios { kill, start }
 import ./history { PerMinute }
-import ./scenes { engineer, get_trial, with_server }
-import ./two_groups { Player, Scene, arm, begin, x86 }
+import ./scenes { Settings, engineer, get_trial, with_server }
+import ./two_groups { Player, Scene, arm, begin, ten_minutes, unwatched, x86 }
 
 with scenarios
 
@@ -25,7 +25,7 @@ type Twist = retired | silent | unwatched | restarted
 test "canaries that fail every request don't pass for want of their controls" {
   twist = each(Twist.all)
   with_server(() => {
-    var scene = begin(if twist is :unwatched { `,"watch":false` } else { "" })
+    var scene = begin(if twist is :unwatched { unwatched } else { ten_minutes })
     scene.play(1, fail_unseen)
     for it in scene.players {
       if twist is not :silent and it.fake.hardware == "arm" and it.pair < 5 and not it.is_canary {
@@ -88,7 +88,7 @@ test "a canary is failing by its minutes so far, or up to its halt" {
   })
 }
 
-fn begin_one_group() -> Scene { begin(`,"hardware":["arm"]`) }
+fn begin_one_group() -> Scene { begin(Settings { ..ten_minutes, hardware: ["arm"] }) }
 
 // Returns a trial whose first canary has just reported two minutes in which every request failed.
 fn fail_for_two_minutes() -> Scene {

@@ -3,15 +3,17 @@
 import format
 import json { Json }
 import random { Rng }
-import server/scenarios { checkpoint, wait }
+import server/scenarios { wait }
 import ./alarm { Check }
 import ./evidence { Evidence }
 import ./fleet_model { Model, ModelPair, ModelTrial, Report }
-import ./history { Measurement }
+import ./history { Reading }
 import ./machine { Profile }
 import ./plan { Plan }
 import ./role { Role }
-import ./scenes { FakeMachine, engineer, enroll, get_trial, with_server }
+import ./scenes {
+  FakeMachine, Settings, engineer, enroll, get_trial, now, post_trial, this_minute, with_server,
+}
 import ./verdict { Outcome, Tally, Verdict }
 
 with scenarios
@@ -21,22 +23,14 @@ type Effect = harmless | helps | harms | sheds | starves | kills | breaks_some
 
 // `id` is what the model calls it, which is its name with a + for each earlier machine of that
 // name.
-data Agent {
-  id: Text,
-  fake: FakeMachine,
-  effect: Effect,
-  load: Size,
-  outbox: List<Measurement> = [],
-}
+data Agent { id: Text, fake: FakeMachine, effect: Effect, load: Size, outbox: List<Reading> = [] }
 
 // `seen` names the situations that a run has reached.
 type World { rng: Rng, model: Model = Model {}, seen: Set<Text> = Set() }
 
 const pairs_per_hardware = 8
 
-fn now() -> Moment { Moment.from_ms(checkpoint().at) }
-
-fn World.measure(edit self, agent: Agent) -> Measurement {
+fn World.measure(edit self, agent: Agent) -> Reading {
   effect: Effect = if agent.fake.build == "v1" { :harmless } else { agent.effect }
   requests = match effect {
     :sheds => 3 + @rng.below(4)  // about a quarter of its load
@@ -53,7 +47,7 @@ fn World.measure(edit self, agent: Agent) -> Measurement {
     :breaks_some => if agent.fake.name.ends_with("1") { requests / 2 + @rng.below(4) } else { 0 }
   }
 
-  Measurement { minute: now().round_down(1m) - 1m, build: agent.fake.build, requests, errors }
+  Reading { minute: this_minute() - 1m, build: agent.fake.build, requests, errors }
 }
 
 // An agent's turn. It may lose a minute, be late, repeat itself, dawdle or change its machine.
@@ -151,10 +145,9 @@ fn World.start_trial(edit self) {
     if named.is_empty() or named.has(found.hardware) { free[name] = found }
   }
 
-  var settings = json.object().put("pairs_per_hardware", pairs_per_hardware)
-  if not named.is_empty() { settings = settings.put("hardware", named) }
-  more = settings.finish()
-  reply = engineer().post("/trials", json.encode(plan).replace("}", ",{more[1..]}"))
+  var settings = Settings.of(plan, pairs_per_hardware)
+  if not named.is_empty() { settings.hardware = named }
+  reply = post_trial(settings)
   if reply.status() == 201 {
     trial.id = reply.text_at("id")
     trial.pairs = shown_pairs(trial.id).map(it => {
@@ -287,7 +280,7 @@ fn run_fleet(seed: Int, effects: [Effect; 3], replaces: Bool = false) -> Set<Tex
 
   for minute in 0..36 {
     wait(now().round_up(1m) + 10s - now(), jumps: 1)
-    world.model.make_checks(now().round_down(1m))
+    world.model.make_checks(this_minute())
     for edit agent in agents { world.act(edit agent) }
 
     wait(20s, jumps: 1)

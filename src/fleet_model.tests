@@ -3,14 +3,14 @@
 // none of its code.
 import ./alarm { Check }
 import ./evidence { Evidence }
-import ./history { Measurement }
+import ./history { Reading }
 import ./machine { Label, Profile }
 import ./plan { Plan }
 import ./role { Role }
 import ./totals { Comparison, Totals }
 import ./verdict { Outcome, Tally, Verdict }
 
-pub data Report { at: Moment, profile: Profile, measurements: List<Measurement> }
+pub data Report { at: Moment, profile: Profile, measurements: List<Reading> }
 pub data ModelPair { hardware: Text, workload: Text, canary: Text, control: Text }
 
 pub data ModelTrial {
@@ -67,15 +67,15 @@ fn Model.reports_of(self, machine: Str, until: Moment) -> List<Report> {
   (@reports.get(machine) else return []).filter(it => it.at < until)
 }
 
-fn Model.heard(self, machine: Str, until: Moment) -> Map<Moment, Measurement> {
+fn Model.heard(self, machine: Str, until: Moment) -> Map<Moment, Reading> {
   Map.of(@reports_of(machine, until).flat_map(it => copy it.measurements), it => (it.minute, it))
 }
 
-fn on_build(heard: Map<Moment, Measurement>, build: Str, minutes: [Moment]) -> List<Measurement> {
+fn on_build(heard: Map<Moment, Reading>, build: Str, minutes: [Moment]) -> List<Reading> {
   minutes.filter_map(minute => copy heard.get(minute)).filter(it => it.build == build)
 }
 
-fn Model.baseline(self, trial: ModelTrial, machine: Str) -> List<Measurement> {
+fn Model.baseline(self, trial: ModelTrial, machine: Str) -> List<Reading> {
   reports = @reports_of(machine, trial.started_at)
   var minutes = trial.baseline()
   for at in 1..reports.size {
@@ -87,7 +87,7 @@ fn Model.baseline(self, trial: ModelTrial, machine: Str) -> List<Measurement> {
   on_build(@heard(machine, trial.started_at), trial.plan.old_build, minutes)
 }
 
-pub data Free { hardware: Label, workload: Label, minutes: List<Measurement> }
+pub data Free { hardware: Label, workload: Label, minutes: List<Reading> }
 
 // Describes the machine, if the trial that's about to start may pair it.
 pub fn Model.free(self, trial: ModelTrial, machine: Str) -> Free? {
@@ -121,12 +121,12 @@ pub fn Free.is_like(self, other: Free) -> Bool {
     and F64(max(a, b)) <= 1.25 * F64(min(a, b))
 }
 
-fn shared_totals(own: [Measurement], partner: [Measurement]) -> Totals {
+fn shared_totals(own: [Reading], partner: [Reading]) -> Totals {
   both = own.filter(it => partner.any(other => other.minute == it.minute))
   Totals { requests: both.sum(it => it.requests), errors: both.sum(it => it.errors) }
 }
 
-fn compare(canary: [Measurement], control: [Measurement]) -> Comparison {
+fn compare(canary: [Reading], control: [Reading]) -> Comparison {
   Comparison {
     minutes: canary.count(it => control.any(other => other.minute == it.minute)),
     canary: shared_totals(canary, control),
@@ -222,7 +222,7 @@ pub fn sign_test(worse: Int, better: Int) -> F64 {
 
 pub fn p_value(tally: Tally) -> F64 { sign_test(tally.worse + tally.silent, tally.better) }
 
-fn totals_in(heard: Map<Moment, Measurement>, build: Str, minute: Moment) -> Totals? {
+fn totals_in(heard: Map<Moment, Reading>, build: Str, minute: Moment) -> Totals? {
   on_build(heard, build, [minute])
     .first()
     .map(it => Totals { requests: it.requests, errors: it.errors })

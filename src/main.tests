@@ -3,11 +3,11 @@ import json
 import tasks
 import server/access_test { Customer }
 import server/request_search
-import server/scenarios { Reply, anonymous, checkpoint, kill, move_clock, start, wait }
+import server/scenarios { Reply, anonymous, kill, move_clock, start, wait }
 import server/two_worlds
 import ./scenes {
-  FakeMachine, add_machines, await_verdict, engineer, enroll, following, get_trial, post_trial,
-  short_trial, with_server,
+  FakeMachine, add_machines, await_verdict, engineer, enroll, following, get_trial, now, post_trial,
+  post_trial_as, this_minute, with_server,
 }
 
 with scenarios
@@ -20,8 +20,8 @@ test "whatever fails, a retry doesn't start a second trial" {
   with_server(() => {
     fleet = add_machines("arm", 2)
     client = engineer().with_header("idempotency-key", "key")
-    _ = simulate(() => client.post("/trials", short_trial))
-    expect client.post("/trials", short_trial).status() == 201
+    _ = simulate(() => post_trial_as(client))
+    expect post_trial_as(client).status() == 201
     expect engineer().get("/trials").int_at("trials.size") == 1
     expect fleet.map(it => it.instruction()).sorted() == ["hold v1", "upgrade v2"]
   })
@@ -77,8 +77,7 @@ test "a check, a cancel and late reports may come at the same time" {
   with_server(() => {
     (id, fleet) = silence_arm_canaries()
     canaries = following(fleet[..10], "upgrade", "v2")
-    now = Moment.from_ms(checkpoint().at)
-    wait(now.round_down(1m) + 2m + each(-20ms, -5ms, 0ms, 20ms) - now)
+    wait(this_minute() + 2m + each(-20ms, -5ms, 0ms, 20ms) - now())
     _ = simulate(
       only: [],
       () => tasks.all(
@@ -120,8 +119,7 @@ test "a canary may be replaced as it reports, its group is halted and its trial 
   with_server(() => {
     (id, fleet) = silence_arm_canaries()
     canary = copy following(fleet[..10], "upgrade", "v2")[0]
-    now = Moment.from_ms(checkpoint().at)
-    wait(now.round_down(1m) + 2m + each(-5ms, 0ms) - now)
+    wait(this_minute() + 2m + each(-5ms, 0ms) - now())
     (spare, _, canceled) = simulate(
       only: [],
       () => tasks.all(
@@ -217,7 +215,7 @@ test "an agent can't tell what another machine reported, or that it has a new ke
       engineer().post("/machines/{fleet[2].name}/key", "")
     })
 
-    for outsider in outsiders { _ = outsider.post("/trials", short_trial) }
+    for outsider in outsiders { _ = post_trial_as(outsider) }
   })
 }
 

@@ -1,10 +1,10 @@
 import tasks
 import server/scenarios {
-  becomes_true, checkpoint, kill, move_clock, power_loss, send_sigterm, set_disk_fault, start, wait,
+  becomes_true, kill, move_clock, power_loss, send_sigterm, set_disk_fault, start, wait,
 }
 import ./scenes {
-  FakeMachine, add_machines, await_verdict, engineer, following, get_trial, post_machine,
-  post_trial, summary, with_server,
+  FakeMachine, add_machines, await_verdict, engineer, following, get_trial, now, post_machine,
+  post_trial, summary, this_minute, with_server,
 }
 
 with scenarios
@@ -12,13 +12,11 @@ with scenarios
 // The ways in which the service can stop taking reports.
 type Outage = stopped | killed | power_cut | full_disk | failing_disk | slow_disk | hung
 
-fn now() -> Moment { Moment.from_ms(checkpoint().at) }
-
 // The agents report just after each minute, unless they're still waiting for a reply.
 fn pass_minutes(minutes: Int, agents: [FakeMachine]) {
-  until = now().round_down(1m) + 1m * minutes
+  until = this_minute() + 1m * minutes
   while now() < until {
-    wait(now().round_down(1m) + 1m + 1s - now())
+    wait(this_minute() + 1m + 1s - now())
     _ = tasks.map(agents, fake => fake.try_to_send(fake.measure(30)))
   }
 }
@@ -51,7 +49,7 @@ fn suffer(outage: Outage, minutes: Int, agents: [FakeMachine]) {
 fn check_outage(outage: Outage, begins: Int, ends: Int, agents_delay: Int) {
   with_server(() => {
     fleet = add_machines("arm", 2)
-    (id, began) = (post_trial().text_at("id"), now().round_down(1m))
+    (id, began) = (post_trial().text_at("id"), this_minute())
     agents = following(fleet, "upgrade", "v2") + following(fleet, "hold", "v1")
     pass_minutes(begins, agents)
     suffer(outage, ends - begins, agents)
@@ -113,7 +111,7 @@ test "after the disk has been full, agents can catch up before the verdict" {
 test "an agent can't put off a verdict by getting its own reports refused" {
   with_server(() => {
     fleet = add_machines("arm", 2)
-    (id, due) = (post_trial().text_at("id"), now().round_down(1m) + 12m)
+    (id, due) = (post_trial().text_at("id"), this_minute() + 12m)
     wait(9m)
 
     expect fleet[0].agent.post("/agent/report", "[]").status() == 400

@@ -1,10 +1,12 @@
 import json { Json }
 import random
 import tasks
-import server/scenarios { Reply, checkpoint, move_clock }
+import server/scenarios { Reply, move_clock }
 import ./evidence { Evidence }
 import ./history { PerMinute }
-import ./scenes { FakeMachine, add_machines, engineer, following, post_trial, with_server }
+import ./scenes {
+  FakeMachine, add_machines, engineer, following, post_trial, this_minute, with_server,
+}
 import ./totals { Comparison, Totals }
 
 with scenarios
@@ -120,20 +122,11 @@ test "after the observation, a control only spoils its pair by its build" {
   })
 }
 
-fn FakeMachine.send_readings(self, readings: [Reading]) -> Reply {
-  body = json.object().put("hardware", @hardware).put("workload", @workload).put("build", @build)
-  reply = @agent.post("/agent/report", body.put("measurements", readings).finish())
-  expect reply.status() == 200
-  reply
-}
-
 data ShownRejection is Json { minute: Moment, reason: Text }
 
 fn rejections(reply: Reply) -> List<ShownRejection> {
   json.decode<List<ShownRejection>>(reply.json_at("rejected"))
 }
-
-fn this_minute() -> Moment { Moment.from_ms(checkpoint().at).round_down(1m) }
 
 test "an impossible measurement is rejected alone, and can be corrected" {
   with_server(() => {
@@ -146,17 +139,17 @@ test "an impossible measurement is rejected alone, and can be corrected" {
 
     var flawed = copy corrected
     flawed[1].errors = 1001
-    first = pair.canary.send_readings(flawed)
+    first = pair.canary.send(flawed)
     expect first.text_at("instruction.action") == "upgrade"
     expect rejections(first)
       == [ShownRejection { minute: flawed[1].minute, reason: "more_errors_than_requests" }]
     expect pair.evidence().observed == comparison(2, 20, 20) and pair.evidence().canary_minutes == 2
 
-    expect rejections(pair.canary.send_readings(corrected)).is_empty()
+    expect rejections(pair.canary.send(corrected)).is_empty()
     whole = pair.evidence()
     expect whole.observed == comparison(3, 30, 30) and whole.canary_minutes == 3
 
-    expect pair.canary.send_readings(flawed).body == first.body
+    expect pair.canary.send(flawed).body == first.body
     expect pair.evidence() == whole
   })
 }
@@ -189,7 +182,7 @@ fn send_drawn_reports(seed: Int, leaves_out: Bool) -> List<(List<Text>, Text, Ev
         readings.retain(it => not impossible.has(it))
       }
 
-      reply = sender.send_readings(readings)
+      reply = sender.send(readings)
       rejected += rejections(reply).map(it => "{it.minute} {it.reason}")
       seen.push((rejected.sorted(), reply.text_at("instruction.action"), pair.evidence()))
     }

@@ -3,7 +3,7 @@ import json
 import server/scenarios { kill, power_loss, start }
 import ./machine
 import ./scenes { FakeMachine, engineer, enroll, get_trial, post_trial, with_server }
-import ./two_groups { Scene, arm, begin, x86 }
+import ./two_groups { Scene, arm, begin, unwatched, x86 }
 
 with scenarios
 
@@ -171,7 +171,7 @@ test "a harmless build passes if its machines are retired once they've been obse
 test "a retired machine's minutes are compared with those that its partner sends late" {
   are_canaries_retired = each(true, false)
   with_server(() => {
-    var scene = begin(`,"watch":false`)
+    var scene = begin(unwatched)
     scene.play(10, (it, _) => {
       it.is_reporting = it.is_canary == are_canaries_retired
       it.errors = if it.is_canary { 500 } else { 10 }

@@ -1,10 +1,11 @@
 // Helpers for the tests that run the real server on a simulated network, disk and clock.
-import json
+import json { Json }
 import server/http
 import server/scenarios { Reply, TestClient, as_user, becomes_true, checkpoint, wait }
-import ./history { Measurement, PerMinute }
+import ./history { PerMinute, Reading }
 import ./machine { Label }
 import ./main
+import ./plan { Plan }
 import ./verdict { Outcome }
 
 const engineer_token = "a-token-for-the-tests-only"
@@ -22,6 +23,10 @@ fn serve_few() -> u8 {
   main.serve(http.Config { ..main.http_limits, max_running: 8, max_queued: 4 }) catch _ { return 1 }
   0
 }
+
+pub fn now() -> Moment { Moment.from_ms(checkpoint().at) }
+
+pub fn this_minute() -> Moment { now().round_down(1m) }
 
 pub fn bearer(name: Str, token: Str) -> TestClient {
   as_user(name).with_header("authorization", "Bearer {token}")
@@ -59,20 +64,20 @@ pub fn FakeMachine.measure(
   minutes: Int,
   errors: PerMinute = 10,
   requests: PerMinute = 1000,
-) -> List<Measurement> {
-  now = Moment.from_ms(checkpoint().at).round_down(1m)
+) -> List<Reading> {
+  until = this_minute()
   List.filled_by(minutes, ago => {
-    Measurement { minute: now - 1m * (ago + 1), build: @build, requests, errors }
+    Reading { minute: until - 1m * (ago + 1), build: @build, requests, errors }
   })
 }
 
-pub fn FakeMachine.send(self, measurements: [Measurement]) -> Reply {
+pub fn FakeMachine.send(self, measurements: [Reading]) -> Reply {
   reply = @try_to_send(measurements)
   expect reply.status() == 200
   reply
 }
 
-pub fn FakeMachine.try_to_send(self, measurements: [Measurement]) -> Reply {
+pub fn FakeMachine.try_to_send(self, measurements: [Reading]) -> Reply {
   body = json.object().put("hardware", @hardware).put("workload", @workload).put("build", @build)
   @agent.post("/agent/report", body.put("measurements", measurements).finish())
 }
@@ -87,11 +92,40 @@ pub fn add_machines(hardware: Label, count: Size, minutes: Int = 5) -> List<Fake
   })
 }
 
-// A trial that's started just after 09:00 observes 09:02 to 09:07.
-pub const short_trial = `{"old_build":"v1","new_build":"v2","min_pairs":5,"pairs_per_hardware":6,`
-  + `"baseline_minutes":5,"upgrade_minutes":1,"observe_minutes":5}`
+// What an engineer asks for. A none is left out, and any number may be sent. With these defaults, a
+// trial that's started just after 09:00 observes 09:02 to 09:07.
+pub data Settings is Json {
+  old_build: Text = "v1",
+  new_build: Text = "v2",
+  hardware: List<Text>? = none,
+  pairs_per_hardware: Int = 6,
+  min_pairs: Int = 5,
+  baseline_minutes: Int = 5,
+  upgrade_minutes: Int = 1,
+  observe_minutes: Int = 5,
+  watch: Bool? = none,
+  halt_percent: Int? = none,
+}
 
-pub fn post_trial() -> Reply { engineer().post("/trials", short_trial) }
+pub fn Settings.of(plan: Plan, pairs_per_hardware: Int) -> Settings {
+  Settings {
+    old_build: plan.old_build,
+    new_build: plan.new_build,
+    pairs_per_hardware,
+    min_pairs: plan.min_pairs,
+    baseline_minutes: plan.baseline_minutes,
+    upgrade_minutes: plan.upgrade_minutes,
+    observe_minutes: plan.observe_minutes,
+    watch: plan.watch,
+    halt_percent: plan.halt_percent,
+  }
+}
+
+pub fn post_trial(settings: Settings = Settings {}) -> Reply { post_trial_as(engineer(), settings) }
+
+pub fn post_trial_as(client: TestClient, settings: Settings = Settings {}) -> Reply {
+  client.post("/trials", json.encode(settings))
+}
 
 // Returns the machine's instruction in a form such as "upgrade v2", or "none".
 pub fn FakeMachine.instruction(self) -> Text {

@@ -1,10 +1,10 @@
 import json
 import tasks
 import server/scenarios { move_clock }
-import ./history { PerMinute }
+import ./history { PerMinute, Reading }
 import ./plan { Plan }
 import ./scenes {
-  FakeMachine, add_machines, engineer, enroll, get_trial, post_trial, short_trial, with_server,
+  FakeMachine, Settings, add_machines, engineer, enroll, get_trial, post_trial, with_server,
 }
 
 with scenarios
@@ -41,7 +41,7 @@ test "a trial has the settings that were asked for" {
       halt_percent: each(1, 100),
     }
 
-    started = engineer().post("/trials", json.encode(plan).replace("}", `,"pairs_per_hardware":9}`))
+    started = post_trial(Settings.of(plan, pairs_per_hardware: 9))
     expect saved_plan(started.text_at("id")) == plan
     expect started.json_at("plan.watch") == "{plan.watch}"
     expect started.int_at("groups.0.pairs") == 9
@@ -71,7 +71,7 @@ test "a setting that's left out has the default in README.md" {
 test "a trial can be limited to some hardware" {
   with_server(() => {
     _ = add_machines("x86", 2) + add_machines("arm", 2)
-    only_arm = engineer().post("/trials", short_trial.replace("}", `,"hardware":["arm","arm"]}`))
+    only_arm = post_trial(Settings { hardware: ["arm", "arm"] })
     expect only_arm.int_at("groups.size") == 1 and only_arm.int_at("groups.0.pairs") == 1
     rest = post_trial()
     expect rest.int_at("groups.0.pairs") == 0 and rest.int_at("groups.1.pairs") == 1
@@ -81,7 +81,7 @@ test "a trial can be limited to some hardware" {
 test "an empty list of hardware is refused, and leaving the list out means all of it" {
   with_server(() => {
     fleet = add_machines("x86", 2) + add_machines("arm", 2)
-    expect engineer().post("/trials", short_trial.replace("}", `,"hardware":[]}`)).status() == 400
+    expect post_trial(Settings { hardware: [] }).status() == 400
     expect engineer().get("/trials").int_at("trials.size") == 0
     expect fleet.all(it => it.instruction() == "none")
 
@@ -95,7 +95,8 @@ test "whatever `hardware` is sent, a trial reaches just the hardware that it nam
   sent = if kinds.is_empty() { each("[]", "null", `[""]`, `""`) } else { json.encode(kinds) }
   with_server(() => {
     fleet = add_machines("x86", 2) + add_machines("arm", 2)
-    _ = engineer().post("/trials", short_trial.replace("}", `,"hardware":` + "{sent}}"))
+    body = json.object().put("old_build", "v1").put("new_build", "v2").put("baseline_minutes", 5)
+    _ = engineer().post("/trials", body.put("hardware", json.decode<json.RawJson>(sent)).finish())
     expect fleet.all(it => (it.instruction() != "none") == kinds.has(it.hardware))
   })
 }
@@ -116,17 +117,17 @@ test "machines without a usable baseline aren't paired" {
     }
 
     if flaw is :gone_quiet { move_clock(3m) }
-    body = if flaw is :gone_quiet { `{"old_build":"v1","new_build":"v2"}` } else { short_trial }
-    expect engineer().post("/trials", body).text_at("error") == "no_pairs"
+    baseline_minutes = if flaw is :gone_quiet { 30 } else { 5 }
+    expect post_trial(Settings { baseline_minutes }).text_at("error") == "no_pairs"
   })
 }
 
 // Enrolls a machine that had these requests in the last minutes. A none hasn't been sent.
 fn add_machine_with(name: Str, requests: [PerMinute?]) {
   fake = FakeMachine { name, agent: enroll(name), hardware: "arm" }
-  var sent = List<Measurement>()
+  var sent = List<Reading>()
   for at, measurement in fake.measure(requests.size, errors: 0).reversed() {
-    if requests[at] is some(count) { sent.push(Measurement { ..measurement, requests: count }) }
+    if requests[at] is some(count) { sent.push(Reading { ..measurement, requests: count }) }
   }
 
   _ = fake.send(sent)
@@ -136,8 +137,7 @@ fn add_machine_with(name: Str, requests: [PerMinute?]) {
 fn pairing_of(a: [PerMinute?], b: [PerMinute?]) -> Text {
   add_machine_with("a", a)
   add_machine_with("b", b)
-  plan = short_trial.replace(`baseline_minutes":5`, `baseline_minutes":` + "{a.size}")
-  started = engineer().post("/trials", plan)
+  started = post_trial(Settings { baseline_minutes: a.size })
   if started.status() == 409 { return started.text_at("error") }
 
   pairs = engineer().get("/trials/{started.text_at("id")}/pairs")
@@ -191,16 +191,19 @@ test "two machines are paired just if the minutes that they share are alike" (a:
 
 test "a plan that could never pass or never compare is refused" {
   with_server(() => {
-    for (good, bad) in [(`"v2"`, `"v1"`), (`pairs":5`, `pairs":4`), (`pairs":5`, `pairs":7`)] {
-      expect engineer().post("/trials", short_trial.replace(good, bad)).status() == 400
+    for bad in [
+      Settings { new_build: "v1" },
+      Settings { min_pairs: 4 },
+      Settings { min_pairs: 7 },
+    ] {
+      expect post_trial(bad).status() == 400
     }
   })
 }
 
 test "a halt_percent that's out of range is refused" {
   with_server(() => {
-    plan = short_trial.replace("}", `,"halt_percent":` + each("0", "101") + "}")
-    expect engineer().post("/trials", plan).status() == 400
+    expect post_trial(Settings { halt_percent: each(0, 101) }).status() == 400
   })
 }
 
@@ -215,16 +218,10 @@ test "when two trials start at once, only one gets a machine" {
 
 test "minutes on another build aren't a baseline, even in a machine's first report" {
   with_server(() => {
-    measurements = List.filled_by(5, at => {
-      `{"minute":"2027-03-01T08:5` + "{5 + at}" + `:00Z","build":"v0","requests":9,"errors":0}`
-    })
-
-    build = each("v0", "v1")
-    body = `{"hardware":"arm","workload":"web","build":"v1","measurements":[`
-      + measurements.join(",").replace("v0", build)
-      + "]}"
+    build = each(Label("v0"), Label("v1"))
     for name in ["a", "b"] {
-      expect enroll(name).post("/agent/report", body).status() == 200
+      fake = FakeMachine { name, agent: enroll(name), hardware: "arm" }
+      _ = fake.send(FakeMachine { ..fake, build }.measure(5, errors: 0, requests: 9))
     }
 
     expect post_trial().status() == if build == "v1" { 201 } else { 409 }

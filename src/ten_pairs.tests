@@ -1,7 +1,9 @@
 // Whole unwatched trials of ten pairs, whose agents report each minute just after it ends.
 import server/scenarios { Reply, kill, move_clock, start }
 import ./history { PerMinute }
-import ./scenes { FakeMachine, await_verdict, engineer, enroll, short_trial, summary, with_server }
+import ./scenes {
+  FakeMachine, Settings, await_verdict, engineer, enroll, post_trial, summary, with_server,
+}
 
 with scenarios
 
@@ -39,8 +41,7 @@ fn play(
   })
 
   for it in players { _ = it.fake.report(5, it.errors, it.requests) }
-  plan = short_trial.replace(`hardware":6`, `hardware":10,"watch":false`)
-  id = engineer().post("/trials", plan).text_at("id")
+  id = post_trial(Settings { pairs_per_hardware: 10, watch: false }).text_at("id")
   for edit it in players {
     it.is_canary = it.fake.instruction() == "upgrade v2"
     if it.is_canary { it.fake.build = "v2" }

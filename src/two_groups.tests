@@ -2,10 +2,12 @@
 // are counted from the observation's start, so checks are due at 5 to 12, and verdicts at 15.
 import json { Json }
 import time
-import server/scenarios { Reply, checkpoint, wait }
+import server/scenarios { Reply, wait }
 import ./history { PerMinute }
 import ./machine { Label }
-import ./scenes { FakeMachine, engineer, enroll, get_trial, summary }
+import ./scenes {
+  FakeMachine, Settings, engineer, enroll, get_trial, now, post_trial, summary, this_minute,
+}
 
 // A machine, and what it does in one minute.
 pub data Player {
@@ -26,8 +28,6 @@ pub fn Player.is_among_first(self, canaries: Int) -> Bool { @is_canary and @pair
 
 pub data Scene { id: Text, from: Moment, players: List<Player>, varied: List<Text> = ["arm"] }
 
-fn now() -> Moment { Moment.from_ms(checkpoint().at) }
-
 // Each pair has a workload of its own, so that it's known who is paired with whom.
 fn add_players(hardware: Label, pairs: Size) -> List<Player> {
   List.filled_by(2 * pairs, n => {
@@ -39,18 +39,21 @@ fn add_players(hardware: Label, pairs: Size) -> List<Player> {
   })
 }
 
-// `settings` are more of the plan's, each after a comma. One machine of each pair on arm always has
+pub const ten_minutes = Settings { observe_minutes: 10 }
+pub const unwatched = Settings { ..ten_minutes, watch: false }
+
+// The trial asks for as many pairs as arm has. One machine of each of those always has
 // `noisy_errors`.
-pub fn begin(settings: Str = "", arm_pairs: Size = 10, noisy_errors: PerMinute = 10) -> Scene {
+pub fn begin(
+  settings: Settings = ten_minutes,
+  arm_pairs: Size = 10,
+  noisy_errors: PerMinute = 10,
+) -> Scene {
   var players = add_players("arm", arm_pairs) + add_players("x86", 10)
   for pair in 0..arm_pairs { players[2 * pair].errors = noisy_errors }
   for it in players { _ = it.fake.report(5, it.errors) }
 
-  plan =
-    `{"old_build":"v1","new_build":"v2","min_pairs":5,"baseline_minutes":5,"upgrade_minutes":1,`
-      + `"observe_minutes":10,"pairs_per_hardware":`
-      + "{arm_pairs}{settings}}"
-  started = engineer().post("/trials", plan)
+  started = post_trial(Settings { ..settings, pairs_per_hardware: arm_pairs })
   for edit it in players { it.is_canary = it.fake.instruction() == "upgrade v2" }
   from = time.parse(started.text_at("observation.from")) else panic("it's a time")
   Scene { id: started.text_at("id"), from, players }
@@ -63,7 +66,7 @@ pub fn Scene.wait_until(self, minute: Int, past: Duration) {
 // Plays on until ten seconds into `last`. Each agent obeys its instruction. `vary` changes what a
 // machine of a varied group does in an observed or later minute.
 pub fn Scene.play(edit self, last: Int, vary: fn(edit Player, Int)) {
-  for minute in (now().round_down(1m) - @from).seconds() / 60..last {
+  for minute in (this_minute() - @from).seconds() / 60..last {
     @wait_until(minute + 1, 1s)
     for edit player in @players {
       var varied = copy player

@@ -1,8 +1,8 @@
 // Checks and halts, in trials of two groups.
 import server/scenarios { kill, power_loss, set_disk_fault, start, wait }
 import ./history { PerMinute }
-import ./scenes { FakeMachine, engineer, enroll, get_trial, post_trial, with_server }
-import ./two_groups { Player, Scene, arm, begin, x86 }
+import ./scenes { FakeMachine, Settings, engineer, enroll, get_trial, post_trial, with_server }
+import ./two_groups { Player, Scene, arm, begin, ten_minutes, unwatched, x86 }
 
 with scenarios
 
@@ -16,9 +16,9 @@ fn Scene.play_calmly(edit self, vary: fn(edit Player, Int)) {
 }
 
 test "canaries that are just short of down are left to the verdict" {
-  (errors, settings): (PerMinute, Str) = each((209, ""), (210, `,"halt_percent":21`))
+  (errors, halt_percent): (PerMinute, Int?) = each((209, none), (210, 21))
   with_server(() => {
-    var scene = begin(settings)
+    var scene = begin(Settings { ..ten_minutes, halt_percent })
     scene.play_calmly((it, _) => if it.is_among_first(5) { it.errors = errors })
     expect scene.summary(arm) == "5 tied, 5 worse: revert"
   })
@@ -26,7 +26,7 @@ test "canaries that are just short of down are left to the verdict" {
 
 test "an unwatched trial gets no checks" {
   with_server(() => {
-    var scene = begin(`,"watch":false`)
+    var scene = begin(unwatched)
     scene.play(15, (it, _) => if it.is_among_first(5) { it.errors = 210 })
     expect scene.last_check(arm) == "none" and scene.pairs().json_at("pairs.0.down") == "null"
     expect scene.summary(arm) == "5 tied, 5 worse: revert"
@@ -274,7 +274,7 @@ test "canceling leaves a halted group its verdict, and doesn't recall its canari
 
 test "a trial ends once all of its groups with pairs are halted" {
   with_server(() => {
-    var scene = begin(`,"hardware":["arm","mips","x86"]`)
+    var scene = begin(Settings { ..ten_minutes, hardware: ["arm", "mips", "x86"] })
     scene.varied.push("x86")
     scene.play(5, (it, _) => harm(edit it))
     expect scene.status() == "judged" and scene.cancel().status() == 409
