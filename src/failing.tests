@@ -1,18 +1,12 @@
 // Canaries that are failing, whatever their controls do.
-import json
 import server/scenarios { kill, start }
 import ./history { PerMinute }
-import ./scenes { Settings, engineer, get_trial, with_server }
-import ./two_groups { Player, Scene, arm, begin, ten_minutes, unwatched, x86 }
+import ./playing { Player, Scene, arm, begin, ten_minutes, unwatched, x86 }
+import ./scenes { get_trial, with_server }
 
 with scenarios
 
-// Returns the pairs that show `is_canary_failing`, in a form such as "arm w0".
-fn Scene.failing(self) -> List<Text> {
-  pairs = json.parse(@pairs().body)
-  failing = pairs.at("pairs").items().filter(it => it.at("is_canary_failing").bool())
-  failing.map(it => "{it.at("hardware").text()} {it.at("workload").text()}").sorted()
-}
+fn Scene.failing(self) -> List<Text> { @pairs_where(it => it.is_canary_failing) }
 
 // The first five canaries fail every request, and their controls only report the first minute.
 fn fail_unseen(edit player: Player, minute: Int) {
@@ -27,11 +21,7 @@ test "canaries that fail every request don't pass for want of their controls" {
   with_server(() => {
     var scene = begin(if twist is :unwatched { unwatched } else { ten_minutes })
     scene.play(1, fail_unseen)
-    for it in scene.players {
-      if twist is not :silent and it.fake.hardware == "arm" and it.pair < 5 and not it.is_canary {
-        expect engineer().delete("/machines/{it.fake.name}").status() == 204
-      }
-    }
+    if twist is not :silent { _ = scene.retire(it => it.pair < 5 and not it.is_canary) }
 
     scene.play(3, fail_unseen)
     if twist is :restarted {
@@ -76,7 +66,7 @@ test "a canary is failing by its minutes so far, or up to its halt" {
   (canaries, at_the_end) = each((1, 0), (5, 5))
   with_server(() => {
     var scene = begin()
-    scene.play(0, (_, _) => {})
+    scene.play_on(0)
     expect scene.failing() == []
 
     scene.play(5, (it, _) => if it.is_among_first(canaries) { it.errors = 1000 })
@@ -88,11 +78,9 @@ test "a canary is failing by its minutes so far, or up to its halt" {
   })
 }
 
-fn begin_one_group() -> Scene { begin(Settings { ..ten_minutes, hardware: ["arm"] }) }
-
 // Returns a trial whose first canary has just reported two minutes in which every request failed.
 fn fail_for_two_minutes() -> Scene {
-  var scene = begin_one_group()
+  var scene = begin(x86_pairs: 0)
   scene.play(2, (it, _) => if it.is_among_first(1) { it.errors = 1000 })
   scene
 }

@@ -1,9 +1,7 @@
 import tasks
 import server/scenarios { anonymous, count_writes_containing, kill, start, wait }
-import ./scenes {
-  Settings, add_machines, bearer, engineer, enroll, post_machine, post_trial, with_server,
-}
-import ./two_groups { arm, begin, ten_minutes }
+import ./playing { arm, begin }
+import ./scenes { add_machines, bearer, engineer, enroll, post_machine, post_trial, with_server }
 
 with scenarios
 
@@ -63,7 +61,7 @@ test "a new key takes the place of the old one" {
 
 test "a canary whose key is replaced carries on in its pair" {
   with_server(() => {
-    var scene = begin(Settings { ..ten_minutes, hardware: ["arm"] })
+    var scene = begin(x86_pairs: 0)
     scene.play_on(3)
     at = scene.players.find_where(it => it.is_among_first(1)) else panic("a pair has a canary")
     edit canary = scene.players[at].fake

@@ -2,8 +2,8 @@
 import random
 import tasks
 import server/scenarios { wait }
+import ./playing { Player, Scene, arm, begin, x86 }
 import ./scenes { add_machines, with_small_server }
-import ./two_groups { Player, Scene, arm, begin, x86 }
 
 with scenarios
 
@@ -13,7 +13,7 @@ data Agent { player: Player, retries: Bool = false, sent: Int = 0 }
 // Starts a trial, and returns its agents once they've upgraded. The controls come first.
 fn begin_crowd() -> (Scene, List<Agent>) {
   var scene = begin()
-  scene.play(0, (_, _) => {})
+  scene.play_on(0)
   agents = scene.players.sorted_by(it => it.is_canary).map(player => Agent { player })
   (scene, agents)
 }

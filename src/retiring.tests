@@ -1,25 +1,14 @@
 // Retiring machines from a trial of two groups.
-import json
 import server/scenarios { kill, power_loss, start }
 import ./machine
+import ./playing { Scene, arm, begin, unwatched, x86 }
 import ./scenes { FakeMachine, engineer, enroll, get_trial, post_trial, with_server }
-import ./two_groups { Scene, arm, begin, unwatched, x86 }
 
 with scenarios
 
-// Returns the machines that the pairs show as retired, in a form such as "arm w0 control".
-fn Scene.shown_retired(self) -> List<Text> {
-  var shown = List<Text>()
-  pairs = json.parse(@pairs().body)
-  for pair in pairs.at("pairs").items() {
-    for role in ["canary", "control"] {
-      if pair.at("is_{role}_retired").bool() {
-        shown.push("{pair.at("hardware").text()} {pair.at("workload").text()} {role}")
-      }
-    }
-  }
-
-  shown.sorted()
+// Returns the pairs that show their canary as retired, and then those that show their control so.
+fn Scene.shown_retired(self) -> (List<Text>, List<Text>) {
+  (@pairs_where(it => it.is_canary_retired), @pairs_where(it => it.is_control_retired))
 }
 
 // Returns the trial half a minute after its second minute, and the control that's just been
@@ -46,7 +35,7 @@ test "a retired control is gone at once and for good, and its trial carries on" 
   with_server(() => {
     var (scene, control) = retire_a_control()
     expect_gone(control)
-    expect scene.shown_retired() == ["arm w0 control"]
+    expect scene.shown_retired() == ([], ["arm w0"])
     expect scene.canaries_told("arm") == ["upgrade v2"]
       and scene.controls_told("arm") == ["hold v1"]
 
@@ -54,12 +43,12 @@ test "a retired control is gone at once and for good, and its trial carries on" 
     kill()
     start([])
     expect_gone(control)
-    expect scene.shown_retired() == ["arm w0 control"]
+    expect scene.shown_retired() == ([], ["arm w0"])
 
     scene.play_on(15)
     expect scene.summary(arm) == "9 tied, 1 incomplete: continue"
     expect scene.summary(x86) == "10 tied: continue"
-    expect scene.shown_retired() == ["arm w0 control"]
+    expect scene.shown_retired() == ([], ["arm w0"])
   })
 }
 
@@ -73,7 +62,7 @@ test "canceling sends back a canary whose control was retired" {
       expect scene.controls_told(hardware) == ["none"]
     }
 
-    expect scene.shown_retired() == ["arm w0 control"]
+    expect scene.shown_retired() == ([], ["arm w0"])
   })
 }
 
@@ -85,7 +74,7 @@ test "a halted group's machines can be retired, and it keeps its verdict and its
     (trial, pairs) = (get_trial(scene.id).body, scene.pairs().body)
 
     _ = scene.retire(it => it.pair == 0)
-    expect scene.shown_retired() == ["arm w0 canary", "arm w0 control"]
+    expect scene.shown_retired() == (["arm w0"], ["arm w0"])
     expect scene.pairs().body.replace(`_retired":true`, `_retired":false`) == pairs
     expect get_trial(scene.id).body == trial and scene.controls_told("arm") == ["hold v1"]
 
@@ -102,7 +91,7 @@ test "retiring a machine after its trial leaves its pair as it was" {
     expect scene.status() == "judged"
     before = scene.pairs().body
     expect scene.retire(it => it.pair == if it.is_canary { 0 } else { 1 }).size == 2
-    expect scene.pairs().body == before and scene.shown_retired() == []
+    expect scene.pairs().body == before and scene.shown_retired() == ([], [])
   })
 }
 

@@ -98,8 +98,8 @@ pub data Settings is Json {
   old_build: Text = "v1",
   new_build: Text = "v2",
   hardware: List<Text>? = none,
-  pairs_per_hardware: Int = 6,
   min_pairs: Int = 5,
+  pairs_per_hardware: Int = 6,
   baseline_minutes: Int = 5,
   upgrade_minutes: Int = 1,
   observe_minutes: Int = 5,

@@ -1,8 +1,8 @@
 // Checks and halts, in trials of two groups.
 import server/scenarios { kill, power_loss, set_disk_fault, start, wait }
 import ./history { PerMinute }
+import ./playing { Player, Scene, arm, begin, ten_minutes, unwatched, x86 }
 import ./scenes { FakeMachine, Settings, engineer, enroll, get_trial, post_trial, with_server }
-import ./two_groups { Player, Scene, arm, begin, ten_minutes, unwatched, x86 }
 
 with scenarios
 
@@ -44,7 +44,7 @@ test "canaries that keep a quarter of their traffic aren't down" {
 test "no machine is down on a bad afternoon, or for errors that it always had" {
   is_afternoon = each(true, false)
   with_server(() => {
-    var scene = begin(noisy_errors: if is_afternoon { 10 } else { 300 })
+    var scene = begin(usual_errors: [if is_afternoon { 10 } else { 300 }, 10])
     scene.play_calmly((it, _) => if is_afternoon { it.errors = 500 })
     expect scene.summary(arm) == "10 tied: continue"
   })
@@ -61,7 +61,7 @@ test "no machine is down while all of its group are late" {
     scene.wait_until(8, 30s)
     for late in scene.players.filter(it => it.fake.hardware == "arm") { _ = late.fake.report(8) }
     for minute in 9..=15 {
-      scene.play(minute, (_, _) => {})
+      scene.play_on(minute)
       expect scene.last_check(arm) == "at {min(minute, 12)}: 0 and 0, p 1"
     }
 
@@ -243,11 +243,11 @@ test "a halted canary's order ends by the time of the halt, and its trial still 
     canary = copy scene.players.filter(it => it.is_canary)[0].fake
     scene.wait_until(5, 59s)
     expect canary.build == "v1" and canary.report(0).text_at("instruction.action") == "revert"
-    scene.play(6, (_, _) => {})
+    scene.play_on(6)
     expect canary.instruction() == "none"
 
     // By now it has a whole baseline on the old build, and so has a spare machine like it.
-    scene.play(12, (_, _) => {})
+    scene.play_on(12)
     _ = FakeMachine { ..canary, name: "spare", agent: enroll("spare") }.report(5)
     expect post_trial().text_at("error") == "no_pairs"
     expect engineer().delete("/machines/{canary.name}").status() == 204
@@ -267,7 +267,7 @@ test "canceling leaves a halted group its verdict, and doesn't recall its canari
     expect scene.canaries_told("x86") == ["revert v1"] and scene.canaries_told("arm") == ["none"]
     expect scene.controls_told("x86") == ["none"] and scene.controls_told("arm") == ["none"]
 
-    scene.play(15, (_, _) => {})
+    scene.play_on(15)
     expect scene.status() == "canceled" and scene.last_check(x86) == "at 8: 0 and 0, p 1"
   })
 }
@@ -380,7 +380,7 @@ test "a check that was put off is made before the verdicts, until its first minu
 
     // The agents send what they still can, and then go on reporting.
     for it in scene.players { _ = it.fake.report(back_at - 5) }
-    scene.play(back_at + 5, (_, _) => {})
+    scene.play_on(back_at + 5)
     scene.wait_until(back_at + 5, 40s)
     expect scene.status() == "judged" and scene.last_check(arm) == check
     expect scene.last_check(x86) == "at 12: 0 and 0, p 1"
@@ -412,7 +412,7 @@ test "machines don't look down to a late check for being the first ones back" {
   are_canaries_first = each(true, false)
   with_server(() => {
     var scene = begin()
-    scene.play(10, (_, _) => {})
+    scene.play_on(10)
     scene.sleep_through_the_end(it => it.is_canary == are_canaries_first)
     expect scene.last_check(arm) == "at 12: 0 and 0, p 1"
     expect scene.summary(arm) == "10 tied: continue"

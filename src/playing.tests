@@ -1,5 +1,6 @@
-// A trial of the groups arm and x86, whose agents report each minute just after it ends. Minutes
-// are counted from the observation's start, so checks are due at 5 to 12, and verdicts at 15.
+// Helpers that play a whole trial, whose agents report each minute just after it ends. By default
+// it has the groups arm and x86, of ten pairs each, and observes ten minutes. Minutes are counted
+// from the observation's start, so its checks are then due at 5 to 12, and its verdicts at 15.
 import json { Json }
 import time
 import server/scenarios { Reply, wait }
@@ -42,16 +43,19 @@ fn add_players(hardware: Label, pairs: Size) -> List<Player> {
 pub const ten_minutes = Settings { observe_minutes: 10 }
 pub const unwatched = Settings { ..ten_minutes, watch: false }
 
-// The trial asks for as many pairs as arm has. One machine of each of those always has
-// `noisy_errors`.
+// The trial asks for as many pairs as arm has. `usual_requests` and `usual_errors` are those of the
+// two machines of each pair on arm, in the baseline and in any minute that a test doesn't vary.
 pub fn begin(
   settings: Settings = ten_minutes,
   arm_pairs: Size = 10,
-  noisy_errors: PerMinute = 10,
+  x86_pairs: Size = 10,
+  usual_requests: [PerMinute; 2] = [1000, 1000],
+  usual_errors: [PerMinute; 2] = [10, 10],
 ) -> Scene {
-  var players = add_players("arm", arm_pairs) + add_players("x86", 10)
-  for pair in 0..arm_pairs { players[2 * pair].errors = noisy_errors }
-  for it in players { _ = it.fake.report(5, it.errors) }
+  var players = add_players("arm", arm_pairs)
+  for n, edit it in players { it.serve(usual_requests[n % 2], usual_errors[n % 2]) }
+  players += add_players("x86", x86_pairs)
+  for it in players { _ = it.fake.report(5, it.errors, it.requests) }
 
   started = post_trial(Settings { ..settings, pairs_per_hardware: arm_pairs })
   for edit it in players { it.is_canary = it.fake.instruction() == "upgrade v2" }
@@ -141,11 +145,21 @@ pub fn Scene.cancel(self) -> Reply { engineer().post("/trials/{@id}/cancel", "")
 
 pub fn Scene.pairs(self) -> Reply { engineer().get("/trials/{@id}/pairs") }
 
-// Returns the pairs that show this `down`, in a form such as "arm w0".
-pub fn Scene.pairs_down(self, role: Str) -> List<Text> {
-  pairs = json.parse(@pairs().body)
-  down = pairs.at("pairs").items().filter(it => it.at("down").opt_text() == role)
-  down.map(it => "{it.at("hardware").text()} {it.at("workload").text()}").sorted()
+pub data ShownPair is Json {
+  hardware: Text,
+  workload: Text,
+  down: Text?,
+  is_canary_failing: Bool,
+  is_canary_retired: Bool,
+  is_control_retired: Bool,
 }
+
+// Returns the pairs that are picked, each in a form such as "arm w0".
+pub fn Scene.pairs_where(self, is_picked: fn(ShownPair) -> Bool) -> List<Text> {
+  shown = json.decode<List<ShownPair>>(@pairs().json_at("pairs"))
+  shown.filter(is_picked).map(it => "{it.hardware} {it.workload}").sorted()
+}
+
+pub fn Scene.pairs_down(self, role: Str) -> List<Text> { @pairs_where(it => it.down == role) }
 
 pub fn Scene.summary(self, group: Int) -> Text { summary(get_trial(@id), group) }
