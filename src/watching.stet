@@ -104,6 +104,7 @@ pub fn check_or_judge(edit state: State, edit tx: Tx, id: Str) {
     save_and_recall(edit state, id, checked, tx.now)
   }
 
+  // This includes the pairs that have just been halted, which go on showing this check.
   save_down(edit state, down)
 }
 
@@ -165,6 +166,7 @@ fn check_groups(state: State, id: Str, trial: Trial, at: Moment, down: DownByPai
   Trial { ..trial, groups, checked_at: at }
 }
 
+// `plan` is only here so that the claims can say what `down` has.
 fn check_group(
   state: State,
   id: Str,
@@ -183,6 +185,8 @@ fn check_group(
   if rows.is_empty() { return group }
 
   counted = rows.map(row => copy down.get(row.0) else panic("a pair is only halted with its group"))
+
+  // The store's rule counts the group's pairs afresh, and these steps show that it gets the same.
   prove if state.pairs.all().under((id, group.hardware)).values() returns pairs {
     identical(pairs, rows.map(row => row.1))
   }
