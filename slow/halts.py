@@ -4,32 +4,16 @@
 Run it in an empty folder, with the built program's path in PROGRAM and a free port in PORT.
 """
 import collections
-import datetime
 import pathlib
 import sys
-import time
 
 sys.path.insert(0, str(pathlib.Path(__file__).resolve().parent.parent / "test"))
-from fleet import ENGINEER, Agent, call, in_parallel, server
+from fleet import ENGINEER, Agent, await_judged, call, get_trial, in_parallel, server, wait_until
 
 
 def hardware_of(number):
     """One group is as large as one may be, and the rest are as small as can be halted."""
     return ("common" if number < 2_000 else f"rare-{number // 10}").ljust(200, "x")
-
-
-def seconds_until(timestamp):
-    return datetime.datetime.fromisoformat(timestamp).timestamp() - time.time()
-
-
-def follow_instruction(agent):
-    agent.build = agent.report(0)["build"]
-
-
-def get_trial(id):
-    """Asks on a new connection, since the server closes one that has been idle for minutes."""
-    [trial] = in_parallel(lambda id: call(ENGINEER, "GET", f"/trials/{id}"), [id])
-    return trial
 
 
 with server():
@@ -39,18 +23,13 @@ with server():
     plan = {"old_build": "v1", "new_build": "v2", "pairs_per_hardware": 1000}
     minutes = {"baseline_minutes": 60, "upgrade_minutes": 1, "observe_minutes": 5}
     trial = call(ENGINEER, "POST", "/trials", plan | minutes, 201)
-    in_parallel(follow_instruction, agents)
+    in_parallel(Agent.follow_instruction, agents)
 
     # With five observed minutes, the first check is due as they end. It covers the first three.
     due = trial["observation"]["until"]
-    time.sleep(seconds_until(due) - 118)
+    wait_until(due, -118)
     in_parallel(lambda it: it.report(3, errors=300_000_000 if it.build == "v2" else 10), agents)
-    time.sleep(seconds_until(due))
-    while (trial := get_trial(trial["id"]))["status"] != "judged":
-        assert seconds_until(due) > -10, "it wasn't checked in time"
-        time.sleep(0.05)
-
-    print(f"halted {-seconds_until(due):.2f} s after the check was due")
+    trial = await_judged(trial["id"], due)
 
 with server():
     assert get_trial(trial["id"]) == trial

@@ -7,25 +7,23 @@ With the argument `later`, an agent that's refused sends those minutes with its 
 Run it in an empty folder, with the built program's path in PROGRAM and a free port in PORT.
 """
 import asyncio
-import datetime
 import json
 import os
 import pathlib
 import random
 import resource
 import sys
-import time
 
 sys.path.insert(0, str(pathlib.Path(__file__).resolve().parent.parent / "test"))
-from fleet import ENGINEER, Agent, call, in_parallel, server
+from fleet import ENGINEER, Agent, call, get_trial, in_parallel, server, wait_until
 
 retries = {"later": False, "retry": True}[sys.argv[1]]
 _, most_files = resource.getrlimit(resource.RLIMIT_NOFILE)
 resource.setrlimit(resource.RLIMIT_NOFILE, (most_files, most_files))
 
 
-def follow_instruction(agent):
-    agent.build, agent.unsent = agent.report(0)["build"], 0
+class RushingAgent(Agent):
+    unsent = 0  # the minutes that it still has to report
 
 
 def errors_of(agent):
@@ -70,25 +68,25 @@ async def report_at_once(agents):
 
 
 with server():
-    agents = in_parallel(lambda n: Agent(f"m{n}", f"kind-{n % 5}"), range(10_000))
+    agents = in_parallel(lambda n: RushingAgent(f"m{n}", f"kind-{n % 5}"), range(10_000))
     in_parallel(lambda agent: agent.report(10), agents)
     plan = {"old_build": "v1", "new_build": "v2", "pairs_per_hardware": 1000, "min_pairs": 5}
     minutes = {"baseline_minutes": 10, "upgrade_minutes": 1, "observe_minutes": 10}
     trial = call(ENGINEER, "POST", "/trials", plan | minutes, 201)
-    in_parallel(follow_instruction, agents)
+    in_parallel(Agent.follow_instruction, agents)
     agents.sort(key=lambda agent: agent.build)  # So it's mostly canaries that are turned away.
-    first = datetime.datetime.fromisoformat(trial["observation"]["from"]).timestamp()
+    first = trial["observation"]["from"]
 
     refusals = 0
     for minute in range(1, 16 if retries else 18):
-        time.sleep(max(first + 60 * minute + 0.2 - time.time(), 0))
+        wait_until(first, 60 * minute + 0.2)
         if retries or minute <= 12:
             refusals += asyncio.run(report_at_once(agents))
         else:
             in_parallel(report_in_turn, agents)
 
-        time.sleep(max(first + 60 * minute + 50 - time.time(), 0))
-        [trial] = in_parallel(lambda id: call(ENGINEER, "GET", f"/trials/{id}"), [trial["id"]])
+        wait_until(first, 60 * minute + 50)
+        trial = get_trial(trial["id"])
         print(f"minute {minute}: {refusals} refusals so far, {trial['groups'][1]['check']}")
         is_halted = retries and minute >= 5
         assert [it["is_suspect"] for it in trial["groups"]] == [is_halted] + [False] * 4, trial

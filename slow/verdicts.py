@@ -4,28 +4,18 @@
 Run it in an empty folder, with the built program's path in PROGRAM and a free port in PORT.
 """
 import collections
-import datetime
 import math
 import pathlib
 import random
 import sys
-import time
 
 sys.path.insert(0, str(pathlib.Path(__file__).resolve().parent.parent / "test"))
-from fleet import ENGINEER, Agent, call, in_parallel, server
+from fleet import ENGINEER, Agent, await_judged, call, in_parallel, server, wait_until
 
 
 def hardware_of(number):
     """The build harms the first kind, kills the second, and makes no difference to the rest."""
     return ["harmed", "killed"][number // 2_000] if number < 4_000 else f"unharmed-{number // 40}"
-
-
-def wait_until(timestamp):
-    time.sleep(max(datetime.datetime.fromisoformat(timestamp).timestamp() + 2 - time.time(), 0))
-
-
-def follow_instruction(agent):
-    agent.build = agent.report(0)["build"]
 
 
 def report_busy_afternoon(agent):
@@ -41,13 +31,11 @@ with server():
     plan = {"old_build": "v1", "new_build": "v2", "pairs_per_hardware": 1000, "watch": False}
     minutes = {"baseline_minutes": 10, "upgrade_minutes": 1, "observe_minutes": 5}
     trial = call(ENGINEER, "POST", "/trials", plan | minutes, 201)
-    in_parallel(follow_instruction, agents)
+    in_parallel(Agent.follow_instruction, agents)
 
-    wait_until(trial["observation"]["until"])
+    wait_until(trial["observation"]["until"], 2)
     in_parallel(report_busy_afternoon, agents)
-    wait_until(trial["verdict_due"])
-    time.sleep(5)
-    [judged] = in_parallel(lambda id: call(ENGINEER, "GET", f"/trials/{id}"), [trial["id"]])
+    judged = await_judged(trial["id"], trial["verdict_due"], within_seconds=7)
 
 for group in judged["groups"]:
     better, against = group["tally"]["better"], group["tally"]["worse"] + group["tally"]["silent"]

@@ -1,5 +1,6 @@
 """Starts the built program, and plays its engineer and its agents. The scripts import this."""
 import contextlib
+import datetime
 import http.client
 import json
 import os
@@ -26,6 +27,31 @@ def call(token, method, path, body=None, status=200):
 def in_parallel(function, items):
     with ThreadPoolExecutor(16) as pool:
         return list(pool.map(function, items))
+
+
+def get_trial(id):
+    """Asks on a new connection, since the server closes one that has been idle for minutes."""
+    [trial] = in_parallel(lambda id: call(ENGINEER, "GET", f"/trials/{id}"), [id])
+    return trial
+
+
+def seconds_since(timestamp):
+    return time.time() - datetime.datetime.fromisoformat(timestamp).timestamp()
+
+
+def wait_until(timestamp, plus_seconds=0):
+    time.sleep(max(plus_seconds - seconds_since(timestamp), 0))
+
+
+def await_judged(id, due, within_seconds=10):
+    """Returns the trial once it's judged, which has to be soon after `due`."""
+    wait_until(due)
+    while (trial := get_trial(id))["status"] != "judged":
+        assert seconds_since(due) < within_seconds, "it wasn't judged in time"
+        time.sleep(0.05)
+
+    print(f"judged {seconds_since(due):.2f} s after it was due")
+    return trial
 
 
 @contextlib.contextmanager
@@ -73,3 +99,6 @@ class Agent:
         """Reports the last whole minutes, and returns the machine's instruction."""
         answer = call(self.key, "POST", "/agent/report", self.report_of(minutes, errors))
         return answer["instruction"]
+
+    def follow_instruction(self):
+        self.build = self.report(0)["build"]
