@@ -1,290 +1,305 @@
 # Matched Canary Judge
 
-An HTTP service that tries a new build on some machines, compares them with similar untouched
-machines, and gives each kind of hardware a verdict: `continue`, `revert` or
-`insufficient_evidence`.
+This HTTP service tells a release engineer whether a rise in errors comes from a new build or from a
+busy afternoon. It gives the build to some machines, compares them with similar machines that stay
+on the old build, and gives each kind of hardware its own verdict.
 
-## Running it
-
-    stet build
-    export TOKEN=$(openssl rand -hex 16)
-    ENGINEER_TOKENS=eve:$TOKEN tmp/main &
-
-`ENGINEER_TOKENS` lists name:token pairs, with commas between them. It listens on `HOST` and `PORT`
-(127.0.0.1:8080), and keeps its data in the folder `DATA` (data/). To deploy it, list its names in
-`HOSTS`, and put TLS in front of it.
-
-This enrolls two machines, reports their last half hour as their agents would, starts a trial, and
-asks what the second machine should do. It needs `jq` and GNU `date`.
-
-    api() { curl -s -H "authorization: Bearer $1" "127.0.0.1:8080$2" "${@:3}"; }
-    minutes=$(for ago in $(seq 30); do date -u -d "-$ago min" +%FT%R:00Z; done |
-      jq -R '{minute: ., build: "v1", requests: 1000, errors: 3}' | jq -s .)
-    for name in web-1 web-2; do
-      key=$(api $TOKEN /machines --json '{"name": "'$name'"}' | jq -r .key)
-      api $key /agent/report --json \
-        '{"hardware": "arm", "workload": "web", "build": "v1", "measurements": '"$minutes"'}'
-    done
-    api $TOKEN /trials --json '{"old_build": "v1", "new_build": "v2"}'
-    api $key /agent/instruction
+This page shows how to run a trial, what may surprise you, and what's proved.
+[REFERENCE.md](REFERENCE.md) has the routes, the settings and the exact rules.
 
 ## How a trial works
 
-1. **Pairing.** Free machines on the old build are paired if they have the same hardware and
-   workload, and are similar in the baseline, which is the time just before the trial. That means
-   that over the minutes that both reported, each had some requests, and the busier had at most 25%
-   more. A coin picks the *canary*, which is upgraded. Its partner is the *control*.
-2. **Observing.** The canaries get some minutes to upgrade, and then both machines are observed.
-   Only the minutes that both reported are compared. Meanwhile a *watched* trial is checked each
-   minute, and a group whose canaries are going down is halted (see below).
-3. **Judging.** Five minutes after the observation, each pair gets an outcome, and each hardware
-   group gets a verdict from a one-sided sign test of its `worse` and `silent` pairs against its
-   `better` ones. Canaries are then told to revert, unless their group's verdict is `continue`.
+Each machine runs an *agent*, which you supply. Every minute the agent reports its machine's
+requests and errors, and the reply tells it which build to run.
 
-| Outcome | When (the first that fits) |
+1. **The service pairs similar machines.** A coin picks one of each pair as the *canary*, which is
+   told to upgrade. Its partner is the *control*, which holds the old build. The pairs on one kind
+   of hardware are a *group*.
+2. **It observes both machines,** and compares each with its *baseline*, which is the time just
+   before the trial. Meanwhile it *checks* each group every minute. If the canaries are going down,
+   the group becomes *suspect* and can't pass. If that's clear enough, the group is *halted* and its
+   canaries are told to revert at once.
+3. **It judges each group** five minutes after the observation. A pair is `silent` if its canary
+   stopped reporting from the new build, and `incomplete` if its machines can't be compared. Any
+   other is *complete*, and is `better`, `tied` or `worse`. A sign test then gives the *p-value*,
+   which is the chance that luck alone would make so many pairs `worse` or `silent`, and so few
+   `better`. Up to 5% shows harm, and up to 20% is too doubtful to pass.
+
+| Verdict | What it means |
 |-|-|
-| `silent` | The canary didn't report the last minute from the new build, or missed over two others. Or the two share under 80% of the minutes, and are short by no more than the canary missed. Or the canary moved, and its control didn't |
-| `incomplete` | The two share under 80% of the minutes, had no traffic to compare, or the pair is spoiled |
-| `worse` | The canary's kept traffic is under a quarter of the control's, whatever its errors |
-| `worse`, `tied`, `better` | The canary's error rate rose by more than, as much as or less than the control's |
+| `continue` | The build passed on this hardware, and the canaries keep it. |
+| `revert` | The build did harm on this hardware, and the canaries are told to go back. |
+| `insufficient_evidence` | The build wasn't shown to be safe, and the canaries are told to go back. |
 
-The pairs of the last two rows are *complete*. A machine's *kept traffic* is its observed requests
-divided by its baseline requests, as its pair's evidence shows them.
+## Run a trial
 
-A machine has *moved* if a report with other hardware or another workload than its pair's arrives
-after the trial starts and before the observation's `until`. Changing back doesn't undo that, and
-from `until` on, hardware and workload don't affect the pair. A pair is *spoiled* for good if its
-control moves, or reports another build before the trial ends. The evidence shows these as
-`has_canary_moved`, `has_control_moved` and `is_spoiled`.
+This example plays the agents of twenty machines, and tries a build that has five times the errors
+on `arm` and is harmless on `x86`. Run it in bash, from this folder. It needs `curl` 7.82 or later,
+`jq` and `openssl`. The build takes two or three minutes. The trial has the shortest times that are
+allowed, and takes about twelve more.
 
-A canary is *failing* if its error rate, over all the observed minutes that it reported from the new
-build, is at least 50 percentage points above its baseline's, whatever its control did. One with no
-requests there, or in its baseline, isn't. Each pair shows this as `is_canary_failing`, by its
-minutes so far, or up to its halt. It doesn't affect outcomes or checks.
+```bash
+# Start the service on an empty folder, and wait until it answers.
+stet build
+TOKEN=$(openssl rand -hex 16)
+DATA=$(mktemp -d) ENGINEER_TOKENS=eve:$TOKEN tmp/main > example.log 2>&1 &
+until curl -sf -o /dev/null 127.0.0.1:8080/healthz; do sleep 1; done
+api() { curl -sS -H "authorization: Bearer $1" "127.0.0.1:8080$2" "${@:3}"; }
 
-| Verdict | When (the first that fits) |
-|-|-|
-| `revert` | The group is halted, or the p-value is at most 5% |
-| `insufficient_evidence` | Fewer than `min_pairs` pairs are complete, the p-value is at most 20%, the group is suspect, or at least a twentieth of its canaries are failing |
-| `continue` | Otherwise |
+# This is the agent. `report arm-1 5` sends that machine's last five minutes, and obeys the reply.
+declare -A key build
+report() {
+  local name=$1 hardware=${1%-*} errors=10 body
+  if [[ $hardware == arm && ${build[$name]} == v2 ]]; then errors=50; fi
+  body=$(jq -n --arg hardware $hardware --arg build ${build[$name]} "{
+    \$hardware, workload: \"web\", \$build, measurements: [range(1; $2 + 1) | {
+      minute: (((now / 60 | floor) - .) * 60 | todate), \$build, requests: 1000, errors: $errors
+    }]}")
+  build[$name]=$(api ${key[$name]} /agent/report --json "$body" |
+    jq -r ".instruction.build // \"${build[$name]}\"")
+}
 
-## Checks and halts
+# Enroll the machines, and give each a baseline on the old build.
+machines=$(echo {arm,x86}-{1..10})
+for name in $machines; do
+  key[$name]=$(api $TOKEN /machines --json '{"name": "'$name'"}' | jq -r .key)
+  build[$name]=v1
+  report $name 5
+done
 
-A trial is watched unless `watch` is false, as it is in trials that were saved before that setting.
-A check is due each whole minute, from five minutes after the observation's `from` through two after
-its `until`, for each group that has pairs and isn't halted. It covers the three minutes that ended
-two, three and four minutes before, as reported so far. Checks wait out the five minutes after an
-outage of the service, as verdicts do. Then each that was put off is made, in order, on what's been
-reported by then, and before the trial's verdicts. One whose first minute is over an hour old is
-skipped, unless it's the trial's last.
+# Start the trial, and report just after each minute until it's judged.
+trial=$(api $TOKEN /trials --json '{"old_build": "v1", "new_build": "v2", "min_pairs": 5,
+  "baseline_minutes": 5, "upgrade_minutes": 1, "observe_minutes": 5}' | jq -r .id)
+while [[ $(api $TOKEN /trials/$trial | jq -r .status) == running ]]; do
+  sleep $((61 - $(date +%s) % 60))
+  for name in $machines; do report $name 1; done
+done
 
-In each minute, the first of these that fits makes one machine of a pair *down*:
+# Read the verdicts, and stop the service.
+api $TOKEN /trials/$trial | jq -c '.groups[] | {hardware, verdict, p_value}'
+kill $!
+```
 
-1. It has no measurement from its own build, and its partner has. If neither has, neither is down.
-2. Its error rate rose over its baseline by at least `halt_percent` percentage points more than its
-   partner's did. An idle minute's rise is 0.
-3. Its requests, divided by its baseline requests, are under a quarter of the same for its partner.
+The service logs to example.log, and the example ends by printing these verdicts:
 
-A check counts a machine that's down in all three minutes. But if just one of a pair has moved, it
-counts that one regardless. Otherwise it counts neither if the pair is spoiled, or either baseline
-has no requests. Then it takes the sign test of the canaries counted against the controls counted.
-If those canaries number at least a twentieth of the group's pairs:
+    {"hardware":"arm","verdict":"revert","p_value":0.03125}
+    {"hardware":"x86","verdict":"continue","p_value":1}
 
-- A p-value of at most 20% makes the group *suspect* for good. It runs on, but can't pass.
-- One of at most 5% also *halts* it. Its verdict is `revert` and its canaries are told to revert, at
-  once. Its tally, its p-value and its pairs' outcomes stay null, and its evidence and last check
-  never change. Until the trial ends, its controls hold the old build, and none of its machines can
-  be paired.
-
-Other groups carry on. Once every group with pairs is halted, the trial ends as `judged`.
-
-Each group shows `is_suspect`, `is_halted` and its latest `check`, which is null or
-`{"at", "canaries_down", "controls_down", "p_value"}`, where `at` is when it was due. Each pair
-shows `down`, which is `"canary"`, `"control"` or null, as that check counted it.
-
-## Overload
-
-If too many reports come at once, some are turned away with 503. The service can't tell whose they
-were, so it looks for *overdue* machines, whose last report was between 90 seconds and an hour ago.
-If those number at least a fifth of the reports that it turned away in the last two minutes, that's
-an outage. Checks and verdicts then wait until five minutes after the last refusal.
-
-It looks every 30 seconds, and gives the first refusals at least that long. So agents that retry
-within seconds aren't overdue, and keep nothing waiting.
-
-## Retiring a machine
-
-An engineer can retire any machine at any time. Its key stops working at once, and its name and its
-place in the fleet are free. If it's in a running trial, that carries on with the same times:
-
-- Its pair shows `is_canary_retired` or `is_control_retired` as true, for good. Retiring it after
-  the trial has ended changes neither.
-- It counts as a machine that has stopped reporting. What it had reported still counts, in later
-  checks and beside minutes that its partner sends late.
-- Its partner stays in the pair, and keeps its instruction.
-- A machine that's enrolled with its name starts afresh. It has no part in that pair, isn't sent
-  back for it, and may join another trial.
+`ENGINEER_TOKENS` lists name:token pairs, with commas between them. The service listens on `HOST`
+and `PORT` (127.0.0.1:8080), and keeps its data in the folder `DATA` (data/). To deploy it, list its
+names in `HOSTS`, and put TLS in front of it.
 
 ## Limits that may surprise you
 
-- **Agents that report late look down.** A check gives them two minutes to send its newest minute.
-  Canaries that are further behind than their controls for all three of its minutes are counted, and
-  catching up doesn't undo a halt or clear a suspect group.
-- **Repeated checks can stop a harmless build by chance.** The 5% and the 20% apply to each check
-  alone, and a trial may have over a thousand. That's likeliest with noisy or often idle machines,
-  or a low `halt_percent`.
-- **A build can pass despite some silence.** A canary may miss two minutes that its pair doesn't
-  need, so a build that takes every canary down that briefly can pass. And a silent canary is just
-  one pair against the build: two dead ones beside eight tied pairs can pass (p = 0.25).
-- **It can pass although its canaries dropped it,** for two minutes, or after the observation.
-  That's silence only as the table of outcomes says.
-- **It can pass with under a twentieth of its canaries failing,** such as 49 of 1,000, and they keep
-  the build. That few don't make a group suspect either.
-- **It can pass despite harm that's short of failing,** if the controls suffer alike, or if the
-  harmed canaries' controls are silent, retired or spoiled. A control spoils its pair by taking a
-  hotfix even after the observation, which can turn a `revert` into a `continue`.
-- **It can pass despite lost traffic,** as long as its canaries' kept traffic is at least a quarter
-  of their controls'.
+A few more terms are needed from here on:
+
+- A canary is *failing* if its error rate is at least 50 percentage points above its baseline's.
+- A machine's *kept traffic* is its observed requests divided by its baseline requests.
+- A machine *moves* if it reports other hardware or another workload before the observation ends.
+- A pair is *spoiled*, and can't be complete, once its control moves or reports another build.
+
+### Why did a bad build pass?
+
+- **Its canaries were only briefly silent, or only a few were.** A canary may miss two minutes that
+  its pair doesn't need, so a build that takes every canary down that briefly can pass. A silent
+  canary is just one pair against the build, so two dead ones beside eight tied pairs can pass too
+  (p = 0.25).
+- **Its canaries dropped it** for two minutes, or after the observation. Those minutes only count
+  as silence where missing ones would.
+- **Under a twentieth of its canaries were failing,** such as 49 of 1,000. They keep the build, and
+  that few don't make a group suspect either.
+- **The harm was short of failing, and the controls hid it.** They may have suffered alike, or been
+  silent, retired or spoiled. A control spoils its pair by taking a hotfix, even after the
+  observation, which can turn a `revert` into a `continue`.
+- **It lost traffic, but not enough.** Lost traffic only counts once a canary's kept traffic is
+  under a quarter of its control's.
+
+### Why was a good build sent back?
+
+- **Chance left it with insufficient evidence.** Up to 18% of harmless groups get a p-value over 5%
+  and up to 20%, and their canaries go back too.
+- **Repeated checks stopped it by chance.** The 5% and the 20% apply to each check alone, and a
+  trial may have over a thousand. That's likeliest with noisy or often idle machines, or a low
+  `halt_percent`.
+- **Its agents reported late.** A check gives them two minutes to send its newest minute. Canaries
+  that are further behind than their controls for all three of its minutes look down, and catching
+  up doesn't undo a halt or clear a suspect group.
+- **Its canaries were failing for another reason,** as when an outage elsewhere fails most requests
+  on every machine.
+- **There was a long outage.** A silent canary counts even if its partner is silent too. The cause
+  may be an outage of the fleet or the network, one of this service for over an hour, or a jump
+  ahead in its clock.
+- **Its canaries got their instruction late,** because of a short outage or overload of this
+  service. They're silent for the minutes that they spend on the old build.
+- **Its canaries never upgraded, or you drained them without their controls.** They're silent.
+- **You retired canaries** before they had reported the last observed minute. They're silent too,
+  and look down to later checks, so retiring five healthy ones can halt their group.
+- **Its machines often idle.** An idle canary is `worse`, but an idle control isn't `better`.
+
+### Why is a machine on the wrong build?
+
 - **Failing canaries keep the build until the verdict,** unless a check halts their group. A group
-  of under five pairs can never be halted.
-- **Failing canaries hold back a harmless build too,** as when an outage elsewhere fails most
-  requests on every machine.
-- **A long outage can revert a harmless build,** since a silent canary counts even if its partner is
-  silent too. That may be an outage of the fleet or the network, one of this service for over an
-  hour, or a jump ahead in its clock.
-- **So can a short outage or overload of this service,** if it keeps canaries from getting their
-  instruction in time. They're silent for the minutes that they spend on the old build.
-- **So can canaries that never upgraded, or that you drain without their controls.** They're silent.
-- **So can canaries that you retire** before they've reported the last observed minute. They're
-  silent too, and look down to later checks, so retiring five healthy ones can halt their group.
-  Retired controls also look down, which can put off a halt or prevent it.
-- **So can machines that often idle.** An idle canary is `worse`, but an idle control isn't
-  `better`.
-- **Insufficient evidence sends canaries back too.** Up to 18% of harmless groups get a p-value over
-  5% and up to 20% by chance.
-- **`continue` rolls out nothing further.** The canaries keep the build, and the rest is up to you.
+  of under five pairs can never be halted. Retired controls look down to a check, which can put off
+  a halt or prevent it.
 - **An order to revert doesn't return.** It ends when the machine reports a third build, or the old
-  one at least `upgrade_minutes` after it was given, at the halt or the trial's end. A machine keeps
-  a failed build if its upgrade lands later still, or if it's retired and enrolled again, even
-  during its trial.
-- **An order that's given while the service's clock is ahead lasts until that time really comes,**
-  even on a machine that's back on the old build. No trial can use that machine meanwhile.
-- **Where machines lack different minutes of the baseline, there may not be the most pairs
-  possible.** But unless a group is full, no two free machines that it leaves out are similar.
+  one at least `upgrade_minutes` after the order was given, at the halt or the trial's end. So a
+  machine keeps a failed build if its upgrade lands later still, or if it's retired and enrolled
+  again, even during its trial.
+- **`continue` rolls out nothing further.** The canaries keep the build, and the rest is up to you.
+
+### Why wasn't a machine paired?
+
 - **A machine is in one pair at a time,** so a second trial only gets those that the first left
   free.
+- **There may not be the most pairs possible,** where machines lack different minutes of the
+  baseline. But unless a group is full, no two free machines that it leaves out are similar.
+- **It was told to revert while the service's clock was ahead.** That order lasts until the time
+  really comes, even if the machine is back on the old build, and no trial can use it meanwhile.
+
+### Why did a verdict wait, or not wait?
+
 - **Checks and verdicts wait for as long as reports can't be saved,** as when the disk is full. The
   canaries keep the new build meanwhile. A cancel only reaches agents that fetch their instruction,
   and `/healthz` still says `ok`.
-- **The rule for overload only compares two counts.** If most 503s go to agents that retry, or to
-  strangers, the few agents that don't retry aren't waited for. And dead machines are overdue too,
-  so if there's one for every five refusals, trials wait until the 503s stop or those have been dead
-  an hour. A report that's lost with no 503 from this service, as at a proxy, isn't counted.
-- **Going back to an older release takes a backup,** since it won't start on data that a newer one
-  has upgraded.
+- **They also wait out overload, but that rule only compares two counts:** the reports that got 503,
+  and the machines that are overdue. If most 503s go to agents that retry, or to strangers, the few
+  agents that don't retry aren't waited for. Dead machines are overdue too, so if there's one for
+  every five refusals, trials wait until the 503s stop or those machines have been dead an hour. A
+  report that's lost with no 503 from this service, as at a proxy, isn't counted.
 
-## Routes
+### Can I go back to an older release?
 
-Send a token or a key as `authorization: Bearer …`. An error is `{"error": code, "message": text}`.
-A list takes `?limit=` (up to 500), and `?from=` with the `next` of the page before.
+**That takes a backup,** since an older release won't start on data that a newer one has upgraded.
 
-| An engineer calls | To |
-|-|-|
-| `POST /machines` | Enroll `{"name"}`. The reply has the machine's `key`, which is shown only once |
-| `GET /machines`, `GET /machines/:name` | See what machines last reported, and their instructions |
-| `POST /machines/:name/key` | Replace a key |
-| `DELETE /machines/:name` | Retire a machine, even one in a running trial |
-| `POST /trials` | Start a trial. Send an `idempotency-key` header to make a retry safe |
-| `GET /trials`, `GET /trials/:id` | See each group's latest check, and its verdict, tally and p-value, which are null until it has them |
-| `GET /trials/:id/pairs` | See each pair's machines, evidence and outcome, and which machines are down, failing or retired |
-| `POST /trials/:id/cancel` | End a trial, and revert its canaries. Only halted groups have verdicts |
+## What's proved, and what's only tested
 
-| A trial's setting | Default | Range |
-|-|-|-|
-| `old_build`, `new_build` | required | |
-| `hardware` | all that runs the old build | a list of one or more names |
-| `pairs_per_hardware`, the most to make | 20 | 5 to 1,000 |
-| `min_pairs` | 10 | 5 to `pairs_per_hardware` |
-| `baseline_minutes` | 30 | 5 to 60 |
-| `upgrade_minutes` | 10 | 1 to 1,440 |
-| `observe_minutes` | 30 | 5 to 1,440 |
-| `watch` | true | true or false |
-| `halt_percent` | 20 | 1 to 100 |
+`stet prove` proves the statements below for all inputs, and `stet test --scripts` runs the tests. A
+*change* is anything that a route or a job saves, including those that are added later. A pair is
+*open* until its trial ends. Its canary and control are the machines that were paired, until they're
+retired, and never later ones with their names.
 
-An agent calls `POST /agent/report` every minute, with its `hardware`, `workload`, current `build`
-and `measurements`, as in the example. A measurement covers one whole minute that has ended, and
-`errors` counts the requests that failed. The agent should send it again, for up to an hour, if
-it gets no reply or a 5xx. An agent should also:
+The proofs trust the store to save and find data, and each agent to say what its machine runs. They
+also rest on these things, which are **only tested**:
 
-- **Spread out its reports,** by picking its own second of the minute, as cron doesn't.
-- **Follow `retry-after`,** and try again then, without waiting for its next minute.
-- **Fetch its instruction after a 507,** with `GET /agent/instruction`. That reply has none, and
-  it may have been told to revert.
+- The routes pass on the right machine, report, time and settings, and reply with the instructions
+  and results that were saved.
+- Checks and verdicts come when they're due, and wait after an outage of the service or overload.
+- A machine's hardware, workload and build are saved as it reported them, and a pair's baseline is
+  added up from the right minutes.
+- Nothing but a report adds evidence, marks a move or spoils a pair.
+- Saved data survives crashes and disk faults, and no change panics. One that did would save
+  nothing.
 
-The reply has:
+### Pairing
 
-- `instruction`: null, or `{"action", "build", "trial"}`. The action is `upgrade`, `hold` or
-  `revert`, and the machine should run `build`. `GET /agent/instruction` returns it too.
-- `rejected`: each `minute` that wasn't taken, with a `reason`. Send it again if that's
-  `not_over_yet`. If it's `more_errors_than_requests`, which comes before any other reason, a
-  corrected one may be sent. The others are `too_old`, `not_a_whole_minute` and
-  `differs_from_earlier`.
+**No machine is ever in two open pairs.** A pair is only made as its trial starts, of machines on
+the old build that are in no open pair and aren't being sent back. It's only tested that as many
+pairs are made as there can be, if the machines have the same minutes.
 
-A report is treated as if it lacked its rejected measurements. Anything else that's malformed, such
-as a count below 0 or over a billion, gets the whole report refused with 400.
+**Like is compared with like.** A pair's machines had the same hardware and workload. Its saved
+baseline has requests on both, and the busier has at most 25% more. An observed minute is only
+compared if both have it, each from its own build. Their changes in error rate are compared exactly,
+in a way that favors neither. It's only tested that similar machines do get paired, and that the
+coin is fair.
 
-`GET /healthz` needs no token.
+**A control is told to hold the old build for as long as its pair is open.** Only the canary of an
+open pair that isn't halted is told to upgrade. No change splits or closes a pair before its trial
+ends, and no trial is judged until five minutes after its observation, unless all of its groups with
+pairs are halted. A control that reports running another build spoils its pair, unless that's
+halted.
 
-## What's proved, and what isn't
+### Evidence
 
-The numbers are those of the rules in NOTES.md. A *change* is anything that a route or a job saves,
-so "no change" covers those that are added later too. A pair is *open* until its trial ends. Its
-canary and control are the machines that were paired, until they're retired, and never later ones
-with their names.
+**A minute is counted once, and evidence is kept.** A report's whole minutes of the last hour are
+taken, unless they have more errors than requests, or the machine has already sent them or a minute
+over an hour later. No minute is taken twice while its machine is enrolled, even if the clock is set
+back. A report counts for its own machine in its open pair, unless that's halted, and in no other
+pair. No change alters a baseline, lowers a count, undoes a move or mends a spoiled pair.
 
-The proofs trust the store to save and find data, and each agent to say what its machine runs. For
-all of the rules, these things are only tested:
+**A measurement with more errors than requests is rejected for that, and never saved or counted.**
+Once its report has been read, it doesn't get that report refused, or keep the other minutes from
+being taken. It's only tested that such a report is read, and gets the same instruction and other
+rejections as it would without that measurement.
 
-- **The routes.** That they pass on the right machine, report, time and settings, and reply with the
-  instructions and results that were saved.
-- **The timing.** That checks and verdicts come when they're due, and wait after an outage of the
-  service, or overload.
-- **What the rules start from.** Saving the hardware, workload and build that a machine reported,
-  and adding up a pair's baseline. Also that nothing but a report adds evidence, marks a move or
-  spoils a pair.
-- **Failures.** That saved data survives crashes and disk faults, and that no change panics. One
-  that did would save nothing.
+**Silence counts against the build.** Until its group is halted, a canary is credited with just the
+observed minutes that it reports from the new build. If it lacks the last one, or over two, it's
+`silent`, whatever its partner did. Its missing minutes can't make its pair `incomplete`, if the
+partner served requests in the rest. A pair's turning `silent` never improves a verdict, as long as
+the same number of canaries are failing.
 
-| Rule | Proved | Only tested |
-|-|-|-|
-| 1. One pair for each machine | No machine is ever in two open pairs. A pair is only made as its trial starts, of machines on the old build that are in no open pair and aren't being sent back | That as many pairs are made as there can be, if the machines have the same minutes |
-| 2. The partner stays | While a pair is open, its control is told to hold the old build. Only the canary of an open pair that isn't halted is told to upgrade. No change splits or closes a pair before its trial ends. No trial is judged until five minutes after its observation, unless all of its groups with pairs are halted. A control that reports running another build spoils its pair, unless that's halted | |
-| 3. Silence counts | Until its group is halted, a canary is credited with just the observed minutes that it reports from the new build. If it lacks the last one, or over two, it's `silent`, whatever its partner did. Its missing minutes can't make its pair `incomplete`, if the partner served requests in the rest. The sign test counts `silent` as worse, so a pair's turning `silent` never improves a verdict, as long as the same number of canaries are failing | |
-| 4. Too few pairs never pass | No group gets `continue` unless `min_pairs` of its own pairs are complete. A complete pair isn't spoiled, shares 80% of the observed minutes, and had requests on both machines in the baseline and on the control since. A pair with all of that is never `incomplete` | |
-| 5. Like is compared with like | A pair's machines had the same hardware and workload, and were similar (see rule 20). An observed minute is only compared if both have it, each from its own build. Their changes in error rate are compared exactly, in a way that favors neither | The coin's fairness |
-| 6. Reverted only for harm | A group's tally is the count of its own pairs, and its verdict follows the table of verdicts, with the exact p-value. Unless it's halted, a group never gets `revert` if its `better` pairs are at least as many as its `worse` and `silent` ones together. Its canaries may still be sent back for insufficient evidence | |
-| 7. Verdicts are final | No change edits or removes a trial that has ended, or its pairs. None undoes a halt, or alters a halted group's check or its pairs, except to close them or mark a retired machine | |
-| 8. The right machines go back | A group's canaries are ordered back when it's halted, or else when its trial ends without its passing. No other machine is, and no canary twice by one trial. The order is the machine's instruction until it's over or the machine is retired. A trial that ends frees its machines | That the order is dropped once it's over |
-| 9. Evidence is counted once, and kept | A report's whole minutes of the last hour are taken, unless they have more errors than requests, or the machine has already sent them or a minute over an hour later. No minute is taken twice while its machine is enrolled, even if the clock is set back. A report counts for its own machine in its open pair, unless that's halted, and in no other pair. No change alters a baseline, lowers a count, undoes a move or mends a spoiled pair | |
-| 10. Lost traffic counts | A canary whose kept traffic is under a quarter of its control's is never `tied` or `better`, and its pair isn't left out for that. From a quarter up, error rates decide a complete pair. A pair is only `better` if its canary's error rate fell or its control's rose, and two machines with the same counts are never `worse` | |
-| 11. Moving doesn't get a canary out | A report marks its machine as moved just if it has other hardware or another workload than its open pair's, before `until` and any halt. A canary that moved alone is `silent`. If its control moved too, the canary's move changes no outcome. A canary's report never spoils its pair, and its move never helps the build in a check | |
-| 12. An impossible measurement costs nothing else | A measurement with more errors than requests is listed as rejected for that, and is never saved or counted. Once its report has been read, it doesn't get that refused, or keep the other minutes from being taken | That such a report is read, and gets the same instruction and other rejections as it would without that measurement |
-| 13. Only a group's own check alarms it | Only a check makes a group suspect or halted, at just the thresholds above, and that group then never gets `continue`. A check counts each group's own pairs, and reaches every group that has pairs and isn't halted. The last check comes before the verdicts, unless all of those groups are halted sooner. A check with no more canaries than controls down raises no alarm. One with every canary down halts a group of five pairs or more | That a check reads the right three minutes, from each machine's own build, even after a long outage. That a trial ends once it's all halted |
-| 14. A halt is for good | A pair is halted just when its group is, and stays so. Until its trial ends, its canary's only instruction is its order to revert, and its control's is to hold | |
-| 15. A check favors neither machine | Given a pair's evidence and three minutes, a check counts exactly the machine that "Checks and halts" says. Swapping the two machines' counts and baselines swaps which is down in a minute. If those are the same, neither is down | |
-| 16. Any machine can be retired | Retiring refuses only a name that isn't enrolled. The machine leaves the fleet, and its open pair keeps its name only as a record, marked as retired. No change removes a machine and leaves it unmarked in an open pair, marks one that's still enrolled, or undoes a mark | That its key gets 401 from then on, that its place is free, and that a replacement starts with none of its minutes |
-| 17. Retiring touches only its own pair | At the moment that a machine is retired, no trial, other pair, other machine or other machine's instruction changes. Its own pair only gains the mark, and a copy of its stored observed minutes from its own build. This doesn't cover later checks and verdicts, which take it for a machine that stopped reporting. So retiring can still change its group's verdict, and which canaries go back | That later checks read the copied minutes |
-| 18. Failing canaries don't pass | No group gets `continue` if a twentieth or more of its canaries are failing. Until its group is halted, a canary's totals gain just the observed minutes that it reports from the new build, whatever its control does. It's failing at exactly the 50 points above | |
-| 19. No recent check is skipped | A trial's checks are made in order, and none is passed over unless its first minute is over an hour old. Nor is a trial judged with one left to make, unless all of its groups with pairs are halted | That a late check still finds its minutes |
-| 20. Baselines are alike | Every new pair's saved baseline has requests on both machines, and the busier has at most 25% more | That it adds up the right minutes, and that similar machines do get paired |
+**So does lost traffic.** A canary whose kept traffic is under a quarter of its control's is never
+`tied` or `better`, and its pair isn't left out for that. From a quarter up, error rates decide a
+complete pair. A pair is only `better` if its canary's error rate fell or its control's rose, and
+two machines with the same counts are never `worse`.
 
-The rules in src/checked_rules.stet are also checked as each change is saved, and so is rule 1, by a
-unique index. Those at the end of `State.rules` are only proved.
+**A canary can't get out of the test by moving.** A report marks its machine as moved just if it has
+other hardware or another workload than its open pair's, before the observation's end and any halt.
+A canary that moved alone is `silent`, and if its control moved too, its move changes no outcome. A
+canary's report never spoils its pair, and its move never helps the build in a check.
 
-src/fleet.tests runs the real server through overlapping and canceled trials with unreliable agents
-and replaced machines, and compares each pair, check, tally, verdict and instruction with a plain
-model. It's tested, and not proved, who may call what, that keys are never saved, and that an agent
-can't see what another reported, even its partner. Its own instruction does show whether it was
-paired or sent back.
-test/largest.py runs the built program with 10,000 machines. The scripts in slow/ take such a
-fleet through a whole trial on the real clock, and aren't part of the gate.
+### Checks and halts
+
+**Only a check of a group's own pairs makes it suspect or halted,** at just the thresholds in
+REFERENCE.md. A check reaches every group that has pairs and isn't halted. One with no more canaries
+than controls down raises no alarm, and one with every canary down halts a group of five pairs or
+more. It's only tested that a trial ends once it's all halted.
+
+**A check favors neither machine.** Given a pair's evidence and three minutes, it counts exactly the
+machine that REFERENCE.md says. Swapping the two machines' counts and baselines swaps which is down
+in a minute, and if those are the same, neither is. It's only tested that a check reads the right
+three minutes, from each machine's own build, and still finds them after a long outage.
+
+**No recent check is skipped.** A trial's checks are made in order, and none is passed over unless
+its first minute is over an hour old. The last one comes before the verdicts, unless all of the
+groups with pairs are halted sooner.
+
+**A halt is for good.** A pair is halted just when its group is, and stays so. Until its trial ends,
+its canary's only instruction is its order to revert, and its control's is to hold. No change alters
+a halted group's check or its pairs, except to close them or mark a retired machine.
+
+### Verdicts
+
+**A group never gets `continue` if it has under `min_pairs` complete pairs, is suspect or halted, or
+has a twentieth or more of its canaries failing.** A complete pair isn't spoiled, shares 80% of the
+observed minutes, and had requests on both machines in the baseline and on the control since. A pair
+with all of that is never `incomplete`. A canary is failing at exactly 50 points. Until its group is
+halted, that goes by just the observed minutes that it reports from the new build, whatever its
+control does.
+
+**A group is only reverted for harm.** Its tally is the count of its own pairs, and its verdict
+follows the table in REFERENCE.md, with the exact p-value. Unless it's halted, it never gets
+`revert` if its `better` pairs are at least as many as its `worse` and `silent` ones together. Its
+canaries may still be sent back for insufficient evidence.
+
+**Verdicts are final.** No change edits or removes a trial that has ended, or its pairs.
+
+**The right machines go back.** A group's canaries are ordered back when it's halted, or else when
+its trial ends without its passing. No other machine is, and no canary twice by one trial. The order
+is the machine's instruction until it's over or the machine is retired, and a trial that ends frees
+its machines. It's only tested that the order is dropped once it's over.
+
+### Retiring
+
+**Any enrolled machine can be retired.** It leaves the fleet, and its open pair keeps its name only
+as a record, marked as retired. No change removes a machine and leaves it unmarked in an open pair,
+marks one that's still enrolled, or undoes a mark. It's only tested that its key gets 401 from then
+on, that its place is free, and that a replacement starts with none of its minutes.
+
+**At that moment, no trial, other pair, other machine or other machine's instruction changes.** Its
+own pair only gains the mark, and a copy of its stored observed minutes from its own build. It's
+only tested that later checks read that copy. They and the verdicts take it for a machine that
+stopped reporting, so retiring can still change its group's verdict, and which canaries go back.
+
+### What else is checked
+
+The rules in src/checked_rules.stet are also checked as each change is saved, and so is one pair for
+each machine, by a unique index. The rules at the end of `State.rules` are only proved.
+
+It's tested, and not proved, who may call what, that keys are never saved, and that an agent can't
+see what another reported, even its partner. Its own instruction does show whether it was paired or
+sent back.
+
+src/fleet.tests runs the real server through overlapping and canceled trials, with unreliable agents
+and replaced machines. It compares each pair, check, tally, verdict and instruction with a plain
+model. test/largest.py runs the built program with 10,000 machines. The scripts in slow/ take such a
+fleet through a whole trial on the real clock, and are run by hand.

@@ -1,6 +1,6 @@
-// A plain model of the whole service for fleet.tests, written from README.md and NOTES.md. It keeps
-// every report, and works each answer out from all of them. It borrows the service's records, but
-// none of its code.
+// A plain model of the whole service for fleet.tests, written from REFERENCE.md and NOTES.md. It
+// keeps every report, and works each answer out from all of them. It borrows the service's records,
+// but none of its code.
 import ./alarm { Check }
 import ./evidence { Evidence }
 import ./history { Reading }

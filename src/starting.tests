@@ -48,7 +48,7 @@ test "a trial has the settings that were asked for" {
   })
 }
 
-test "a setting that's left out has the default in README.md" {
+test "a setting that's left out has the default in REFERENCE.md" {
   with_server(() => {
     _ = add_machines("arm", 42, minutes: 30)
     started = engineer().post("/trials", `{"old_build":"v1","new_build":"v2"}`)
