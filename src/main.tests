@@ -3,7 +3,7 @@ import json
 import tasks
 import server/access_test { Customer }
 import server/request_search
-import server/scenarios { Reply, anonymous, kill, move_clock, start, wait }
+import server/scenarios { anonymous, kill, move_clock, start, wait }
 import server/two_worlds
 import ./scenes {
   FakeMachine, add_machines, await_verdict, engineer, enroll, following, get_trial, now, post_trial,

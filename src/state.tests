@@ -353,12 +353,8 @@ test "a pair's outcome is the one that was tallied" {
 test "a pair keeps its machines until its trial ends, and then never changes" {
   expect not allows(running(), close_pair)
   expect not allows(running(), it => it.pairs.remove(key))
-  expect not allows(running(), it => it.pairs.put(key, Pair {
-    ..first_pair,
-    canary: "b",
-    control: "a",
-  }))
-
+  swapped = Pair { ..first_pair, canary: "b", control: "a" }
+  expect not allows(running(), it => it.pairs.put(key, swapped))
   expect not allows(judged(), it => it.pairs.put(key, first_pair))
 }
 
